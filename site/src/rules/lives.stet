@@ -19,11 +19,12 @@ pub table Shape | label: Str = name | with_article: Str {
   circle        | "endless circle"  | "an endless circle"
 }
 
-// A size is also the amount that a part carries on a day without trouble.
+// `amount` is what a part carries on a day without trouble. The numbers are large and divide well,
+// so that rounding a share never decides a mood.
 pub table Bulk | amount: Int {
-  small        | 2
-  medium       | 4
-  large        | 6
+  small        | 120
+  medium       | 240
+  large        | 360
 }
 
 // A flow ends at a stop that's wanted or dreaded. It starts at, or passes through, the others.
@@ -113,7 +114,7 @@ pub table Part | label: Str | from: Stop | to: Stop | current: Current | bulk: B
   walk_home     | "the walk home"      | :shop           | :bedtime        | :affection | :small  | [:blockage]
 
   daydreams     | "the daydreams"      | :heart          | :evenings       | :affection | :medium | [:circle]
-  homework      | "the late shelving"  | :library        | :evenings       | :chores    | :small  | [:blockage]
+  shelving      | "the late shelving"  | :library        | :evenings       | :chores    | :small  | [:blockage]
   wages         | "the wages"          | :library        | :savings        | :money     | :small  | [:leak]
   letters       | "the unsent letters" | :evenings       | :drawer         | :affection | :medium | [:leak]          | :sam
   small_talk    | "the small talk"     | :evenings       | :sam            | :news      | :small  | [:blockage, :circle]

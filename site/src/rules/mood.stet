@@ -1,0 +1,67 @@
+// Judges whether a life is better or worse for the troubles in it.
+import ./flow { Flow, Snag }
+import ./lives { Life, Role, Stop }
+
+pub table Mood | label: Str {
+  miserable    | "Miserable"
+  torn         | "Torn"
+  as_ever      | "As ever"
+  delighted    | "Delighted"
+}
+
+// How the amount at one of a life's ends differs between two flows.
+pub data Change { key stop: Stop, before: Int, after: Int }
+
+pub fn Change.is_welcome(self) -> Bool {
+  if @stop.role == :dreaded { @after < @before } else { @after > @before }
+}
+
+pub fn Change.is_unwelcome(self) -> Bool { @before != @after and not @is_welcome() }
+
+// An amount at an end, in hundredths of the usual one.
+pub fn percent_of_usual(stop: Stop, amount: Int) -> Int {
+  usual = flow.usual(stop.life).at(stop)
+  (amount * 100 + usual / 2) / usual
+}
+
+// Every end of the life, whether or not it differs.
+pub fn compare(life: Life, before: Flow, after: Flow) -> List<Change> {
+  life.ends().map(stop => Change { stop, before: before.at(stop), after: after.at(stop) })
+}
+
+pub fn judge(changes: [Change]) -> Mood {
+  // Nobody is called delighted who has less of a thing that they want, or more of one they dread.
+  claim if result == :delighted {
+    every change in changes {
+      (if change.stop.role == :wanted { change.after >= change.before })
+        and (if change.stop.role == :dreaded { change.after <= change.before })
+    }
+  }
+
+  claim (result == :as_ever) == (every change in changes { change.after == change.before })
+
+  mood_for(changes.any(change => change.is_welcome()), changes.any(change => change.is_unwelcome()))
+}
+
+table mood_for(is_helped: Bool, is_hurt: Bool) -> Mood {
+  true  | false => :delighted
+  true  | true  => :torn
+  false | true  => :miserable
+  false | false => :as_ever
+}
+
+// The town dreads nothing, so all that it asks is to be left as usual.
+pub fn mood_of(life: Life, snags: [Snag]) -> Mood {
+  mood = judge(compare(life, flow.usual(life), flow.run(life, snags)))
+  if life == :town and mood == :as_ever { :delighted } else { mood }
+}
+
+// Every trouble that a life has room for, taken one at a time.
+pub fn possible_snags(life: Life) -> List<Snag> {
+  life.parts().flat_map(part => part.shapes.map(shape => Snag { part, shape }))
+}
+
+// The troubles that would delight someone, if they had no other.
+pub fn remedies(life: Life) -> List<Snag> {
+  possible_snags(life).filter(snag => mood_of(life, [snag]) == :delighted)
+}
