@@ -154,7 +154,12 @@ pub fn Part.life(self) -> Life { @from.life }
 
 pub fn Part.takes(self, shape: Shape) -> Bool { @shapes.has(shape) }
 
-pub fn Life.parts(self) -> List<Part> { Part.all.filter(part => part.life() == self) }
+pub fn Life.parts(self) -> List<Part> {
+  claim every part: Part { result.has(part) == (part.life() == self) }
+
+  prove every part: Part { Part.all[Int(part)] == part }
+  Part.all.filter(part => part.life() == self)
+}
 
 pub fn Life.stops(self) -> List<Stop> { Stop.all.filter(stop => stop.life == self) }
 

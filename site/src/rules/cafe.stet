@@ -1,0 +1,142 @@
+// Where every trouble is, and the only two ways to move one: scraping and serving.
+import ./flow { Snag }
+import ./lives { Current, Life, Part }
+import ./troubles { Slice, Trouble }
+
+pub const rack_size = 3
+
+pub type Place = lodged(Part) | toast(flavor: Current)
+
+pub type Refusal = already_on_toast | rack_is_full | not_on_toast | no_room
+
+// `places` has one entry for each trouble, in the order of Trouble's table.
+pub type Cafe { places: List<Place>, pub readonly servings: Int = 0 }
+  // The number of troubles never changes, and each has just one place.
+  claim @places.size == Trouble.all.size
+  // A trouble is only ever on a part that can take its shape.
+  claim every trouble: Trouble {
+    if @places[Int(trouble)] is :lodged(part) { part.takes(trouble.shape) }
+  }
+  // No part holds two troubles.
+  claim every one: Trouble {
+    every other: Trouble {
+      if one != other and @places[Int(one)] is :lodged(_) {
+        @places[Int(one)] != @places[Int(other)]
+      }
+    }
+  }
+  claim @places.count(place => place is :toast(_)) <= rack_size
+
+// The day begins with every trouble in the town.
+pub fn Cafe.new() -> Cafe {
+  Cafe { places: Trouble.all.map(trouble => Place.lodged(trouble.home)) }
+}
+
+pub fn Cafe.place_of(self, trouble: Trouble) -> Place { @places[Int(trouble)] }
+
+pub fn Cafe.trouble_on(self, part: Part) -> Trouble? {
+  claim every trouble: Trouble {
+    (result == some(trouble)) == (@place_of(trouble) == :lodged(part))
+  }
+
+  Trouble.all.first_where(trouble => @place_of(trouble) == :lodged(part))
+}
+
+pub fn Cafe.slice_of(self, trouble: Trouble) -> Slice? {
+  :toast(flavor) = @place_of(trouble) else return none
+  Slice { trouble, flavor }
+}
+
+pub fn Cafe.slices(self) -> List<Slice> { Trouble.all.filter_map(trouble => @slice_of(trouble)) }
+
+pub fn Cafe.is_rack_full(self) -> Bool { @places.count(place => place is :toast(_)) >= rack_size }
+
+// The troubles in a life, as its flow sees them.
+pub fn Cafe.snags(self, life: Life) -> List<Snag> {
+  life.parts().filter_map(part => @trouble_on(part).map(it => Snag { part, shape: it.shape }))
+}
+
+pub fn Cafe.has_room(self, trouble: Trouble, part: Part) -> Bool {
+  claim result
+    == (part.takes(trouble.shape) and every other: Trouble { @place_of(other) != :lodged(part) })
+
+  part.takes(trouble.shape) and @trouble_on(part) is none
+}
+
+// The parts of a life that are free, and can take the trouble's shape.
+pub fn Cafe.openings(self, trouble: Trouble, life: Life) -> List<Part> {
+  claim every part: Part {
+    result.has(part) == (part.life() == life and @has_room(trouble, part))
+  }
+
+  life.parts().filter(part => @has_room(trouble, part))
+}
+
+// Moves a trouble onto toast, and returns the part that it has left.
+pub fn Cafe.scrape(edit self, trouble: Trouble) -> Part {
+  claim succeeds == (old @place_of(trouble) is :lodged(_) and not old @is_rack_full())
+  claim if fails { identical(self, old self) }
+  claim if succeeds {
+    old @place_of(trouble) == :lodged(result) and @place_of(trouble) == :toast(result.current)
+  }
+
+  claim if succeeds { @trouble_on(result) is none }
+  claim every other: Trouble { other == trouble or @place_of(other) == old @place_of(other) }
+
+  :lodged(part) = @place_of(trouble) else fail Refusal.already_on_toast
+  if @is_rack_full() { fail Refusal.rack_is_full }
+  @places[Int(trouble)] = :toast(part.current)
+  part
+}
+
+// Has someone eat a slice, and returns the part of their life where its trouble settles.
+pub fn Cafe.serve(edit self, trouble: Trouble, life: Life) -> Part {
+  spec before = old self
+  claim succeeds
+    == (before.place_of(trouble) is :toast(_)
+      and any part: Part { part.life() == life and before.has_room(trouble, part) })
+  claim if fails { identical(self, old self) }
+  claim if succeeds {
+    @place_of(trouble) == :lodged(result) and result.life() == life
+  }
+
+  claim if succeeds and before.slice_of(trouble) is some(slice) {
+    every part: Part {
+      if part.life() == life and before.has_room(trouble, part) {
+        slice.is_no_further(result, part)
+      }
+    }
+  }
+
+  claim every other: Trouble {
+    other == trouble or @place_of(other) == before.place_of(other)
+  }
+
+  slice = @slice_of(trouble) else fail Refusal.not_on_toast
+  part = slice.closest(@openings(trouble, life)) else fail Refusal.no_room
+  @places[Int(trouble)] = :lodged(part)
+  @servings += 1
+  part
+}
+
+// Serving a slice and scraping it off again leaves every part as it was. A flow is worked out from
+// the troubles on the parts and from nothing else, so it's back as it was too.
+pub proof fn scraping_undoes_serving(cafe: Cafe, trouble: Trouble, life: Life) {
+  claim every part: Part {
+    served_and_scraped(cafe, trouble, life).trouble_on(part) == cafe.trouble_on(part)
+  }
+}
+
+fn served_and_scraped(cafe: Cafe, trouble: Trouble, life: Life) -> Cafe {
+  var later = cafe
+  _ = later.serve(trouble, life) catch _ { return later }
+  _ = later.scrape(trouble) catch _ { return later }
+  later
+}
+
+// The café is never stuck with a slice, since the pigeon can always take it back to the town.
+pub proof fn town_has_room(cafe: Cafe, trouble: Trouble) {
+  claim if cafe.place_of(trouble) is :toast(_) {
+    any part: Part { part.life() == :town and cafe.has_room(trouble, part) }
+  }
+}

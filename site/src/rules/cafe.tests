@@ -1,0 +1,72 @@
+fn move(edit cafe: Cafe, trouble: Trouble, life: Life) -> Part {
+  _ = cafe.scrape(trouble)
+  cafe.serve(trouble, life)
+}
+
+test "a traffic jam can stop a novel, or halt a rumor" {
+  var cafe = Cafe()
+  expect move(edit cafe, :jam, :odile) == :chapter
+  var other_cafe = Cafe()
+  expect move(edit other_cafe, :jam, :bram) == :rumor
+}
+
+test "a trouble takes on the flavor of what it was scraped from" {
+  var cafe = Cafe()
+  expect move(edit cafe, :jam, :nell) == :haul
+  expect move(edit cafe, :jam, :augustus) == :rents
+  expect move(edit cafe, :jam, :nell) == :interest
+}
+
+test "a trouble passes over a part that's taken" {
+  var cafe = Cafe()
+  expect move(edit cafe, :goose, :bram) == :rumor
+  expect move(edit cafe, :jam, :bram) == :walk_home
+}
+
+test "a life with no part for a shape refuses it" {
+  var cafe = Cafe()
+  expect move(edit cafe, :meeting, :nell) fails Refusal.no_room
+  expect cafe.slices() == [Slice { trouble: :meeting, flavor: :news }]
+}
+
+test "the rack holds three slices, and nothing is scraped or served twice" {
+  var cafe = Cafe()
+  for trouble in [Trouble.jam, :goose, :burst] { _ = cafe.scrape(trouble) }
+  expect cafe.scrape(:purse) fails Refusal.rack_is_full
+  expect cafe.scrape(:jam) fails Refusal.already_on_toast
+  _ = cafe.serve(:jam, :bram)
+  expect cafe.serve(:jam, :odile) fails Refusal.not_on_toast
+  expect cafe.servings == 1
+}
+
+type Step = scrape(Trouble) | serve(Trouble, Life) | move(Trouble, Life)
+
+fn after(steps: [Step]) -> Cafe {
+  var cafe = Cafe()
+  for step in steps {
+    _ = match step {
+      :scrape(trouble) => cafe.scrape(trouble)
+      :serve(trouble, life) => cafe.serve(trouble, life)
+      :move(trouble, life) => move(edit cafe, trouble, life)
+    } catch Refusal(_) {
+      continue
+    }
+  }
+
+  cafe
+}
+
+test "the lives and the rack always hold six troubles, two of each shape" (steps: List<Step>) {
+  cafe = after(steps)
+  shapes = Life.all.flat_map(life => cafe.snags(life).map(snag => snag.shape.name))
+    + cafe.slices().map(slice => slice.trouble.shape.name)
+  expect shapes.sorted() == ["blockage", "blockage", "circle", "circle", "leak", "leak"]
+}
+
+test "scraping a trouble off restores the flow" (steps: List<Step>, trouble: Trouble, life: Life) {
+  var cafe = after(steps + [Step.scrape(trouble)])
+  before = flow.run(life, cafe.snags(life))
+  _ = cafe.serve(trouble, life) catch Refusal(_) { return }
+  _ = cafe.scrape(trouble)
+  expect flow.run(life, cafe.snags(life)) == before
+}
