@@ -71,7 +71,6 @@ pub table Stop   | life: Life | label: Str          | role: Role = :on_the_way {
   nerves         | :asha      | "Frayed nerves"     | :dreaded
   patients       | :asha      | "Her patients"      | :wanted
   luis           | :asha      | "Luis"              | :wanted
-  holiday        | :asha      | "A holiday"         | :wanted
 
   ticker         | :augustus  | "The ticker"
   estate         | :augustus  | "The estate"
@@ -120,11 +119,10 @@ pub table Part | label: Str | from: Stop | to: Stop | current: Current | bulk: B
   small_talk    | "the small talk"     | :evenings       | :sam            | :news      | :small  | [:blockage, :circle]
 
   favors        | "the little favors"  | :street         | :nerves         | :chores    | :large  | [:circle]
-  house_calls   | "house calls"        | :street         | :diary          | :chores    | :small
-  rounds        | "the morning rounds" | :clinic         | :diary          | :chores    | :large  | [:blockage]
+  call_fees     | "the call-out fees"  | :street         | :diary          | :money     | :small  | [:leak]
+  rounds        | "the morning rounds" | :clinic         | :diary          | :chores    | :medium | [:blockage]
   results       | "the test results"   | :diary          | :patients       | :news      | :medium | [:leak, :circle] | :nerves
   tango         | "tango night"        | :diary          | :luis           | :affection | :small  | [:blockage, :circle]
-  jar           | "the coin jar"       | :diary          | :holiday        | :money     | :small  | [:leak]
 
   tips          | "the stock tips"     | :ticker         | :counting_house | :news      | :small  | [:circle]
   rents         | "the rents"          | :estate         | :counting_house | :money     | :large  | [:blockage]
