@@ -1,12 +1,16 @@
-// The map of one life: its stops, and the parts that join them.
-import ./art/marks { Medallion, ShapeSign }
-import ./art/stream { Stream }
+// The map of one life: its stops, the parts that join them, and the troubles on those.
+import ./art/geometry { Curve, Point }
+import ./art/marks { ShapeSign, StopPicture }
+import ./art/stream { Reach, Stream }
+import ./art/town { Countryside }
+import ./art/trouble_art { TroubleArt }
+import ./day
 import ./rules/flow
 import ./rules/lives { Life, Part, Stop }
 import ./screen
 
 pub view LifeMap(life: Life) {
-  live today = flow.usual(life)
+  live today = flow.run(life, day.cafe.snags(life))
 
   <svg
     class="map"
@@ -14,30 +18,65 @@ pub view LifeMap(life: Life) {
     role="group"
     aria-label="Map: {life.title}"
   >
+    if life == :town { <Countryside sheet={screen.sheet}/> }
+    for part in life.parts() { <Runoff part={part} amount={@today.along(part).leaks}/> }
     for part in life.parts() {
-      <Stream part={part} curve={screen.sheet.curve(part)} passage={@today.along(part)}/>
+      is_blocked = day.cafe.trouble_on(part)?.shape == some(:blockage)
+      <Stream
+        part={part}
+        curve={screen.sheet.curve(part)}
+        passage={@today.along(part)}
+        has_queue={is_blocked and @today.at(part.from) > 0}
+      />
     }
     for stop in life.stops() { <StopMark stop={stop}/> }
     for part in life.parts() { <PartMark part={part}/> }
   </svg>
 }
 
+// What leaks from a part, if it turns up somewhere else.
+view Runoff(part: Part, amount: Int) {
+  stop = part.drips_to else return
+  (start, end) = (screen.sheet.curve(part).middle(), screen.sheet.position(stop))
+
+  <g class="runoff {part.current.name}">
+    <Reach
+      part={part}
+      curve={Curve { start, control: start.toward(end, 0.5), end }}
+      amount={amount}
+    />
+  </g>
+}
+
 view StopMark(stop: Stop) {
-  <g class="stop {stop.role.name}" transform={screen.sheet.position(stop).translation()}>
-    <Medallion drawing={marks.icon_of(stop)}/>
+  <g class="stop" transform={screen.sheet.position(stop).translation()}>
+    <StopPicture stop={stop}/>
     <text class="stop-name" y="49">{stop.label}</text>
   </g>
 }
 
 view PartMark(part: Part) {
-  <g class="part" transform={screen.sheet.curve(part).middle().translation()}>
-    for index, shape in part.shapes key index {
-      <g class="socket" transform="translate({index * 28 - (part.shapes.size - 1) * 14} 0)">
-        <title>"Can take {shape.with_article}"</title>
-        <circle r="13"/>
-        <ShapeSign shape={shape}/>
-      </g>
+  // Text can't be measured while it's drawn, so the name's plate goes by the count of its letters.
+  live plate_width = F64(part.label.char_count()) * 7.0 + 18.0
+
+  <g class="part" data-part={part.name} transform={screen.sheet.curve(part).middle().translation()}>
+    if day.cafe.trouble_on(part) is some(trouble) {
+      <g transform="translate(0 -14)"><TroubleArt trouble={trouble}/></g>
+    } else {
+      <Sockets part={part}/>
     }
-    <text class="part-name" y="32">{part.label}</text>
+    <rect class="plate" x={-@plate_width / 2.0} y="19" width={@plate_width} height="22" rx="11"/>
+    <text class="part-name" y="35">{part.label}</text>
   </g>
+}
+
+// A sign for each shape of trouble that a part can take.
+view Sockets(part: Part) {
+  for index, shape in part.shapes key index {
+    <g class="socket" transform="translate({index * 28 - (part.shapes.size - 1) * 14} 0)">
+      <title>"Can take {shape.with_article}"</title>
+      <circle r="13"/>
+      <ShapeSign shape={shape}/>
+    </g>
+  }
 }

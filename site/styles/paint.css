@@ -23,13 +23,15 @@
 .affection { --current: #e8688a; --tint: #ffd0da; }
 .tinted { fill: var(--tint); }
 
+.wanted { --blot: var(--butter); }
+.dreaded { --blot: var(--gloom); }
 .blot { fill: var(--blot, var(--wall)); }
 .medallion-icon { color: var(--ink); stroke-width: 1.5; }
 .sign { fill: none; stroke: var(--ink); stroke-width: 2.2; stroke-linecap: round; stroke-linejoin: round; }
 .inline-mark { display: inline-block; width: 1.25em; height: 1.25em; vertical-align: -0.27em; flex: none; }
 
 .bank { fill: none; stroke: var(--ink); }
-.bed { fill: none; stroke: var(--white); }
+.bed { fill: none; stroke: color-mix(in srgb, var(--current) 24%, var(--white)); }
 .water { fill: none; stroke: var(--current); }
 
 .traveler { transform: translate(var(--middle)); animation: travel linear infinite; }

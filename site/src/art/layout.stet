@@ -11,7 +11,7 @@ pub table Sheet | width: F64 | height: F64 {
 // `along` follows the flow and `across` crosses it. Each runs from 0 to 100.
 pub fn Sheet.point(self, along: F64, across: F64) -> Point {
   match self {
-    :wide => Point { x: 80.0 + along * 7.4, y: 66.0 + across * 3.0 }
+    :wide => Point { x: 80.0 + along * 7.4, y: 74.0 + across * 2.96 }
     :tall => Point { x: 76.0 + across * 2.88, y: 54.0 + along * 5.36 }
   }
 }

@@ -1,6 +1,7 @@
 // The small signs that the page's pictures share. Each is drawn round the origin.
 import icons { Drawing, Icon }
 import ../rules/lives { Current, Shape, Stop }
+import ./town { Building }
 
 // One unit of whatever is flowing. Each has its own outline, so color is never the only clue.
 pub view Token(current: Current) {
@@ -45,17 +46,18 @@ pub view Medallion(drawing: Drawing) {
   <Icon name={drawing} class="medallion-icon" x="-19" y="-19" width="38" height="38"/>
 }
 
-pub table icon_of(stop: Stop) -> Drawing {
-  :post_office    => icons.mail
-  :water_tower    => icons.droplets
-  :bank           => icons.landmark
-  :houses         => icons.house
-  :town_hall      => icons.gavel
-  :park           => icons.trees
-  :market         => icons.store
-  :chapel         => icons.church
-  :school         => icons.school
+pub view StopPicture(stop: Stop) {
+  <g class={stop.role.name}>
+    if icon_of(stop) is some(drawing) {
+      <Medallion drawing={drawing}/>
+    } else {
+      <Building stop={stop}/>
+    }
+  </g>
+}
 
+// The town's stops have none, since they're drawn as buildings.
+table icon_of(stop: Stop) -> Drawing? {
   :critic         => icons.newspaper
   :mornings       => icons.alarm_clock
   :sister         => icons.phone_call
@@ -99,4 +101,6 @@ pub table icon_of(stop: Stop) -> Drawing {
   :lender         => icons.hand_coins
   :hull           => icons.hammer
   :maggie         => icons.house_heart
+
+  _               => none
 }

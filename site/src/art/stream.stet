@@ -11,17 +11,30 @@ fn width_for(amount: Int) -> F64 { 3.0 + F64(min(amount, 480)) / 20.0 }
 fn tokens_for(amount: Int) -> Int { min(amount.ceil_div(Bulk.small.amount), 4) }
 
 // A trouble sits halfway, so the first half shows what enters and the second what gets past.
-pub view Stream(part: Part, curve: Curve, passage: Passage) {
+pub view Stream(part: Part, curve: Curve, passage: Passage, has_queue: Bool) {
+  live width = width_for(max(part.bulk.amount, passage.enters()))
+
   <g class="stream {part.current.name}" data-part={part.name}>
-    <path class="bank" d={curve.path()} stroke-width={width_for(part.bulk.amount) + 5.0}/>
-    <path class="bed" d={curve.path()} stroke-width={width_for(part.bulk.amount)}/>
+    <path class="bank" d={curve.path()} stroke-width={@width + 5.0}/>
+    <path class="bed" d={curve.path()} stroke-width={@width}/>
     <g class="upstream">
+      if has_queue { <Queue part={part} curve={curve.first_half()}/> }
       <Reach part={part} curve={curve.first_half()} amount={passage.enters()}/>
     </g>
     <g class="downstream">
       <Reach part={part} curve={curve.second_half()} amount={passage.arrives}/>
     </g>
   </g>
+}
+
+// Whatever is stuck behind a blockage.
+view Queue(part: Part, curve: Curve) {
+  <path class="water" d={curve.path()} stroke-width={width_for(part.bulk.amount)}/>
+  for index, fraction in [0.36, 0.52, 0.68] key index {
+    <g class="queuer" transform="{curve.at(fraction).translation()} rotate({index * 14 - 12})">
+      <Cargo part={part}/>
+    </g>
+  }
 }
 
 pub view Reach(part: Part, curve: Curve, amount: Int) {
