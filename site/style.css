@@ -1,6 +1,7 @@
 @import "stet/look";
 @import "./styles/paint.css";
 @import "./styles/frame.css";
+@import "./styles/counter.css";
 
 @palette { color: #c63d27; gray: warm }
 
@@ -24,6 +25,8 @@
   --gloom: #b9b0d0;
   --wood: #b9793f;
   --stone: #d8ccb8;
+  --good: #23703f;
+  --bad: #b3321e;
   --line: 2.5px solid var(--ink);
 }
 

@@ -1,16 +1,18 @@
+import widgets/tabs
+import ./counter { Counter }
+import ./day
+import ./life_card { LifeCard }
 import ./life_map { LifeMap }
-import ./rules/lives { Life }
 
 view Page() {
-  var life = Life.town
-
   <div class="cafe light">
     <header class="awning"><h1>"Trouble " <em>"on"</em> " Toast"</h1></header>
-    <main class="scene life-{@life.name}">
-      <div class="window"><LifeMap life={@life} key={@life}/></div>
+    <main>
+      <tabs.Panel id="lives" class="scene life-{day.visiting.name}">
+        <div class="window"><LifeMap life={day.visiting} key={day.visiting}/></div>
+        <LifeCard life={day.visiting} key={day.visiting}/>
+      </tabs.Panel>
+      <Counter/>
     </main>
-    <nav>
-      for other in Life.all { <button on.click={@life = other}>{other.title}</button> }
-    </nav>
   </div>
 }

@@ -1,4 +1,4 @@
-.map { display: block; width: 100%; height: 100%; overflow: visible; }
+.map { display: block; flex: 1; width: 100%; min-height: 0; overflow: visible; }
 
 text { text-anchor: middle; fill: var(--ink); }
 .part-name { font: italic 15px var(--font-heading); }

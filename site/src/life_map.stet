@@ -10,7 +10,7 @@ import ./rules/lives { Life, Part, Stop }
 import ./screen
 
 pub view LifeMap(life: Life) {
-  live today = flow.run(life, day.cafe.snags(life))
+  live today = day.cafe.flow(life)
 
   <svg
     class="map"

@@ -1,4 +1,54 @@
 /* The café as a whole: the awning, the window and the counter below it. */
-.cafe { min-height: 100dvh; display: grid; grid-template-rows: auto 1fr auto; background: var(--paper); color: var(--ink); }
+.cafe {
+  display: grid;
+  grid-template-rows: auto minmax(0, 1fr);
+  height: 100dvh;
+  min-height: 660px;
+  background: var(--paper);
+  color: var(--ink);
+  --margin: max(1.25rem, (100vw - 1560px) / 2);
+}
 
-.window { background: var(--wall); border: var(--line); border-radius: 18px; overflow: hidden; }
+.cafe > main { display: grid; grid-template: minmax(0, 1fr) auto / minmax(0, 1fr); }
+
+.awning {
+  position: relative;
+  display: flex;
+  align-items: center;
+  gap: 0.4rem 1rem;
+  margin-bottom: 26px;
+  padding: 0.45rem var(--margin);
+  background: var(--ink);
+  color: var(--paper);
+}
+
+/* The striped, scalloped edge. */
+.awning::after {
+  content: "";
+  position: absolute;
+  inset: 100% 0 auto;
+  height: 18px;
+  background: repeating-linear-gradient(90deg, var(--tomato) 0 40px, var(--butter) 40px 80px);
+  mask: radial-gradient(20px 14px at 50% 4px, #000 96%, transparent) 0 0 / 40px 18px,
+    linear-gradient(#000 4px, transparent 4px);
+}
+
+.awning h1 { margin: 0; font-size: 1.9rem; color: inherit; white-space: nowrap; letter-spacing: 0; }
+.awning h1 em { color: var(--mustard); font-weight: 400; }
+
+.scene {
+  display: grid;
+  grid-template: minmax(0, 1fr) / minmax(0, 1fr) 20.5rem;
+  gap: 0.9rem;
+  margin: 0;
+  padding: 0 var(--margin);
+}
+
+.window {
+  display: flex;
+  flex-direction: column;
+  overflow: hidden;
+  border: var(--line);
+  border-radius: 18px;
+  background: radial-gradient(#38271f12 1.5px, transparent 2px) 0 0 / 22px 22px, var(--wall);
+}

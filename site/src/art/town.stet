@@ -15,10 +15,14 @@ pub view Countryside(sheet: Sheet) {
     end: sheet.point(116.0, 27.0),
   }
 
+  // The river runs on past the sheet, since the window round it may be larger.
+  live course = "M {sheet.point(66.0, -160.0).text()} L {@river.start.text()}"
+    + " Q {@river.control.text()} {@river.end.text()} L {sheet.point(200.0, 14.0).text()}"
+
   <g aria-hidden="true">
-    <path class="river-bank" d={@river.path()}/>
-    <path class="river" d={@river.path()}/>
-    <path class="ripples" d={@river.path()}/>
+    <path class="river-bank" d={@course}/>
+    <path class="river" d={@course}/>
+    <path class="ripples" d={@course}/>
     for index, spot in tree_spots key index {
       <g class="distant" transform="{sheet.point(spot.0, spot.1).translation()} scale(0.7)">
         <Tree/>

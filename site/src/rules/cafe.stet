@@ -1,6 +1,7 @@
 // Where every trouble is, and the only two ways to move one: scraping and serving.
-import ./flow { Snag }
+import ./flow { Flow, Snag }
 import ./lives { Current, Life, Part }
+import ./mood { Mood }
 import ./troubles { Slice, Trouble }
 
 pub const rack_size = 3
@@ -55,6 +56,10 @@ pub fn Cafe.is_rack_full(self) -> Bool { @places.count(place => place is :toast(
 pub fn Cafe.snags(self, life: Life) -> List<Snag> {
   life.parts().filter_map(part => @trouble_on(part).map(it => Snag { part, shape: it.shape }))
 }
+
+pub fn Cafe.flow(self, life: Life) -> Flow { flow.run(life, @snags(life)) }
+
+pub fn Cafe.mood(self, life: Life) -> Mood { mood.mood_of(life, @snags(life)) }
 
 pub fn Cafe.has_room(self, trouble: Trouble, part: Part) -> Bool {
   claim result

@@ -65,8 +65,8 @@ test "the lives and the rack always hold six troubles, two of each shape" (steps
 
 test "scraping a trouble off restores the flow" (steps: List<Step>, trouble: Trouble, life: Life) {
   var cafe = after(steps + [Step.scrape(trouble)])
-  before = flow.run(life, cafe.snags(life))
+  before = cafe.flow(life)
   _ = cafe.serve(trouble, life) catch Refusal(_) { return }
   _ = cafe.scrape(trouble)
-  expect flow.run(life, cafe.snags(life)) == before
+  expect cafe.flow(life) == before
 }

@@ -1,0 +1,30 @@
+// The counter, where the diners sit. Choosing one brings their life into the window.
+import widgets/tabs
+import ./art/people { Diner }
+import ./day
+import ./rules/lives { Life }
+
+pub view Counter() {
+  <section class="counter" aria-label="The counter">
+    <tabs.Tabs
+      id="lives"
+      class="seats"
+      aria-label="Diners"
+      items={Life.all}
+      selected={day.visiting}
+      on.select={day.visit(value)}
+    >
+      view label(life) { <Seat life={life}/> }
+    </tabs.Tabs>
+  </section>
+}
+
+view Seat(life: Life) {
+  live mood = day.cafe.mood(life)
+
+  <span class="seat life-{life.name}" data-seat={life.name}>
+    <svg viewBox="-60 -134 120 134" aria-hidden="true"><Diner life={life} mood={@mood}/></svg>
+    <span class="seat-name">{life.title}</span>
+    <span class="mood {@mood.name}">{@mood.label}</span>
+  </span>
+}

@@ -1,0 +1,36 @@
+// The card beside the map, which says whose life it is and how it's going.
+import ./day
+import ./rules/flow
+import ./rules/lives { Life }
+import ./rules/mood { Change }
+import ./story/cast
+
+pub view LifeCard(life: Life) {
+  live profile = cast.profile(life)
+  live ends = mood.compare(life, flow.usual(life), day.cafe.flow(life))
+
+  <aside class="life-card" aria-label="About {life.title}">
+    <hgroup><h2>{@profile.name}</h2><p>{@profile.job}</p></hgroup>
+    <blockquote>
+      if day.cafe.mood(life) == :delighted { {@profile.thanks} } else { {@profile.wish} }
+    </blockquote>
+    <h3>"What gets through " <small>"(100% is usual)"</small></h3>
+    <ul class="gauges">
+      for end in @ends { <Gauge end={end}/> }
+    </ul>
+  </aside>
+}
+
+view Gauge(end: Change) {
+  live percent = mood.percent_of_usual(end.stop, end.after)
+
+  <li class="gauge" class.better={end.is_welcome()} class.worse={end.is_unwelcome()}>
+    <span class="end-name">{end.stop.label}</span>
+    <small>
+      if end.stop.role == :dreaded { "wants less" } else { "wants more" }
+    </small>
+    <b>"{@percent}%"</b>
+    // The usual amount is halfway along the bar.
+    <span class="bar"><span style.width="{min(@percent, 200) / 2}%"></span></span>
+  </li>
+}

@@ -1,0 +1,45 @@
+/* The diners sit behind the counter, which has their names and plates on it. */
+.counter {
+  --portrait: clamp(76px, 13vh, 140px);
+  display: grid;
+  padding: 0.5rem var(--margin) 0.6rem;
+  background:
+    linear-gradient(var(--ink) 0 2.5px, #dba162 2.5px) 0 calc(var(--portrait) + 0.5rem) no-repeat;
+}
+
+.seats { display: grid; grid-template-columns: repeat(7, minmax(0, 1fr)); gap: 0; border: 0; box-shadow: none; overflow: visible; }
+
+.seats [role="tab"] {
+  display: block;
+  height: auto;
+  min-width: 0;
+  margin: 0;
+  padding: 0;
+  border: 0;
+  background: none;
+  box-shadow: none;
+  color: var(--ink);
+}
+
+.seats [role="tab"]::after { content: none; }
+
+.seat { display: grid; grid-template-columns: minmax(0, 1fr); justify-items: center; line-height: 1.2; }
+
+.seat svg {
+  width: min(100%, var(--portrait) * 1.25);
+  height: var(--portrait);
+  border: 2.5px solid transparent;
+  border-bottom: 0;
+  border-radius: 999px 999px 0 0;
+}
+
+.seat .diner { translate: 0 3px; transition: translate 0.2s; }
+.seat:hover .diner { translate: 0 -3px; }
+[aria-selected="true"] .seat svg { background: var(--wall); border-color: var(--ink); }
+
+.seat-name { margin-top: 0.4rem; font: 700 1.05rem/1.15 var(--font-heading); }
+
+.mood { padding: 0.05rem 0.5rem; border-radius: 1rem; font-size: 0.75rem; font-weight: 700; white-space: nowrap; }
+.mood.delighted { background: var(--good); color: var(--white); }
+.mood.torn { background: var(--butter); }
+.mood.miserable { background: var(--bad); color: var(--white); }
