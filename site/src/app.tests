@@ -1,10 +1,11 @@
 import test_tabs { css, open_tab }
+import ./helpers { feed, gauges, notice, visit }
 
 with test_tabs
 
 test "a map names its stops and parts" {
   tab = open_tab("/")
-  tab.click(css("[data-seat=nell]"))
+  visit(tab, :nell)
   expect tab.texts(css(".stop-name")) == [
     "The sea", "The coastguard", "The Marigold", "The moneylender", "A sound hull", "Maggie ashore",
   ]
@@ -25,10 +26,90 @@ test "the day begins with every trouble in the town, holding up its flow" {
 test "the counter shows each mood, and the card shows what gets through" {
   tab = open_tab("/")
   expect tab.texts(css(".seat .mood")) == ["Miserable"] + List<Text>.filled(6, "As ever")
-  expect tab.texts(css(".gauge b")) == ["0%", "0%", "0%"]
-  tab.click(css("[data-seat=odile]"))
+  expect gauges(tab) == ["0%", "0%", "0%"]
+  visit(tab, :odile)
   expect tab.texts(css(".life-card h2")) == ["Odile Marsh"]
   expect tab.texts(css(".gauge .end-name")) == ["Lying awake", "The novel", "The rent"]
   expect tab.texts(css(".gauge small")) == ["wants less", "wants more", "wants more"]
-  expect tab.texts(css(".gauge b")) == ["100%", "100%", "100%"]
+  expect gauges(tab) == ["100%", "100%", "100%"]
+}
+
+test "scraping puts a trouble on toast, and its part flows again" {
+  tab = open_tab("/")
+  tab.click("Scrape off the traffic jam")
+  expect notice(tab) == "You scrape the traffic jam off Bridge Street. Now somebody has to eat it."
+  expect tab.count(css(".map [data-trouble=jam]")) == 0
+  expect tab.count(css(".rack [data-trouble=jam]")) == 1
+  expect tab.count(css("[data-part=bridge_street] .downstream .traveler")) == 3
+
+  // The goose still holds up a quarter of what leaves the houses.
+  expect gauges(tab) == ["75%", "0%", "0%"]
+  tab.click("Scrape off the stubborn goose")
+  expect gauges(tab) == ["100%", "0%", "0%"]
+}
+
+test "a slice that's served settles in the diner's life, and can be scraped off again" {
+  tab = open_tab("/")
+  feed(tab, :jam, :odile)
+  expect tab.count(css("[data-part=chapter] [data-trouble=jam]")) == 1
+  expect gauges(tab) == ["100%", "0%", "400%"]
+  expect tab.texts(css(".gauge.worse .end-name")) == ["The novel"]
+  expect tab.texts(css(".gauge.better .end-name")) == ["The rent"]
+  expect tab.texts(css("[data-seat=odile] .mood")) == ["Torn"]
+
+  tab.click("Scrape off the traffic jam")
+  expect gauges(tab) == ["100%", "100%", "100%"]
+  expect tab.texts(css("[data-seat=odile] .mood")) == ["As ever"]
+}
+
+test "the ledger has each trouble in its one place" {
+  tab = open_tab("/")
+  tab.click("Scrape off the holey purse")
+  feed(tab, :goose, :nell)
+  expect tab.texts(css(".ledger small")) == [
+    "The town: Bridge Street",
+    "Nell: the forecast",
+    "The town: the water main",
+    "on toast",
+    "The town: the roof vote",
+    "The town: Lovers’ Walk",
+  ]
+}
+
+test "the slice that's picked is the one that's served" {
+  tab = open_tab("/")
+  tab.click("Scrape off the burst pipe")
+  tab.click("Scrape off the traffic jam")
+  visit(tab, :tomas)
+  expect tab.count(css("[data-part=shelving] .inviting")) == 1
+  tab.click("Pick up the burst pipe, which tastes of chores")
+  expect notice(tab) == "The burst pipe is a medium leak, and tastes of chores. Who’s hungry?"
+  expect tab.count(css("[data-part=shelving] .inviting")) == 0
+  tab.click("Serve Tomas")
+  expect tab.count(css("[data-part=letters] [data-trouble=pipe]")) == 1
+  expect tab.count(css(".runoff .water")) == 1
+  expect tab.count(css(".slice[aria-pressed=true] [data-trouble=jam]")) == 1
+}
+
+test "each mistake is explained, and moves nothing" {
+  tab = open_tab("/")
+  tab.click("Serve Bram")
+  expect notice(tab) == "There’s nothing to serve. Scrape a trouble off a map first."
+
+  for name in ["the traffic jam", "the burst pipe", "the endless meeting", "the holey purse"] {
+    tab.click("Scrape off {name}")
+  }
+
+  expect notice(tab) == "The toast rack is full. Somebody has to eat a slice first."
+  expect tab.count(css(".map [data-trouble=purse]")) == 1
+
+  tab.click("Serve Nell")
+  expect notice(tab) == "Nell sends it back. No free part of that life can take an endless circle."
+  expect tab.count(css(".slice")) == 3
+}
+
+test "a trouble can be scraped by keyboard, and the focus follows it to the rack" {
+  tab = open_tab("/")
+  tab.press_in("Scrape off the stubborn goose", "enter")
+  expect tab.is_focused("Pick up the stubborn goose, which tastes of news")
 }

@@ -2,6 +2,7 @@
 import widgets/tabs
 import ./art/people { Diner }
 import ./day
+import ./rack { Rack }
 import ./rules/lives { Life }
 
 pub view Counter() {
@@ -16,6 +17,10 @@ pub view Counter() {
     >
       view label(life) { <Seat life={life}/> }
     </tabs.Tabs>
+    <div class="plates">
+      for life in Life.all { <Plate life={life}/> }
+    </div>
+    <Rack/>
   </section>
 }
 
@@ -27,4 +32,17 @@ view Seat(life: Life) {
     <span class="seat-name">{life.title}</span>
     <span class="mood {@mood.name}">{@mood.label}</span>
   </span>
+}
+
+// An empty plate can still be pressed, so that it can say what's missing.
+view Plate(life: Life) {
+  <button
+    class="plate plain"
+    class.ready={day.picked is not none}
+    data-plate={life.name}
+    aria-label="Serve {life.diner}"
+    on.click={day.serve(life)}
+  >
+    "Serve"
+  </button>
 }

@@ -1,10 +1,63 @@
 // The day's state, and everything that a person can do to change it.
-import ./rules/cafe { Cafe }
-import ./rules/lives { Life }
+import ./rules/cafe { Cafe, Refusal }
+import ./rules/lives { Life, Part }
+import ./rules/troubles { Trouble }
+import ./story/wording
 
 pub var cafe = Cafe()
 
 // The life that's in the window.
 pub var visiting = Life.town
 
-pub fn visit(life: Life) { @visiting = life }
+var last_picked = Trouble.jam
+
+// The slice that would be served next. There's one whenever the rack isn't empty.
+pub live picked = @cafe.slice_of(@last_picked).map(it => some(it)) else @cafe.slices().first()
+
+pub data Notice { text: Text, is_refusal: Bool = false }
+
+var news: Notice? = none
+
+pub live notice = @news else Notice { text: wording.advice(@picked) }
+
+// The part that the knife is passing over. It's only for show, since the scrape is made at once.
+pub var under_the_knife: Part? = none
+
+action show_knife(part: Part) {
+  restart if running
+
+  @under_the_knife = part
+  await sleep(700ms)
+  @under_the_knife = none
+}
+
+pub fn refuse(text: Text) { @news = Notice { text, is_refusal: true } }
+
+pub fn visit(life: Life) {
+  @visiting = life
+  @news = none
+}
+
+pub fn pick(trouble: Trouble) {
+  @last_picked = trouble
+  @news = none
+}
+
+pub fn scrape(trouble: Trouble) {
+  part = @cafe.scrape(trouble) catch Refusal(why) {
+    return refuse(wording.refused(why, trouble, @visiting))
+  }
+
+  @last_picked = trouble
+  @news = Notice { text: wording.scraped(trouble, part) }
+  show_knife(part)
+  Window.focus("slice-{trouble.name}")
+}
+
+pub fn serve(life: Life) {
+  slice = @picked else return refuse("There’s nothing to serve. Scrape a trouble off a map first.")
+  visit(life)
+  _ = @cafe.serve(slice.trouble, life) catch Refusal(why) {
+    return refuse(wording.refused(why, slice.trouble, life))
+  }
+}

@@ -1,5 +1,6 @@
 // The card beside the map, which says whose life it is and how it's going.
 import ./day
+import ./ledger { Ledger }
 import ./rules/flow
 import ./rules/lives { Life }
 import ./rules/mood { Change }
@@ -18,6 +19,7 @@ pub view LifeCard(life: Life) {
     <ul class="gauges">
       for end in @ends { <Gauge end={end}/> }
     </ul>
+    <Ledger/>
   </aside>
 }
 

@@ -2,11 +2,13 @@
 import ./art/geometry { Curve, Point }
 import ./art/marks { ShapeSign, StopPicture }
 import ./art/stream { Reach, Stream }
+import ./art/toast { Knife }
 import ./art/town { Countryside }
 import ./art/trouble_art { TroubleArt }
 import ./day
 import ./rules/flow
 import ./rules/lives { Life, Part, Stop }
+import ./rules/troubles { Trouble }
 import ./screen
 
 pub view LifeMap(life: Life) {
@@ -61,19 +63,48 @@ view PartMark(part: Part) {
 
   <g class="part" data-part={part.name} transform={screen.sheet.curve(part).middle().translation()}>
     if day.cafe.trouble_on(part) is some(trouble) {
-      <g transform="translate(0 -14)"><TroubleArt trouble={trouble}/></g>
+      <LodgedTrouble trouble={trouble} part={part}/>
     } else {
       <Sockets part={part}/>
     }
-    <rect class="plate" x={-@plate_width / 2.0} y="19" width={@plate_width} height="22" rx="11"/>
+    <rect
+      class="name-plate"
+      x={-@plate_width / 2.0}
+      y="19"
+      width={@plate_width}
+      height="22"
+      rx="11"
+    />
     <text class="part-name" y="35">{part.label}</text>
+    if day.under_the_knife == some(part) { <g class="knife"><Knife/></g> }
   </g>
 }
 
-// A sign for each shape of trouble that a part can take.
+view LodgedTrouble(trouble: Trouble, part: Part) {
+  <g
+    class="trouble"
+    transform="translate(0 -14)"
+    role="button"
+    tabindex="0"
+    aria-label="Scrape off {trouble.label}"
+    on.click={day.scrape(trouble)}
+    on.keydown.enter.prevent={day.scrape(trouble)}
+    on.keydown.space.prevent={day.scrape(trouble)}
+  >
+    <title>"Scrape {trouble.label} off {part.label}"</title>
+    <circle class="halo" cy="-4" r="46"/>
+    <g class="topping"><TroubleArt trouble={trouble}/></g>
+  </g>
+}
+
+// A sign for each shape of trouble that a part can take. It lights up for a slice of that shape.
 view Sockets(part: Part) {
   for index, shape in part.shapes key index {
-    <g class="socket" transform="translate({index * 28 - (part.shapes.size - 1) * 14} 0)">
+    <g
+      class="socket"
+      class.inviting={day.picked?.trouble.shape == some(shape)}
+      transform="translate({index * 28 - (part.shapes.size - 1) * 14} 0)"
+    >
       <title>"Can take {shape.with_article}"</title>
       <circle r="13"/>
       <ShapeSign shape={shape}/>

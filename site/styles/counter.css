@@ -2,12 +2,15 @@
 .counter {
   --portrait: clamp(76px, 13vh, 140px);
   display: grid;
+  grid-template: "seats rack" auto "plates rack" auto / minmax(0, 1fr) 20.5rem;
+  column-gap: 0.9rem;
   padding: 0.5rem var(--margin) 0.6rem;
   background:
     linear-gradient(var(--ink) 0 2.5px, #dba162 2.5px) 0 calc(var(--portrait) + 0.5rem) no-repeat;
 }
 
-.seats { display: grid; grid-template-columns: repeat(7, minmax(0, 1fr)); gap: 0; border: 0; box-shadow: none; overflow: visible; }
+.seats, .plates { display: grid; grid-template-columns: repeat(7, minmax(0, 1fr)); gap: 0; }
+.seats { grid-area: seats; border: 0; box-shadow: none; overflow: visible; }
 
 .seats [role="tab"] {
   display: block;
@@ -43,3 +46,23 @@
 .mood.delighted { background: var(--good); color: var(--white); }
 .mood.torn { background: var(--butter); }
 .mood.miserable { background: var(--bad); color: var(--white); }
+
+.plates { grid-area: plates; justify-items: center; margin-top: 0.25rem; }
+
+button.plate {
+  justify-content: center;
+  width: min(92%, 6.2rem);
+  height: 2.3rem;
+  padding: 0;
+  border: 2px solid var(--ink);
+  border-radius: 50%;
+  background: var(--white);
+  box-shadow: inset 0 0 0 4px var(--white), inset 0 0 0 5.5px var(--sky), 0 3px 0 #0003;
+  color: transparent;
+  font-weight: 700;
+  text-align: center;
+  transition: scale 0.15s, color 0.2s;
+}
+
+button.plate.ready { color: var(--bad); }
+button.plate.ready:hover { scale: 1.1; }

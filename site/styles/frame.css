@@ -43,12 +43,3 @@
   margin: 0;
   padding: 0 var(--margin);
 }
-
-.window {
-  display: flex;
-  flex-direction: column;
-  overflow: hidden;
-  border: var(--line);
-  border-radius: 18px;
-  background: radial-gradient(#38271f12 1.5px, transparent 2px) 0 0 / 22px 22px, var(--wall);
-}

@@ -21,6 +21,8 @@
 .news { --current: #5a9bd8; --tint: #eaf5ff; }
 .chores { --current: #eb9b2d; --tint: #ffe7a8; }
 .affection { --current: #e8688a; --tint: #ffd0da; }
+.crumb { fill: #f6d99c; }
+.spread { fill: var(--current); }
 .tinted { fill: var(--tint); }
 
 .wanted { --blot: var(--butter); }

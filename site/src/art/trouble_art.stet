@@ -7,7 +7,7 @@ pub view TroubleArt(trouble: Trouble) {
     match trouble {
       :jam => <Jam/>
       :goose => <Goose/>
-      :burst => <Burst/>
+      :pipe => <Pipe/>
       :purse => <Purse/>
       :meeting => <Meeting/>
       :carousel => <Carousel/>
@@ -39,7 +39,7 @@ view Goose() {
   <g class="flash"><path class="fine" d="M -39 -38 l -6 -4 M -40 -29 h -8 M -38 -20 l -6 4"/></g>
 }
 
-view Burst() {
+view Pipe() {
   <g class="gush">
     <path
       class="sky"

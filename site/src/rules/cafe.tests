@@ -31,7 +31,7 @@ test "a life with no part for a shape refuses it" {
 
 test "the rack holds three slices, and nothing is scraped or served twice" {
   var cafe = Cafe()
-  for trouble in [Trouble.jam, :goose, :burst] { _ = cafe.scrape(trouble) }
+  for trouble in [Trouble.jam, :goose, :pipe] { _ = cafe.scrape(trouble) }
   expect cafe.scrape(:purse) fails Refusal.rack_is_full
   expect cafe.scrape(:jam) fails Refusal.already_on_toast
   _ = cafe.serve(:jam, :bram)

@@ -5,7 +5,7 @@ import ./lives { Bulk, Current, Part, Shape }
 pub table Trouble | label: Str             | shape: Shape | bulk: Bulk | home: Part {
   jam             | "the traffic jam"      | :blockage    | :large     | :bridge_street
   goose           | "the stubborn goose"   | :blockage    | :small     | :post_round
-  burst           | "the burst pipe"       | :leak        | :medium    | :water_main
+  pipe            | "the burst pipe"       | :leak        | :medium    | :water_main
   purse           | "the holey purse"      | :leak        | :small     | :taxes
   meeting         | "the endless meeting"  | :circle      | :medium    | :roof_vote
   carousel        | "the runaway carousel" | :circle      | :large     | :lovers_walk

@@ -1,0 +1,32 @@
+// The café's window, which shows one life, with a line of advice above it and a key below.
+import ./art/marks { Inline, ShapeSign, Token }
+import ./day
+import ./life_map { LifeMap }
+import ./rules/lives { Current, Shape }
+
+pub view LifeWindow() {
+  <div class="window">
+    <p class="notice" class.refusal={day.notice.is_refusal} role="status">{day.notice.text}</p>
+    <LifeMap life={day.visiting} key={day.visiting}/>
+    <Legend/>
+  </div>
+}
+
+view Legend() {
+  <p class="legend">
+    <span>
+      <b>"Flavors"</b>
+      for current in Current.all {
+        <span class="swatch {current.name}">
+          <Inline><Token current={current}/></Inline>{current.name}
+        </span>
+      }
+    </span>
+    <span>
+      <b>"Room for"</b>
+      for shape in Shape.all {
+        <span><Inline><ShapeSign shape={shape}/></Inline>{shape.with_article}</span>
+      }
+    </span>
+  </p>
+}

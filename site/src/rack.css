@@ -1,0 +1,50 @@
+.rack {
+  grid-area: rack;
+  display: grid;
+  grid-template: var(--portrait) 1fr auto / repeat(3, minmax(0, 1fr));
+  column-gap: 0.4rem;
+}
+
+.rack-name { grid-area: 3 / 1 / 4 / -1; margin: 0; text-align: center; font: 700 1.05rem var(--font-heading); }
+
+.slice {
+  grid-row: 1 / 3;
+  display: grid;
+  grid-template-rows: subgrid;
+  justify-items: center;
+  align-items: end;
+  gap: 0;
+  padding: 0;
+  background: none;
+  color: var(--ink);
+}
+
+.slice > svg { width: 100%; max-height: 100%; overflow: visible; animation: pop-up 0.55s cubic-bezier(0.2, 1.6, 0.5, 1); transition: translate 0.2s, rotate 0.2s; }
+.slice[aria-pressed="true"] > svg { translate: 0 -8px; rotate: -4deg; }
+
+.tag {
+  display: grid;
+  align-self: start;
+  margin-top: 0.4rem;
+  padding: 0.15rem 0.45rem;
+  border: 2px solid transparent;
+  border-radius: 8px;
+  font-size: 0.78rem;
+  font-weight: 700;
+  line-height: 1.3;
+}
+
+.tag span { display: flex; align-items: center; gap: 0.25rem; }
+.slice[aria-pressed="true"] .tag { background: var(--white); border-color: var(--ink); }
+
+.slot {
+  grid-row: 1;
+  place-self: end center;
+  width: 76%;
+  height: 62%;
+  border: 3px solid #b7ab99;
+  border-bottom: 0;
+  border-radius: 40% 40% 0 0;
+}
+
+@keyframes pop-up { from { transform: translateY(40px) scale(0.3); opacity: 0; } }

@@ -1,0 +1,43 @@
+// The sentences that the page puts together from the state of the day.
+import ../rules/cafe { Cafe, Place, Refusal }
+import ../rules/lives { Life, Part }
+import ../rules/troubles { Slice, Trouble }
+
+// The page's own words all begin with an ASCII letter.
+pub fn capitalized(words: Str) -> Text {
+  words.first_bytes(1).upper_ascii() + words[min(1, words.size)..]
+}
+
+expect capitalized("the goose") == "The goose"
+
+pub fn describe(slice: Slice) -> Text {
+  trouble = slice.trouble
+  "{capitalized(trouble.label)} is a {trouble.bulk.name} {trouble.shape.label}, and tastes of {slice.flavor.name}."
+}
+
+// What to do next, for when there's no news to give.
+pub fn advice(picked: Slice?) -> Text {
+  slice = picked else return "Pick a trouble on the map to scrape it onto toast."
+  "{describe(slice)} Who’s hungry?"
+}
+
+pub fn scraped(trouble: Trouble, part: Part) -> Text {
+  "You scrape {trouble.label} off {part.label}. Now somebody has to eat it."
+}
+
+pub fn refused(refusal: Refusal, trouble: Trouble, life: Life) -> Text {
+  match refusal {
+    :already_on_toast => "{capitalized(trouble.label)} is on toast already."
+    :rack_is_full => "The toast rack is full. Somebody has to eat a slice first."
+    :not_on_toast => "{capitalized(trouble.label)} isn’t on toast any more."
+    :no_room =>
+      "{life.title} sends it back. No free part of that life can take {trouble.shape.with_article}."
+  }
+}
+
+pub fn whereabouts(place: Place) -> Text {
+  match place {
+    :toast(_) => "on toast"
+    :lodged(part) => "{part.life().title}: {part.label}"
+  }
+}
