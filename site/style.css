@@ -2,6 +2,7 @@
 @import "./styles/paint.css";
 @import "./styles/frame.css";
 @import "./styles/counter.css";
+@import "./styles/dialogs.css";
 
 @palette { color: #c63d27; gray: warm }
 

@@ -1,4 +1,5 @@
 import widgets/tabs
+import ./comic { Comic }
 import ./counter { Counter }
 import ./day
 import ./life_card { LifeCard }
@@ -14,5 +15,10 @@ view Page() {
       </tabs.Panel>
       <Counter/>
     </main>
+    if day.last_meal is some(meal) {
+      <Comic episode={meal.episode} slice={meal.slice} on.close={day.clear_table()}>
+        <p class="footnote"><b>"Why there? "</b> {meal.reason}</p>
+      </Comic>
+    }
   </div>
 }

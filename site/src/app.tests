@@ -86,6 +86,7 @@ test "the slice that's picked is the one that's served" {
   expect notice(tab) == "The burst pipe is a medium leak, and tastes of chores. Who’s hungry?"
   expect tab.count(css("[data-part=shelving] .inviting")) == 0
   tab.click("Serve Tomas")
+  tab.click("Carry on")
   expect tab.count(css("[data-part=letters] [data-trouble=pipe]")) == 1
   expect tab.count(css(".runoff .water")) == 1
   expect tab.count(css(".slice[aria-pressed=true] [data-trouble=jam]")) == 1

@@ -1,7 +1,8 @@
 // The day's state, and everything that a person can do to change it.
 import ./rules/cafe { Cafe, Refusal }
 import ./rules/lives { Life, Part }
-import ./rules/troubles { Trouble }
+import ./rules/troubles { Slice, Trouble }
+import ./story/episode { Episode }
 import ./story/wording
 
 pub var cafe = Cafe()
@@ -19,6 +20,11 @@ pub data Notice { text: Text, is_refusal: Bool = false }
 var news: Notice? = none
 
 pub live notice = @news else Notice { text: wording.advice(@picked) }
+
+pub data Meal { episode: Episode, slice: Slice, reason: Text }
+
+// The meal whose episode is being shown.
+pub var last_meal: Meal? = none
 
 // The part that the knife is passing over. It's only for show, since the scrape is made at once.
 pub var under_the_knife: Part? = none
@@ -57,7 +63,14 @@ pub fn scrape(trouble: Trouble) {
 pub fn serve(life: Life) {
   slice = @picked else return refuse("There’s nothing to serve. Scrape a trouble off a map first.")
   visit(life)
-  _ = @cafe.serve(slice.trouble, life) catch Refusal(why) {
+  before = @cafe
+  part = @cafe.serve(slice.trouble, life) catch Refusal(why) {
     return refuse(wording.refused(why, slice.trouble, life))
   }
+
+  episode = Episode { trouble: slice.trouble, part, others: before.snags(life) }
+  reason = wording.reason(slice, part, before.openings(slice.trouble, life))
+  @last_meal = Meal { episode, slice, reason }
 }
+
+pub fn clear_table() { @last_meal = none }

@@ -41,3 +41,27 @@ pub fn whereabouts(place: Place) -> Text {
     :lodged(part) => "{part.life().title}: {part.label}"
   }
 }
+
+// Why a slice settled on a part, of all the openings that it had.
+pub fn reason(slice: Slice, part: Part, openings: [Part]) -> Text {
+  (shape, flavor) = (slice.trouble.shape.with_article, slice.flavor.name)
+  if openings.size == 1 { return "No other part had room for {shape}." }
+  if part.current != slice.flavor {
+    return "No part with room for {shape} tasted of {flavor}, and none was nearer in size than this."
+  }
+
+  if openings.count(it => it.current == slice.flavor) == 1 {
+    return "It had room for {shape}, and tasted of {flavor} like the slice."
+  }
+
+  "Of the parts that had room for {shape} and tasted of {flavor}, it was the nearest in size."
+}
+
+test "each way of choosing has its reason" {
+  pipe = Slice { trouble: :pipe, flavor: :chores }
+  expect reason(pipe, :haul, [:haul]).starts_with("No other part had room for a leak")
+  expect reason(pipe, :letters, [:wages, :letters])
+    .contains("No part with room for a leak tasted of chores")
+  expect reason(pipe, :haul, [:haul, :postcards]).ends_with("tasted of chores like the slice.")
+  expect reason(pipe, :haul, [:haul, :repairs]).ends_with("it was the nearest in size.")
+}

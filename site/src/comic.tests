@@ -1,0 +1,55 @@
+import test_tabs { css, open_tab }
+import ./helpers { feed, visit }
+
+with test_tabs
+
+test "an episode follows a meal, and says what changed and why" {
+  tab = open_tab("/")
+  tab.click("Scrape off the traffic jam")
+  tab.click("Serve Odile")
+  expect tab.texts(css(".comic h2")) == ["Writer’s Block"]
+  expect tab.texts(css("figcaption"))[0]
+    == "Odile has the traffic jam on toast. It tastes of chores."
+  expect tab.texts(css("figcaption b")) == ["chapter twelve"]
+  expect tab.texts(css(".stop-label")) == ["The desk", "The novel"]
+  expect tab.texts(css(".changes .worse")) == ["The novel: 100% → 0%"]
+  expect tab.texts(css(".changes .better")) == ["The rent: 100% → 400%"]
+  expect tab.texts(css(".footnote"))
+    == ["Why there? It had room for a blockage, and tasted of chores like the slice."]
+
+  tab.press("escape")
+  expect tab.count(css(".comic")) == 0
+}
+
+test "an episode's figures start from the troubles that were there already" {
+  tab = open_tab("/")
+  feed(tab, :goose, :odile)
+  visit(tab, :town)
+  tab.click("Scrape off the holey purse")
+  tab.click("Serve Odile")
+  expect tab.texts(css(".changes li")) == ["The rent: 150% → 75%"]
+}
+
+test "a trouble that lands where nothing flows changes nothing" {
+  tab = open_tab("/")
+  feed(tab, :goose, :bram)
+  visit(tab, :town)
+  feed(tab, :pipe, :bram)
+  visit(tab, :town)
+  tab.click("Scrape off the holey purse")
+  tab.click("Serve Bram")
+  expect tab.texts(css(".comic h2")) == ["Nothing Doing"]
+  expect tab.texts(css(".changes li")) == ["Nothing changes"]
+  expect tab.texts(css(".footnote")) == ["Why there? No other part had room for a leak."]
+}
+
+test "a double click on a plate serves one slice, and leaves its episode open" {
+  tab = open_tab("/")
+  tab.click("Scrape off the traffic jam")
+  tab.click("Scrape off the stubborn goose")
+  _ = tab.bounding_box("Serve Bram")  // Asking for layout moves the test to a real browser.
+  tab.double_click("Serve Bram")
+  expect tab.count(css(".comic")) == 1
+  tab.click("Carry on")
+  expect tab.count(css(".slice")) == 1
+}

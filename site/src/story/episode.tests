@@ -1,0 +1,23 @@
+test "an episode counts only its own trouble's doing" {
+  reviews_blocked = Snag { part: :reviews, shape: :blockage }
+  episode = Episode { trouble: :purse, part: :verses, others: [reviews_blocked] }
+  expect episode.changes() == [Change { stop: :rent, before: 180, after: 90 }]
+  expect episode.reaction() == :miserable
+  expect episode.telling().quote == "Would he take a sonnet?"
+}
+
+test "an aftermath isn't told if another trouble has made it untrue" {
+  // The script has Bram get home early, which he can't while the way there is blocked.
+  walk_blocked = Snag { part: :walk_home, shape: :blockage }
+  episode = Episode { trouble: :jam, part: :rumor, others: [walk_blocked] }
+  expect episode.telling().title == "You’ll Never Guess"
+  expect not episode.telling().aftermath.contains("gets home early")
+  expect Episode { ..episode, others: [] }.telling().aftermath.contains("gets home early")
+}
+
+test "a trouble has nothing to do where nothing flows" {
+  rumor_blocked = Snag { part: :rumor, shape: :blockage }
+  episode = Episode { trouble: :pipe, part: :whispers, others: [rumor_blocked] }
+  expect episode.telling().title == "Nothing Doing"
+  expect episode.changes().is_empty()
+}
