@@ -1,3 +1,4 @@
+import icons { Icon }
 import widgets/tabs
 import ./comic { Comic }
 import ./counter { Counter }
@@ -7,7 +8,7 @@ import ./life_window { LifeWindow }
 
 view Page() {
   <div class="cafe light">
-    <header class="awning"><h1>"Trouble " <em>"on"</em> " Toast"</h1></header>
+    <Awning/>
     <main>
       <tabs.Panel id="lives" class="scene life-{day.visiting.name}">
         <LifeWindow/>
@@ -21,4 +22,26 @@ view Page() {
       </Comic>
     }
   </div>
+}
+
+view Awning() {
+  <header class="awning">
+    <h1>"Trouble " <em>"on"</em> " Toast"</h1>
+    <nav aria-label="The day">
+      <Tool
+        label="Undo"
+        icon={icons.undo_2}
+        disabled={not day.can_undo}
+        on.click={day.take_back()}
+      />
+      <Tool label="New day" icon={icons.sunrise} on.click={day.start_over()}/>
+    </nav>
+  </header>
+}
+
+// A narrow screen shows only the icon.
+view Tool(label: Str, icon: icons.Drawing, ...button) {
+  <button class="tool" aria-label={label} title={label} ...>
+    <Icon name={icon}/><span>{label}</span>
+  </button>
 }

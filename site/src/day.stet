@@ -1,11 +1,18 @@
 // The day's state, and everything that a person can do to change it.
+import storage
+import extra/undo
 import ./rules/cafe { Cafe, Refusal }
 import ./rules/lives { Life, Part }
 import ./rules/troubles { Slice, Trouble }
 import ./story/episode { Episode }
 import ./story/wording
 
-pub var cafe = Cafe()
+// Undo mustn't erase what another tab has done, so a change from there ends the history.
+live saved = storage.slot("cafe", Cafe(), on.outside_change: forget_history())
+var history = undo.History<Cafe>.new()
+
+pub live cafe = @saved.value
+pub live can_undo = @history.can_undo()
 
 // The life that's in the window.
 pub var visiting = Life.town
@@ -50,10 +57,11 @@ pub fn pick(trouble: Trouble) {
 }
 
 pub fn scrape(trouble: Trouble) {
-  part = @cafe.scrape(trouble) catch Refusal(why) {
+  (before, part) = @saved.change(it => (copy it, it.scrape(trouble))) catch Refusal(why) {
     return refuse(wording.refused(why, trouble, @visiting))
   }
 
+  @history.record(before)
   @last_picked = trouble
   @news = Notice { text: wording.scraped(trouble, part) }
   show_knife(part)
@@ -63,14 +71,34 @@ pub fn scrape(trouble: Trouble) {
 pub fn serve(life: Life) {
   slice = @picked else return refuse("There’s nothing to serve. Scrape a trouble off a map first.")
   visit(life)
-  before = @cafe
-  part = @cafe.serve(slice.trouble, life) catch Refusal(why) {
-    return refuse(wording.refused(why, slice.trouble, life))
+  trouble = slice.trouble
+  (before, part) = @saved.change(it => (copy it, it.serve(trouble, life))) catch Refusal(why) {
+    return refuse(wording.refused(why, trouble, life))
   }
 
-  episode = Episode { trouble: slice.trouble, part, others: before.snags(life) }
-  reason = wording.reason(slice, part, before.openings(slice.trouble, life))
+  @history.record(before)
+  episode = Episode { trouble, part, others: before.snags(life) }
+  reason = wording.reason(slice, part, before.openings(trouble, life))
   @last_meal = Meal { episode, slice, reason }
 }
 
 pub fn clear_table() { @last_meal = none }
+
+pub fn take_back() {
+  var earlier = copy @cafe
+  if not @history.undo(edit earlier) { return }
+  @saved.set(earlier)
+  @news = none
+}
+
+pub fn start_over() {
+  if @cafe != Cafe() { @history.record(@cafe) }
+  @saved.set(Cafe())
+  @visiting = :town
+  @news = Notice { text: "It’s a new day, and every trouble is back in town." }
+}
+
+fn forget_history() {
+  @history.clear()
+  @news = none
+}

@@ -15,3 +15,7 @@ pub fn feed(tab: BrowserTab, trouble: Trouble, life: Life) {
 pub fn notice(tab: BrowserTab) -> Text { tab.texts(css(".notice")).join("") }
 
 pub fn gauges(tab: BrowserTab) -> List<Text> { tab.texts(css(".gauge b")) }
+
+pub fn ledger(tab: BrowserTab, trouble: Trouble) -> Text {
+  tab.texts(css(".ledger small"))[Int(trouble)]
+}

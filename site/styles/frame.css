@@ -43,3 +43,8 @@
   margin: 0;
   padding: 0 var(--margin);
 }
+
+.awning nav { display: flex; gap: 0.3rem; margin-left: auto; }
+.awning .tool { border-color: transparent; background: none; color: inherit; white-space: nowrap; }
+.awning .tool:hover:enabled { background: #fff2; }
+.awning :focus-visible { outline-color: var(--butter); }

@@ -1,4 +1,5 @@
 // Where every trouble is, and the only two ways to move one: scraping and serving.
+import json { Json }
 import ./flow { Flow, Snag }
 import ./lives { Current, Life, Part }
 import ./mood { Mood }
@@ -15,18 +16,23 @@ pub type Cafe { places: List<Place>, pub readonly servings: Int = 0 }
   // The number of troubles never changes, and each has just one place.
   claim @places.size == Trouble.all.size
   // A trouble is only ever on a part that can take its shape.
-  claim every trouble: Trouble {
+  claim every trouble in Trouble.all {
     if @places[Int(trouble)] is :lodged(part) { part.takes(trouble.shape) }
   }
   // No part holds two troubles.
-  claim every one: Trouble {
-    every other: Trouble {
+  claim every one in Trouble.all {
+    every other in Trouble.all {
       if one != other and @places[Int(one)] is :lodged(_) {
         @places[Int(one)] != @places[Int(other)]
       }
     }
   }
   claim @places.count(place => place is :toast(_)) <= rack_size
+
+// Saved text that breaks one of those claims is refused when it's read. That's why they range over
+// `Trouble.all`, since a reader can't test a claim that's over a whole type.
+pub Cafe is Json
+pub Place is Json
 
 // The day begins with every trouble in the town.
 pub fn Cafe.new() -> Cafe {
@@ -126,9 +132,12 @@ pub fn Cafe.serve(edit self, trouble: Trouble, life: Life) -> Part {
 
 // Serving a slice and scraping it off again leaves every part as it was. A flow is worked out from
 // the troubles on the parts and from nothing else, so it's back as it was too.
-pub proof fn scraping_undoes_serving(cafe: Cafe, trouble: Trouble, life: Life) {
-  claim every part: Part {
-    served_and_scraped(cafe, trouble, life).trouble_on(part) == cafe.trouble_on(part)
+pub proof fn scraping_undoes_serving(cafe: Cafe, trouble: Trouble, life: Life, part: Part) {
+  claim served_and_scraped(cafe, trouble, life).trouble_on(part) == cafe.trouble_on(part)
+
+  later = served_and_scraped(cafe, trouble, life)
+  prove every other: Trouble {
+    (later.place_of(other) == :lodged(part)) == (cafe.place_of(other) == :lodged(part))
   }
 }
 

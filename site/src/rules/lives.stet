@@ -1,4 +1,5 @@
 // Everyone's life, as a small network. Things flow from stop to stop along its parts.
+import json { Json }
 
 // The town counts as a life. Its pigeon sits at the counter, and eats on its behalf.
 pub table Life | title: Str | diner: Str {
@@ -136,6 +137,9 @@ pub table Part | label: Str | from: Stop | to: Stop | current: Current | bulk: B
   repairs       | "the repairs"        | :boat           | :hull           | :chores    | :small  | [:leak]
   postcards     | "the postcards"      | :boat           | :maggie         | :affection | :small  | [:leak]
 }
+
+pub Part is Json
+pub Current is Json
 
 // A part never leads out of its life or back upstream, and nor does what leaks from it.
 claim every part: Part { leads_on(part.from, part.to) }
