@@ -3,8 +3,10 @@ import widgets/tabs
 import ./comic { Comic }
 import ./counter { Counter }
 import ./day
+import ./gazette { Gazette }
 import ./life_card { LifeCard }
 import ./life_window { LifeWindow }
+import ./rules/lives { Life }
 
 view Page() {
   <div class="cafe light">
@@ -21,12 +23,16 @@ view Page() {
         <p class="footnote"><b>"Why there? "</b> {meal.reason}</p>
       </Comic>
     }
+    if day.paper is some(report) { <Gazette report={report}/> }
   </div>
 }
 
 view Awning() {
+  live delighted = Life.all.count(life => day.cafe.mood(life) == :delighted)
+
   <header class="awning">
     <h1>"Trouble " <em>"on"</em> " Toast"</h1>
+    <p class="score">"{@delighted} of {Life.all.size} delighted"</p>
     <nav aria-label="The day">
       <Tool
         label="Undo"
@@ -35,6 +41,7 @@ view Awning() {
         on.click={day.take_back()}
       />
       <Tool label="New day" icon={icons.sunrise} on.click={day.start_over()}/>
+      <button class="closing" on.click={day.close_up()}>"Close up"</button>
     </nav>
   </header>
 }

@@ -5,6 +5,7 @@ import ./rules/cafe { Cafe, Refusal }
 import ./rules/lives { Life, Part }
 import ./rules/troubles { Slice, Trouble }
 import ./story/episode { Episode }
+import ./story/report { Report }
 import ./story/wording
 
 // Undo mustn't erase what another tab has done, so a change from there ends the history.
@@ -32,6 +33,9 @@ pub data Meal { episode: Episode, slice: Slice, reason: Text }
 
 // The meal whose episode is being shown.
 pub var last_meal: Meal? = none
+
+// The evening paper, while it's being read.
+pub var paper: Report? = none
 
 // The part that the knife is passing over. It's only for show, since the scrape is made at once.
 pub var under_the_knife: Part? = none
@@ -82,7 +86,20 @@ pub fn serve(life: Life) {
   @last_meal = Meal { episode, slice, reason }
 }
 
-pub fn clear_table() { @last_meal = none }
+// A perfect day closes by itself, once its last episode has been read.
+pub fn clear_table() {
+  @last_meal = none
+  if report.of_day(@cafe) is some(today) and today.is_perfect() { @paper = today }
+}
+
+pub fn close_up() {
+  @paper = report.of_day(@cafe)
+  if @paper is none {
+    refuse("You can’t close with trouble on toast. If nobody else will eat it, the pigeon will.")
+  }
+}
+
+pub fn reopen() { @paper = none }
 
 pub fn take_back() {
   var earlier = copy @cafe
@@ -94,6 +111,7 @@ pub fn take_back() {
 pub fn start_over() {
   if @cafe != Cafe() { @history.record(@cafe) }
   @saved.set(Cafe())
+  @paper = none
   @visiting = :town
   @news = Notice { text: "It’s a new day, and every trouble is back in town." }
 }

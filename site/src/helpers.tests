@@ -19,3 +19,20 @@ pub fn gauges(tab: BrowserTab) -> List<Text> { tab.texts(css(".gauge b")) }
 pub fn ledger(tab: BrowserTab, trouble: Trouble) -> Text {
   tab.texts(css(".ledger small"))[Int(trouble)]
 }
+
+// The jam and the carousel each go by way of a second diner, to pick up the flavor that they need.
+pub fn play_perfect_day(tab: BrowserTab) {
+  routes: List<(Trouble, List<Life>)> = [
+    (:jam, [:augustus, :nell]),
+    (:carousel, [:odile, :asha]),
+    (:goose, [:bram]),
+    (:pipe, [:tomas]),
+    (:purse, [:augustus]),
+    (:meeting, [:odile]),
+  ]
+
+  for (trouble, diners) in routes {
+    visit(tab, :town)
+    for life in diners { feed(tab, trouble, life) }
+  }
+}

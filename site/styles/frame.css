@@ -48,3 +48,5 @@
 .awning .tool { border-color: transparent; background: none; color: inherit; white-space: nowrap; }
 .awning .tool:hover:enabled { background: #fff2; }
 .awning :focus-visible { outline-color: var(--butter); }
+.awning .closing { border: 0; background: var(--mustard); color: var(--ink); font-weight: 700; white-space: nowrap; }
+.score { margin: 0.3rem 0 0; color: var(--butter); font: italic 1.1rem var(--font-heading); white-space: nowrap; }

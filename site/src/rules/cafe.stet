@@ -56,6 +56,16 @@ pub fn Cafe.slice_of(self, trouble: Trouble) -> Slice? {
 
 pub fn Cafe.slices(self) -> List<Slice> { Trouble.all.filter_map(trouble => @slice_of(trouble)) }
 
+pub fn Cafe.has_leftovers(self) -> Bool {
+  claim result == (any trouble: Trouble { @place_of(trouble) is :toast(_) })
+
+  Trouble.all.any(trouble => @place_of(trouble) is :toast(_))
+}
+
+pub fn Cafe.troubles_in(self, life: Life) -> List<Trouble> {
+  life.parts().filter_map(part => @trouble_on(part))
+}
+
 pub fn Cafe.is_rack_full(self) -> Bool { @places.count(place => place is :toast(_)) >= rack_size }
 
 // The troubles in a life, as its flow sees them.

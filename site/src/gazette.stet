@@ -1,0 +1,42 @@
+// The evening paper, which reports on the day when the café closes.
+import widgets/dialog
+import ./art/people { Diner }
+import ./art/trouble_art { TroubleArt }
+import ./day
+import ./story/report { Column, Report }
+import ./story/wording { capitalized }
+
+pub view Gazette(report: Report) {
+  <dialog.Dialog class="gazette" aria-label="The evening paper" on.close={day.reopen()}>
+    <p class="masthead" tabindex="-1" autofocus>"The Evening Crumb"</p>
+    <h2>{report.headline()}</h2>
+    <p class="summary">{report.summary()}</p>
+    <ul class.perfect={report.is_perfect()}>
+      for column in report.columns { <Portrait column={column}/> }
+    </ul>
+    <footer>
+      <button on.click={day.reopen()}>"Keep serving"</button>
+      <button class="primary" on.click={day.start_over()}>"Start a new day"</button>
+    </footer>
+  </dialog.Dialog>
+}
+
+view Portrait(column: Column) {
+  live had = column.troubles.map(trouble => copy trouble.label).join(", ")
+
+  <li class="life-{column.life.name}">
+    <svg viewBox="-65 -140 130 140" aria-hidden="true">
+      <g class="sitter"><Diner life={column.life} mood={column.mood}/></g>
+      for index, trouble in column.troubles key trouble {
+        <g transform="translate({42 - index % 3 * 42} {-20 - index / 3 * 40}) scale(0.48)">
+          <TroubleArt trouble={trouble}/>
+        </g>
+      }
+    </svg>
+    <h3>{column.life.title}</h3>
+    <span class="mood {column.mood.name}">{column.mood.label}</span>
+    <p>
+      if @had.is_empty() { "No trouble" } else { {capitalized(@had)} }
+    </p>
+  </li>
+}

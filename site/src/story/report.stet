@@ -1,0 +1,58 @@
+// What the evening paper makes of the day.
+import ../rules/cafe { Cafe }
+import ../rules/lives { Life }
+import ../rules/mood { Mood }
+import ../rules/troubles { Trouble }
+
+// A test plays a perfect day with this many slices.
+pub const par = 8
+
+pub data Column { key life: Life, mood: Mood, troubles: List<Trouble> }
+
+pub data Report { columns: List<Column>, servings: Int }
+
+// The café can't close while there's trouble on toast, since it only goes if somebody eats it.
+pub fn of_day(cafe: Cafe) -> Report? {
+  claim (result is none) == (any trouble: Trouble { cafe.place_of(trouble) is :toast(_) })
+
+  if cafe.has_leftovers() { return none }
+  columns =
+    Life.all.map(life => Column { life, mood: cafe.mood(life), troubles: cafe.troubles_in(life) })
+  Report { columns, servings: cafe.servings }
+}
+
+pub fn Report.is_perfect(self) -> Bool { @columns.all(column => column.mood == :delighted) }
+
+fn Report.customers_who_are(self, mood: Mood) -> Int {
+  @columns.count(column => column.life != :town and column.mood == mood)
+}
+
+fn Report.left_in_town(self) -> Int {
+  @columns.filter(column => column.life == :town).sum(column => column.troubles.size)
+}
+
+pub fn Report.headline(self) -> Str {
+  (delighted, miserable) = (@customers_who_are(:delighted), @customers_who_are(:miserable))
+  if @is_perfect() { return "Same Troubles as Ever; Everyone Thrilled" }
+  if @left_in_town() == Trouble.all.size { return "Café Opens; Nothing Changes" }
+  if miserable > delighted { return "Diners Blame Breakfast" }
+  if @left_in_town() == 0 { return "Town Runs Smoothly, at Some Cost" }
+  if delighted > 0 { "Toast Does Some Good, Experts Concede" } else { "Mixed Feelings on Toast" }
+}
+
+pub fn Report.summary(self) -> Text {
+  served = "The café served {@servings.with_noun("slice", "slices")} today."
+  if @is_perfect() {
+    praise = if @servings <= par {
+      "The cook is speechless."
+    } else {
+      "The cook says that it can be done in {par}."
+    }
+
+    return "{served} Every trouble has found a life that needed it. {praise}"
+  }
+
+  delighted = @customers_who_are(:delighted)
+  "{served} It delighted {delighted} of its {lives.customers().size} customers, and left "
+    + "{@left_in_town().with_noun("trouble", "troubles")} in the town."
+}
