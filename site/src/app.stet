@@ -7,10 +7,13 @@ import ./gazette { Gazette }
 import ./life_card { LifeCard }
 import ./life_window { LifeWindow }
 import ./rules/lives { Life }
+import ./scrapbook { Scrapbook }
 
 view Page() {
+  var is_scrapbook_open = false
+
   <div class="cafe light">
-    <Awning/>
+    <Awning on.scrapbook={@is_scrapbook_open = true}/>
     <main>
       <tabs.Panel id="lives" class="scene life-{day.visiting.name}">
         <LifeWindow/>
@@ -24,16 +27,18 @@ view Page() {
       </Comic>
     }
     if day.paper is some(report) { <Gazette report={report}/> }
+    if @is_scrapbook_open { <Scrapbook on.close={@is_scrapbook_open = false}/> }
   </div>
 }
 
-view Awning() {
+view Awning(on.scrapbook) {
   live delighted = Life.all.count(life => day.cafe.mood(life) == :delighted)
 
   <header class="awning">
     <h1>"Trouble " <em>"on"</em> " Toast"</h1>
     <p class="score">"{@delighted} of {Life.all.size} delighted"</p>
     <nav aria-label="The day">
+      <Tool label="Scrapbook" icon={icons.book_heart} on.click={on.scrapbook()}/>
       <Tool
         label="Undo"
         icon={icons.undo_2}

@@ -4,6 +4,7 @@ import extra/undo
 import ./rules/cafe { Cafe, Refusal }
 import ./rules/lives { Life, Part }
 import ./rules/troubles { Slice, Trouble }
+import ./story/clippings { Clipping, Clippings }
 import ./story/episode { Episode }
 import ./story/report { Report }
 import ./story/wording
@@ -14,6 +15,9 @@ var history = undo.History<Cafe>.new()
 
 pub live cafe = @saved.value
 pub live can_undo = @history.can_undo()
+
+live scrapbook = storage.slot("scrapbook", Clippings {})
+pub live clippings = @scrapbook.value
 
 // The life that's in the window.
 pub var visiting = Life.town
@@ -84,6 +88,9 @@ pub fn serve(life: Life) {
   episode = Episode { trouble, part, others: before.snags(life) }
   reason = wording.reason(slice, part, before.openings(trouble, life))
   @last_meal = Meal { episode, slice, reason }
+
+  clipping = Clipping { trouble, flavor: slice.flavor, part }
+  if not episode.is_dry() { @scrapbook.change(it => it.add(clipping)) }
 }
 
 // A perfect day closes by itself, once its last episode has been read.

@@ -1,4 +1,5 @@
 // The troubles, and how one chooses where to settle.
+import json { Json }
 import ./lives { Bulk, Current, Part, Shape }
 
 // A trouble's shape and bulk are constants, so no move can change them.
@@ -10,6 +11,8 @@ pub table Trouble | label: Str             | shape: Shape | bulk: Bulk | home: P
   meeting         | "the endless meeting"  | :circle      | :medium    | :roof_vote
   carousel        | "the runaway carousel" | :circle      | :large     | :lovers_walk
 }
+
+pub Trouble is Json
 
 // A trouble on toast. It tastes of whatever it was last scraped from.
 pub data Slice { key trouble: Trouble, flavor: Current }

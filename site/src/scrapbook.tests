@@ -1,0 +1,43 @@
+import test_tabs { css, open_tab }
+import ./helpers { feed, ledger, visit }
+import ./rules/troubles
+
+with test_tabs
+
+test "the scrapbook begins with a gap for every episode" {
+  tab = open_tab("/")
+  tab.click("Scrapbook")
+  expect tab.is_visible("0 of 44 episodes found") and tab.count(css(".gap")) == 44
+}
+
+test "an episode is kept once, outlasts the day, and can be read again without moving a trouble" {
+  tab = open_tab("/")
+  feed(tab, :jam, :bram)
+  feed(tab, :jam, :odile)
+  visit(tab, :town)
+  feed(tab, :goose, :bram)
+  tab.click("New day")
+  tab.reload()
+
+  tab.click("Scrapbook")
+  expect tab.is_visible("2 of 44 episodes found")
+  expect tab.texts(css("button.entry")) == ["No Further Comment", "You’ll Never Guess"]
+  tab.click("You’ll Never Guess")
+  expect tab.texts(css("figcaption"))[0]
+    == "Bram has the traffic jam on toast. It tastes of chores."
+  expect tab.texts(css(".changes li"))[0] == "Funny looks: 100% → 0%"
+  tab.click("Carry on")
+  tab.click("Close")
+  expect ledger(tab, :jam) == "The town: Bridge Street"
+}
+
+test "an episode in which nothing happened isn't kept" {
+  tab = open_tab("/")
+  for trouble in [troubles.Trouble.goose, :pipe, :purse] {
+    visit(tab, :town)
+    feed(tab, trouble, :bram)
+  }
+
+  tab.click("Scrapbook")
+  expect tab.texts(css("button.entry")) == ["You’ll Never Guess", "The Flour Trail"]
+}
