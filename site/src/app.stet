@@ -4,16 +4,19 @@ import ./comic { Comic }
 import ./counter { Counter }
 import ./day
 import ./gazette { Gazette }
+import ./guide { Guide }
 import ./life_card { LifeCard }
 import ./life_window { LifeWindow }
 import ./rules/lives { Life }
 import ./scrapbook { Scrapbook }
 
+type Booklet = guide | scrapbook
+
 view Page() {
-  var is_scrapbook_open = false
+  var booklet: Booklet? = none
 
   <div class="cafe light">
-    <Awning on.scrapbook={@is_scrapbook_open = true}/>
+    <Awning on.open={@booklet = value}/>
     <main>
       <tabs.Panel id="lives" class="scene life-{day.visiting.name}">
         <LifeWindow/>
@@ -27,18 +30,20 @@ view Page() {
       </Comic>
     }
     if day.paper is some(report) { <Gazette report={report}/> }
-    if @is_scrapbook_open { <Scrapbook on.close={@is_scrapbook_open = false}/> }
+    if @booklet == some(:guide) { <Guide on.close={@booklet = none}/> }
+    if @booklet == some(:scrapbook) { <Scrapbook on.close={@booklet = none}/> }
   </div>
 }
 
-view Awning(on.scrapbook) {
+view Awning(on.open: Booklet) {
   live delighted = Life.all.count(life => day.cafe.mood(life) == :delighted)
 
   <header class="awning">
     <h1>"Trouble " <em>"on"</em> " Toast"</h1>
     <p class="score">"{@delighted} of {Life.all.size} delighted"</p>
     <nav aria-label="The day">
-      <Tool label="Scrapbook" icon={icons.book_heart} on.click={on.scrapbook()}/>
+      <Tool label="How it works" icon={icons.circle_question_mark} on.click={on.open(:guide)}/>
+      <Tool label="Scrapbook" icon={icons.book_heart} on.click={on.open(:scrapbook)}/>
       <Tool
         label="Undo"
         icon={icons.undo_2}

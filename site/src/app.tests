@@ -37,7 +37,8 @@ test "the counter shows each mood, and the card shows what gets through" {
 test "scraping puts a trouble on toast, and its part flows again" {
   tab = open_tab("/")
   tab.click("Scrape off the traffic jam")
-  expect notice(tab) == "You scrape the traffic jam off Bridge Street. Now somebody has to eat it."
+  expect notice(tab)
+    == "You scrape the traffic jam off Bridge Street. It tastes of chores. Who’s hungry?"
   expect tab.count(css(".map [data-trouble=jam]")) == 0
   expect tab.count(css(".rack [data-trouble=jam]")) == 1
   expect tab.count(css("[data-part=bridge_street] .downstream .traveler")) == 3
@@ -113,4 +114,24 @@ test "a trouble can be scraped by keyboard, and the focus follows it to the rack
   tab = open_tab("/")
   tab.press_in("Scrape off the stubborn goose", "enter")
   expect tab.is_focused("Pick up the stubborn goose, which tastes of news")
+}
+
+test "the advice suits the map that's showing, and the cook gives hints" {
+  tab = open_tab("/")
+  expect notice(tab).starts_with("Your café can remove any trouble")
+  tab.click("Hint")
+  expect notice(tab).contains("the town wants no trouble at all")
+  visit(tab, :nell)
+  expect notice(tab).starts_with("There’s nothing to scrape here.")
+  tab.click("Hint")
+  expect notice(tab)
+    == "The cook says: try a blockage on the interest, from a slice that tastes of money."
+}
+
+test "the guide opens and closes" {
+  tab = open_tab("/")
+  tab.click("How it works")
+  expect tab.count(css(".guide ul li")) == 3
+  tab.click("Back to the café")
+  expect tab.count(css(".guide")) == 0
 }

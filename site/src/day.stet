@@ -31,7 +31,7 @@ pub data Notice { text: Text, is_refusal: Bool = false }
 
 var news: Notice? = none
 
-pub live notice = @news else Notice { text: wording.advice(@picked) }
+pub live notice = @news else Notice { text: wording.advice(@cafe, @visiting, @picked) }
 
 pub data Meal { episode: Episode, slice: Slice, reason: Text }
 
@@ -58,6 +58,8 @@ pub fn visit(life: Life) {
   @visiting = life
   @news = none
 }
+
+pub fn ask_the_cook() { @news = Notice { text: wording.hint(@visiting) } }
 
 pub fn pick(trouble: Trouble) {
   @last_picked = trouble

@@ -10,6 +10,8 @@
   border-radius: 18px;
 }
 
+header { display: flex; align-items: start; justify-content: space-between; gap: 0.5rem; }
+header button { flex: none; }
 hgroup { display: block; }
 h2 { margin: 0; font: 700 1.6rem/1.1 var(--font-heading); }
 hgroup p, small { margin: 0; color: var(--faint-ink); font-size: 0.8rem; font-weight: 400; }

@@ -11,7 +11,10 @@ pub view LifeCard(life: Life) {
   live ends = mood.compare(life, flow.usual(life), day.cafe.flow(life))
 
   <aside class="life-card" aria-label="About {life.title}">
-    <hgroup><h2>{@profile.name}</h2><p>{@profile.job}</p></hgroup>
+    <header>
+      <hgroup><h2>{@profile.name}</h2><p>{@profile.job}</p></hgroup>
+      <button class="small" on.click={day.ask_the_cook()}>"Hint"</button>
+    </header>
     <blockquote>
       if day.cafe.mood(life) == :delighted { {@profile.thanks} } else { {@profile.wish} }
     </blockquote>

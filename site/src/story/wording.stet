@@ -1,6 +1,8 @@
 // The sentences that the page puts together from the state of the day.
 import ../rules/cafe { Cafe, Place, Refusal }
+import ../rules/flow { Snag }
 import ../rules/lives { Life, Part }
+import ../rules/mood
 import ../rules/troubles { Slice, Trouble }
 
 // The page's own words all begin with an ASCII letter.
@@ -10,19 +12,42 @@ pub fn capitalized(words: Str) -> Text {
 
 expect capitalized("the goose") == "The goose"
 
-pub fn describe(slice: Slice) -> Text {
+fn describe(slice: Slice) -> Text {
   trouble = slice.trouble
   "{capitalized(trouble.label)} is a {trouble.bulk.name} {trouble.shape.label}, and tastes of {slice.flavor.name}."
 }
 
 // What to do next, for when there's no news to give.
-pub fn advice(picked: Slice?) -> Text {
-  slice = picked else return "Pick a trouble on the map to scrape it onto toast."
-  "{describe(slice)} Who’s hungry?"
+pub fn advice(cafe: Cafe, visiting: Life, picked: Slice?) -> Text {
+  if picked is some(slice) { return "{describe(slice)} Who’s hungry?" }
+  if cafe.servings == 0 and visiting == :town {
+    return "Your café can remove any trouble, if somebody eats it. Pick one to scrape it onto toast."
+  }
+
+  if cafe.troubles_in(visiting).is_empty() {
+    return "There’s nothing to scrape here. Choose another diner at the counter."
+  }
+
+  "Scrape a trouble onto toast, or choose another diner at the counter."
+}
+
+pub fn hint(life: Life) -> Text {
+  Snag { part, shape } = mood.remedies(life).first()
+    else return "The cook says: the town wants no trouble at all. Feed it to the customers."
+  "The cook says: try {shape.with_article} on {part.label}, from a slice that tastes of {part.current.name}."
+}
+
+test "a slice that follows the cook's hint lands where the cook said" {
+  for life in lives.customers() {
+    Snag { part, shape } = mood.remedies(life)[0]
+    for trouble in Trouble.all.filter(it => it.shape == shape) {
+      expect Slice { trouble, flavor: part.current }.closest(Cafe().openings(trouble, life)) == part
+    }
+  }
 }
 
 pub fn scraped(trouble: Trouble, part: Part) -> Text {
-  "You scrape {trouble.label} off {part.label}. Now somebody has to eat it."
+  "You scrape {trouble.label} off {part.label}. It tastes of {part.current.name}. Who’s hungry?"
 }
 
 pub fn refused(refusal: Refusal, trouble: Trouble, life: Life) -> Text {

@@ -1,0 +1,61 @@
+// The page's instructions.
+import widgets/dialog
+import ./art/marks { Inline, ShapeSign }
+import ./art/toast { Toast }
+import ./rules/lives { Shape }
+import ./rules/troubles { Slice, Trouble }
+import ./story/wording { capitalized }
+
+table effect_of(shape: Shape) -> Str {
+  :blockage => "lets nothing by, so the flow goes another way if it can."
+  :leak     => "loses half of what comes. Now and then, that turns up somewhere else."
+  :circle   => "keeps all that comes, going round and round."
+}
+
+table example_of(shape: Shape) -> Trouble {
+  :blockage => :jam
+  :leak     => :pipe
+  :circle   => :carousel
+}
+
+pub view Guide(on.close) {
+  <dialog.Dialog class="guide" aria-label="How it works" on.close={on.close()}>
+    <h2 tabindex="-1" autofocus>"How it works"</h2>
+    <p>
+      "You can’t get rid of a trouble, but one person’s trouble is another’s relief. "
+      "Find a home for all six that delights the town and every customer."
+    </p>
+    <ol>
+      <li><b>"Scrape "</b> "a trouble off any map. What it was holding up flows again."</li>
+      <li><b>"Look "</b> "into a customer’s life, and see what they’d be glad to lose."</li>
+      <li>
+        <b>"Serve "</b>
+        "the slice. It settles on a free part with room for its shape: one of its own flavor if it can, "
+        "and then the nearest in size. A wider stream is a larger part."
+      </li>
+    </ol>
+    <ul>
+      for shape in Shape.all { <Specimen shape={shape}/> }
+    </ul>
+    <p>
+      <b>"The cook’s secret: "</b>
+      "a trouble keeps its shape, but tastes of whatever it was last scraped from. "
+      "So it may have to pass through one customer to be right for another."
+    </p>
+    <footer><button class="primary" on.click={on.close()}>"Back to the café"</button></footer>
+  </dialog.Dialog>
+}
+
+view Specimen(shape: Shape) {
+  trouble = example_of(shape)
+
+  <li>
+    <svg viewBox="-58 -56 116 112" aria-hidden="true">
+      <Toast slice={Slice { trouble, flavor: trouble.home.current }}/>
+    </svg>
+    <p>
+      <b><Inline><ShapeSign shape={shape}/></Inline>" {capitalized(shape.with_article)} "</b>
+      {effect_of(shape)}
+    </p>
+  </li>
+}
