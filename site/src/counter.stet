@@ -2,6 +2,7 @@
 import widgets/tabs
 import ./art/people { Diner }
 import ./day
+import ./dragging
 import ./rack { Rack }
 import ./rules/lives { Life }
 
@@ -26,9 +27,12 @@ pub view Counter() {
 
 view Seat(life: Life) {
   live mood = day.cafe.mood(life)
+  live is_hungry = dragging.lifted?.over == some(life)
 
-  <span class="seat life-{life.name}" data-seat={life.name}>
-    <svg viewBox="-60 -134 120 134" aria-hidden="true"><Diner life={life} mood={@mood}/></svg>
+  <span class="seat life-{life.name}" class.hungry={@is_hungry} data-seat={life.name}>
+    <svg viewBox="-60 -134 120 134" aria-hidden="true">
+      <Diner life={life} mood={if @is_hungry { none } else { some(@mood) }}/>
+    </svg>
     <span class="seat-name">{life.title}</span>
     <span class="mood {@mood.name}">{@mood.label}</span>
   </span>

@@ -30,7 +30,8 @@ pub view Guide(on.close) {
       <li><b>"Look "</b> "into a customer’s life, and see what they’d be glad to lose."</li>
       <li>
         <b>"Serve "</b>
-        "the slice. It settles on a free part with room for its shape: one of its own flavor if it can, "
+        "the slice, by pressing a plate or dragging it there. "
+        "It settles on a free part with room for its shape: one of its own flavor if it can, "
         "and then the nearest in size. A wider stream is a larger part."
       </li>
     </ol>

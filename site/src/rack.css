@@ -17,10 +17,15 @@
   padding: 0;
   background: none;
   color: var(--ink);
+  cursor: grab;
+  touch-action: none;
 }
 
 .slice > svg { width: 100%; max-height: 100%; overflow: visible; animation: pop-up 0.55s cubic-bezier(0.2, 1.6, 0.5, 1); transition: translate 0.2s, rotate 0.2s; }
 .slice[aria-pressed="true"] > svg { translate: 0 -8px; rotate: -4deg; }
+
+.slice.lifted > svg { opacity: 0.25; }
+.held { position: fixed; z-index: 10; width: 5.5rem; translate: -15% -25%; rotate: 10deg; pointer-events: none; }
 
 .tag {
   display: grid;

@@ -2,6 +2,7 @@
 import ./art/marks { Inline, ShapeSign, Token }
 import ./art/toast { Toast }
 import ./day
+import ./dragging
 import ./rules/cafe { rack_size }
 import ./rules/troubles { Slice }
 
@@ -12,16 +13,37 @@ pub view Rack() {
     for slice in @slices { <RackedSlice slice={slice}/> }
     for slot in @slices.size..rack_size { <div class="slot" aria-hidden="true"></div> }
     <p class="rack-name" aria-hidden="true">"Toast rack"</p>
+    if dragging.lifted is some(drag) {
+      <svg
+        class="held"
+        viewBox="-58 -56 116 112"
+        aria-hidden="true"
+        style.left="{drag.x}px"
+        style.top="{drag.y}px"
+      >
+        <Toast slice={drag.slice}/>
+      </svg>
+    }
   </div>
 }
 
+// A drag ends with a click on its slice. That mustn't pick it afresh, or it would wipe out the
+// notice of a refusal.
 view RackedSlice(slice: Slice) {
+  live is_picked = day.picked == some(slice)
+
   <button
     class="slice plain"
     id="slice-{slice.trouble.name}"
     aria-label="Pick up {slice.trouble.label}, which tastes of {slice.flavor.name}"
-    aria-pressed={day.picked == some(slice)}
-    on.click={day.pick(slice.trouble)}
+    aria-pressed={@is_picked}
+    class.lifted={dragging.lifted?.slice == some(slice)}
+    on.click={if not @is_picked { day.pick(slice.trouble) }}
+    on.pointerdown={dragging.press(slice, event)}
+    on.pointermove={dragging.follow(event)}
+    on.pointerup={dragging.release(event)}
+    on.pointercancel={dragging.cancel()}
+    on.keydown.escape={dragging.cancel()}
   >
     <svg viewBox="-58 -56 116 112" aria-hidden="true"><Toast slice={slice}/></svg>
     <span class="tag">

@@ -37,7 +37,7 @@
 }
 
 .seat .diner { translate: 0 3px; transition: translate 0.2s; }
-.seat:hover .diner { translate: 0 -3px; }
+.seat:is(:hover, .hungry) .diner { translate: 0 -3px; }
 [aria-selected="true"] .seat svg { background: var(--wall); border-color: var(--ink); }
 
 .seat-name { margin-top: 0.4rem; font: 700 1.05rem/1.15 var(--font-heading); }

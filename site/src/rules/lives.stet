@@ -14,10 +14,10 @@ pub table Life | title: Str | diner: Str {
 
 pub type Current = money | news | chores | affection
 
-pub table Shape | label: Str = name | with_article: Str {
-  blockage      | _                 | "a blockage"
-  leak          | _                 | "a leak"
-  circle        | "endless circle"  | "an endless circle"
+pub table Shape | with_article: Str {
+  blockage      | "a blockage"
+  leak          | "a leak"
+  circle        | "an endless circle"
 }
 
 // `amount` is what a part carries on a day without trouble. The numbers are large and divide well,

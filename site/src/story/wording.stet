@@ -14,7 +14,7 @@ expect capitalized("the goose") == "The goose"
 
 fn describe(slice: Slice) -> Text {
   trouble = slice.trouble
-  "{capitalized(trouble.label)} is a {trouble.bulk.name} {trouble.shape.label}, and tastes of {slice.flavor.name}."
+  "{capitalized(trouble.label)} is a {trouble.bulk.name} {trouble.shape.name}, and tastes of {slice.flavor.name}."
 }
 
 // What to do next, for when there's no news to give.

@@ -1,0 +1,45 @@
+import test_tabs { BrowserTab, css, open_tab }
+import ./helpers { ledger, notice }
+
+with test_tabs
+
+// Scrapes off the jam, and holds it over Bram.
+fn tab_in_mid_drag() -> BrowserTab {
+  tab = open_tab("/")
+  tab.click("Scrape off the traffic jam")
+  tab.point_at(css(".slice"), 40, 40)
+  tab.pointer_down()
+  tab.point_at(css("[data-seat=bram]"), 50, 50)
+  expect tab.count(css(".held")) == 1 and tab.count(css("[data-seat=bram].hungry")) == 1
+  tab
+}
+
+test "a slice that's dropped on a diner is served" {
+  tab = tab_in_mid_drag()
+  tab.pointer_up()
+  tab.click("Carry on")
+  expect ledger(tab, :jam) == "Bram: the rumor" and tab.count(css(".held")) == 0
+}
+
+test "a slice that's dropped anywhere else goes back to the rack" {
+  tab = tab_in_mid_drag()
+  tab.point_at(css("h1"), 5, 5)
+  tab.pointer_up()
+  expect ledger(tab, :jam) == "on toast" and tab.count(css(".held")) == 0
+}
+
+test "Escape ends a drag without serving" {
+  tab = tab_in_mid_drag()
+  tab.press("escape")
+  tab.pointer_up()
+  expect ledger(tab, :jam) == "on toast" and tab.count(css(".held")) == 0
+}
+
+test "a slice that's dropped on someone with no room is sent back, and they say why" {
+  tab = open_tab("/")
+  tab.click("Scrape off the endless meeting")
+  tab.click("Scrape off the traffic jam")
+  tab.drag(css("#slice-meeting"), css("[data-plate=nell]"))
+  expect notice(tab).starts_with("Nell sends it back.")
+  expect tab.count(css(".slice")) == 2
+}
