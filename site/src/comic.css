@@ -64,3 +64,8 @@ footer > div { flex: 1 1 18rem; display: grid; gap: 0.4rem; animation: deal 0.45
 .changes .worse { background: var(--bad); }
 
 @keyframes deal { from { opacity: 0; translate: 0 14px; } }
+
+@media (width < 720px) {
+  .strip { grid-template-columns: minmax(0, 24rem); justify-content: center; }
+  h2 { font-size: 1.8rem; }
+}

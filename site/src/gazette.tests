@@ -44,6 +44,10 @@ test "everyone can be delighted with eight slices, and then the day closes by it
   expect tab.has_text(css(".summary"), "The cook is speechless.")
   expect tab.texts(css(".score")) == ["7 of 7 delighted"]
 
+  tab.click("Keep serving")
+  expect notice(tab).starts_with("Everyone is delighted.")
+  expect tab.has_text(css("blockquote"), "Nine hours!")
+  tab.click("Close up")
   tab.click("Start a new day")
   expect tab.count(css(".gazette")) == 0 and tab.texts(css(".score")) == ["0 of 7 delighted"]
 }

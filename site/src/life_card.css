@@ -37,3 +37,14 @@ ul { display: grid; gap: 0.45rem; margin: 0; padding: 0; list-style: none; }
 .bar { grid-column: 1 / -1; position: relative; height: 7px; border-radius: 4px; background: #ece2cf; }
 .bar span { display: block; height: 100%; border-radius: 4px; background: var(--tone); transition: width 0.6s; }
 .bar::after { content: ""; position: absolute; inset: -2px auto -2px 50%; border-left: 2px solid var(--ink); }
+
+@media (width < 960px) {
+  blockquote { display: none; }
+}
+
+@media (width >= 960px) and (height < 760px) {
+  .life-card { gap: 0.4rem; padding-block: 0.6rem; }
+  h2 { font-size: 1.35rem; }
+  blockquote { padding-block: 0.35rem; font-size: 0.98rem; }
+  ul { gap: 0.2rem; }
+}

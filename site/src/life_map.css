@@ -34,3 +34,7 @@ text { text-anchor: middle; fill: var(--ink); }
   70% { opacity: 1; transform: translate(-6px, -8px) rotate(-20deg); }
   100% { transform: translate(70px, 50px) rotate(-5deg); }
 }
+
+@media (width < 960px) {
+  .map { flex: none; }
+}

@@ -58,8 +58,7 @@ view StopMark(stop: Stop) {
 }
 
 view PartMark(part: Part) {
-  // Text can't be measured while it's drawn, so the name's plate goes by the count of its letters.
-  live plate_width = F64(part.label.char_count()) * 7.0 + 18.0
+  live plate_width = screen.sheet.name_width(part)
 
   <g class="part" data-part={part.name} transform={screen.sheet.curve(part).middle().translation()}>
     if day.cafe.trouble_on(part) is some(trouble) {
@@ -75,7 +74,7 @@ view PartMark(part: Part) {
       height="22"
       rx="11"
     />
-    <text class="part-name" y="35">{part.label}</text>
+    <text class="part-name" y="35">{screen.sheet.name_of(part)}</text>
     if day.under_the_knife == some(part) { <g class="knife"><Knife/></g> }
   </g>
 }
@@ -83,7 +82,7 @@ view PartMark(part: Part) {
 view LodgedTrouble(trouble: Trouble, part: Part) {
   <g
     class="trouble"
-    transform="translate(0 -14)"
+    transform="scale({screen.sheet.trouble_scale}) translate(0 -12)"
     role="button"
     tabindex="0"
     aria-label="Scrape off {trouble.label}"

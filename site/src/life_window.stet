@@ -3,10 +3,12 @@ import ./art/marks { Inline, ShapeSign, Token }
 import ./day
 import ./life_map { LifeMap }
 import ./rules/lives { Current, Shape }
+import ./story/cast
 
 pub view LifeWindow() {
   <div class="window">
     <p class="notice" class.refusal={day.notice.is_refusal} role="status">{day.notice.text}</p>
+    <p class="remark">"“{cast.profile(day.visiting).remark(day.cafe.mood(day.visiting))}”"</p>
     <LifeMap life={day.visiting} key={day.visiting}/>
     <Legend/>
   </div>

@@ -21,7 +21,7 @@
   touch-action: none;
 }
 
-.slice > svg { width: 100%; max-height: 100%; overflow: visible; animation: pop-up 0.55s cubic-bezier(0.2, 1.6, 0.5, 1); transition: translate 0.2s, rotate 0.2s; }
+.slice > svg { width: 100%; max-height: var(--portrait); overflow: visible; animation: pop-up 0.55s cubic-bezier(0.2, 1.6, 0.5, 1); transition: translate 0.2s, rotate 0.2s; }
 .slice[aria-pressed="true"] > svg { translate: 0 -8px; rotate: -4deg; }
 
 .slice.lifted > svg { opacity: 0.25; }
@@ -53,3 +53,14 @@
 }
 
 @keyframes pop-up { from { transform: translateY(40px) scale(0.3); opacity: 0; } }
+
+/* On a small screen the rack is a strip below the plates, and takes no room while it's empty. */
+@media (width < 960px) {
+  .rack { display: flex; justify-content: center; gap: 0.2rem; }
+  .slot, .rack-name { display: none; }
+  .slice { display: flex; align-items: center; width: auto; min-width: 0; margin-top: 0.4rem; }
+  .slice > svg { flex: none; width: 2.6rem; }
+  .slice[aria-pressed="true"] > svg { translate: none; }
+  .tag { align-self: center; margin: 0; padding: 0.1rem 0.2rem; font-size: 0.66rem; }
+  .tag span { gap: 0.1rem; }
+}

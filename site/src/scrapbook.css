@@ -2,7 +2,7 @@ dialog.scrapbook { width: min(66rem, 100vw - 1.5rem); }
 
 header { display: flex; flex-wrap: wrap; align-items: baseline; gap: 0 1rem; margin-bottom: 0.6rem; }
 h2 { margin: 0; font: 700 2rem var(--font-heading); }
-header p { flex: 1; margin: 0; color: var(--faint-ink); font: italic 1.1rem var(--font-heading); }
+header p { flex: 1; margin: 0; max-width: none; color: var(--faint-ink); font: italic 1.1rem var(--font-heading); }
 
 section { display: flex; align-items: center; gap: 0.8rem; margin: 0.45rem 0 0; }
 section > svg { flex: none; width: 3.6rem; border-radius: 2rem 2rem 6px 6px; background: var(--wall); }
@@ -29,3 +29,9 @@ li:nth-child(even) button.entry { rotate: 1.5deg; }
 li button.entry:hover { background: var(--butter); }
 
 .gap { flex-direction: column; gap: 0; border: 2px dashed #cdbc9f; background: none; color: var(--faint-ink); font: italic 0.85rem/1.1 var(--font-heading); }
+
+@media (width < 620px) {
+  header { justify-content: space-between; }
+  header p { flex: 100%; order: 1; }
+  section { align-items: start; margin-top: 1rem; }
+}

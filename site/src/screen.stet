@@ -1,8 +1,10 @@
-// Which way up the maps are drawn, which follows the width of the window.
+// Which way up the maps are drawn, which follows the size of the window.
 import ./art/layout { Sheet }
 
 fn fitting_sheet() -> Sheet {
-  if Window.size().0 < 620 { :tall } else { :wide }
+  (width, height) = Window.size()
+  if width < 620 { return :tall }
+  if width >= 960 and width * 10 > height * 17 { :long } else { :wide }
 }
 
 pub var sheet = fitting_sheet()

@@ -1,6 +1,6 @@
 /* The diners sit behind the counter, which has their names and plates on it. */
 .counter {
-  --portrait: clamp(76px, 13vh, 140px);
+  --portrait: clamp(66px, 26vh - 104px, 150px);
   display: grid;
   grid-template: "seats rack" auto "plates rack" auto / minmax(0, 1fr) 20.5rem;
   column-gap: 0.9rem;
@@ -66,3 +66,22 @@ button.plate {
 
 button.plate.ready { color: var(--bad); }
 button.plate.ready:hover { scale: 1.1; }
+
+@media (width < 960px) {
+  .counter {
+    --portrait: clamp(46px, 10vw, 84px);
+    grid-template: "seats" auto "plates" auto "rack" auto / minmax(0, 1fr);
+    padding-bottom: 0.4rem;
+    background-color: var(--paper);
+    box-shadow: 0 -4px 12px #38271f30;
+  }
+
+  .seat-name { margin-top: 0.2rem; font-size: clamp(0.72rem, 2.4vw, 1rem); white-space: nowrap; }
+  .seat .mood { padding-inline: 0.15rem; font-size: clamp(0.6rem, 2vw, 0.75rem); }
+  button.plate { height: 2rem; min-height: 0; font-size: 0.72rem; }
+}
+
+/* A phone that's on its side hasn't the height to spare. */
+@media (width < 960px) and (height > 520px) {
+  .counter { position: sticky; bottom: 0; z-index: 3; }
+}

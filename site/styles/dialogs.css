@@ -12,3 +12,7 @@
 .cafe dialog::backdrop { background: #38271fb0; }
 
 .footnote { margin: 0; max-width: none; color: var(--faint-ink); }
+
+@media (width < 620px) {
+  .cafe dialog { margin: auto; padding: 1rem; }
+}

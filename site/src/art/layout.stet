@@ -2,17 +2,19 @@
 import ../rules/lives { Part, Stop }
 import ./geometry { Curve, Point }
 
-// A map flows from left to right on a wide screen, and from top to bottom on a narrow one.
-pub table Sheet | width: F64 | height: F64 {
+// A map flows from left to right on a wide screen, and from top to bottom on a narrow one. A
+// low window, such as a laptop's, has room to draw it longer.
+pub table Sheet | width: F64 | height: F64 | trouble_scale: F64 = 1.0 {
   wide          | 900.0      | 440.0
-  tall          | 440.0      | 660.0
+  long          | 1080.0     | 440.0
+  tall          | 440.0      | 680.0       | 0.8
 }
 
 // `along` follows the flow and `across` crosses it. Each runs from 0 to 100.
 pub fn Sheet.point(self, along: F64, across: F64) -> Point {
   match self {
-    :wide => Point { x: 80.0 + along * 7.4, y: 74.0 + across * 2.96 }
-    :tall => Point { x: 76.0 + across * 2.88, y: 54.0 + along * 5.36 }
+    :wide | :long => Point { x: 80.0 + along * (@width - 160.0) / 100.0, y: 74.0 + across * 2.96 }
+    :tall => Point { x: 76.0 + across * 2.88, y: 60.0 + along * 5.55 }
   }
 }
 
@@ -27,6 +29,14 @@ pub fn Sheet.curve(self, part: Part) -> Curve {
   Curve { start: @position(part.from), control, end: @position(part.to) }
 }
 
+// A part's name, which drops its "the" where there's little room.
+pub fn Sheet.name_of(self, part: Part) -> Str {
+  if self == :tall { part.label.strip_prefix("the ") else part.label } else { part.label }
+}
+
+// Text can't be measured while it's drawn, so a name's width goes by the count of its letters.
+pub fn Sheet.name_width(self, part: Part) -> F64 { F64(@name_of(part).char_count()) * 6.6 + 16.0 }
+
 table spot(stop: Stop) -> (F64, F64) {
   :post_office or :critic or :mrs_pry or :heart or :street => (0.0, 2.0)
   :water_tower or :mornings          => (0.0, 52.0)
@@ -34,11 +44,11 @@ table spot(stop: Stop) -> (F64, F64) {
   :estate or :sea                    => (0.0, 10.0)
   :ticker or :coastguard             => (0.0, 90.0)
 
-  :houses                            => (38.0, 0.0)
+  :houses                            => (44.0, 0.0)
   :bus_queue                         => (48.0, 0.0)
   :evenings                          => (48.0, 36.0)
   :boat                              => (46.0, 50.0)
-  :park                              => (60.0, 52.0)
+  :park                              => (58.0, 52.0)
   :desk or :diary or :counting_house => (52.0, 64.0)
   :shop                              => (50.0, 70.0)
   :town_hall                         => (48.0, 100.0)
@@ -50,13 +60,13 @@ table spot(stop: Stop) -> (F64, F64) {
 
 // How far a part bends to one side, which keeps its name clear of its neighbors'.
 table bow(part: Part) -> F64 {
-  :letters or :interest        => -22.0
-  :notes or :daydreams or :watering or :reviews or :favors or :haul => -10.0
+  :letters or :interest or :notes  => -22.0
+  :daydreams or :watering or :haul => -10.0
   :verses or :walk_home or :tango or :card or :postcards => 22.0
   :pep_talks or :bake or :rounds or :tips or :wages or :forecast or :small_talk => 12.0
-  :back_lane or :bridge_street => 0.0
-  :early_start or :water_main or :taxes or :bun_order or :call_fees or :rents => 8.0
-  _                            => -6.0
+  :back_lane or :bridge_street or :early_start => 0.0
+  :water_main or :taxes or :bun_order or :call_fees or :rents => 8.0
+  _                                => -4.0
 }
 
 test "no two things on a map are drawn on top of each other" {
@@ -66,6 +76,18 @@ test "no two things on a map are drawn on top of each other" {
         + life.parts().map(part => sheet.curve(part).middle())
       for index, point in points {
         expect points[..index].all(other => other.distance_to(point) > 70.0)
+      }
+    }
+  }
+}
+
+test "no part's name runs into another's" {
+  for sheet in Sheet.all {
+    for part in Part.all {
+      for other in part.life().parts().filter(it => it != part) {
+        (here, there) = (sheet.curve(part).middle(), sheet.curve(other).middle())
+        room_needed = (sheet.name_width(part) + sheet.name_width(other)) / 2.0
+        expect (here.y - there.y).abs() > 24.0 or (here.x - there.x).abs() > room_needed
       }
     }
   }

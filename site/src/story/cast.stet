@@ -1,7 +1,12 @@
 // Who the diners are, and what they say across the counter.
 import ../rules/lives { Life }
+import ../rules/mood { Mood }
 
 pub data Profile { name: Literal, job: Literal, wish: Literal, thanks: Literal }
+
+pub fn Profile.remark(self, mood: Mood) -> Literal {
+  if mood == :delighted { @thanks } else { @wish }
+}
 
 pub table profile(life: Life) -> Profile {
   :town     => Profile {

@@ -20,6 +20,10 @@ fn describe(slice: Slice) -> Text {
 // What to do next, for when there's no news to give.
 pub fn advice(cafe: Cafe, visiting: Life, picked: Slice?) -> Text {
   if picked is some(slice) { return "{describe(slice)} Who’s hungry?" }
+  if Life.all.all(life => cafe.mood(life) == :delighted) {
+    return "Everyone is delighted. Leave well alone, or stir things up for the scrapbook."
+  }
+
   if cafe.servings == 0 and visiting == :town {
     return "Your café can remove any trouble, if somebody eats it. Pick one to scrape it onto toast."
   }
