@@ -1,5 +1,7 @@
 import icons { Icon }
+import widgets/floating
 import widgets/tabs
+import widgets/tooltips
 import ./comic { Comic }
 import ./counter { Counter }
 import ./day
@@ -24,6 +26,7 @@ view Page() {
       </tabs.Panel>
       <Counter/>
     </main>
+    <tooltips.Tooltips placement={floating.Placement { side: :top, align: :center }}/>
     if day.last_meal is some(meal) {
       <Comic episode={meal.episode} slice={meal.slice} on.close={day.clear_table()}>
         <p class="footnote"><b>"Why there? "</b> {meal.reason}</p>
@@ -42,23 +45,41 @@ view Awning(on.open: Booklet) {
     <h1>"Trouble " <em>"on"</em> " Toast"</h1>
     <p class="score">"{@delighted} of {Life.all.size} delighted"</p>
     <nav aria-label="The day">
-      <Tool label="How it works" icon={icons.circle_question_mark} on.click={on.open(:guide)}/>
-      <Tool label="Scrapbook" icon={icons.book_heart} on.click={on.open(:scrapbook)}/>
+      <Tool
+        label="How it works"
+        data-tip="Read the rules of the café"
+        icon={icons.circle_question_mark}
+        on.click={on.open(:guide)}
+      />
+      <Tool
+        label="Scrapbook"
+        data-tip="Read the episodes that you’ve found"
+        icon={icons.book_heart}
+        on.click={on.open(:scrapbook)}
+      />
       <Tool
         label="Undo"
+        data-tip="Take back the last move"
         icon={icons.undo_2}
         disabled={not day.can_undo}
         on.click={day.take_back()}
       />
-      <Tool label="New day" icon={icons.sunrise} on.click={day.start_over()}/>
-      <button class="closing" on.click={day.close_up()}>"Close up"</button>
+      <Tool
+        label="New day"
+        data-tip="Put every trouble back in town"
+        icon={icons.sunrise}
+        on.click={day.start_over()}
+      />
+      <button class="closing" data-tip="See what the evening paper says" on.click={day.close_up()}>
+        "Close up"
+      </button>
     </nav>
   </header>
 }
 
 // A narrow screen shows only the icon.
 view Tool(label: Str, icon: icons.Drawing, ...button) {
-  <button class="tool" aria-label={label} title={label} ...>
+  <button class="tool" aria-label={label} ...>
     <Icon name={icon}/><span>{label}</span>
   </button>
 }

@@ -1,4 +1,4 @@
-import test_tabs { css, open_tab }
+import test_tabs { css, open_tab, wait }
 import ./helpers { feed, gauges, notice, visit }
 
 with test_tabs
@@ -134,4 +134,12 @@ test "the guide opens and closes" {
   expect tab.count(css(".guide ul li")) == 3
   tab.click("Back to the café")
   expect tab.count(css(".guide")) == 0
+}
+
+test "a tooltip gives the size and flavor of a part" {
+  tab = open_tab("/")
+  visit(tab, :nell)
+  tab.hover(css("[data-part=interest] .socket"))
+  wait(1s)
+  expect tab.texts(css("[role=tooltip]")) == ["Room for a blockage, on a medium flow of money"]
 }

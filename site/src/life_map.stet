@@ -86,11 +86,11 @@ view LodgedTrouble(trouble: Trouble, part: Part) {
     role="button"
     tabindex="0"
     aria-label="Scrape off {trouble.label}"
+    data-tip="Scrape off {trouble.label}, a {trouble.bulk.name} {trouble.shape.name}"
     on.click={day.scrape(trouble)}
     on.keydown.enter.prevent={day.scrape(trouble)}
     on.keydown.space.prevent={day.scrape(trouble)}
   >
-    <title>"Scrape {trouble.label} off {part.label}"</title>
     <circle class="halo" cy="-4" r="46"/>
     <g class="topping"><TroubleArt trouble={trouble}/></g>
   </g>
@@ -98,13 +98,17 @@ view LodgedTrouble(trouble: Trouble, part: Part) {
 
 // A sign for each shape of trouble that a part can take. It lights up for a slice of that shape.
 view Sockets(part: Part) {
+  live kind = "a {part.bulk.name} flow of {part.current.name}"
+
   for index, shape in part.shapes key index {
     <g
       class="socket"
+      role="img"
+      aria-label="Room for {shape.with_article}, on {@kind}"
+      data-tip="Room for {shape.with_article}, on {@kind}"
       class.inviting={day.picked?.trouble.shape == some(shape)}
       transform="translate({index * 28 - (part.shapes.size - 1) * 14} 0)"
     >
-      <title>"Can take {shape.with_article}"</title>
       <circle r="13"/>
       <ShapeSign shape={shape}/>
     </g>
