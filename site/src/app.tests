@@ -1,4 +1,5 @@
-import test_tabs { css, open_tab, wait }
+import test_tabs { BrowserTab, css, open_tab, wait }
+import ./rules/troubles { Trouble }
 import ./helpers { feed, gauges, notice, visit }
 
 with test_tabs
@@ -142,4 +143,33 @@ test "a tooltip gives the size and flavor of a part" {
   tab.hover(css("[data-part=interest] .socket"))
   wait(1s)
   expect tab.texts(css("[role=tooltip]")) == ["Room for a blockage, on a medium flow of money"]
+}
+
+test "a gauge's bar is half full at the usual amount, and stops at twice that" {
+  tab = open_tab("/")
+  feed(tab, :jam, :odile)
+  bars =
+    [1, 2, 3].map(row => tab.attribute(css(".gauge:nth-child({row}) .bar span"), "style") else "")
+  expect bars == ["width: 50%;", "width: 0%;", "width: 100%;"]
+}
+
+// Visits every life, and lists the troubles that are drawn on its map or on toast.
+fn troubles_drawn(tab: BrowserTab) -> List<Trouble> {
+  var drawn = List<Trouble>()
+  for life in Life.all {
+    visit(tab, life)
+    drawn.append(Trouble.all.filter(it => tab.count(css(".map [data-trouble={it.name}]")) > 0))
+  }
+
+  drawn + Trouble.all.filter(it => tab.count(css(".slice [data-trouble={it.name}]")) > 0)
+}
+
+test "after a random session, each trouble is drawn in exactly one place" {
+  set_time_limit(120s)
+  tab = open_tab("/")
+  tab.click("Scrape off the traffic jam")
+  tab.click("Scrape off the holey purse")
+  tab.run_random_steps(60)
+  tab.reload()
+  expect troubles_drawn(tab).map(it => Int(it)).sorted() == [0, 1, 2, 3, 4, 5]
 }

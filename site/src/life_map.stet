@@ -62,7 +62,7 @@ view PartMark(part: Part) {
 
   <g class="part" data-part={part.name} transform={screen.sheet.curve(part).middle().translation()}>
     if day.cafe.trouble_on(part) is some(trouble) {
-      <LodgedTrouble trouble={trouble} part={part}/>
+      <LodgedTrouble trouble={trouble}/>
     } else {
       <Sockets part={part}/>
     }
@@ -79,7 +79,7 @@ view PartMark(part: Part) {
   </g>
 }
 
-view LodgedTrouble(trouble: Trouble, part: Part) {
+view LodgedTrouble(trouble: Trouble) {
   <g
     class="trouble"
     transform="scale({screen.sheet.trouble_scale}) translate(0 -12)"

@@ -36,6 +36,10 @@ pub Place is Json
 
 // The day begins with every trouble in the town.
 pub fn Cafe.new() -> Cafe {
+  claim every trouble: Trouble {
+    result.place_of(trouble) is :lodged(part) and part.life() == :town
+  }
+
   Cafe { places: Trouble.all.map(trouble => Place.lodged(trouble.home)) }
 }
 
@@ -70,6 +74,17 @@ pub fn Cafe.is_rack_full(self) -> Bool { @places.count(place => place is :toast(
 
 // The troubles in a life, as its flow sees them.
 pub fn Cafe.snags(self, life: Life) -> List<Snag> {
+  // No trouble holds up a flow that it has left, or one in somebody else's life.
+  claim every snag in result {
+    snag.part.life() == life and @trouble_on(snag.part)?.shape == some(snag.shape)
+  }
+
+  claim every trouble: Trouble {
+    if @place_of(trouble) is :lodged(part) and part.life() == life {
+      result.has(Snag { part, shape: trouble.shape })
+    }
+  }
+
   life.parts().filter_map(part => @trouble_on(part).map(it => Snag { part, shape: it.shape }))
 }
 

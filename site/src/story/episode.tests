@@ -21,3 +21,19 @@ test "a trouble has nothing to do where nothing flows" {
   expect episode.telling().title == "Nothing Doing"
   expect episode.changes().is_empty()
 }
+
+test "every episode can be told beside any other troubles, and claims no change that didn't happen" {
+  for life in Life.all {
+    for snags in flow.all_spreads(life) {
+      for snag in snags {
+        trouble =
+          Trouble.all.first_where(it => it.shape == snag.shape) else panic("no such trouble")
+        episode = Episode { trouble, part: snag.part, others: snags.filter(it => it != snag) }
+        if episode.is_dry() { expect episode.changes().is_empty() }
+        if episode.telling().aftermath == episode.script().aftermath {
+          expect episode.reaction() == Episode { trouble, part: snag.part }.reaction()
+        }
+      }
+    }
+  }
+}
