@@ -173,3 +173,11 @@ test "after a random session, each trouble is drawn in exactly one place" {
   tab.reload()
   expect troubles_drawn(tab).map(it => Int(it)).sorted() == [0, 1, 2, 3, 4, 5]
 }
+
+test "a slice's spread and tag show the flavor that it has now" {
+  tab = open_tab("/")
+  feed(tab, :jam, :augustus)
+  tab.click("Scrape off the traffic jam")
+  expect tab.texts(css(".slice .tag > span")) == ["blockage", "money"]
+  expect tab.count(css(".slice .money > .spread")) == 1
+}

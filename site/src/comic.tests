@@ -53,3 +53,19 @@ test "a double click on a plate serves one slice, and leaves its episode open" {
   tab.click("Carry on")
   expect tab.count(css(".slice")) == 1
 }
+
+test "the last picture shows the diner's reaction, and the trouble's shape" {
+  for (trouble, diner, mood, motion) in [
+    ("traffic jam", "Odile", "torn", ".heaped"),
+    ("burst pipe", "Tomas", "delighted", ".drip"),
+    ("endless meeting", "Asha", "miserable", ".orbit"),
+  ] {
+    tab = open_tab("/")
+    tab.click("Scrape off the {trouble}")
+    tab.click("Serve {diner}")
+    expect tab.count(css("figure:last-child [data-mood={mood}]")) == 1
+    expect tab.count(css("{motion} .prop")) == tab.count(css(".prop")) > 0
+    tab.click("Carry on")
+    expect tab.count(css("[aria-selected=true] [data-mood={mood}]")) == 1
+  }
+}

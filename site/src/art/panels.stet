@@ -82,7 +82,7 @@ const heap: List<(Int, Int)> = [
 view Props(prop: Drawing, shape: Shape) {
   match shape {
     :blockage => for index, spot in heap key index {
-      <g transform="translate({spot.0} {spot.1}) rotate({index * 37 % 50 - 25})">
+      <g class="heaped" transform="translate({spot.0} {spot.1}) rotate({index * 37 % 50 - 25})">
         <Prop drawing={prop}/>
       </g>
     }

@@ -5,7 +5,7 @@ import ./faces { Face }
 
 // A diner who has no mood is in the middle of a bite.
 pub view Diner(life: Life, mood: Mood?) {
-  <g class="ink diner {life.name}">
+  <g class="ink diner {life.name}" data-mood={mood?.name}>
     match life {
       :town => <Pigeon mood={mood}/>
       :odile => <Odile><Head mood={mood}/></Odile>
