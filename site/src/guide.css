@@ -4,8 +4,24 @@ h2 { margin: 0; font: 700 2rem var(--font-heading); outline: none; }
 p, ol { margin: 0.6rem 0; max-width: none; }
 ol li { margin: 0.2rem 0; }
 
-ul { display: grid; grid-template-columns: repeat(auto-fit, minmax(11rem, 1fr)); gap: 0.6rem; margin: 0.8rem 0; padding: 0; list-style: none; }
-ul li { margin: 0; padding: 0.7rem 0.7rem 0.2rem; border-radius: 12px; background: var(--white); font-size: 0.88rem; text-align: center; }
+ul {
+  display: grid;
+  grid-template-columns: repeat(auto-fit, minmax(11rem, 1fr));
+  gap: 0.6rem;
+  margin: 0.8rem 0;
+  padding: 0;
+  list-style: none;
+}
+
+ul li {
+  margin: 0;
+  padding: 0.7rem 0.7rem 0.2rem;
+  border-radius: 12px;
+  background: var(--white);
+  font-size: 0.88rem;
+  text-align: center;
+}
+
 li > svg { display: block; width: 5.2rem; margin: auto; }
 
 footer { display: flex; justify-content: flex-end; }

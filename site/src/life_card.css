@@ -29,14 +29,41 @@ blockquote {
 
 ul { display: grid; gap: 0.45rem; margin: 0; padding: 0; list-style: none; }
 
-.gauge { --tone: var(--faint-ink); display: grid; grid-template-columns: auto 1fr auto; gap: 0.1rem 0.4rem; align-items: baseline; margin: 0; }
+.gauge {
+  --tone: var(--faint-ink);
+  display: grid;
+  grid-template-columns: auto 1fr auto;
+  gap: 0.1rem 0.4rem;
+  align-items: baseline;
+  margin: 0;
+}
+
 .gauge.better { --tone: var(--good); }
 .gauge.worse { --tone: var(--bad); }
 .gauge b { color: var(--tone); font-variant-numeric: tabular-nums; }
 
-.bar { grid-column: 1 / -1; position: relative; height: 7px; border-radius: 4px; background: #ece2cf; }
-.bar span { display: block; height: 100%; border-radius: 4px; background: var(--tone); transition: width 0.6s; }
-.bar::after { content: ""; position: absolute; inset: -2px auto -2px 50%; border-left: 2px solid var(--ink); }
+.bar {
+  grid-column: 1 / -1;
+  position: relative;
+  height: 7px;
+  border-radius: 4px;
+  background: #ece2cf;
+}
+
+.bar span {
+  display: block;
+  height: 100%;
+  border-radius: 4px;
+  background: var(--tone);
+  transition: width 0.6s;
+}
+
+.bar::after {
+  content: "";
+  position: absolute;
+  inset: -2px auto -2px 50%;
+  border-left: 2px solid var(--ink);
+}
 
 @media (width < 960px) {
   blockquote { display: none; }

@@ -14,11 +14,30 @@ text { text-anchor: middle; fill: var(--ink); }
 
 .runoff :global(.water) { stroke-dasharray: 1 13; stroke-linecap: round; }
 
-.socket circle { fill: var(--white); stroke: var(--ink); stroke-width: 1.5; stroke-dasharray: 3.4 3.4; }
-.socket.inviting circle { fill: var(--butter); stroke-dasharray: none; stroke-width: 2.5; animation: beckon 0.8s infinite alternate; }
+.socket circle {
+  fill: var(--white);
+  stroke: var(--ink);
+  stroke-width: 1.5;
+  stroke-dasharray: 3.4 3.4;
+}
+
+.socket.inviting circle {
+  fill: var(--butter);
+  stroke-dasharray: none;
+  stroke-width: 2.5;
+  animation: beckon 0.8s infinite alternate;
+}
 
 .trouble { cursor: pointer; outline: none; }
-.halo { fill: #fffcf470; stroke: var(--tomato); stroke-width: 2.5; stroke-dasharray: 2 8; stroke-linecap: round; }
+
+.halo {
+  fill: #fffcf470;
+  stroke: var(--tomato);
+  stroke-width: 2.5;
+  stroke-dasharray: 2 8;
+  stroke-linecap: round;
+}
+
 .topping { transition: scale 0.15s; }
 .trouble:is(:hover, :focus-visible) .halo { fill: var(--butter); stroke-dasharray: none; }
 .trouble:is(:hover, :focus-visible) .topping { scale: 1.12; }

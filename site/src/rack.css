@@ -5,7 +5,12 @@
   column-gap: 0.4rem;
 }
 
-.rack-name { grid-area: 3 / 1 / 4 / -1; margin: 0; text-align: center; font: 700 1.05rem var(--font-heading); }
+.rack-name {
+  grid-area: 3 / 1 / 4 / -1;
+  margin: 0;
+  text-align: center;
+  font: 700 1.05rem var(--font-heading);
+}
 
 .slice {
   grid-row: 1 / 3;
@@ -21,11 +26,26 @@
   touch-action: none;
 }
 
-.slice > svg { width: 100%; max-height: var(--portrait); overflow: visible; animation: pop-up 0.55s cubic-bezier(0.2, 1.6, 0.5, 1); transition: translate 0.2s, rotate 0.2s; }
+.slice > svg {
+  width: 100%;
+  max-height: var(--portrait);
+  overflow: visible;
+  animation: pop-up 0.55s cubic-bezier(0.2, 1.6, 0.5, 1);
+  transition: translate 0.2s, rotate 0.2s;
+}
+
 .slice[aria-pressed="true"] > svg { translate: 0 -8px; rotate: -4deg; }
 
 .slice.lifted > svg { opacity: 0.25; }
-.held { position: fixed; z-index: 10; width: 5.5rem; translate: -15% -25%; rotate: 10deg; pointer-events: none; }
+
+.held {
+  position: fixed;
+  z-index: 10;
+  width: 5.5rem;
+  translate: -15% -25%;
+  rotate: 10deg;
+  pointer-events: none;
+}
 
 .tag {
   display: grid;

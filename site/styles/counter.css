@@ -26,7 +26,12 @@
 
 .seats [role="tab"]::after { content: none; }
 
-.seat { display: grid; grid-template-columns: minmax(0, 1fr); justify-items: center; line-height: 1.2; }
+.seat {
+  display: grid;
+  grid-template-columns: minmax(0, 1fr);
+  justify-items: center;
+  line-height: 1.2;
+}
 
 .seat svg {
   width: min(100%, var(--portrait) * 1.25);
@@ -42,7 +47,14 @@
 
 .seat-name { margin-top: 0.4rem; font: 700 1.05rem/1.15 var(--font-heading); }
 
-.mood { padding: 0.05rem 0.5rem; border-radius: 1rem; font-size: 0.75rem; font-weight: 700; white-space: nowrap; }
+.mood {
+  padding: 0.05rem 0.5rem;
+  border-radius: 1rem;
+  font-size: 0.75rem;
+  font-weight: 700;
+  white-space: nowrap;
+}
+
 .mood.delighted { background: var(--good); color: var(--white); }
 .mood.torn { background: var(--butter); }
 .mood.miserable { background: var(--bad); color: var(--white); }

@@ -48,13 +48,32 @@
 .awning .tool { border-color: transparent; background: none; color: inherit; white-space: nowrap; }
 .awning .tool:hover:enabled { background: #fff2; }
 .awning :focus-visible { outline-color: var(--butter); }
-.awning .closing { border: 0; background: var(--mustard); color: var(--ink); font-weight: 700; white-space: nowrap; }
-.score { margin: 0.3rem 0 0; color: var(--butter); font: italic 1.1rem var(--font-heading); white-space: nowrap; }
+
+.awning .closing {
+  border: 0;
+  background: var(--mustard);
+  color: var(--ink);
+  font-weight: 700;
+  white-space: nowrap;
+}
+
+.score {
+  margin: 0.3rem 0 0;
+  color: var(--butter);
+  font: italic 1.1rem var(--font-heading);
+  white-space: nowrap;
+}
 
 /* On a small screen the card goes under the map, and the page scrolls behind the counter. */
 @media (width < 960px) {
   .cafe { height: auto; min-height: 100dvh; --margin: 0.6rem; }
-  .scene { grid-template: auto auto / minmax(0, 1fr); align-content: start; padding-bottom: 0.8rem; }
+
+  .scene {
+    grid-template: auto auto / minmax(0, 1fr);
+    align-content: start;
+    padding-bottom: 0.8rem;
+  }
+
   .awning .tool { padding-inline: 0.55rem; }
   .awning .tool span { display: none; }
 }

@@ -1,5 +1,12 @@
 /* The pens and paints that every drawing shares. */
-.ink { stroke: var(--ink); stroke-width: 2.5; stroke-linecap: round; stroke-linejoin: round; fill: none; }
+.ink {
+  stroke: var(--ink);
+  stroke-width: 2.5;
+  stroke-linecap: round;
+  stroke-linejoin: round;
+  fill: none;
+}
+
 .fine { stroke-width: 1.6; }
 .flat { stroke: none; }
 
@@ -29,8 +36,22 @@
 .dreaded { --blot: var(--gloom); }
 .blot { fill: var(--blot, var(--wall)); }
 .medallion-icon { color: var(--ink); stroke-width: 1.5; }
-.sign { fill: none; stroke: var(--ink); stroke-width: 2.2; stroke-linecap: round; stroke-linejoin: round; }
-.inline-mark { display: inline-block; width: 1.25em; height: 1.25em; vertical-align: -0.27em; flex: none; }
+
+.sign {
+  fill: none;
+  stroke: var(--ink);
+  stroke-width: 2.2;
+  stroke-linecap: round;
+  stroke-linejoin: round;
+}
+
+.inline-mark {
+  display: inline-block;
+  width: 1.25em;
+  height: 1.25em;
+  vertical-align: -0.27em;
+  flex: none;
+}
 
 .bank { fill: none; stroke: var(--ink); }
 .bed { fill: none; stroke: color-mix(in srgb, var(--current) 24%, var(--white)); }

@@ -33,5 +33,7 @@
 }
 
 @keyframes orbit {
-  to { transform: rotate(calc(var(--turn) + 1turn)) translateX(88px) rotate(calc(-1turn - var(--turn))); }
+  to {
+    transform: rotate(calc(var(--turn) + 1turn)) translateX(88px) rotate(calc(-1turn - var(--turn)));
+  }
 }
