@@ -43,7 +43,7 @@ lasts until the page is reloaded or another tab makes a move.
   holds two, and the rack never holds more than three.
 - A trouble is only ever on a part that can take its shape. The shape itself is a constant.
 - A slice is eaten whenever the diner has a free part for it, and it lands in that diner's life. No
-  other free part there is closer in flavor and size.
+  other free part there that takes its shape is closer in flavor and size.
 - Scraping and serving move no other trouble, and one that's refused changes nothing.
 - Scraping leaves the part clear. Serving a slice and scraping it off leaves every part as it was.
   A life's flow is worked out from just the troubles that are in it now, and a clear part passes on
