@@ -28,7 +28,7 @@ view Portrait(column: Column) {
     <svg viewBox="-65 -140 130 140" aria-hidden="true">
       <g class="sitter"><Diner life={column.life} mood={column.mood}/></g>
       for index, trouble in column.troubles key trouble {
-        <g transform="translate({42 - index % 3 * 42} {-20 - index / 3 * 40}) scale(0.48)">
+        <g transform="translate({43 - index % 2 * 86} {-20 - index / 2 * 44}) scale(0.48)">
           <TroubleArt trouble={trouble}/>
         </g>
       }
