@@ -1,5 +1,5 @@
 // Steps and questions that the page's tests share.
-import test_tabs { BrowserTab, css }
+import test_tabs { BrowserTab, css, open_tab }
 import ./rules/lives { Life }
 import ./rules/troubles { Trouble }
 
@@ -10,6 +10,17 @@ pub fn feed(tab: BrowserTab, trouble: Trouble, life: Life) {
   tab.click("Scrape off {trouble.label}")
   tab.click("Serve {life.diner}")
   tab.click("Carry on")
+}
+
+// Opens a new day, and feeds each of these troubles from the town to its diner.
+pub fn open_after(meals: [(Trouble, Life)]) -> BrowserTab {
+  tab = open_tab("/")
+  for (trouble, life) in meals {
+    visit(tab, :town)
+    feed(tab, trouble, life)
+  }
+
+  tab
 }
 
 pub fn notice(tab: BrowserTab) -> Text { tab.texts(css(".notice")).join("") }
