@@ -59,7 +59,7 @@ pub fn visit(life: Life) {
   @news = none
 }
 
-pub fn ask_the_cook() { @news = Notice { text: wording.hint(@visiting) } }
+pub fn ask_the_cook() { @news = Notice { text: wording.hint(@cafe, @visiting) } }
 
 pub fn pick(trouble: Trouble) {
   @last_picked = trouble

@@ -70,3 +70,37 @@ test "scraping a trouble off restores the flow" (steps: List<Step>, trouble: Tro
   _ = cafe.scrape(trouble)
   expect cafe.flow(life) == before
 }
+
+// Where each trouble waits while it's out of a life.
+fn place_outside(life: Life, trouble: Trouble) -> Place {
+  customers_parts: [Part] = [:rumor, :walk_home, :wages, :letters, :favors, :tango]
+  :lodged(if life == :town { customers_parts[Int(trouble)] } else { trouble.home })
+}
+
+// A day for every way that the six troubles can be in a life or out of it.
+pub fn all_days(life: Life) -> List<Cafe> {
+  var days: List<Cafe> = [Cafe { places: Trouble.all.map(it => place_outside(life, it)) }]
+  for trouble in Trouble.all {
+    with_one_more = days.flat_map(cafe => {
+      cafe.openings(trouble, life).map(part => with_place(cafe, trouble, :lodged(part)))
+    })
+
+    days.append(with_one_more)
+  }
+
+  days
+}
+
+// The same day with this slice in the rack, however it came by its flavor.
+pub fn with_slice(cafe: Cafe, slice: Slice) -> Cafe {
+  with_place(cafe, slice.trouble, :toast(slice.flavor))
+}
+
+fn with_place(cafe: Cafe, trouble: Trouble, place: Place) -> Cafe {
+  var places = cafe.places
+  places[Int(trouble)] = place
+  Cafe { places }
+}
+
+// Each shape's two troubles can be on any two parts that take it, or on one, or on none.
+expect all_days(:town).size == 7 * 7 * 7

@@ -35,7 +35,7 @@ pub fn advice(cafe: Cafe, visiting: Life, picked: Slice?) -> Text {
   "Scrape a trouble onto toast, or choose another diner at the counter."
 }
 
-pub fn hint(life: Life) -> Text {
+pub fn hint(_cafe: Cafe, life: Life) -> Text {
   Snag { part, shape } = mood.remedies(life).first()
     else return "The cook says: the town wants no trouble at all. Feed it to the customers."
   "The cook says: try {shape.with_article} on {part.label}, from a slice that tastes of {part.current.name}."

@@ -1,0 +1,108 @@
+import ../rules/lives { Current }
+
+// What a player takes from a hint: the troubles to scrape off, and then the slices to choose from.
+data Reading { scrapes: List<Trouble>, offers: List<(Snag, Current)> }
+
+fn read_hint(words: Str, life: Life) -> Reading {
+  offers = mood.possible_snags(life).filter_map(snag => {
+    rest = try words.cut_text("{snag.shape.with_article} on {snag.part.label}").1
+    taste = try rest.cut_text("tastes of ").1
+    (snag, try Current.all.first_where(flavor => taste.starts_with(flavor.name)))
+  })
+
+  Reading { scrapes: Trouble.all.filter(trouble => words.contains(trouble.label)), offers }
+}
+
+// The pigeon eats what's scraped off, which keeps the rack from filling.
+fn after_scraping(cafe: Cafe, troubles: [Trouble]) -> Cafe {
+  var later = cafe
+  for trouble in troubles {
+    _ = later.scrape(trouble)
+    _ = later.serve(trouble, :town)
+  }
+
+  later
+}
+
+fn spare_troubles(cafe: Cafe, life: Life) -> List<Trouble> {
+  present = cafe.troubles_in(life)
+  Trouble.all.filter(trouble => not present.has(trouble))
+}
+
+// Serves a slice, and returns where it landed if that delights the diner.
+fn delight(day: Cafe, slice: Slice, life: Life) -> Snag? {
+  var later = cafe.with_slice(day, slice)
+  part = later.serve(slice.trouble, life) catch Refusal(_) { return none }
+  if later.mood(life) == :delighted { Snag { part, shape: slice.trouble.shape } } else { none }
+}
+
+fn delights_on_offer(cafe: Cafe, life: Life) -> List<Snag> {
+  spare_troubles(cafe, life).flat_map(trouble => {
+    Current.all.filter_map(flavor => delight(cafe, Slice { trouble, flavor }, life))
+  })
+}
+
+test "whatever troubles a customer has, doing what the cook says delights them" {
+  set_time_limit(120s)
+  for life in lives.customers() {
+    for day in cafe.all_days(life) {
+      Reading { scrapes, offers } = read_hint(hint(day, life), life)
+      expect scrapes.all(trouble => day.troubles_in(life).has(trouble))
+      scraped_day = after_scraping(day, scrapes)
+      if offers.is_empty() { expect scraped_day.mood(life) == :delighted }
+      for (snag, flavor) in offers {
+        spares = spare_troubles(scraped_day, life).filter(trouble => trouble.shape == snag.shape)
+        expect not spares.is_empty()
+        for trouble in spares {
+          expect delight(scraped_day, Slice { trouble, flavor }, life) == snag
+        }
+      }
+    }
+  }
+}
+
+// The fewest scrapes that lead to a day that's good enough, if any do.
+fn fewest_scrapes(cafe: Cafe, troubles: [Trouble], is_enough: fn(Cafe) -> Bool) -> Int? {
+  if is_enough(cafe) { return 0 }
+  var counts = List<Int>()
+  for index, trouble in troubles {
+    later = after_scraping(cafe, [trouble])
+    if fewest_scrapes(later, troubles[index + 1..], is_enough) is some(count) {
+      counts.push(count + 1)
+    }
+  }
+
+  counts.min()
+}
+
+test "the cook asks for as little as will do, and leaves out no slice that would" {
+  set_time_limit(120s)
+  for life in lives.customers() {
+    for day in cafe.all_days(life) {
+      Reading { scrapes, offers } = read_hint(hint(day, life), life)
+      troubles = day.troubles_in(life)
+      if fewest_scrapes(day, troubles, later => later.mood(life) == :delighted) is some(count) {
+        expect scrapes.size == count and offers.is_empty()
+        continue
+      }
+
+      expect fewest_scrapes(day, troubles, later => not delights_on_offer(later, life).is_empty())
+        == scrapes.size
+      for snag in delights_on_offer(after_scraping(day, scrapes), life) {
+        expect offers.has((snag, snag.part.current))
+      }
+    }
+  }
+}
+
+test "the cook says that nothing is needed exactly when someone is delighted" {
+  set_time_limit(120s)
+  for life in Life.all {
+    for day in cafe.all_days(life) {
+      words = hint(day, life)
+      is_delighted = day.mood(life) == :delighted
+      expect words.contains("needs nothing") == is_delighted
+      expect words.contains("the town wants no trouble") == (life == :town and not is_delighted)
+    }
+  }
+}
