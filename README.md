@@ -34,6 +34,9 @@ lasts until the page is reloaded or another tab makes a move.
   life to suit another.
 - A customer is delighted if something is better than usual and nothing is worse. The town is
   delighted when it's as usual.
+- A hint is about a life as it is now. Whoever is delighted needs nothing. If scraping alone would
+  delight a customer, it names the fewest troubles to scrape off. Otherwise it names the fewest after
+  which one slice would do, and every such slice. A troubled town just wants its troubles gone.
 
 ## The rules, and how they're kept
 
@@ -61,6 +64,9 @@ if it breaks them.
 - The amounts that flow. For every way that troubles can be spread over each life, nothing goes
   unaccounted for, and each clear part gets its share. On generated days, serving and scraping
   brings back the very same flow.
+- The hints. For every way that troubles can be in a customer's life, doing what the cook says
+  delights them, no fewer scrapes would do, and no shape or part that would do is left out. The test
+  is handed a slice of the right flavor, which a player has to come by.
 - That ties go to the first part, that every episode can be reached, and that a perfect day can be
   played in eight slices.
 - Everything that the page shows and does: maps, gauges, episodes, the paper, dragging, Undo, saving,
@@ -73,7 +79,7 @@ another trouble changes which ends rise and fall, the page tells a plainer endin
 
 | In site/src | |
 |-|-|
-| rules/ | The networks, the flow, moods, and where each trouble is. No vars or views |
+| rules/ | The networks, the flow, moods, cures, and where each trouble is. No vars or views |
 | story/ | The episodes' scripts, the paper, and the page's other sentences |
 | art/ | The SVG drawings, and where things go on a map |
 | day.stet, dragging.stet, screen.stet | The page's state |

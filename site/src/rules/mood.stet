@@ -61,7 +61,9 @@ pub fn possible_snags(life: Life) -> List<Snag> {
   life.parts().flat_map(part => part.shapes.map(shape => Snag { part, shape }))
 }
 
-// The troubles that would delight someone, if they had no other.
-pub fn remedies(life: Life) -> List<Snag> {
-  possible_snags(life).filter(snag => mood_of(life, [snag]) == :delighted)
+// Each trouble that there's still room for, and that would delight someone who has these already.
+pub fn remedies(life: Life, snags: [Snag]) -> List<Snag> {
+  possible_snags(life).filter(extra => {
+    snags.all(snag => snag.part != extra.part) and mood_of(life, snags + [extra]) == :delighted
+  })
 }

@@ -11,11 +11,12 @@ test "a mood weighs what's gained against what's lost" {
 
 test "the town is delighted to have no trouble, and by no trouble that it could have" {
   expect mood_of(:town, []) == :delighted
-  expect remedies(:town).is_empty()
+  expect remedies(:town, []).is_empty()
 }
 
 test "each customer has a remedy" {
-  expect lives.customers().map(life => remedies(life).map(it => "{it.part.name} {it.shape.name}"))
+  expect lives.customers()
+      .map(life => remedies(life, []).map(it => "{it.part.name} {it.shape.name}"))
     == [
       ["reviews blockage", "reviews circle"],
       ["rumor blockage", "rumor circle", "whispers leak"],

@@ -1,7 +1,8 @@
 // The sentences that the page puts together from the state of the day.
 import ../rules/cafe { Cafe, Place, Refusal }
+import ../rules/cure { Cure }
 import ../rules/flow { Snag }
-import ../rules/lives { Life, Part }
+import ../rules/lives { Current, Life, Part }
 import ../rules/mood
 import ../rules/troubles { Slice, Trouble }
 
@@ -11,6 +12,18 @@ pub fn capitalized(words: Str) -> Text {
 }
 
 expect capitalized("the goose") == "The goose"
+
+fn listed(names: [Text], conjunction: Str) -> Text {
+  if names.size < 2 { return names.join("") }
+  last = names.size - 1
+  "{names[..last].join(", ")} {conjunction} {names[last]}"
+}
+
+test listed {
+  ["jam"], "or"                  => "jam"
+  ["jam", "tea"], "or"           => "jam or tea"
+  ["jam", "tea", "toast"], "and" => "jam, tea and toast"
+}
 
 fn describe(slice: Slice) -> Text {
   trouble = slice.trouble
@@ -35,19 +48,35 @@ pub fn advice(cafe: Cafe, visiting: Life, picked: Slice?) -> Text {
   "Scrape a trouble onto toast, or choose another diner at the counter."
 }
 
-pub fn hint(_cafe: Cafe, life: Life) -> Text {
-  Snag { part, shape } = mood.remedies(life).first()
-    else return "The cook says: the town wants no trouble at all. Feed it to the customers."
-  "The cook says: try {shape.with_article} on {part.label}, from a slice that tastes of {part.current.name}."
+pub fn hint(cafe: Cafe, life: Life) -> Text { "The cook says: {cooks_words(cafe, life)}" }
+
+fn cooks_words(cafe: Cafe, life: Life) -> Text {
+  if cafe.mood(life) == :delighted {
+    return "{if life == :town { "the town" } else { life.title }} needs nothing. Leave well alone."
+  }
+
+  if life == :town {
+    return "the town wants no trouble at all. Feed it to the customers."
+  }
+
+  Cure { scrapes, remedies } = cure.find(cafe, life)
+  scraping = "scrape off {listed(scrapes.map(trouble => Text(trouble.label)), "and")}"
+  if remedies.is_empty() { return "just {scraping}." }
+  serving = "try {slices_for(remedies)}"
+  if scrapes.is_empty() { "{serving}." } else { "{scraping}, and then {serving}." }
 }
 
-test "a slice that follows the cook's hint lands where the cook said" {
-  for life in lives.customers() {
-    Snag { part, shape } = mood.remedies(life)[0]
-    for trouble in Trouble.all.filter(it => it.shape == shape) {
-      expect Slice { trouble, flavor: part.current }.closest(Cafe().openings(trouble, life)) == part
-    }
-  }
+// Remedies of one flavor are named together, so that it's only said once.
+fn slices_for(remedies: [Snag]) -> Text {
+  Current.all
+    .filter_map(flavor => {
+      names = remedies
+        .filter(snag => snag.part.current == flavor)
+        .map(snag => "{snag.shape.with_article} on {snag.part.label}")
+      if names.is_empty() { return none }
+      "{listed(names, "or")}, from a slice that tastes of {flavor.name}"
+    })
+    .join(", or ")
 }
 
 pub fn scraped(trouble: Trouble, part: Part) -> Text {

@@ -1,5 +1,3 @@
-import ../rules/lives { Current }
-
 // What a player takes from a hint: the troubles to scrape off, and then the slices to choose from.
 data Reading { scrapes: List<Trouble>, offers: List<(Snag, Current)> }
 
@@ -43,7 +41,6 @@ fn delights_on_offer(cafe: Cafe, life: Life) -> List<Snag> {
 }
 
 test "whatever troubles a customer has, doing what the cook says delights them" {
-  set_time_limit(120s)
   for life in lives.customers() {
     for day in cafe.all_days(life) {
       Reading { scrapes, offers } = read_hint(hint(day, life), life)
@@ -76,7 +73,6 @@ fn fewest_scrapes(cafe: Cafe, troubles: [Trouble], is_enough: fn(Cafe) -> Bool) 
 }
 
 test "the cook asks for as little as will do, and leaves out no slice that would" {
-  set_time_limit(120s)
   for life in lives.customers() {
     for day in cafe.all_days(life) {
       Reading { scrapes, offers } = read_hint(hint(day, life), life)
@@ -96,7 +92,6 @@ test "the cook asks for as little as will do, and leaves out no slice that would
 }
 
 test "the cook says that nothing is needed exactly when someone is delighted" {
-  set_time_limit(120s)
   for life in Life.all {
     for day in cafe.all_days(life) {
       words = hint(day, life)
