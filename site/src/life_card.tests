@@ -1,4 +1,4 @@
-import test_tabs { BrowserTab, open_tab }
+import test_tabs { BrowserTab, css, open_tab }
 import ./helpers { gauges, ledger, notice, open_after, visit }
 
 with test_tabs
@@ -57,4 +57,48 @@ test "the town needs nothing once it's clear" {
   ])
   visit(tab, :town)
   expect hint(tab) == "The cook says: the town needs nothing. Leave well alone."
+}
+
+// The remark is on the card, and above the map too for when the card is out of sight.
+fn remark(tab: BrowserTab) -> Text {
+  tab.resize(1280, 720)
+  on_card = tab.texts(css(".life-card blockquote")).join("")
+  tab.resize(390, 844)
+  expect tab.texts(css(".remark")) == ["“{on_card}”"]
+  on_card
+}
+
+test "a diner opens with their usual remark while nothing has changed" {
+  tab = open_tab("/")
+  expect remark(tab) == "Coo. (Nothing here gets where it’s going. Kindly take it all away.)"
+  visit(tab, :odile)
+  expect remark(tab) == "I could sleep, if only the reviews would stop finding me."
+  visit(tab, :bram)
+  expect remark(tab) == "They’re saying that I buy my croissants frozen. Frozen!"
+}
+
+test "Odile grumbles about the novel once she can sleep, and is thankful once it flows" {
+  tab = open_after([(:jam, :odile), (:goose, :odile)])
+  expect remark(tab) == "The novel is so far behind that my heroine has taken another job."
+  tab.click("Scrape off the traffic jam")
+  expect remark(tab) == "Nine hours! I dreamed that I was out of print, and I didn’t mind."
+}
+
+test "Nell grumbles about the hull, and not the moneylender who gets less" {
+  tab = open_after([(:jam, :nell)])
+  expect remark(tab) == "The hull is so short of mending that the herring let themselves in."
+}
+
+test "Tomas grumbles about his savings once his letters are getting out" {
+  tab = open_after([(:pipe, :tomas), (:purse, :tomas)])
+  expect remark(tab) == "My savings have been abridged. There used to be a second page."
+}
+
+test "the pigeon grumbles about the school when that's all that's short" {
+  tab = open_after([
+    (:goose, :bram), (:jam, :odile), (:pipe, :tomas), (:meeting, :odile), (:carousel, :asha),
+  ])
+  visit(tab, :town)
+  expect gauges(tab) == ["100%", "100%", "75%"]
+  expect remark(tab) == "Coo. (The school is short of roof. It rained all through fractions.)"
 }
