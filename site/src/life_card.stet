@@ -15,7 +15,7 @@ pub view LifeCard(life: Life) {
       <hgroup><h2>{@profile.name}</h2><p>{@profile.job}</p></hgroup>
       <button class="small" on.click={day.ask_the_cook()}>"Hint"</button>
     </header>
-    <blockquote>{@profile.remark(day.cafe.mood(life))}</blockquote>
+    <blockquote>{cast.remark(day.cafe, life)}</blockquote>
     <h3>"What gets through " <small>"(100% is usual)"</small></h3>
     <ul class="gauges">
       for end in @ends { <Gauge end={end}/> }

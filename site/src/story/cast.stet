@@ -1,11 +1,11 @@
 // Who the diners are, and what they say across the counter.
+import ../rules/cafe { Cafe }
 import ../rules/lives { Life }
-import ../rules/mood { Mood }
 
 pub data Profile { name: Literal, job: Literal, wish: Literal, thanks: Literal }
 
-pub fn Profile.remark(self, mood: Mood) -> Literal {
-  if mood == :delighted { @thanks } else { @wish }
+pub fn remark(cafe: Cafe, life: Life) -> Literal {
+  if cafe.mood(life) == :delighted { profile(life).thanks } else { profile(life).wish }
 }
 
 pub table profile(life: Life) -> Profile {
