@@ -37,6 +37,9 @@ lasts until the page is reloaded or another tab makes a move.
 - A hint is about a life as it is now. Whoever is delighted needs nothing. If scraping alone would
   delight a customer, it names the fewest troubles to scrape off. Otherwise it names the fewest after
   which one slice would do, and every such slice. A troubled town just wants its troubles gone.
+- A customer makes their opening remark while they have no trouble, and the pigeon while all three of
+  its gauges are at 0%. Whoever is delighted gives thanks. At any other time, a diner grumbles about
+  the first of their gauges that's worse than usual.
 
 ## The rules, and how they're kept
 
@@ -67,6 +70,8 @@ if it breaks them.
 - The hints. For every way that troubles can be in a customer's life, doing what the cook says
   delights them, no fewer scrapes would do, and no shape or part that would do is left out. The test
   is handed a slice of the right flavor, which a player has to come by.
+- The remarks. On all of those days, and the town's, a grumble names just one thing, and its gauge is
+  worse than usual.
 - That ties go to the first part, that every episode can be reached, and that a perfect day can be
   played in eight slices.
 - Everything that the page shows and does: maps, gauges, episodes, the paper, dragging, Undo, saving,
