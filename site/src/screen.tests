@@ -1,5 +1,6 @@
-import test_tabs { css, open_blank_tab, wait }
+import test_tabs { BoundingBox, BrowserTab, css, open_blank_tab, wait }
 import ./helpers { ledger }
+import ./rules/lives { Part }
 
 with test_tabs
 
@@ -24,4 +25,40 @@ test "on a phone the map stands upright, the page fits, and taps can serve a sli
   tab.resize(1000, 800)
   wait(1s)
   expect tab.attribute(css(".map"), "viewBox") == "0 0 900 440"
+}
+
+fn open_phone(width: Int, height: Int) -> BrowserTab {
+  tab = open_blank_tab()
+  tab.add_touch_screen()
+  tab.resize(width, height)
+  tab.visit("/")
+  tab
+}
+
+fn fits(box: BoundingBox, width: Int, height: Int) -> Bool {
+  0.0 <= box.x
+    and box.x + box.width <= F64(width)
+    and 0.0 <= box.y
+    and box.y + box.height <= F64(height)
+}
+
+// The notice and the counter stay put as the page scrolls, so either could cover the part.
+fn expect_in_sight(tab: BrowserTab, part: Part, width: Int, height: Int) {
+  scraped = tab.bounding_box(css(".part[data-part={part.name}]"))
+  expect fits(scraped, width, height)
+  expect not scraped.overlaps(tab.bounding_box(css(".notice")))
+  expect not scraped.overlaps(tab.bounding_box(css(".counter")))
+
+  plates = tab.bounding_boxes(css(".plate"))
+  expect plates.size == 7
+  expect (plates + tab.bounding_boxes(css(".slice"))).all(box => fits(box, width, height))
+}
+
+test "on a phone held sideways, a scrape leaves the part, the slice and the plates in sight" {
+  tab = open_phone(844, 390)
+  tab.tap("Scrape off the stubborn goose")
+  wait(1s)
+  expect_in_sight(tab, :post_round, 844, 390)
+  tab.tap("Serve Bram")
+  expect ledger(tab, :goose) == "Bram: the rumor"
 }
