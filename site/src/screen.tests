@@ -1,6 +1,9 @@
+import json
 import test_tabs { BoundingBox, BrowserTab, css, open_blank_tab, wait }
-import ./helpers { ledger }
-import ./rules/lives { Part }
+import ./helpers { ledger, visit }
+import ./rules/cafe { Cafe }
+import ./rules/lives { Life, Part }
+import ./rules/troubles { Trouble }
 
 with test_tabs
 
@@ -61,4 +64,44 @@ test "on a phone held sideways, a scrape leaves the part, the slice and the plat
   expect_in_sight(tab, :post_round, 844, 390)
   tab.tap("Serve Bram")
   expect ledger(tab, :goose) == "Bram: the rumor"
+}
+
+// A tap would first scroll to the trouble, where a player can press one that's mostly hidden.
+fn scrape_after_scrolling(tab: BrowserTab, trouble: Trouble, pixels: F64) {
+  tab.scroll_by(css(".counter"), 0, pixels)
+  tab.fire_event("Scrape off {trouble.label}", "click")
+  wait(100ms)
+}
+
+test "held sideways, every part is in sight once it's scraped, wherever the page was scrolled to" {
+  set_time_limit(120s)
+  tab = open_phone(844, 390)
+  for life in Life.all {
+    visit(tab, life)
+    days = cafe.all_days(life)
+    for part in life.parts() {
+      day = days.first_where(it => it.trouble_on(part) is not none) else continue
+      trouble = day.trouble_on(part) else panic("that's how the day was chosen")
+      for pixels in [-2000.0, 2000.0] {
+        tab.store(:local, "cafe", json.encode(day))
+        scrape_after_scrolling(tab, trouble, pixels)
+        expect_in_sight(tab, part, 844, 390)
+      }
+    }
+  }
+}
+
+test "smaller and larger phones keep it all in sight too, as the rack fills" {
+  set_time_limit(120s)
+  tab = open_phone(844, 390)
+  for (width, height) in [(568, 320), (667, 375), (844, 390), (932, 430)] {
+    tab.resize(width, height)
+    tab.click("New day")
+    for trouble in [Trouble.purse, :jam, :carousel] {
+      scrape_after_scrolling(tab, trouble, -2000.0)
+      expect_in_sight(tab, trouble.home, width, height)
+    }
+
+    expect tab.count(css(".slice")) == 3 and not tab.overflows_horizontally(css("html"))
+  }
 }
