@@ -40,6 +40,8 @@ lasts until the page is reloaded or another tab makes a move.
 - A customer makes their opening remark while they have no trouble, and the pigeon while all three of
   its gauges are at 0%. Whoever is delighted gives thanks. At any other time, a diner grumbles about
   the first of their gauges that's worse than usual.
+- On a phone that's held sideways (under 960 pixels wide and at most 520 high), a scrape leaves the
+  scraped part in sight, with the slice and all seven plates.
 
 ## The rules, and how they're kept
 
@@ -75,7 +77,7 @@ if it breaks them.
 - That ties go to the first part, that every episode can be reached, and that a perfect day can be
   played in eight slices.
 - Everything that the page shows and does: maps, gauges, episodes, the paper, dragging, Undo, saving,
-  two tabs and a phone's screen.
+  two tabs, and a phone's screen, upright and sideways.
 
 Nothing checks that an episode's prose agrees with its figures. It was written from them. When
 another trouble changes which ends rise and fall, the page tells a plainer ending in its place.

@@ -4,6 +4,7 @@ import extra/undo
 import ./rules/cafe { Cafe, Refusal }
 import ./rules/lives { Life, Part }
 import ./rules/troubles { Slice, Trouble }
+import ./screen
 import ./story/clippings { Clipping, Clippings }
 import ./story/episode { Episode }
 import ./story/report { Report }
@@ -76,6 +77,9 @@ pub fn scrape(trouble: Trouble) {
   @news = Notice { text: wording.scraped(trouble, part) }
   show_knife(part)
   Window.focus("slice-{trouble.name}")
+
+  // So little of the map shows there that the trouble may have been half behind the counter.
+  if screen.is_sideways() { Window.scroll_into_view("part-{part.name}") }
 }
 
 pub fn serve(life: Life) {

@@ -84,3 +84,9 @@
   .tag { align-self: center; margin: 0; padding: 0.1rem 0.2rem; font-size: 0.66rem; }
   .tag span { gap: 0.1rem; }
 }
+
+/* On a phone that's on its side it's at the end of the counter, which a slice makes no taller. */
+@media (width < 960px) and (height <= 520px) and (orientation: landscape) {
+  .slice { flex: 0 1 33%; flex-direction: column; justify-content: start; gap: 0.4rem; margin: 0; }
+  .slice > svg { height: var(--portrait); }
+}

@@ -35,6 +35,7 @@ fn open_phone(width: Int, height: Int) -> BrowserTab {
   tab.add_touch_screen()
   tab.resize(width, height)
   tab.visit("/")
+  tab.set_frame_rate(4)
   tab
 }
 
@@ -70,11 +71,11 @@ test "on a phone held sideways, a scrape leaves the part, the slice and the plat
 fn scrape_after_scrolling(tab: BrowserTab, trouble: Trouble, pixels: F64) {
   tab.scroll_by(css(".counter"), 0, pixels)
   tab.fire_event("Scrape off {trouble.label}", "click")
-  wait(100ms)
+  wait(1s)  // The knife counts toward a part's box until it has gone.
 }
 
 test "held sideways, every part is in sight once it's scraped, wherever the page was scrolled to" {
-  set_time_limit(120s)
+  set_time_limit(4m)
   tab = open_phone(844, 390)
   for life in Life.all {
     visit(tab, life)

@@ -93,7 +93,21 @@ button.plate.ready:hover { scale: 1.1; }
   button.plate { height: 2rem; min-height: 0; font-size: 0.72rem; }
 }
 
-/* A phone that's on its side hasn't the height to spare. */
-@media (width < 960px) and (height > 520px) {
+@media (width < 960px) and ((height > 520px) or (orientation: landscape)) {
   .counter { position: sticky; bottom: 0; z-index: 3; }
+}
+
+/* A phone that's on its side has little height to spare, so the rack goes beside the diners. */
+@media (width < 960px) and (height <= 520px) and (orientation: landscape) {
+  .counter {
+    --portrait: 36px;
+    grid-template: "seats rack" auto "plates rack" auto / minmax(0, 1fr) clamp(12rem, 27vw, 15rem);
+    column-gap: 0.3rem;
+    padding-block: 0.2rem 0.3rem;
+    background-position-y: calc(var(--portrait) + 0.2rem);
+  }
+
+  .seat-name { font-size: clamp(0.72rem, 1.8vw, 0.9rem); }
+  .seat .mood { font-size: clamp(0.6rem, 1.5vw, 0.7rem); }
+  .plates { margin-top: 0.1rem; }
 }
