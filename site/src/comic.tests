@@ -1,4 +1,4 @@
-import test_tabs { css, open_tab }
+import test_tabs { BrowserTab, css, open_tab }
 import ./helpers { feed, visit }
 
 with test_tabs
@@ -68,4 +68,35 @@ test "the last picture shows the diner's reaction, and the trouble's shape" {
     tab.click("Carry on")
     expect tab.count(css("[aria-selected=true] [data-mood={mood}]")) == 1
   }
+}
+
+fn reason_for_serving_nell(tab: BrowserTab, trouble: Str) -> List<Text> {
+  tab.click("Scrape off {trouble}")
+  tab.click("Serve Nell")
+  tab.texts(css("figcaption b")) + tab.texts(css(".footnote"))
+}
+
+test "a tie between parts of the slice's flavor is owned up to" {
+  expect reason_for_serving_nell(open_tab("/"), "the burst pipe") == [
+    "the haul",
+    "Why there? Of the parts that had room for a leak and tasted of chores, none was nearer in size. "
+      + "It was a tie with the repairs.",
+  ]
+}
+
+test "a tie between parts of other flavors is too, but not a match that flavor decides" {
+  // The repairs and the postcards are both small, and neither tastes of money.
+  tab = open_tab("/")
+  expect reason_for_serving_nell(tab, "the holey purse") == [
+    "the repairs",
+    "Why there? No part with room for a leak tasted of money, and none was nearer in size than this. "
+      + "It was a tie with the postcards.",
+  ]
+
+  // Scraped off the repairs, the purse tastes of chores, which the postcards don't.
+  tab.click("Carry on")
+  expect reason_for_serving_nell(tab, "the holey purse") == [
+    "the repairs",
+    "Why there? Of the parts that had room for a leak and tasted of chores, it was the nearest in size.",
+  ]
 }
