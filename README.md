@@ -9,6 +9,13 @@ The jam might stop a novel, or finally halt a rumor.
 
 It's written in Stet, whose pages are experimental. It has only been tried in Chromium.
 
+## An open question
+
+Should "Why there?" mention a tie between parts that lack the slice's flavor? It does. Served
+straight from the town, the purse tastes of money, and Nell's repairs and postcards are equally
+close: both are small, and neither tastes of money. The ticket that asked for ties to be named also
+expected none to be mentioned there (its case 7). The page follows the rule, and names the postcards.
+
 ## How to play
 
 1. **Scrape** a trouble off a map, by pressing it. It goes onto toast, in a rack that holds three.
@@ -29,7 +36,7 @@ lasts until the page is reloaded or another tab makes a move.
   town, so a slice that nobody wants can go back there.
 - The *closest match* is a free part that can take the shape. A part of the slice's own flavor comes
   first, then the nearest in size, and then the one that's listed first. If there's no such part,
-  the slice is sent back.
+  the slice is sent back. "Why there?" names every other free part that was just as close, as a tie.
 - A slice tastes of whatever it was last scraped from, so a trouble may have to pass through one
   life to suit another.
 - A customer is delighted if something is better than usual and nothing is worse. The town is
@@ -52,6 +59,7 @@ lasts until the page is reloaded or another tab makes a move.
 - A trouble is only ever on a part that can take its shape. The shape itself is a constant.
 - A slice is eaten whenever the diner has a free part for it, and it lands in that diner's life. No
   other free part there that takes its shape is closer in flavor and size.
+- Of the parts that it's given, the search for ties finds exactly the others that are just as close.
 - Scraping and serving move no other trouble, and one that's refused changes nothing.
 - Scraping leaves the part clear. Serving a slice and scraping it off leaves every part as it was.
   A life's flow is worked out from just the troubles that are in it now, and a clear part passes on
@@ -74,6 +82,7 @@ if it breaks them.
   is handed a slice of the right flavor, which a player has to come by.
 - The remarks. On all of those days, and the town's, a grumble names just one thing, and its gauge is
   worse than usual.
+- The words of "Why there?", for every slice that could be served on those days.
 - That ties go to the first part, that every episode can be reached, and that a perfect day can be
   played in eight slices.
 - Everything that the page shows and does: maps, gauges, episodes, the paper, dragging, Undo, saving,

@@ -37,6 +37,16 @@ pub fn Slice.closest(self, parts: [Part]) -> Part? {
   parts.min_by(part => @distance_to(part))
 }
 
+// The other parts that are just as close a match as this one.
+pub fn Slice.ties_with(self, part: Part, parts: [Part]) -> List<Part> {
+  claim every other: Part {
+    result.has(other)
+      == (parts.has(other) and other != part and @is_no_further(part, other) and @is_no_further(other, part))
+  }
+
+  parts.filter(other => other != part and @distance_to(other) == @distance_to(part))
+}
+
 // What "closest" means: the slice's own flavor if that can be had, and then the nearest in bulk.
 pub spec fn Slice.is_no_further(self, part: Part, other: Part) -> Bool {
   if (part.current == @flavor) != (other.current == @flavor) { return part.current == @flavor }
