@@ -77,12 +77,10 @@ if it breaks them.
 - The amounts that flow. For every way that troubles can be spread over each life, nothing goes
   unaccounted for, and each clear part gets its share. On generated days, serving and scraping
   brings back the very same flow.
-- The hints. For every way that troubles can be in a customer's life, doing what the cook says
-  delights them, no fewer scrapes would do, and no shape or part that would do is left out. The test
-  is handed a slice of the right flavor, which a player has to come by.
-- The remarks. On all of those days, and the town's, a grumble names just one thing, and its gauge is
-  worse than usual.
-- The words of "Why there?", for every slice that could be served on those days.
+- What the cook and the diners say, for every way that troubles can be in a life. Doing what the
+  cook says delights the customer, and a hint has the scrapes and slices that the rule above gives.
+  The test is handed a slice of the right flavor, which a player has to come by. A grumble names just
+  one thing, whose gauge is worse than usual. "Why there?" is true of every slice that could land.
 - That ties go to the first part, that every episode can be reached, and that a perfect day can be
   played in eight slices.
 - Everything that the page shows and does: maps, gauges, episodes, the paper, dragging, Undo, saving,

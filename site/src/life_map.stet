@@ -60,7 +60,12 @@ view StopMark(stop: Stop) {
 view PartMark(part: Part) {
   live plate_width = screen.sheet.name_width(part)
 
-  <g class="part" id="part-{part.name}" data-part={part.name} transform={screen.sheet.curve(part).middle().translation()}>
+  <g
+    class="part"
+    id="part-{part.name}"
+    data-part={part.name}
+    transform={screen.sheet.curve(part).middle().translation()}
+  >
     if day.cafe.trouble_on(part) is some(trouble) {
       <LodgedTrouble trouble={trouble}/>
     } else {

@@ -41,7 +41,10 @@ pub fn Slice.closest(self, parts: [Part]) -> Part? {
 pub fn Slice.ties_with(self, part: Part, parts: [Part]) -> List<Part> {
   claim every other: Part {
     result.has(other)
-      == (parts.has(other) and other != part and @is_no_further(part, other) and @is_no_further(other, part))
+      == (parts.has(other)
+        and other != part
+        and @is_no_further(part, other)
+        and @is_no_further(other, part))
   }
 
   parts.filter(other => other != part and @distance_to(other) == @distance_to(part))

@@ -3,7 +3,6 @@ import ../rules/cafe { Cafe, Place, Refusal }
 import ../rules/cure { Cure }
 import ../rules/flow { Snag }
 import ../rules/lives { Current, Life, Part }
-import ../rules/mood
 import ../rules/troubles { Slice, Trouble }
 
 // The page's own words all begin with an ASCII letter.

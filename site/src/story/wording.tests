@@ -1,3 +1,5 @@
+import ../rules/mood
+
 // What a player takes from a hint: the troubles to scrape off, and then the slices to choose from.
 data Reading { scrapes: List<Trouble>, offers: List<(Snag, Current)> }
 
