@@ -1,4 +1,4 @@
-import test_tabs { css, open_tab }
+import test_tabs { BrowserTab, css, open_tab }
 import ./helpers { feed, ledger, notice }
 
 with test_tabs
@@ -63,6 +63,40 @@ test "a saved day that breaks a rule is replaced by a new one" {
   expect jam_after_loading(`{"lodged":"rumor"},{"lodged":"rumor"}`) == at_home
   expect jam_after_loading(`{"lodged":"hoard"},{"lodged":"haul"}`) == at_home
   expect jam_after_loading(`{"lodged":"rumor"}`) == at_home
+}
+
+// Loads a day on which Bram has the jam, and that says it has served this many slices.
+fn open_with_servings(count: Str) -> BrowserTab {
+  tab = open_tab("/")
+  places = `[{"lodged":"rumor"},{"lodged":"post_round"},` + others_at_home + "]"
+  tab.store(:local, "cafe", `{"places":` + places + `,"servings":` + count + "}")
+  tab.reload()
+  tab
+}
+
+fn paper_says_served(tab: BrowserTab) -> Text {
+  tab.click("Close up")
+  summary = tab.texts(css(".summary")).join("")
+  tab.click("Keep serving")
+  copy summary.cut('.').0
+}
+
+test "a saved day with an impossible count of slices is replaced by a new one" {
+  for count in ["-5", "-1", "1000001", "9007199254740991", "9223372036854775807"] {
+    tab = open_with_servings(count)
+    expect paper_says_served(tab) == "The café served 0 slices today"
+    expect ledger(tab, :jam) == "The town: Bridge Street"
+  }
+}
+
+test "a saved count of slices carries on, and the café still serves once it has stopped" {
+  for (count, later) in [("0", "1 slice"), ("7", "8 slices"), ("1000000", "1,000,000 slices")] {
+    tab = open_with_servings(count)
+    feed(tab, :goose, :nell)
+    tab.reload()
+    expect paper_says_served(tab) == "The café served {later} today"
+    expect ledger(tab, :goose) == "Nell: the forecast"
+  }
 }
 
 test "the café stays open when nothing can be saved" {

@@ -7,6 +7,9 @@ import ./troubles { Slice, Trouble }
 
 pub const rack_size = 3
 
+// The count of slices stops here, so that no saved day can make it overflow.
+const max_servings = 1_000_000
+
 pub type Place = lodged(Part) | toast(flavor: Current)
 
 pub type Refusal = already_on_toast | rack_is_full | not_on_toast | no_room
@@ -28,6 +31,7 @@ pub type Cafe { places: List<Place>, pub readonly servings: Int = 0 }
     }
   }
   claim @places.count(place => place is :toast(_)) <= rack_size
+  claim 0 <= @servings <= max_servings
 
 // Saved text that breaks one of those claims is refused when it's read. That's why they range over
 // `Trouble.all`, since a reader can't test a claim that's over a whole type.
@@ -39,6 +43,8 @@ pub fn Cafe.new() -> Cafe {
   claim every trouble: Trouble {
     result.place_of(trouble) is :lodged(part) and part.life() == :town
   }
+
+  claim result.servings == 0
 
   Cafe { places: Trouble.all.map(trouble => Place.lodged(trouble.home)) }
 }
@@ -118,6 +124,7 @@ pub fn Cafe.scrape(edit self, trouble: Trouble) -> Part {
 
   claim if succeeds { @trouble_on(result) is none }
   claim every other: Trouble { other == trouble or @place_of(other) == old @place_of(other) }
+  claim @servings == old @servings
 
   :lodged(part) = @place_of(trouble) else fail Refusal.already_on_toast
   if @is_rack_full() { fail Refusal.rack_is_full }
@@ -148,10 +155,12 @@ pub fn Cafe.serve(edit self, trouble: Trouble, life: Life) -> Part {
     other == trouble or @place_of(other) == before.place_of(other)
   }
 
+  claim if succeeds { @servings == min(before.servings + 1, 1_000_000) }
+
   slice = @slice_of(trouble) else fail Refusal.not_on_toast
   part = slice.closest(@openings(trouble, life)) else fail Refusal.no_room
   @places[Int(trouble)] = :lodged(part)
-  @servings += 1
+  if @servings < max_servings { @servings += 1 }
   part
 }
 
