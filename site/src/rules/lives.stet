@@ -163,9 +163,22 @@ pub fn Life.parts(self) -> List<Part> {
   Part.all.filter(part => part.life() == self)
 }
 
-pub fn Life.stops(self) -> List<Stop> { Stop.all.filter(stop => stop.life == self) }
+pub fn Life.stops(self) -> List<Stop> {
+  claim every stop: Stop { result.has(stop) == (stop.life == self) }
 
-pub fn Life.ends(self) -> List<Stop> { @stops().filter(stop => stop.role != :on_the_way) }
+  prove every stop: Stop { Stop.all[Int(stop)] == stop }
+  Stop.all.filter(stop => stop.life == self)
+}
+
+pub spec fn Life.ends_at(self, stop: Stop) -> Bool {
+  stop.life == self and stop.role is :wanted | :dreaded
+}
+
+pub fn Life.ends(self) -> List<Stop> {
+  claim every stop: Stop { result.has(stop) == @ends_at(stop) }
+
+  @stops().filter(stop => stop.role != :on_the_way)
+}
 
 pub fn customers() -> List<Life> { Life.all.filter(life => life != :town) }
 

@@ -12,11 +12,24 @@ pub table Mood | label: Str {
 // How the amount at one of a life's ends differs between two flows.
 pub data Change { key stop: Stop, before: Int, after: Int }
 
+// Better is less of what's dreaded, or more of anything else. Worse is the other way about.
+pub spec fn is_better(stop: Stop, before: Int, after: Int) -> Bool {
+  (stop.role == :dreaded and after < before) or (stop.role != :dreaded and after > before)
+}
+
+pub spec fn is_worse(stop: Stop, before: Int, after: Int) -> Bool { is_better(stop, after, before) }
+
 pub fn Change.is_welcome(self) -> Bool {
+  claim result == is_better(@stop, @before, @after)
+
   if @stop.role == :dreaded { @after < @before } else { @after > @before }
 }
 
-pub fn Change.is_unwelcome(self) -> Bool { @before != @after and not @is_welcome() }
+pub fn Change.is_unwelcome(self) -> Bool {
+  claim result == is_worse(@stop, @before, @after)
+
+  @before != @after and not @is_welcome()
+}
 
 // An amount at an end, in hundredths of the usual one.
 pub fn percent_of_usual(stop: Stop, amount: Int) -> Int {
@@ -26,6 +39,18 @@ pub fn percent_of_usual(stop: Stop, amount: Int) -> Int {
 
 // Every end of the life, whether or not it differs.
 pub fn compare(life: Life, before: Flow, after: Flow) -> List<Change> {
+  claim every change in result {
+    life.ends_at(change.stop)
+      and change.before == before.at(change.stop)
+      and change.after == after.at(change.stop)
+  }
+
+  claim every stop: Stop {
+    if life.ends_at(stop) {
+      any change in result { change.stop == stop }
+    }
+  }
+
   life.ends().map(stop => Change { stop, before: before.at(stop), after: after.at(stop) })
 }
 
@@ -40,6 +65,13 @@ pub fn judge(changes: [Change]) -> Mood {
 
   claim (result == :as_ever) == (every change in changes { change.after == change.before })
 
+  // Each mood is given exactly when it's earned.
+  spec is_helped = any it in changes { is_better(it.stop, it.before, it.after) }
+  spec is_hurt = any it in changes { is_worse(it.stop, it.before, it.after) }
+  claim (result == :delighted) == (is_helped and not is_hurt)
+  claim (result == :torn) == (is_helped and is_hurt)
+  claim (result == :miserable) == (is_hurt and not is_helped)
+
   mood_for(changes.any(change => change.is_welcome()), changes.any(change => change.is_unwelcome()))
 }
 
@@ -52,6 +84,20 @@ table mood_for(is_helped: Bool, is_hurt: Bool) -> Mood {
 
 // The town dreads nothing, so all that it asks is to be left as usual.
 pub fn mood_of(life: Life, snags: [Snag]) -> Mood {
+  spec usual = flow.usual(life)
+  spec today = flow.run(life, snags)
+  spec is_helped = any end: Stop {
+    life.ends_at(end) and is_better(end, usual.at(end), today.at(end))
+  }
+
+  spec is_hurt = any end: Stop {
+    life.ends_at(end) and is_worse(end, usual.at(end), today.at(end))
+  }
+
+  claim (result == :delighted) == (not is_hurt and (is_helped or life == :town))
+  claim (result == :torn) == (is_helped and is_hurt)
+  claim (result == :miserable) == (is_hurt and not is_helped)
+
   mood = judge(compare(life, flow.usual(life), flow.run(life, snags)))
   if life == :town and mood == :as_ever { :delighted } else { mood }
 }
