@@ -111,6 +111,8 @@ pub fn Cafe.openings(self, trouble: Trouble, life: Life) -> List<Part> {
     result.has(part) == (part.life() == life and @has_room(trouble, part))
   }
 
+  claim lives.are_in_order(result)
+
   life.parts().filter(part => @has_room(trouble, part))
 }
 
@@ -143,10 +145,12 @@ pub fn Cafe.serve(edit self, trouble: Trouble, life: Life) -> Part {
     @place_of(trouble) == :lodged(result) and result.life() == life
   }
 
+  // No free part is closer, and none that's just as close is listed earlier.
   claim if succeeds and before.slice_of(trouble) is some(slice) {
     every part: Part {
       if part.life() == life and before.has_room(trouble, part) {
         slice.is_no_further(result, part)
+          and (if slice.is_no_further(part, result) { Int(result) <= Int(part) })
       }
     }
   }

@@ -156,10 +156,19 @@ pub fn Part.life(self) -> Life { @from.life }
 
 pub fn Part.takes(self, shape: Shape) -> Bool { @shapes.has(shape) }
 
+// Whether these are in the order of Part's table, with none twice.
+pub spec fn are_in_order(parts: [Part]) -> Bool {
+  every later in 0..parts.size {
+    every earlier in 0..later { Int(parts[earlier]) < Int(parts[later]) }
+  }
+}
+
 pub fn Life.parts(self) -> List<Part> {
   claim every part: Part { result.has(part) == (part.life() == self) }
+  claim are_in_order(result)
 
   prove every part: Part { Part.all[Int(part)] == part }
+  prove every index, part in Part.all { Int(part) == index }
   Part.all.filter(part => part.life() == self)
 }
 

@@ -34,6 +34,12 @@ pub fn Slice.closest(self, parts: [Part]) -> Part? {
     parts.has(best) and every part in parts { @is_no_further(best, part) }
   }
 
+  claim if result is some(best) and lives.are_in_order(parts) {
+    every part in parts {
+      if @is_no_further(part, best) { Int(best) <= Int(part) }
+    }
+  }
+
   parts.min_by(part => @distance_to(part))
 }
 
