@@ -60,11 +60,22 @@ pub fn Cafe.trouble_on(self, part: Part) -> Trouble? {
 }
 
 pub fn Cafe.slice_of(self, trouble: Trouble) -> Slice? {
+  claim (result is none) == (@place_of(trouble) is :lodged(_))
+  claim if result is some(slice) {
+    slice.trouble == trouble and @place_of(trouble) == :toast(slice.flavor)
+  }
+
   :toast(flavor) = @place_of(trouble) else return none
   Slice { trouble, flavor }
 }
 
-pub fn Cafe.slices(self) -> List<Slice> { Trouble.all.filter_map(trouble => @slice_of(trouble)) }
+pub fn Cafe.slices(self) -> List<Slice> {
+  claim every slice: Slice {
+    result.has(slice) == (@place_of(slice.trouble) == :toast(slice.flavor))
+  }
+
+  Trouble.all.filter_map(trouble => @slice_of(trouble))
+}
 
 pub fn Cafe.has_leftovers(self) -> Bool {
   claim result == (any trouble: Trouble { @place_of(trouble) is :toast(_) })
@@ -72,11 +83,21 @@ pub fn Cafe.has_leftovers(self) -> Bool {
   Trouble.all.any(trouble => @place_of(trouble) is :toast(_))
 }
 
+pub spec fn Cafe.is_in(self, trouble: Trouble, life: Life) -> Bool {
+  @place_of(trouble) is :lodged(part) and part.life() == life
+}
+
 pub fn Cafe.troubles_in(self, life: Life) -> List<Trouble> {
+  claim every trouble: Trouble { result.has(trouble) == @is_in(trouble, life) }
+
   life.parts().filter_map(part => @trouble_on(part))
 }
 
-pub fn Cafe.is_rack_full(self) -> Bool { @places.count(place => place is :toast(_)) >= rack_size }
+pub fn Cafe.is_rack_full(self) -> Bool {
+  claim result == (Trouble.all.count(trouble => @place_of(trouble) is :toast(_)) == 3)
+
+  @places.count(place => place is :toast(_)) >= rack_size
+}
 
 // The troubles in a life, as its flow sees them.
 pub fn Cafe.snags(self, life: Life) -> List<Snag> {
@@ -120,6 +141,12 @@ pub fn Cafe.openings(self, trouble: Trouble, life: Life) -> List<Part> {
 pub fn Cafe.scrape(edit self, trouble: Trouble) -> Part {
   claim succeeds == (old @place_of(trouble) is :lodged(_) and not old @is_rack_full())
   claim if fails { identical(self, old self) }
+  claim if old @place_of(trouble) is :toast(_) {
+    fails :already_on_toast
+  } else {
+    succeeds or fails :rack_is_full
+  }
+
   claim if succeeds {
     old @place_of(trouble) == :lodged(result) and @place_of(trouble) == :toast(result.current)
   }
@@ -141,6 +168,12 @@ pub fn Cafe.serve(edit self, trouble: Trouble, life: Life) -> Part {
     == (before.place_of(trouble) is :toast(_)
       and any part: Part { part.life() == life and before.has_room(trouble, part) })
   claim if fails { identical(self, old self) }
+  claim if before.place_of(trouble) is :lodged(_) {
+    fails :not_on_toast
+  } else {
+    succeeds or fails :no_room
+  }
+
   claim if succeeds {
     @place_of(trouble) == :lodged(result) and result.life() == life
   }

@@ -154,7 +154,11 @@ spec fn leads_on(from: Stop, to: Stop) -> Bool {
 
 pub fn Part.life(self) -> Life { @from.life }
 
-pub fn Part.takes(self, shape: Shape) -> Bool { @shapes.has(shape) }
+pub fn Part.takes(self, shape: Shape) -> Bool {
+  claim result == (any listed in @shapes { listed == shape })
+
+  @shapes.has(shape)
+}
 
 // Whether these are in the order of Part's table, with none twice.
 pub spec fn are_in_order(parts: [Part]) -> Bool {

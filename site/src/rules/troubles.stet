@@ -14,6 +14,10 @@ pub table Trouble | label: Str             | shape: Shape | bulk: Bulk | home: P
 
 pub Trouble is Json
 
+// There are six, two of each shape.
+claim Trouble.all.size == 6
+claim every shape: Shape { Trouble.all.count(trouble => trouble.shape == shape) == 2 }
+
 // A trouble on toast. It tastes of whatever it was last scraped from.
 pub data Slice { key trouble: Trouble, flavor: Current }
 
