@@ -1,5 +1,8 @@
+import json
 import test_tabs { css, open_tab }
 import ./helpers { feed, notice, play_perfect_day, visit }
+import ./rules/cafe { Place }
+import ./rules/lives { Part }
 
 with test_tabs
 
@@ -50,4 +53,30 @@ test "everyone can be delighted with eight slices, and then the day closes by it
   tab.click("Close up")
   tab.click("Start a new day")
   expect tab.count(css(".gazette")) == 0 and tab.texts(css(".score")) == ["0 of 7 delighted"]
+}
+
+// For each trouble in turn, its part on a perfect day, and one in the same life that delights
+// nobody.
+const perfect_parts: List<Part> = [:interest, :rumor, :letters, :hoard, :reviews, :favors]
+const spoiling_parts: List<Part> = [:haul, :walk_home, :wages, :watering, :chapter, :results]
+
+test "a day isn't perfect if any one customer is left out" {
+  for index, spoiling in spoiling_parts {
+    var places = perfect_parts.map(part => Place.lodged(part))
+    places[index] = :toast(spoiling.current)
+    tab = open_tab("/")
+    tab.store(:local, "cafe", `{"servings":7,"places":` + json.encode(places) + "}")
+    tab.reload()
+    tab.click("Serve {spoiling.life().diner}")
+    tab.click("Carry on")
+    expect tab.count(css(".gazette")) == 0 and tab.texts(css(".score")) == ["6 of 7 delighted"]
+    expect notice(tab) == "Scrape a trouble onto toast, or choose another diner at the counter."
+
+    tab.click("Close up")
+    expect tab.texts(css(".gazette h2")) == ["Town Runs Smoothly, at Some Cost"]
+    expect tab.texts(css(".summary")) == [
+      "The café served 8 slices today. It delighted 5 of its 6 customers, and left 0 troubles in the town.",
+    ]
+    tab.close()
+  }
 }

@@ -112,12 +112,21 @@ pub fn Cafe.snags(self, life: Life) -> List<Snag> {
     }
   }
 
+  claim result.is_empty() == (every trouble: Trouble { not @is_in(trouble, life) })
+
   life.parts().filter_map(part => @trouble_on(part).map(it => Snag { part, shape: it.shape }))
 }
 
 pub fn Cafe.flow(self, life: Life) -> Flow { flow.run(life, @snags(life)) }
 
-pub fn Cafe.mood(self, life: Life) -> Mood { mood.mood_of(life, @snags(life)) }
+pub fn Cafe.mood(self, life: Life) -> Mood {
+  claim mood.is_earned(result, life, flow.usual(life), @flow(life))
+  claim if life != :town and result != :as_ever {
+    any trouble: Trouble { @is_in(trouble, life) }
+  }
+
+  mood.mood_of(life, @snags(life))
+}
 
 pub fn Cafe.has_room(self, trouble: Trouble, part: Part) -> Bool {
   claim result

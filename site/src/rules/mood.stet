@@ -82,21 +82,30 @@ table mood_for(is_helped: Bool, is_hurt: Bool) -> Mood {
   false | false => :as_ever
 }
 
-// The town dreads nothing, so all that it asks is to be left as usual.
-pub fn mood_of(life: Life, snags: [Snag]) -> Mood {
-  spec usual = flow.usual(life)
-  spec today = flow.run(life, snags)
-  spec is_helped = any end: Stop {
+// What each mood means, given a life's usual flow and today's.
+pub spec fn is_earned(mood: Mood, life: Life, usual: Flow, today: Flow) -> Bool {
+  is_helped = any end: Stop {
     life.ends_at(end) and is_better(end, usual.at(end), today.at(end))
   }
 
-  spec is_hurt = any end: Stop {
+  is_hurt = any end: Stop {
     life.ends_at(end) and is_worse(end, usual.at(end), today.at(end))
   }
 
-  claim (result == :delighted) == (not is_hurt and (is_helped or life == :town))
-  claim (result == :torn) == (is_helped and is_hurt)
-  claim (result == :miserable) == (is_hurt and not is_helped)
+  match mood {
+    :delighted => not is_hurt and (is_helped or life == :town)
+    :as_ever => not is_hurt and not is_helped and life != :town
+    :torn => is_hurt and is_helped
+    :miserable => is_hurt and not is_helped
+  }
+}
+
+// The town dreads nothing, so all that it asks is to be left as usual.
+pub fn mood_of(life: Life, snags: [Snag]) -> Mood {
+  claim is_earned(result, life, flow.usual(life), flow.run(life, snags))
+  claim if snags.is_empty() {
+    result == (if life == :town { Mood.delighted } else { Mood.as_ever })
+  }
 
   mood = judge(compare(life, flow.usual(life), flow.run(life, snags)))
   if life == :town and mood == :as_ever { :delighted } else { mood }

@@ -15,13 +15,39 @@ pub data Report { columns: List<Column>, servings: Int }
 pub fn of_day(cafe: Cafe) -> Report? {
   claim (result is none) == (any trouble: Trouble { cafe.place_of(trouble) is :toast(_) })
 
+  // Everybody has a column, and it's true.
+  claim if result is some(report) {
+    report.servings == cafe.servings and report.columns.size == Life.all.size and every life: Life {
+      column = report.columns[Int(life)]
+      column.life == life
+        and column.mood == cafe.mood(life)
+        and column.troubles == cafe.troubles_in(life)
+    }
+  }
+
+  claim if result is some(report) {
+    report.is_perfect() == (every life: Life { cafe.mood(life) == :delighted })
+  }
+
   if cafe.has_leftovers() { return none }
   columns =
     Life.all.map(life => Column { life, mood: cafe.mood(life), troubles: cafe.troubles_in(life) })
   Report { columns, servings: cafe.servings }
 }
 
-pub fn Report.is_perfect(self) -> Bool { @columns.all(column => column.mood == :delighted) }
+pub fn Report.is_perfect(self) -> Bool {
+  claim result == (every column in @columns { column.mood == :delighted })
+
+  @columns.all(column => column.mood == :delighted)
+}
+
+// A day is never called perfect while a customer has gone without, or a trouble is left in the
+// town.
+pub proof fn perfect_day_is_earned(cafe: Cafe, life: Life) {
+  claim if of_day(cafe) is some(report) and report.is_perfect() {
+    (any trouble: Trouble { cafe.is_in(trouble, life) }) == (life != :town)
+  }
+}
 
 fn Report.customers_who_are(self, mood: Mood) -> Int {
   @columns.count(column => column.life != :town and column.mood == mood)
@@ -32,6 +58,8 @@ fn Report.left_in_town(self) -> Int {
 }
 
 pub fn Report.headline(self) -> Str {
+  claim (result == "Same Troubles as Ever; Everyone Thrilled") == @is_perfect()
+
   (delighted, miserable) = (@customers_who_are(:delighted), @customers_who_are(:miserable))
   if @is_perfect() { return "Same Troubles as Ever; Everyone Thrilled" }
   if @left_in_town() == Trouble.all.size { return "Café Opens; Nothing Changes" }
