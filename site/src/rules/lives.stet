@@ -167,12 +167,22 @@ pub spec fn are_in_order(parts: [Part]) -> Bool {
   }
 }
 
+pub proof fn parts_are_listed() {
+  claim are_in_order(Part.all)
+  claim every part: Part { Part.all[Int(part)] == part }
+}
+
+pub proof fn filter_keeps_order(parts: [Part], is_kept: fn(Part) -> Bool) {
+  require are_in_order(parts)
+  claim are_in_order(parts.filter(is_kept))
+}
+
 pub fn Life.parts(self) -> List<Part> {
   claim every part: Part { result.has(part) == (part.life() == self) }
   claim are_in_order(result)
 
-  prove every part: Part { Part.all[Int(part)] == part }
-  prove every index, part in Part.all { Int(part) == index }
+  proof parts_are_listed()
+  proof filter_keeps_order(Part.all, part => part.life() == self)
   Part.all.filter(part => part.life() == self)
 }
 
