@@ -142,10 +142,9 @@ pub Part is Json
 pub Current is Json
 
 // A part never leads out of its life or back upstream, and nor does what leaks from it.
-claim every part: Part { leads_on(part.from, part.to) }
-
-claim every part: Part {
-  if part.drips_to is some(stop) { leads_on(part.from, stop) }
+pub proof fn leads_downstream(part: Part) {
+  claim leads_on(part.from, part.to)
+  claim if part.drips_to is some(stop) { leads_on(part.from, stop) }
 }
 
 spec fn leads_on(from: Stop, to: Stop) -> Bool {
@@ -188,6 +187,9 @@ pub fn Life.parts(self) -> List<Part> {
 
 pub fn Life.stops(self) -> List<Stop> {
   claim every stop: Stop { result.has(stop) == (stop.life == self) }
+  claim every later in 0..result.size {
+    every earlier in 0..later { Int(result[earlier]) < Int(result[later]) }
+  }
 
   prove every stop: Stop { Stop.all[Int(stop)] == stop }
   Stop.all.filter(stop => stop.life == self)
