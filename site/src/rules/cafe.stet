@@ -112,12 +112,32 @@ pub fn Cafe.snags(self, life: Life) -> List<Snag> {
     }
   }
 
+  claim result.map(snag => snag.part) == life.parts().filter(part => @trouble_on(part) is not none)
   claim result.is_empty() == (every trouble: Trouble { not @is_in(trouble, life) })
 
   life.parts().filter_map(part => @trouble_on(part).map(it => Snag { part, shape: it.shape }))
 }
 
-pub fn Cafe.flow(self, life: Life) -> Flow { flow.run(life, @snags(life)) }
+pub fn Cafe.flow(self, life: Life) -> Flow {
+  claim result.is_lawful(life, @snags(life))
+
+  // A part is held up by the trouble that's on it now, and runs freely if there's none.
+  claim every part: Part {
+    if part.life() == life { result.along(part).suits(@trouble_on(part)?.shape) }
+  }
+
+  claim every part: Part {
+    if part.life() == life and @trouble_on(part) is none { result.runs_freely(part) }
+  } by {
+    flow.clear_part_runs_freely(result, part, @snags(life))
+  }
+
+  claim if flow.usual(life) returns usual {
+    if every trouble: Trouble { not @is_in(trouble, life) } { identical(result, usual) }
+  }
+
+  flow.run(life, @snags(life))
+}
 
 pub fn Cafe.mood(self, life: Life) -> Mood {
   claim mood.is_earned(result, life, flow.usual(life), @flow(life))
@@ -210,8 +230,47 @@ pub fn Cafe.serve(edit self, trouble: Trouble, life: Life) -> Part {
   part
 }
 
-// Serving a slice and scraping it off again leaves every part as it was. A flow is worked out from
-// the troubles on the parts and from nothing else, so it's back as it was too.
+// Whatever else is in a life, the part that a trouble is scraped off runs freely again.
+pub proof fn scraping_frees_the_part(cafe: Cafe, trouble: Trouble, part: Part) {
+  require cafe.place_of(trouble) == :lodged(part), not cafe.is_rack_full()
+  claim if scraped(cafe, trouble).flow(part.life()) returns later { later.runs_freely(part) }
+}
+
+// Serving a slice and scraping it off again brings back the very same flow, in every life.
+pub proof fn scraping_restores_the_flow(cafe: Cafe, trouble: Trouble, diner: Life, life: Life) {
+  claim if cafe.flow(life) returns before
+      and served_and_scraped(cafe, trouble, diner).flow(life) returns after {
+    identical(after, before)
+  }
+
+  later = served_and_scraped(cafe, trouble, diner)
+  prove every part: Part { later.trouble_on(part) == cafe.trouble_on(part) } by {
+    scraping_undoes_serving(cafe, trouble, diner, part)
+  }
+
+  flow_has_no_memory(later, cafe, life)
+}
+
+// Two days with the same troubles in a life have the same flow there, whatever led up to them.
+pub proof fn flow_has_no_memory(one: Cafe, other: Cafe, life: Life) {
+  require every part: Part {
+    part.life() != life or one.trouble_on(part) == other.trouble_on(part)
+  }
+
+  claim if one.flow(life) returns first and other.flow(life) returns second {
+    identical(first, second)
+  }
+
+  filter_same(
+    life.parts(),
+    it => one.trouble_on(it) is not none,
+    it => other.trouble_on(it) is not none,
+  )
+  prove one.snags(life).map(snag => snag.part) == other.snags(life).map(snag => snag.part)
+  prove one.snags(life) == other.snags(life)
+}
+
+// Serving a slice and scraping it off again leaves every part as it was.
 pub proof fn scraping_undoes_serving(cafe: Cafe, trouble: Trouble, life: Life, part: Part) {
   claim served_and_scraped(cafe, trouble, life).trouble_on(part) == cafe.trouble_on(part)
 
@@ -219,6 +278,12 @@ pub proof fn scraping_undoes_serving(cafe: Cafe, trouble: Trouble, life: Life, p
   prove every other: Trouble {
     (later.place_of(other) == :lodged(part)) == (cafe.place_of(other) == :lodged(part))
   }
+}
+
+fn scraped(cafe: Cafe, trouble: Trouble) -> Cafe {
+  var later = cafe
+  _ = later.scrape(trouble) catch _ { return later }
+  later
 }
 
 fn served_and_scraped(cafe: Cafe, trouble: Trouble, life: Life) -> Cafe {

@@ -66,3 +66,53 @@ test "in every spread of troubles, a part flows freely if nothing is on it" {
     }
   }
 }
+
+test "in every spread of troubles, scraping one off lets more through, unless none was coming" {
+  for life in Life.all {
+    for snags in all_spreads(life) {
+      before = run(life, snags)
+      for Snag { part, .. } in snags {
+        after = run(life, snags.filter(snag => snag.part != part))
+        expect after.at(part.from) == before.at(part.from)
+        expect (after.along(part).arrives > before.along(part).arrives) == (after.at(part.from) > 0)
+      }
+    }
+  }
+}
+
+// A plain model, which works back from a stop and never rounds.
+fn exactly_at(stop: Stop, snags: [Snag]) -> F64 {
+  (ways_in, ways_on) =
+    (Part.all.filter(it => it.to == stop), Part.all.filter(it => it.from == stop))
+  var amount = F64(max(0, ways_on.sum(it => it.bulk.amount) - ways_in.sum(it => it.bulk.amount)))
+  open = stop.life.parts().filter(part => not snags.has(Snag { part, shape: :blockage }))
+  for part in open {
+    fraction = if snags.has(Snag { part, shape: :leak }) {
+      if part.to == stop or part.drips_to == some(stop) { 0.5 } else { 0.0 }
+    } else if part.to == stop and not snags.has(Snag { part, shape: :circle }) {
+      1.0
+    } else {
+      0.0
+    }
+
+    if fraction == 0.0 { continue }
+    whole = open.filter(it => it.from == part.from).sum(it => it.bulk.amount)
+    amount += fraction * exactly_at(part.from, snags) * F64(part.bulk.amount) / F64(whole)
+  }
+
+  amount
+}
+
+test "in every spread of troubles, the flow matches an exact model, and rounding decides no mood" {
+  for life in Life.all {
+    for snags in all_spreads(life) {
+      (today, usually) = (run(life, snags), usual(life))
+      for stop in life.stops() {
+        (exact, exact_usual) = (exactly_at(stop, snags), exactly_at(stop, []))
+        expect F64(today.at(stop)) == exact.floor()
+        expect (today.at(stop) > usually.at(stop)) == (exact > exact_usual)
+        expect (today.at(stop) < usually.at(stop)) == (exact < exact_usual)
+      }
+    }
+  }
+}
