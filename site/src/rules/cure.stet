@@ -10,25 +10,121 @@ pub data Cure { scrapes: List<Trouble>, remedies: List<Snag> = [] }
 
 // Scraping alone comes first, even where a slice would take fewer scrapes.
 pub fn find(cafe: Cafe, life: Life) -> Cure {
+  // It only names troubles that are there, and doing what it says is enough.
+  claim every trouble in result.scrapes { cafe.is_in(trouble, life) }
+  claim if result.remedies.is_empty() {
+    is_enough(cafe, life, result.scrapes)
+  } else {
+    result.remedies == remedies_after(cafe, life, result.scrapes)
+  }
+
+  // No other choice of scrapes would do better.
+  claim every other: List<Trouble> {
+    is_no_longer = result.scrapes.size <= among(cafe.troubles_in(life), other).size
+    (if is_enough(cafe, life, other) { result.remedies.is_empty() and is_no_longer })
+      and (if not result.remedies.is_empty() and not remedies_after(cafe, life, other).is_empty() {
+        is_no_longer
+      })
+  } by {
+    only_those_present_count(cafe, life, other)
+  }
+
   choices = subsets(cafe.troubles_in(life)).sorted_by(scrapes => scrapes.size)
   for scrapes in choices {
-    if mood.mood_of(life, snags_left(cafe, life, scrapes)) == :delighted { return Cure { scrapes } }
+    if is_enough(cafe, life, scrapes) { return Cure { scrapes } }
   }
 
   for scrapes in choices {
-    remedies = mood.remedies(life, snags_left(cafe, life, scrapes))
+    remedies = remedies_after(cafe, life, scrapes)
     if not remedies.is_empty() { return Cure { scrapes, remedies } }
   }
+
+  spec everything = among(cafe.troubles_in(life), cafe.troubles_in(life))
+  prove any choice in choices { choice == everything }
+  prove cafe.snags(life).filter(snag => is_spared(cafe, snag, everything)).is_empty()
+  give_up(life)
+}
+
+// `find` could only get here for a life that can't be cured, and the build checks that there's
+// none.
+fn give_up(life: Life) -> never {
+  proved require not is_curable(life)
 
   panic("a life with no trouble is delighted, or has a remedy")
 }
 
+fn is_curable(life: Life) -> Bool {
+  mood.mood_of(life, []) == :delighted or not mood.remedies(life, []).is_empty()
+}
+
+const is_every_life_curable: Bool = Life.all.all(is_curable)
+
+claim is_every_life_curable
+
+fn is_enough(cafe: Cafe, life: Life, scrapes: [Trouble]) -> Bool {
+  mood.mood_of(life, snags_left(cafe, life, scrapes)) == :delighted
+}
+
+fn remedies_after(cafe: Cafe, life: Life, scrapes: [Trouble]) -> List<Snag> {
+  mood.remedies(life, snags_left(cafe, life, scrapes))
+}
+
 fn snags_left(cafe: Cafe, life: Life, scrapes: [Trouble]) -> List<Snag> {
-  cafe.snags(life).filter(snag => scrapes.all(it => cafe.place_of(it) != :lodged(snag.part)))
+  claim result == cafe.snags(life).filter(snag => is_spared(cafe, snag, scrapes))
+
+  snags = cafe.snags(life)
+  prove every snag in snags {
+    is_spared(cafe, snag, scrapes) == scrapes.all(it => cafe.place_of(it) != :lodged(snag.part))
+  }
+
+  snags.filter(snag => scrapes.all(it => cafe.place_of(it) != :lodged(snag.part)))
+}
+
+spec fn is_spared(cafe: Cafe, snag: Snag, scrapes: [Trouble]) -> Bool {
+  not (cafe.trouble_on(snag.part) is some(trouble) and scrapes.has(trouble))
+}
+
+spec fn among(troubles: [Trouble], chosen: [Trouble]) -> [Trouble] {
+  troubles.filter(trouble => chosen.has(trouble))
+}
+
+proof fn only_those_present_count(cafe: Cafe, life: Life, scrapes: [Trouble]) {
+  spec present = among(cafe.troubles_in(life), scrapes)
+  claim cafe.snags(life).filter(snag => is_spared(cafe, snag, scrapes))
+    == cafe.snags(life).filter(snag => is_spared(cafe, snag, present))
+
+  prove every trouble: Trouble {
+    present.has(trouble) == (scrapes.has(trouble) and cafe.is_in(trouble, life))
+  }
+
+  filter_same(
+    cafe.snags(life),
+    snag => is_spared(cafe, snag, scrapes),
+    snag => is_spared(cafe, snag, present),
+  )
 }
 
 fn subsets(troubles: [Trouble]) -> List<List<Trouble>> {
+  claim every subset in result {
+    every trouble in subset { troubles.has(trouble) }
+  }
+
+  claim every chosen: List<Trouble> {
+    any subset in result { subset == among(troubles, chosen) }
+  }
+
   var found: List<List<Trouble>> = [[]]
-  for trouble in troubles { found.append(found.map(subset => subset + [trouble])) }
+  for index, trouble in troubles {
+    invariant every subset in found {
+      every it in subset { troubles.has(it) }
+    }
+
+    invariant every chosen: List<Trouble> {
+      any subset in found { subset == among(troubles[..index], chosen) }
+    }
+
+    found.append(found.map(subset => subset + [trouble]))
+  }
+
   found
 }

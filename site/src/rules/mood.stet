@@ -113,12 +113,28 @@ pub fn mood_of(life: Life, snags: [Snag]) -> Mood {
 
 // Every trouble that a life has room for, taken one at a time.
 pub fn possible_snags(life: Life) -> List<Snag> {
+  claim every snag: Snag {
+    result.has(snag) == (snag.part.life() == life and snag.part.takes(snag.shape))
+  }
+
   life.parts().flat_map(part => part.shapes.map(shape => Snag { part, shape }))
 }
 
 // Each trouble that there's still room for, and that would delight someone who has these already.
 pub fn remedies(life: Life, snags: [Snag]) -> List<Snag> {
+  claim every extra: Snag {
+    result.has(extra)
+      == (extra.part.life() == life
+        and extra.part.takes(extra.shape)
+        and (every snag in snags { snag.part != extra.part })
+        and would_delight(life, snags, extra))
+  }
+
   possible_snags(life).filter(extra => {
-    snags.all(snag => snag.part != extra.part) and mood_of(life, snags + [extra]) == :delighted
+    snags.all(snag => snag.part != extra.part) and would_delight(life, snags, extra)
   })
+}
+
+fn would_delight(life: Life, snags: [Snag], extra: Snag) -> Bool {
+  mood_of(life, snags + [extra]) == :delighted
 }
