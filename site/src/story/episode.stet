@@ -33,11 +33,11 @@ fn Episode.directions(self) -> List<(Stop, Bool)> {
   @changes().map(change => (change.stop, change.after > change.before))
 }
 
-// A script's aftermath is only told if the same ends rise and fall as when the trouble is alone.
+// A script's aftermath is only told if the same ends rise and fall as in its figures.
 pub fn Episode.telling(self) -> Telling {
   if @is_dry() { return @quiet_telling() }
-  Script { title, twist, aftermath, quote, .. } = @script()
-  if @directions() == Episode { trouble: @trouble, part: @part }.directions() {
+  Script { title, twist, aftermath, figures, quote, .. } = @script()
+  if @directions() == figures.map(((end, percent)) => (end, percent > 100)) {
     return Telling { title, twist, aftermath, quote }
   }
 

@@ -1,3 +1,5 @@
+import ../rules/cafe
+
 test "an episode counts only its own trouble's doing" {
   reviews_blocked = Snag { part: :reviews, shape: :blockage }
   episode = Episode { trouble: :purse, part: :verses, others: [reviews_blocked] }
@@ -33,6 +35,31 @@ test "every episode can be told beside any other troubles, and claims no change 
         if episode.telling().aftermath == episode.script().aftermath {
           expect episode.reaction() == Episode { trouble, part: snag.part }.reaction()
         }
+      }
+    }
+  }
+}
+
+// For each end of the life, 1 if the trouble makes it rise, -1 if it falls, and otherwise 0.
+fn movements(snag: Snag, others: [Snag]) -> List<Int> {
+  life = snag.part.life()
+  (before, after) = (flow.run(life, others), flow.run(life, others + [snag]))
+  life.ends().map(end => (after.at(end) - before.at(end)).clamp(-1, 1))
+}
+
+test "on every day, an aftermath is told exactly when the ends move as they do for its trouble alone" {
+  for life in Life.all {
+    for day in cafe.all_days(life) {
+      for trouble in day.troubles_in(life) {
+        :lodged(part) = day.place_of(trouble) else panic("it's in the life")
+        episode = Episode { trouble, part, others: day.snags(life).filter(it => it.part != part) }
+        (snag, telling, script) = (episode.snag(), episode.telling(), episode.script())
+        expect (telling.aftermath == script.aftermath)
+          == (movements(snag, episode.others) == movements(snag, []))
+        expect (telling.title == script.title) == (day.flow(life).at(part.from) > 0)
+
+        // The comic's figures end at what the gauges then show.
+        expect episode.changes().all(change => change.after == day.flow(life).at(change.stop))
       }
     }
   }

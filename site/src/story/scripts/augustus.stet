@@ -10,6 +10,7 @@ pub const scripts: List<Script> = [
     prop: icons.trending_up,
     twist: "The ticker tells him to buy whatever he has just sold.",
     aftermath: "He spends the week trading one share with himself. The vault goes down, and he forgets his niece.",
+    figures: [(:vault, 75), (:niece, 75)],
     quote: "Whoever this fellow is, he’s ruthless.",
   },
   Script {
@@ -19,6 +20,7 @@ pub const scripts: List<Script> = [
     prop: icons.flower_2,
     twist: "The rents are held up at the bottom of the drive.",
     aftermath: "With nothing to count, he gardens, and the roses are magnificent. He can’t bear to buy a stamp for his niece.",
+    figures: [(:vault, 25), (:niece, 25), (:roses, 250)],
     quote: "They don’t even pay interest. They just smell.",
   },
   Script {
@@ -28,6 +30,7 @@ pub const scripts: List<Script> = [
     prop: icons.droplet,
     twist: "The watering can is empty by the time that it reaches the beds.",
     aftermath: "The roses droop. The gravel path is highly commended.",
+    figures: [(:roses, 50)],
     quote: "I paid for that water!",
   },
   Script {
@@ -37,6 +40,7 @@ pub const scripts: List<Script> = [
     prop: icons.droplet,
     twist: "The hose finds its own other end, and is perfectly happy.",
     aftermath: "Not a drop is wasted, or used. The roses are entered in the show as potpourri.",
+    figures: [(:roses, 0)],
     quote: "It’s economical, I grant you.",
   },
   Script {
@@ -46,6 +50,7 @@ pub const scripts: List<Script> = [
     prop: icons.coins,
     twist: "Gold begins to dribble out of the vault, down the hill and under his niece’s door.",
     aftermath: "She takes it for a present, and comes to thank him. He can’t find the moment to explain.",
+    figures: [(:vault, 50), (:niece, 250)],
     quote: "She hugged me. Is that taxable?",
   },
   Script {
@@ -55,6 +60,7 @@ pub const scripts: List<Script> = [
     prop: icons.mail,
     twist: "The one kind thought that he has each year is stuck in the mailbox.",
     aftermath: "His niece hears nothing. He puts the price of the stamp in the vault, where it’s colder than ever.",
+    figures: [(:vault, 133), (:niece, 0)],
     quote: "I had even signed it.",
   },
 ]

@@ -10,6 +10,7 @@ pub const scripts: List<Script> = [
     prop: icons.mail,
     twist: "The postman gets as far as the corner, and no farther.",
     aftermath: "With no catalogs and no invitations, fewer people go shopping, and fewer go courting.",
+    figures: [(:market, 75), (:chapel, 92)],
     quote: "Coo. (In my grandfather’s day, we did this properly.)",
   },
   Script {
@@ -19,6 +20,7 @@ pub const scripts: List<Script> = [
     prop: icons.car_front,
     twist: "Bridge Street stands still from end to end.",
     aftermath: "Nobody reaches the market. They all cut through the park instead, and several get engaged.",
+    figures: [(:market, 0), (:chapel, 200)],
     quote: "Coo. (No market means no crumbs.)",
   },
   Script {
@@ -28,6 +30,7 @@ pub const scripts: List<Script> = [
     prop: icons.droplet,
     twist: "Half of the town’s water goes off to see the world.",
     aftermath: "The park turns brown, and it’s hard to propose beside a dead begonia.",
+    figures: [(:chapel, 67)],
     quote: "Coo. (That fountain was my bath.)",
   },
   Script {
@@ -37,6 +40,7 @@ pub const scripts: List<Script> = [
     prop: icons.heart,
     twist: "Lovers’ Walk bends a little to the left, and keeps on bending.",
     aftermath: "Couples set out for the chapel at nine, and pass the same bench until dark.",
+    figures: [(:chapel, 0)],
     quote: "Coo. (No weddings. No rice.)",
   },
   Script {
@@ -46,6 +50,7 @@ pub const scripts: List<Script> = [
     prop: icons.coins,
     twist: "The taxes jingle all the way to the town hall, more and more quietly.",
     aftermath: "The council can afford most of a school roof. Geography will be taught in the wet part.",
+    figures: [(:school, 75)],
     quote: "Coo. (I sleep in the wet part.)",
   },
   Script {
@@ -55,6 +60,7 @@ pub const scripts: List<Script> = [
     prop: icons.gavel,
     twist: "The vote on the school roof is referred to a committee, which refers it to itself.",
     aftermath: "The minutes run to nine volumes. The school uses them to catch the drips.",
+    figures: [(:school, 0)],
     quote: "Coo. (Point of order.)",
   },
 ]
