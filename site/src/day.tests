@@ -1,5 +1,7 @@
+import random
 import test_tabs { BrowserTab, css, open_tab }
-import ./helpers { feed, ledger, notice }
+import ./helpers { feed, gauges, ledger, notice }
+import ./rules/mood
 
 with test_tabs
 
@@ -65,6 +67,17 @@ test "a saved day that breaks a rule is replaced by a new one" {
   expect jam_after_loading(`{"lodged":"rumor"}`) == at_home
 }
 
+test "a saved day can have three slices in the rack, but not four" {
+  for (purse, slices) in [(`{"lodged":"taxes"}`, 3), (`{"toast":"money"}`, 0)] {
+    tab = open_tab("/")
+    racked = `{"toast":"news"},`.repeat(3)
+    circles = `,{"lodged":"roof_vote"},{"lodged":"lovers_walk"}`
+    tab.store(:local, "cafe", `{"places":[` + racked + purse + circles + "]}")
+    tab.reload()
+    expect tab.count(css(".slice")) == slices
+  }
+}
+
 // Loads a day on which Bram has the jam, and that says it has served this many slices.
 fn open_with_servings(count: Str) -> BrowserTab {
   tab = open_tab("/")
@@ -104,4 +117,112 @@ test "the café stays open when nothing can be saved" {
   tab.set_storage_full(true)
   feed(tab, :jam, :bram)
   expect ledger(tab, :jam) == "Bram: the rumor"
+}
+
+type Move = scrape(Trouble) | feed(Trouble, Life) | undo | new_day | reload | switch_tabs
+
+// A player with two tabs, and the day that the rules say they should see. `earlier` is what Undo
+// should bring back in the tab that last made a move.
+data Session {
+  tabs: List<BrowserTab>,
+  current: Int = 0,
+  mover: Int = 0,
+  today: Cafe = Cafe(),
+  earlier: List<Cafe> = [],
+}
+
+fn Session.record(edit self, later: Cafe) {
+  if later == @today { return }
+  if @mover != @current { @earlier.clear() }
+  @mover = @current
+  @earlier.push(replace(edit @today, later))
+}
+
+fn Session.scrape(edit self, trouble: Trouble) {
+  :lodged(part) = @today.place_of(trouble) else return
+  helpers.visit(@tabs[@current], part.life())
+  @tabs[@current].click("Scrape off {trouble.label}")
+  var later = copy @today
+  _ = later.scrape(trouble) catch Refusal(_) { return }
+  @record(later)
+}
+
+fn Session.feed(edit self, trouble: Trouble, life: Life) {
+  @scrape(trouble)
+  slice = @today.slice_of(trouble) else return
+  tab = @tabs[@current]
+  tab.click("Pick up {trouble.label}, which tastes of {slice.flavor.name}")
+  tab.click("Serve {life.diner}")
+  var later = copy @today
+  part = later.serve(trouble, life) catch Refusal(_) { return }
+  expect tab.texts(css("figcaption b")) == [part.label]
+  tab.click("Carry on")
+  expect gauges(tab)
+    == life.ends().map(end => "{mood.percent_of_usual(end, later.flow(life).at(end))}%")
+  @record(later)
+}
+
+fn Session.make(edit self, move: Move) {
+  match move {
+    :scrape(trouble) => @scrape(trouble)
+    :feed(trouble, life) => @feed(trouble, life)
+    :undo => if @mover == @current and @earlier.pop() is some(day) {
+      @tabs[@current].click("Undo")
+      @today = day
+    }
+    :new_day => {
+      @tabs[@current].click("New day")
+      @record(Cafe())
+    }
+    :reload => {
+      @tabs[@current].reload()
+      if @mover == @current { @earlier.clear() }
+    }
+    :switch_tabs => @current = 1 - @current
+  }
+}
+
+fn expect_page_follows_rules(moves: [Move]) {
+  var session = Session { tabs: [open_tab("/"), open_tab("/")] }
+  for move in moves {
+    session.make(move)
+    today = session.today
+    for index, tab in session.tabs {
+      expect tab.texts(css(".ledger small"))
+        == Trouble.all.map(it => wording.whereabouts(today.place_of(it)))
+      expect tab.texts(css(".seat .mood")) == Life.all.map(life => Text(today.mood(life).label))
+      expect tab.is_disabled("Undo") == (index != session.mover or session.earlier.is_empty())
+    }
+  }
+
+  if session.today.has_leftovers() { return }
+  expect paper_says_served(session.tabs[0])
+    == "The café served {session.today.servings.with_noun("slice", "slices")} today"
+}
+
+// A few long sessions reach more crowded days than hundreds of short ones, in far less time.
+test "throughout a random session in two tabs, both show the day that the rules give" {
+  set_time_limit(4m)
+  var dice = random.new(each(1, 2, 3))
+  var moves = List<Move>()
+  for _ in 0..40 {
+    (trouble, life) = (Trouble.all[dice.below(6)], Life.all[dice.below(7)])
+    moves.push(match dice.below(20) {
+      0 => :new_day
+      1 => :reload
+      2..=3 => :scrape(trouble)
+      4..=6 => :switch_tabs
+      7..=9 => :undo
+      else => :feed(trouble, life)
+    })
+  }
+
+  expect_page_follows_rules(moves)
+}
+
+test "undo takes a slice off the count, and ends at a reload or another tab's move" {
+  expect_page_follows_rules([
+    :feed(:jam, :bram), :feed(:pipe, :tomas), :undo, :undo, :reload, :feed(:goose, :odile),
+    :switch_tabs, :feed(:jam, :nell), :new_day, :undo,
+  ])
 }
