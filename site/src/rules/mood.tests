@@ -14,6 +14,12 @@ test "the town is delighted to have no trouble, and by no trouble that it could 
   expect remedies(:town, []).is_empty()
 }
 
+test "however troubles are spread over the town, it's only delighted with none" {
+  for snags in flow.all_spreads(:town) {
+    expect (mood_of(:town, snags) == :delighted) == snags.is_empty()
+  }
+}
+
 test "each customer has a remedy" {
   expect lives.customers()
       .map(life => remedies(life, []).map(it => "{it.part.name} {it.shape.name}"))
