@@ -47,6 +47,7 @@ lasts until the page is reloaded or another tab makes a move.
 - A customer makes their opening remark while they have no trouble, and the pigeon while all three of
   its gauges are at 0%. Whoever is delighted gives thanks. At any other time, a diner grumbles about
   the first of their gauges that's worse than usual.
+- The paper's count of slices stops at a million, and the café goes on serving.
 - On a phone that's held sideways (under 960 pixels wide and at most 520 high), a scrape leaves the
   scraped part in sight, with the slice and all seven plates.
 
@@ -54,46 +55,72 @@ lasts until the page is reloaded or another tab makes a move.
 
 **Proved**, in site/src/rules and site/src/story/report.stet:
 
-- There are always six troubles, and each is in exactly one place: on one part, or on toast. No part
-  holds two, and the rack never holds more than three.
-- A trouble is only ever on a part that can take its shape. The shape itself is a constant.
-- A slice is eaten whenever the diner has a free part for it, and it lands in that diner's life. No
-  other free part there that takes its shape is closer in flavor and size.
-- Of the parts that it's given, the search for ties finds exactly the others that are just as close.
-- Scraping and serving move no other trouble, and one that's refused changes nothing.
-- Scraping leaves the part clear. Serving a slice and scraping it off leaves every part as it was.
-  A life's flow is worked out from just the troubles that are in it now, and a clear part passes on
-  all that enters it. Adding that up over a network is only tested.
-- The town always has room for a slice, so you can't be stuck with one.
-- The paper comes out exactly when no trouble is on toast.
-- Given the amounts at a life's ends, nobody is judged delighted who has less of something that they
-  want, or more of what they dread.
+- *Where troubles are.* There are always six, two of each shape, and each is in exactly one place: on
+  one part that can take its shape, or on toast. The shape itself is a constant. No part holds two,
+  and the rack never holds more than three.
+- *Moves.* A trouble can be scraped off its part unless the rack has three already, and then tastes
+  of that part. A slice is eaten whenever the diner has a free part for it, which the town always
+  has. Neither moves another trouble. One that's refused changes nothing, and has the right reason.
+- *The closest match.* A slice lands in its diner's life. No other free part there that takes its
+  shape is closer in flavor and size, and none that's just as close is listed earlier. Of the parts
+  that it's given, the search for ties finds exactly the others that are just as close.
+- *The flow.* A blockage lets nothing in, a leak loses half, and a circle keeps it all. Each stop has
+  just what starts there and what's brought to it. Unless every way out is blocked, all of that
+  leaves, and each open way gets at least its share by size, rounded down.
+- *Scraping restores the flow.* The scraped part, like any clear one, passes on all that enters it,
+  and gets at least its usual fraction of what's at its start. A life's flow depends only on the
+  troubles that are in it now, and with none it's the usual one. Serving a slice and scraping it off
+  brings back the very same flow in every life.
+- *Moods.* A customer is delighted exactly when one of their ends is better than usual and none is
+  worse, and the town exactly when none is worse. Each of the other moods is as exact.
+- *The paper* comes out exactly when no trouble is on toast, with everyone's true mood and troubles.
+  It calls the day perfect exactly when all seven are delighted, and so never while a trouble is in
+  the town or a customer has none.
+- *The count of slices* starts at 0, and each slice that's eaten adds one, up to a million.
+- *The cure behind a hint* names only troubles that are in that life. If scraping alone can delight
+  the customer, it does, with the fewest scrapes. Otherwise it has the fewest after which one more
+  trouble would, and exactly those troubles. That a slice then lands there is only tested.
 
-A saved day is checked against the first two of those when it's loaded, and is replaced by a new day
-if it breaks them.
+The proofs stop at the page: what it passes to these rules, and what it words and draws from their
+answers, is only tested. They cover calls that return, so that no flow overflows is only tested too.
+The cure's claims share three one-line helpers with its code, which say what "delights" means.
+
+**Worked out by the build,** for every case, so that `stet prove` fails if one is false:
+
+- Without trouble, each part carries its full size.
+- Every life with no trouble is delighted, or has a remedy. The search for a cure is proved to reach
+  its panic only for a life of which that's false.
+- Every trouble that can land has a script, whose `figures` are just what it does to that life.
+
+**Checked at run time:** a saved day that breaks a rule about where troubles are, or whose count of
+slices is outside 0 to a million, is replaced by a new day when it's loaded. Nothing checks that a
+saved day could have been played in that many slices.
 
 **Only tested:**
 
-- The amounts that flow. For every way that troubles can be spread over each life, nothing goes
-  unaccounted for, and each clear part gets its share. On generated days, serving and scraping
-  brings back the very same flow.
+- For every way that troubles can be spread over each life: the amounts match a model that never
+  rounds, rounding decides no mood, and the total is accounted for. Scraping a trouble off lets more
+  along its part, unless nothing was coming.
 - What the cook and the diners say, for every way that troubles can be in a life. Doing what the
   cook says delights the customer, and a hint has the scrapes and slices that the rule above gives.
   The test is handed a slice of the right flavor, which a player has to come by. A grumble names just
   one thing, whose gauge is worse than usual. "Why there?" is true of every slice that could land.
-- That ties go to the first part, that every episode can be reached, and that a perfect day can be
-  played in eight slices.
+- That the town is only delighted with no trouble in it, that every episode can be reached, and that
+  a perfect day can be played in eight slices.
+- That an episode's own ending is told exactly when the same ends rise and fall as in its figures.
+  When another trouble changes that, the page tells a plainer one.
 - Everything that the page shows and does: maps, gauges, episodes, the paper, dragging, Undo, saving,
   two tabs, and a phone's screen, upright and sideways.
 
-Nothing checks that an episode's prose agrees with its figures. It was written from them. When
-another trouble changes which ends rise and fall, the page tells a plainer ending in its place.
+Only a reader can check that a script's prose agrees with the figures beside it, so reread it when
+they change. Beside other troubles, an ending has the right directions, but may overstate the amounts.
 
 ## The code
 
 | In site/src | |
 |-|-|
 | rules/ | The networks, the flow, moods, cures, and where each trouble is. No vars or views |
+| rules/flow_laws.stet, flow_lemmas.stet | What's proved of a flow, and how |
 | story/ | The episodes' scripts, the paper, and the page's other sentences |
 | art/ | The SVG drawings, and where things go on a map |
 | day.stet, dragging.stet, screen.stet | The page's state |
