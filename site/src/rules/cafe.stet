@@ -266,7 +266,6 @@ pub proof fn flow_has_no_memory(one: Cafe, other: Cafe, life: Life) {
     it => one.trouble_on(it) is not none,
     it => other.trouble_on(it) is not none,
   )
-  prove one.snags(life).map(snag => snag.part) == other.snags(life).map(snag => snag.part)
   prove one.snags(life) == other.snags(life)
 }
 

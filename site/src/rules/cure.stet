@@ -39,14 +39,14 @@ pub fn find(cafe: Cafe, life: Life) -> Cure {
     if not remedies.is_empty() { return Cure { scrapes, remedies } }
   }
 
+  // One of the choices was to scrape everything off.
   spec everything = among(cafe.troubles_in(life), cafe.troubles_in(life))
   prove any choice in choices { choice == everything }
-  prove cafe.snags(life).filter(snag => is_spared(cafe, snag, everything)).is_empty()
+  proof scraping_all_spares_none(cafe, life)
   give_up(life)
 }
 
-// `find` could only get here for a life that can't be cured, and the build checks that there's
-// none.
+// Only a life that can't be cured could get here, and the build checks that there's none.
 fn give_up(life: Life) -> never {
   proved require not is_curable(life)
 
@@ -104,6 +104,14 @@ proof fn only_those_present_count(cafe: Cafe, life: Life, scrapes: [Trouble]) {
   )
 }
 
+proof fn scraping_all_spares_none(cafe: Cafe, life: Life) {
+  spec everything = among(cafe.troubles_in(life), cafe.troubles_in(life))
+  claim cafe.snags(life).filter(snag => is_spared(cafe, snag, everything)).is_empty()
+
+  prove every trouble: Trouble { everything.has(trouble) == cafe.is_in(trouble, life) }
+  filter_none(cafe.snags(life), snag => is_spared(cafe, snag, everything))
+}
+
 fn subsets(troubles: [Trouble]) -> List<List<Trouble>> {
   claim every subset in result {
     every trouble in subset { troubles.has(trouble) }
@@ -114,17 +122,6 @@ fn subsets(troubles: [Trouble]) -> List<List<Trouble>> {
   }
 
   var found: List<List<Trouble>> = [[]]
-  for index, trouble in troubles {
-    invariant every subset in found {
-      every it in subset { troubles.has(it) }
-    }
-
-    invariant every chosen: List<Trouble> {
-      any subset in found { subset == among(troubles[..index], chosen) }
-    }
-
-    found.append(found.map(subset => subset + [trouble]))
-  }
-
+  for trouble in troubles { found.append(found.map(subset => subset + [trouble])) }
   found
 }

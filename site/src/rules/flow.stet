@@ -68,7 +68,6 @@ pub fn run(life: Life, snags: [Snag]) -> Flow {
     invariant flow.has_settled(stops[..index], snags)
 
     flow.settle(stop, snags, proof_only(stops[..index]))
-    prove stops[..index + 1] == stops[..index] + [stop]
   }
 
   flow
@@ -146,11 +145,11 @@ fn split(amount: Int, parts: [Part]) -> List<Int> {
   for index, part in parts {
     invariant shares.size == index and shares.sum() + left == amount and left >= 0
     invariant if index == parts.size > 0 { left == 0 }
+
+    // The parts that are still to come have at least their fraction of the amount between them.
     invariant left * bulk_of(parts) >= amount * bulk_of(parts[index..])
-    invariant every done, share in shares { is_fair(share, amount, parts[done], parts) }
 
     spec rest = bulk_of(parts[index..])
-    prove rest == part.bulk.amount + bulk_of(parts[index + 1..])
     share = left * part.bulk.amount / total_bulk(parts[index..])
     proof share_is_fair(amount, bulk_of(parts), left, rest, part.bulk.amount, share)
     shares.push(share)

@@ -72,8 +72,6 @@ proof fn still_shares_out(before: Flow, after: Flow, stop: Stop, open: [Part]) {
   require before.shares_out(stop, open), after.at(stop) == before.at(stop)
   require every part in open { after.along(part) == before.along(part) }
   claim after.shares_out(stop, open)
-
-  sum_same(open, part => before.along(part).total(), part => after.along(part).total())
 }
 
 // Rounding a share down leaves the rest of the parts at least their fraction of the whole.
@@ -87,8 +85,6 @@ proof fn share_is_fair(amount: Int, whole: Int, left: Int, rest: Int, bulk: Int,
   prove share * rest <= left * bulk < (share + 1) * rest
   prove (share + 1) * rest * whole > left * bulk * whole
   prove left * whole * bulk >= amount * rest * bulk
-  prove (left - share) * rest * whole >= left * (rest - bulk) * whole
-  prove left * whole * (rest - bulk) >= amount * rest * (rest - bulk)
 }
 
 pub proof fn clear_part_runs_freely(flow: Flow, part: Part, snags: [Snag]) {
@@ -100,5 +96,4 @@ pub proof fn clear_part_runs_freely(flow: Flow, part: Part, snags: [Snag]) {
   prove flow.along(part).suits(none) and flow.shares_out(part.from, open)
   share = flow.along(part).arrives
   prove is_fair(share, flow.at(part.from), part, open)
-  prove (share + 1) * bulk_of(leaving(part.from)) >= (share + 1) * bulk_of(open)
 }

@@ -191,7 +191,6 @@ pub fn Life.stops(self) -> List<Stop> {
     every earlier in 0..later { Int(result[earlier]) < Int(result[later]) }
   }
 
-  prove every stop: Stop { Stop.all[Int(stop)] == stop }
   Stop.all.filter(stop => stop.life == self)
 }
 

@@ -41,8 +41,7 @@ pub fn Report.is_perfect(self) -> Bool {
   @columns.all(column => column.mood == :delighted)
 }
 
-// A day is never called perfect while a customer has gone without, or a trouble is left in the
-// town.
+// A day is never called perfect while a customer has no trouble, or the town has any.
 pub proof fn perfect_day_is_earned(cafe: Cafe, life: Life) {
   claim if of_day(cafe) is some(report) and report.is_perfect() {
     (any trouble: Trouble { cafe.is_in(trouble, life) }) == (life != :town)
