@@ -30,6 +30,10 @@ pub fn find(cafe: Cafe, life: Life) -> Cure {
   }
 
   choices = subsets(cafe.troubles_in(life)).sorted_by(scrapes => scrapes.size)
+  prove every other: List<Trouble> {
+    any choice in choices { choice == among(cafe.troubles_in(life), other) }
+  }
+
   for scrapes in choices {
     if is_enough(cafe, life, scrapes) { return Cure { scrapes } }
   }
