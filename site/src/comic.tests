@@ -1,5 +1,5 @@
 import test_tabs { BrowserTab, css, open_tab }
-import ./helpers { feed, visit }
+import ./helpers { feed, open_after, visit }
 
 with test_tabs
 
@@ -28,6 +28,22 @@ test "an episode's figures start from the troubles that were there already" {
   tab.click("Scrape off the holey purse")
   tab.click("Serve Odile")
   expect tab.texts(css(".changes li")) == ["The rent: 150% → 75%"]
+}
+
+test "an ending doesn't say that nothing gets through, beside figures that show plenty" {
+  tab = open_after([(:purse, :augustus)])
+  visit(tab, :town)
+  tab.click("Scrape off the stubborn goose")
+  tab.click("Serve Augustus")
+  expect tab.texts(css(".comic h2")) == ["Many Happy Returns"]
+  expect tab.texts(css(".changes li")) == ["The cold vault: 50% → 67%", "His niece: 250% → 200%"]
+  expect not tab.has_text(css("figcaption"), "His niece hears nothing.")
+
+  // The scrapbook tells it without the leak, and there it's true.
+  tab.click("Carry on")
+  tab.click("Scrapbook")
+  tab.click("Many Happy Returns")
+  expect tab.has_text(css("figcaption"), "His niece hears nothing.")
 }
 
 test "a trouble that lands where nothing flows changes nothing" {
