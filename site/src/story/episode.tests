@@ -1,4 +1,4 @@
-import ../rules/cafe
+import ../rules/cafe { Cafe }
 
 test "an episode counts only its own trouble's doing" {
   reviews_blocked = Snag { part: :reviews, shape: :blockage }
@@ -47,7 +47,19 @@ fn movements(snag: Snag, others: [Snag]) -> List<Int> {
   life.ends().map(end => (after.at(end) - before.at(end)).clamp(-1, 1))
 }
 
-test "on every day, an aftermath is told exactly when the ends move as they do for its trouble alone" {
+// Prose can say that an end has nothing, or less or more than usual, so its gauge has to agree.
+fn gauges_bear_out(day: Cafe, script: Script) -> Bool {
+  script.figures.all(((end, written)) => {
+    shown = mood.percent_of_usual(end, day.flow(end.life).at(end))
+    match written {
+      0 => shown == 0
+      1..=99 => 0 < shown < 100
+      else => shown > 100
+    }
+  })
+}
+
+test "on every day, an aftermath is told exactly when the ends move and end up as in its script" {
   for life in Life.all {
     for day in cafe.all_days(life) {
       for trouble in day.troubles_in(life) {
@@ -55,7 +67,8 @@ test "on every day, an aftermath is told exactly when the ends move as they do f
         episode = Episode { trouble, part, others: day.snags(life).filter(it => it.part != part) }
         (snag, telling, script) = (episode.snag(), episode.telling(), episode.script())
         expect (telling.aftermath == script.aftermath)
-          == (movements(snag, episode.others) == movements(snag, []))
+          == (movements(snag, episode.others) == movements(snag, [])
+            and gauges_bear_out(day, script))
         expect (telling.title == script.title) == (day.flow(life).at(part.from) > 0)
 
         // The comic's figures end at what the gauges then show.
