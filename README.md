@@ -107,13 +107,14 @@ saved day could have been played in that many slices.
   one thing, whose gauge is worse than usual. "Why there?" is true of every slice that could land.
 - That the town is only delighted with no trouble in it, that every episode can be reached, and that
   a perfect day can be played in eight slices.
-- That an episode's own ending is told exactly when the same ends rise and fall as in its figures.
-  When another trouble changes that, the page tells a plainer one.
+- That an episode's own ending is told exactly when the same ends rise and fall as in its figures,
+  and each to the same level: nothing, less than usual, or more. When another trouble changes that,
+  the page tells a plainer one.
 - Everything that the page shows and does: maps, gauges, episodes, the paper, dragging, Undo, saving,
   two tabs, and a phone's screen, upright and sideways.
 
 Only a reader can check that a script's prose agrees with the figures beside it, so reread it when
-they change. Beside other troubles, an ending has the right directions, but may overstate the amounts.
+they change.
 
 ## The code
 

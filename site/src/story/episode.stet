@@ -29,17 +29,31 @@ pub fn Episode.reaction(self) -> Mood { mood.judge(@changes()) }
 // Whether other troubles have left nothing flowing for this one to spoil.
 pub fn Episode.is_dry(self) -> Bool { flow.run(@life(), @others).at(@part.from) == 0 }
 
-fn Episode.directions(self) -> List<(Stop, Bool)> {
-  @changes().map(change => (change.stop, change.after > change.before))
+// As much as a script's prose says of an amount.
+type Level = nothing | less | usual | more
+
+table level_of(percent: Int) -> Level {
+  0      => :nothing
+  1..=99 => :less
+  100    => :usual
+  else   => :more
 }
 
-// A script's aftermath is only told if the same ends rise and fall as in its figures.
+// Whether the same ends rise and fall as in a script's figures, and each to the same level.
+fn Episode.bears_out(self, figures: [(Stop, Int)]) -> Bool {
+  outcomes = @changes().map(change => {
+    percent = mood.percent_of_usual(change.stop, change.after)
+    (change.stop, change.after > change.before, level_of(percent))
+  })
+
+  outcomes == figures.map(((end, percent)) => (end, percent > 100, level_of(percent)))
+}
+
+// A script's aftermath is only told if the other troubles have left it true.
 pub fn Episode.telling(self) -> Telling {
   if @is_dry() { return @quiet_telling() }
   Script { title, twist, aftermath, figures, quote, .. } = @script()
-  if @directions() == figures.map(((end, percent)) => (end, percent > 100)) {
-    return Telling { title, twist, aftermath, quote }
-  }
+  if @bears_out(figures) { return Telling { title, twist, aftermath, quote } }
 
   Telling {
     title,
