@@ -1,4 +1,5 @@
 import test_tabs { BrowserTab, css, open_tab, wait }
+import ./rules/lives { Part }
 import ./rules/troubles { Trouble }
 import ./helpers { feed, gauges, notice, visit }
 
@@ -143,6 +144,30 @@ test "a tooltip gives the size and flavor of a part" {
   tab.hover(css("[data-part=interest] .socket"))
   wait(1s)
   expect tab.texts(css("[role=tooltip]")) == ["Room for a blockage, on a medium flow of money"]
+}
+
+test "the keyboard can find a part's size too, even when its stream is swollen" {
+  tab = open_tab("/")
+  feed(tab, :jam, :odile)
+  tab.press_in("Scrape off the traffic jam", "tab")
+  wait(1s)
+  expect tab.texts(css("[role=tooltip]")) == ["Room for a leak, on a small flow of money"]
+}
+
+fn stream_width(tab: BrowserTab, part: Part) -> F64 {
+  width = tab.attribute(css("[data-part={part.name}] .bed"), "stroke-width")
+  width?.to_float() else panic("a stream has a width")
+}
+
+test "the guide warns that a blockage can make a small part's stream wider than a large one's" {
+  tab = open_tab("/")
+  visit(tab, :odile)
+  expect stream_width(tab, :verses) < stream_width(tab, :chapter)
+  visit(tab, :town)
+  feed(tab, :jam, :odile)
+  expect stream_width(tab, :verses) > stream_width(tab, :chapter)
+  tab.click("How it works")
+  expect tab.has_text(css(".guide"), "A wider stream is a larger part, unless")
 }
 
 test "a gauge's bar is half full at the usual amount, and stops at twice that" {
