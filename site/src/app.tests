@@ -154,6 +154,29 @@ test "the keyboard can find a part's size too, even when its stream is swollen" 
   expect tab.texts(css("[role=tooltip]")) == ["Room for a leak, on a small flow of money"]
 }
 
+// Tabs from the first control to the plates, and reads each tooltip that comes up.
+fn tips_by_keyboard(tab: BrowserTab) -> List<Text> {
+  var tips = List<Text>()
+  tab.press_in("Scrapbook", "shift+tab")  // A tooltip only comes up if a key brought the focus.
+  while not tab.is_focused("Serve the pigeon") {
+    wait(1s)
+    tips.append(tab.texts(css("[role=tooltip]")))
+    tab.press("tab")
+  }
+
+  tips
+}
+
+test "on every map, the keyboard brings up as many tooltips as there are" {
+  tab = open_tab("/")
+  feed(tab, :jam, :odile)
+  for life in Life.all {
+    visit(tab, life)
+    tab.hover(css("h1"))
+    expect tips_by_keyboard(tab).size == tab.count(css("[data-tip]"))
+  }
+}
+
 fn stream_width(tab: BrowserTab, part: Part) -> F64 {
   width = tab.attribute(css("[data-part={part.name}] .bed"), "stroke-width")
   width?.to_float() else panic("a stream has a width")
