@@ -32,7 +32,8 @@ pub view Guide(on.close) {
         <b>"Serve "</b>
         "the slice, by pressing a plate or dragging it there. "
         "It settles on a free part with room for its shape: one of its own flavor if it can, "
-        "and then the nearest in size. A wider stream is a larger part."
+        "and then the nearest in size. A wider stream is a larger part, unless a trouble has swollen it. "
+        "Point at a sign on the map, or tab to it, to be sure."
       </li>
     </ol>
     <ul>

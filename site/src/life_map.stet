@@ -101,7 +101,8 @@ view LodgedTrouble(trouble: Trouble) {
   </g>
 }
 
-// A sign for each shape of trouble that a part can take. It lights up for a slice of that shape.
+// A sign for each shape of trouble that a part can take. It lights up for a slice of that shape,
+// and takes the focus so that the keyboard can bring up its tooltip.
 view Sockets(part: Part) {
   live kind = "a {part.bulk.name} flow of {part.current.name}"
 
@@ -109,6 +110,7 @@ view Sockets(part: Part) {
     <g
       class="socket"
       role="img"
+      tabindex="0"
       aria-label="Room for {shape.with_article}, on {@kind}"
       data-tip="Room for {shape.with_article}, on {@kind}"
       class.inviting={day.picked?.trouble.shape == some(shape)}
