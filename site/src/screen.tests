@@ -1,5 +1,5 @@
 import json
-import test_tabs { BoundingBox, BrowserTab, css, open_blank_tab, wait }
+import test_tabs { BoundingBox, BrowserTab, css, open_blank_tab, open_tab, wait }
 import ./helpers { ledger, visit }
 import ./rules/cafe { Cafe }
 import ./rules/lives { Life, Part }
@@ -105,4 +105,19 @@ test "smaller and larger phones keep it all in sight too, as the rack fills" {
 
     expect tab.count(css(".slice")) == 3 and not tab.overflows_horizontally(css("html"))
   }
+}
+
+// The middle of whatever has the focus is in the window, and not behind the notice or the counter.
+fn expect_focus_in_sight(tab: BrowserTab) {
+  (focused, notice) = (tab.bounding_box(css(":focus")), tab.bounding_box(css(".notice")))
+  middle = focused.y + focused.height / 2.0
+  expect max(0.0, notice.y + notice.height) < middle < tab.bounding_box(css(".counter")).y
+}
+
+test "on a laptop that's zoomed in, Tab doesn't leave the focus behind the counter" {
+  tab = open_tab("/")
+  tab.resize(853, 480)
+  tab.focus("Scrape off the stubborn goose")
+  while not tab.is_focused("Scrape off the holey purse") { tab.press("tab") }
+  expect_focus_in_sight(tab)
 }
