@@ -121,3 +121,29 @@ test "on a laptop that's zoomed in, Tab doesn't leave the focus behind the count
   while not tab.is_focused("Scrape off the holey purse") { tab.press("tab") }
   expect_focus_in_sight(tab)
 }
+
+// Between them, these have every layout of the counter, at about its least room.
+const small_windows: List<(Int, Int)> = [
+  (568, 320), (853, 480), (360, 640), (900, 530), (1280, 550),
+]
+
+test "in a small window, all that Tab reaches in a life is in sight, going either way" {
+  set_time_limit(4m)
+  tab = open_tab("/")
+  tab.set_frame_rate(4)
+  tab.click("Scrape off the holey purse")  // This bares a sign, and makes the counter taller.
+  stops = tab.count(css(".scene :is([tabindex='0'], button)"))
+  for (width, height) in small_windows {
+    tab.resize(width, height)
+    tab.focus("Close up")
+    tab.press("tab")
+    for key in ["tab", "shift+tab"] {
+      for _ in 0..stops {
+        tab.press(key)
+        if tab.count(css(".scene :focus")) == 1 { expect_focus_in_sight(tab) }
+      }
+
+      expect tab.is_focused(if key == "tab" { "Hint" } else { css(".scene") })
+    }
+  }
+}
