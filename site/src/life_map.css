@@ -59,7 +59,4 @@ text { text-anchor: middle; fill: var(--ink); }
 
 @media (width < 960px) {
   .map { flex: none; }
-
-  /* A part that's scrolled to has to clear the notice above it and the counter below. */
-  .part { scroll-margin-block: 4.5rem 8rem; }
 }

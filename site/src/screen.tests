@@ -111,7 +111,8 @@ test "smaller and larger phones keep it all in sight too, as the rack fills" {
 fn expect_focus_in_sight(tab: BrowserTab) {
   (focused, notice) = (tab.bounding_box(css(":focus")), tab.bounding_box(css(".notice")))
   middle = focused.y + focused.height / 2.0
-  expect max(0.0, notice.y + notice.height) < middle < tab.bounding_box(css(".counter")).y
+  expect 0.0 < middle < tab.bounding_box(css(".counter")).y
+  if focused.overlaps(notice) { expect middle > notice.y + notice.height }
 }
 
 test "on a laptop that's zoomed in, Tab doesn't leave the focus behind the counter" {

@@ -95,6 +95,9 @@ button.plate.ready:hover { scale: 1.1; }
 
 @media (width < 960px) and ((height > 520px) or (orientation: landscape)) {
   .counter { position: sticky; bottom: 0; z-index: 3; }
+
+  /* Whatever is focused or scrolled to has to clear the notice above it and the counter below. */
+  .scene :is(.part, [tabindex], button) { scroll-margin-block: 4.5rem var(--clearance, 15rem); }
 }
 
 /* A phone that's on its side has little height to spare, so the rack goes beside the diners. */
@@ -107,6 +110,7 @@ button.plate.ready:hover { scale: 1.1; }
     background-position-y: calc(var(--portrait) + 0.2rem);
   }
 
+  .scene { --clearance: 8rem; }
   .seat-name { font-size: clamp(0.72rem, 1.8vw, 0.9rem); }
   .seat .mood { font-size: clamp(0.6rem, 1.5vw, 0.7rem); }
   .plates { margin-top: 0.1rem; }
