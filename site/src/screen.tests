@@ -148,3 +148,18 @@ test "in a small window, all that Tab reaches in a life is in sight, going eithe
     }
   }
 }
+
+fn expect_notice_in_sight(tab: BrowserTab, words: Str) {
+  wait(1s)
+  expect helpers.notice(tab).contains(words)
+  notice = tab.bounding_box(css(".notice"))
+  expect notice.y.round() >= 0.0 and not notice.overlaps(tab.bounding_box(css(".counter")))
+}
+
+test "on a phone held sideways, a slice that's sent back is explained, even from the page's foot" {
+  tab = open_phone(844, 390)
+  tab.tap("Scrape off the endless meeting")
+  tab.scroll_by(css(".counter"), 0, 2000)
+  tab.tap("Serve Nell")
+  expect_notice_in_sight(tab, "Nell sends it back.")
+}
