@@ -163,3 +163,26 @@ test "on a phone held sideways, a slice that's sent back is explained, even from
   tab.tap("Serve Nell")
   expect_notice_in_sight(tab, "Nell sends it back.")
 }
+
+// Presses a control without scrolling to it, as low as the page goes.
+fn expect_answer_in_sight(tab: BrowserTab, control: Str, words: Str) {
+  tab.scroll_by(css(".counter"), 0, 2000)
+  tab.fire_event(control, "click")
+  expect_notice_in_sight(tab, words)
+}
+
+test "in a small window, every hint and every refusal is brought into sight" {
+  set_time_limit(4m)
+  tab = open_phone(844, 390)
+  for (width, height) in small_windows {
+    tab.resize(width, height)
+    tab.click("New day")
+    expect_answer_in_sight(tab, "Serve Bram", "There’s nothing to serve.")
+    for trouble in [Trouble.jam, :goose, :meeting] { scrape_after_scrolling(tab, trouble, 0.0) }
+    expect_answer_in_sight(tab, "Scrape off the holey purse", "The toast rack is full.")
+    expect_answer_in_sight(tab, "Close up", "You can’t close")
+    expect_answer_in_sight(tab, "Serve Nell", "Nell sends it back.")
+    visit(tab, :bram)  // His is the longest hint.
+    expect_answer_in_sight(tab, "Hint", "The cook says")
+  }
+}
