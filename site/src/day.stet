@@ -53,14 +53,20 @@ action show_knife(part: Part) {
   @under_the_knife = none
 }
 
-pub fn refuse(text: Text) { @news = Notice { text, is_refusal: true } }
+// This is all that a press has to show for itself, and a short window may be scrolled past it.
+fn answer(reply: Notice) {
+  @news = reply
+  Window.scroll_into_view("notice")
+}
+
+fn refuse(text: Text) { answer(Notice { text, is_refusal: true }) }
 
 pub fn visit(life: Life) {
   @visiting = life
   @news = none
 }
 
-pub fn ask_the_cook() { @news = Notice { text: wording.hint(@cafe, @visiting) } }
+pub fn ask_the_cook() { answer(Notice { text: wording.hint(@cafe, @visiting) }) }
 
 pub fn pick(trouble: Trouble) {
   @last_picked = trouble

@@ -7,7 +7,9 @@ import ./story/cast
 
 pub view LifeWindow() {
   <div class="window">
-    <p class="notice" class.refusal={day.notice.is_refusal} role="status">{day.notice.text}</p>
+    <p id="notice" class="notice" class.refusal={day.notice.is_refusal} role="status">
+      {day.notice.text}
+    </p>
     <p class="remark">"“{cast.remark(day.cafe, day.visiting)}”"</p>
     <LifeMap life={day.visiting} key={day.visiting}/>
     <Legend/>

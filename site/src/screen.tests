@@ -153,7 +153,8 @@ fn expect_notice_in_sight(tab: BrowserTab, words: Str) {
   wait(1s)
   expect helpers.notice(tab).contains(words)
   notice = tab.bounding_box(css(".notice"))
-  expect notice.y.round() >= 0.0 and not notice.overlaps(tab.bounding_box(css(".counter")))
+  expect notice.y > -1.0  // The page scrolls by whole pixels.
+  expect not notice.overlaps(tab.bounding_box(css(".counter")))
 }
 
 test "on a phone held sideways, a slice that's sent back is explained, even from the page's foot" {
