@@ -43,3 +43,11 @@ test "a slice that's dropped on someone with no room is sent back, and they say 
   expect notice(tab).starts_with("Nell sends it back.")
   expect tab.count(css(".slice")) == 2
 }
+
+test "a slice that's taken back in mid-drag isn't still held when it's scraped again" {
+  tab = tab_in_mid_drag()
+  tab.press_in("Undo", "enter")
+  tab.pointer_up()
+  tab.click("Scrape off the traffic jam")
+  expect tab.count(css(".held")) == 0 and tab.count(css(".hungry")) == 0
+}
