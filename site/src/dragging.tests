@@ -1,4 +1,4 @@
-import test_tabs { BrowserTab, css, open_tab }
+import test_tabs { BrowserTab, css, open_tab, wait }
 import ./helpers { ledger, notice }
 
 with test_tabs
@@ -50,4 +50,33 @@ test "a slice that's taken back in mid-drag isn't still held when it's scraped a
   tab.pointer_up()
   tab.click("Scrape off the traffic jam")
   expect tab.count(css(".held")) == 0 and tab.count(css(".hungry")) == 0
+}
+
+type Interruption =
+  | served_by_keyboard
+  | another_picked
+  | served_in_another_tab
+  | new_day_in_another_tab
+
+test "however a drag is interrupted, letting go serves nothing and the slice isn't held again" {
+  tab = tab_in_mid_drag()
+  match each(Interruption.all) {
+    :served_by_keyboard => {
+      tab.press_in("Serve the pigeon", "enter")
+      tab.press("escape")
+    }
+    :another_picked => tab.press_in("Scrape off the stubborn goose", "enter")
+    :served_in_another_tab => open_tab("/").click("Serve the pigeon")
+    :new_day_in_another_tab => open_tab("/").click("New day")
+  }
+
+  wait(1s)
+  places = tab.texts(css(".ledger small"))
+  tab.pointer_up()
+  expect tab.texts(css(".ledger small")) == places
+
+  // By keyboard, since another press on the slice would begin a new drag.
+  tab.press_in(css("#slice-jam, .trouble:has([data-trouble=jam])"), "enter")
+  expect tab.count(css("#slice-jam[aria-pressed=true]")) == 1
+  expect tab.count(css(".held, .lifted, .hungry")) == 0
 }
