@@ -18,14 +18,7 @@ pub data Drag {
 
 var drag: Drag? = none
 
-// A slice that leaves the rack some other way, as by Undo or in another tab, is no longer held.
-pub live lifted: Drag? = if @drag is some(it)
-    and it.traveled > slack
-    and day.picked == some(it.slice) {
-  some(it)
-} else {
-  none
-}
+pub live lifted: Drag? = if @drag is some(it) and it.traveled > slack { some(it) } else { none }
 
 pub fn press(slice: Slice, event: PointerEvent) {
   if event.button != 0 { return }
@@ -59,6 +52,13 @@ fn diner_at(x: F64, y: F64) -> Life? {
 fn is_inside(selector: Str, x: F64, y: F64) -> Bool {
   box = page.rect(selector) else return false
   box.x <= x < box.x + box.width and box.y <= y < box.y + box.height
+}
+
+// A slice that leaves the rack some other way, as by Undo or in another tab, is no longer held.
+task drop_when_gone {
+  restart on day.picked
+
+  if @drag?.slice != day.picked { cancel() }
 }
 
 // A button that's let go in another window is never reported.

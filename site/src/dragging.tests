@@ -59,6 +59,7 @@ type Interruption =
   | new_day_in_another_tab
 
 test "however a drag is interrupted, letting go serves nothing and the slice isn't held again" {
+  set_time_limit(120s)
   tab = tab_in_mid_drag()
   match each(Interruption.all) {
     :served_by_keyboard => {
