@@ -80,3 +80,11 @@ test "a day isn't perfect if any one customer is left out" {
     tab.close()
   }
 }
+
+test "a paper that's left open doesn't go on saying that nothing has changed" {
+  (reader, other) = (open_tab("/"), open_tab("/"))
+  reader.click("Close up")
+  expect reader.is_visible("Café Opens; Nothing Changes")
+  feed(other, :jam, :bram)
+  expect not reader.is_visible("Café Opens; Nothing Changes")
+}
