@@ -88,3 +88,14 @@ test "a paper that's left open doesn't go on saying that nothing has changed" {
   feed(other, :jam, :bram)
   expect not reader.is_visible("Café Opens; Nothing Changes")
 }
+
+test "whatever another tab does, the paper stays open exactly if the day is unchanged" {
+  (reader, other) = (open_tab("/"), open_tab("/"))
+  feed(other, :jam, :bram)
+  reader.click("Close up")
+  places = reader.texts(css(".ledger small"))
+  other.click(
+    each("Scrape off the traffic jam", "Undo", "New day", "Serve Nell", "Hint", "Close up")
+  )
+  expect (reader.count(css(".gazette")) == 1) == (other.texts(css(".ledger small")) == places)
+}
