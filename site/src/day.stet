@@ -10,8 +10,7 @@ import ./story/episode { Episode }
 import ./story/report { Report }
 import ./story/wording
 
-// Undo mustn't erase what another tab has done, so a change from there ends the history.
-live saved = storage.slot("cafe", Cafe(), on.outside_change: forget_history())
+live saved = storage.slot("cafe", Cafe(), on.outside_change: follow_other_tab())
 var history = undo.History<Cafe>.new()
 
 pub live cafe = @saved.value
@@ -135,7 +134,9 @@ pub fn start_over() {
   @news = Notice { text: "It’s a new day, and every trouble is back in town." }
 }
 
-fn forget_history() {
+// Undo mustn't erase what another tab has done, and what was said of the day may now be untrue.
+fn follow_other_tab() {
   @history.clear()
   @news = none
+  @paper = none
 }
