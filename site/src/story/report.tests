@@ -21,6 +21,14 @@ test "the headline follows the day" {
   ]) == "Town Runs Smoothly, at Some Cost"
 }
 
+test "the paper speaks of no cost if nobody is worse off" {
+  // This delights the town and four customers, and leaves Asha and Nell as ever.
+  expect headline_after([
+    (:jam, :tomas), (:goose, :odile), (:pipe, :tomas), (:purse, :augustus), (:meeting, :augustus),
+    (:carousel, :bram),
+  ]) == "Toast Does Some Good, Experts Concede"
+}
+
 test "a perfect day that took longer is told the par" {
   columns = Life.all.map(life => Column { life, mood: :delighted, troubles: [] })
   expect Report { columns, servings: 9 }.summary().ends_with("it can be done in 8.")
