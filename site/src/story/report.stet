@@ -48,6 +48,10 @@ pub proof fn perfect_day_is_earned(cafe: Cafe, life: Life) {
   }
 }
 
+spec fn Report.has_customer(self, mood: Mood) -> Bool {
+  any column in @columns { column.life != :town and column.mood == mood }
+}
+
 fn Report.customers_who_are(self, mood: Mood) -> Int {
   @columns.count(column => column.life != :town and column.mood == mood)
 }
@@ -58,6 +62,14 @@ fn Report.left_in_town(self) -> Int {
 
 pub fn Report.headline(self) -> Str {
   claim (result == "Same Troubles as Ever; Everyone Thrilled") == @is_perfect()
+
+  // A headline that speaks of harm or of good has a customer to show for it.
+  claim if result == "Town Runs Smoothly, at Some Cost" {
+    @has_customer(:torn) or @has_customer(:miserable)
+  }
+
+  claim if result == "Diners Blame Breakfast" { @has_customer(:miserable) }
+  claim if result == "Toast Does Some Good, Experts Concede" { @has_customer(:delighted) }
 
   (delighted, miserable) = (@customers_who_are(:delighted), @customers_who_are(:miserable))
   if @is_perfect() { return "Same Troubles as Ever; Everyone Thrilled" }
