@@ -75,7 +75,8 @@ pub fn Report.headline(self) -> Str {
   if @is_perfect() { return "Same Troubles as Ever; Everyone Thrilled" }
   if @left_in_town() == Trouble.all.size { return "Café Opens; Nothing Changes" }
   if miserable > delighted { return "Diners Blame Breakfast" }
-  if @left_in_town() == 0 { return "Town Runs Smoothly, at Some Cost" }
+  is_anyone_hurt = miserable > 0 or @customers_who_are(:torn) > 0
+  if @left_in_town() == 0 and is_anyone_hurt { return "Town Runs Smoothly, at Some Cost" }
   if delighted > 0 { "Toast Does Some Good, Experts Concede" } else { "Mixed Feelings on Toast" }
 }
 
