@@ -69,10 +69,19 @@ pub fn Cafe.slice_of(self, trouble: Trouble) -> Slice? {
   Slice { trouble, flavor }
 }
 
+// The rack, the paper and the cook all count from these lists, so none may have a trouble twice.
+spec fn has_no_repeats<T: Equal>(items: [T]) -> Bool {
+  every later in 0..items.size {
+    every earlier in 0..later { items[earlier] != items[later] }
+  }
+}
+
 pub fn Cafe.slices(self) -> List<Slice> {
   claim every slice: Slice {
     result.has(slice) == (@place_of(slice.trouble) == :toast(slice.flavor))
   }
+
+  claim has_no_repeats(result)
 
   Trouble.all.filter_map(trouble => @slice_of(trouble))
 }
@@ -89,6 +98,7 @@ pub spec fn Cafe.is_in(self, trouble: Trouble, life: Life) -> Bool {
 
 pub fn Cafe.troubles_in(self, life: Life) -> List<Trouble> {
   claim every trouble: Trouble { result.has(trouble) == @is_in(trouble, life) }
+  claim has_no_repeats(result)
 
   life.parts().filter_map(part => @trouble_on(part))
 }
