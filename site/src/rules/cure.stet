@@ -66,10 +66,17 @@ const is_every_life_curable: Bool = Life.all.all(is_curable)
 claim is_every_life_curable
 
 fn is_enough(cafe: Cafe, life: Life, scrapes: [Trouble]) -> Bool {
+  spec later = flow.run(life, snags_left(cafe, life, scrapes))
+  claim result == mood.is_earned(:delighted, life, flow.usual(life), later)
+
   mood.mood_of(life, snags_left(cafe, life, scrapes)) == :delighted
 }
 
 fn remedies_after(cafe: Cafe, life: Life, scrapes: [Trouble]) -> List<Snag> {
+  claim every extra: Snag {
+    result.has(extra) == mood.is_remedy(extra, life, snags_left(cafe, life, scrapes))
+  }
+
   mood.remedies(life, snags_left(cafe, life, scrapes))
 }
 

@@ -120,15 +120,16 @@ pub fn possible_snags(life: Life) -> List<Snag> {
   life.parts().flat_map(part => part.shapes.map(shape => Snag { part, shape }))
 }
 
-// Each trouble that there's still room for, and that would delight someone who has these already.
+// A trouble that there's still room for, and that would delight someone who has these already.
+pub spec fn is_remedy(extra: Snag, life: Life, snags: [Snag]) -> Bool {
+  extra.part.life() == life
+    and extra.part.takes(extra.shape)
+    and (every snag in snags { snag.part != extra.part })
+    and would_delight(life, snags, extra)
+}
+
 pub fn remedies(life: Life, snags: [Snag]) -> List<Snag> {
-  claim every extra: Snag {
-    result.has(extra)
-      == (extra.part.life() == life
-        and extra.part.takes(extra.shape)
-        and (every snag in snags { snag.part != extra.part })
-        and would_delight(life, snags, extra))
-  }
+  claim every extra: Snag { result.has(extra) == is_remedy(extra, life, snags) }
 
   possible_snags(life).filter(extra => {
     snags.all(snag => snag.part != extra.part) and would_delight(life, snags, extra)
@@ -136,5 +137,7 @@ pub fn remedies(life: Life, snags: [Snag]) -> List<Snag> {
 }
 
 fn would_delight(life: Life, snags: [Snag], extra: Snag) -> Bool {
+  claim result == is_earned(:delighted, life, flow.usual(life), flow.run(life, snags + [extra]))
+
   mood_of(life, snags + [extra]) == :delighted
 }
