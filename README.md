@@ -9,12 +9,22 @@ The jam might stop a novel, or finally halt a rumor.
 
 It's written in Stet, whose pages are experimental. It has only been tried in Chromium.
 
-## An open question
+## Open questions
 
-Should "Why there?" mention a tie between parts that lack the slice's flavor? It does. Served
-straight from the town, the purse tastes of money, and Nell's repairs and postcards are equally
-close: both are small, and neither tastes of money. The ticket that asked for ties to be named also
-expected none to be mentioned there (its case 7). The page follows the rule, and names the postcards.
+- Should "Why there?" mention a tie between parts that lack the slice's flavor? It does. Served
+  straight from the town, the purse tastes of money, and Nell's repairs and postcards are equally
+  close: both are small, and neither tastes of money. The ticket that asked for ties to be named also
+  expected none to be mentioned there (its case 7). The page follows the rule, and names the postcards.
+- Should a hint name a flavor that the spare trouble can't get? It always names the part's own. With
+  the jam on Nell's forecast, it asks for a blockage that tastes of money, and only the jam can come
+  to taste of that. The goose lands there all the same, so the hint could name no flavor on such a day.
+- Should a tap on a map's sign give its part's size? The mouse and the keyboard get a tooltip. A finger
+  has only the stream's width, which a trouble can swell. A tap could put the size in the notice.
+- Should the scrapbook be harder to lose? A browser that's killed can lose its last minute, and one
+  entry that can't be read empties it. Saving each entry by itself would mend both, but the scrapbooks
+  that people have now would need moving.
+- Should a saved day be refused if it couldn't have been played in its count of slices? It isn't, so
+  someone who edits their own save can have a perfect day in 0.
 
 ## How to play
 
@@ -26,7 +36,7 @@ expected none to be mentioned there (its case 7). The page follows the rule, and
 A perfect day leaves the town clear and all six customers delighted, and can be done in eight
 slices. **Hint** says what someone needs, **Close up** prints the evening paper, and the
 **Scrapbook** collects the 44 episodes. The day and the scrapbook are saved in the browser. Undo
-lasts until the page is reloaded or another tab makes a move.
+lasts until the page is reloaded or another tab makes a move, which also puts the paper away.
 
 ## What the brief left open
 
@@ -50,6 +60,7 @@ lasts until the page is reloaded or another tab makes a move.
 - The paper's count of slices stops at a million, and the café goes on serving.
 - On a phone that's held sideways (under 960 pixels wide and at most 520 high), a scrape leaves the
   scraped part in sight, with the slice and all seven plates.
+- In a small window, the page scrolls to show a hint, a refusal, or whatever Tab reaches in a life.
 
 ## The rules, and how they're kept
 
@@ -57,7 +68,7 @@ lasts until the page is reloaded or another tab makes a move.
 
 - *Where troubles are.* There are always six, two of each shape, and each is in exactly one place: on
   one part that can take its shape, or on toast. The shape itself is a constant. No part holds two,
-  and the rack never holds more than three.
+  and the rack never holds more than three. Neither the rack nor a life lists a trouble twice.
 - *Moves.* A trouble can be scraped off its part unless the rack has three already, and then tastes
   of that part. A slice is eaten whenever the diner has a free part for it, which the town always
   has. Neither moves another trouble. One that's refused changes nothing, and has the right reason.
@@ -75,7 +86,8 @@ lasts until the page is reloaded or another tab makes a move.
   worse, and the town exactly when none is worse. Each of the other moods is as exact.
 - *The paper* comes out exactly when no trouble is on toast, with everyone's true mood and troubles.
   It calls the day perfect exactly when all seven are delighted, and so never while a trouble is in
-  the town or a customer has none.
+  the town or a customer has none. Its headlines about cost, blame and doing good each need a
+  customer who's worse off, miserable or delighted. Its other words are only tested.
 - *The count of slices* starts at 0, and each slice that's eaten adds one, up to a million.
 - *The cure behind a hint* names only troubles that are in that life. If scraping alone can delight
   the customer, it does, with the fewest scrapes. Otherwise it has the fewest after which one more
@@ -83,7 +95,6 @@ lasts until the page is reloaded or another tab makes a move.
 
 The proofs stop at the page: what it passes to these rules, and what it words and draws from their
 answers, is only tested. They cover calls that return, so that no flow overflows is only tested too.
-The cure's claims share three one-line helpers with its code, which say what "delights" means.
 
 **Worked out by the build,** for every case, so that `stet prove` fails if one is false:
 
@@ -98,9 +109,9 @@ saved day could have been played in that many slices.
 
 **Only tested:**
 
-- For every way that troubles can be spread over each life: the amounts match a model that never
-  rounds, rounding decides no mood, and the total is accounted for. Scraping a trouble off lets more
-  along its part, unless nothing was coming.
+- For every way that troubles can be spread over each life: the amounts are an exact model's,
+  rounded down, rounding decides no mood, and the total is accounted for. Scraping a trouble off lets
+  more along its part, unless nothing was coming.
 - What the cook and the diners say, for every way that troubles can be in a life. Doing what the
   cook says delights the customer, and a hint has the scrapes and slices that the rule above gives.
   The test is handed a slice of the right flavor, which a player has to come by. A grumble names just
@@ -111,7 +122,7 @@ saved day could have been played in that many slices.
   and each to the same level: nothing, less than usual, or more. When another trouble changes that,
   the page tells a plainer one.
 - Everything that the page shows and does: maps, gauges, episodes, the paper, dragging, Undo, saving,
-  two tabs, and a phone's screen, upright and sideways.
+  two tabs, the keyboard, and a phone's screen, upright and sideways.
 
 Only a reader can check that a script's prose agrees with the figures beside it, so reread it when
 they change.
