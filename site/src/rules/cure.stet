@@ -47,6 +47,8 @@ pub fn find(cafe: Cafe, life: Life) -> Cure {
   spec everything = among(cafe.troubles_in(life), cafe.troubles_in(life))
   prove any choice in choices { choice == everything }
   proof scraping_all_spares_none(cafe, life)
+  prove mood.mood_of(life, []) != :delighted
+  prove mood.remedies(life, []).is_empty()
   give_up(life)
 }
 
