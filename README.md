@@ -11,20 +11,8 @@ It's written in Stet, whose pages are experimental. It has only been tried in Ch
 
 ## Open questions
 
-- Should "Why there?" mention a tie between parts that lack the slice's flavor? It does. Served
-  straight from the town, the purse tastes of money, and Nell's repairs and postcards are equally
-  close: both are small, and neither tastes of money. The ticket that asked for ties to be named also
-  expected none to be mentioned there (its case 7). The page follows the rule, and names the postcards.
-- Should a hint name a flavor that the spare trouble can't get? It always names the part's own. With
-  the jam on Nell's forecast, it asks for a blockage that tastes of money, and only the jam can come
-  to taste of that. The goose lands there all the same, so the hint could name no flavor on such a day.
 - Should a tap on a map's sign give its part's size? The mouse and the keyboard get a tooltip. A finger
   has only the stream's width, which a trouble can swell. A tap could put the size in the notice.
-- Should the scrapbook be harder to lose? A browser that's killed can lose its last minute, and one
-  entry that can't be read empties it. Saving each entry by itself would mend both, but the scrapbooks
-  that people have now would need moving.
-- Should a saved day be refused if it couldn't have been played in its count of slices? It isn't, so
-  someone who edits their own save can have a perfect day in 0.
 
 ## How to play
 
@@ -46,21 +34,30 @@ lasts until the page is reloaded or another tab makes a move, which also puts th
   town, so a slice that nobody wants can go back there.
 - The *closest match* is a free part that can take the shape. A part of the slice's own flavor comes
   first, then the nearest in size, and then the one that's listed first. If there's no such part,
-  the slice is sent back. "Why there?" names every other free part that was just as close, as a tie.
+  the slice is sent back. "Why there?" names every other free part that was just as close, as a tie,
+  even between parts that lack the slice's flavor.
 - A slice tastes of whatever it was last scraped from, so a trouble may have to pass through one
   life to suit another.
 - A customer is delighted if something is better than usual and nothing is worse. The town is
   delighted when it's as usual.
 - A hint is about a life as it is now. Whoever is delighted needs nothing. If scraping alone would
   delight a customer, it names the fewest troubles to scrape off. Otherwise it names the fewest after
-  which one slice would do, and every such slice. A troubled town just wants its troubles gone.
+  which one slice would do, and every such slice. It names the part's own flavor, even if the
+  spare trouble can't get it. A troubled town just wants its troubles gone.
 - A customer makes their opening remark while they have no trouble, and the pigeon while all three of
   its gauges are at 0%. Whoever is delighted gives thanks. At any other time, a diner grumbles about
   the first of their gauges that's worse than usual.
-- The paper's count of slices stops at a million, and the café goes on serving.
 - On a phone that's held sideways (under 960 pixels wide and at most 520 high), a scrape leaves the
   scraped part in sight, with the slice and all seven plates.
 - In a small window, the page scrolls to show a hint, a refusal, or whatever Tab reaches in a life.
+
+## Limits
+
+- The scrapbook is saved as a whole. A browser that's killed can lose its last minute, and one entry
+  that can't be read empties it.
+- A saved day isn't checked against its count of slices, so someone who edits their own save can have
+  a perfect day in 0.
+- The paper's count of slices stops at a million, and the café goes on serving.
 
 ## The rules, and how they're kept
 
@@ -104,8 +101,7 @@ answers, is only tested. They cover calls that return, so that no flow overflows
 - Every trouble that can land has a script, whose `figures` are just what it does to that life.
 
 **Checked at run time:** a saved day that breaks a rule about where troubles are, or whose count of
-slices is outside 0 to a million, is replaced by a new day when it's loaded. Nothing checks that a
-saved day could have been played in that many slices.
+slices is outside 0 to a million, is replaced by a new day when it's loaded.
 
 **Only tested:**
 
