@@ -187,3 +187,11 @@ test "in a small window, every hint and every refusal is brought into sight" {
     expect_answer_in_sight(tab, "Hint", "The cook says")
   }
 }
+
+test "on a phone held either way, a tap on a sign gives the true size of a swollen part" {
+  (width, height) = each((390, 800), (844, 390))
+  tab = open_phone(width, height)
+  helpers.feed(tab, :jam, :odile)
+  tab.tap(css("[data-part=verses] .socket"))
+  expect_notice_in_sight(tab, "The card verses: a small flow of money, with room for a leak.")
+}
