@@ -1,6 +1,6 @@
 // Steps and questions that the page's tests share.
 import test_tabs { BrowserTab, css, open_tab }
-import ./rules/lives { Life }
+import ./rules/lives { Life, Part }
 import ./rules/troubles { Trouble }
 
 pub fn visit(tab: BrowserTab, life: Life) { tab.click(css("[data-seat={life.name}]")) }
@@ -21,6 +21,10 @@ pub fn open_after(meals: [(Trouble, Life)]) -> BrowserTab {
   }
 
   tab
+}
+
+pub fn sign(part: Part, index: Int = 0) -> Text {
+  css("[data-part={part.name}] .socket:nth-child({index + 1})")
 }
 
 pub fn notice(tab: BrowserTab) -> Text { tab.texts(css(".notice")).join("") }

@@ -1,6 +1,6 @@
 import json
 import test_tabs { BoundingBox, BrowserTab, css, open_blank_tab, open_tab, wait }
-import ./helpers { ledger, visit }
+import ./helpers { ledger, sign, visit }
 import ./rules/cafe { Cafe }
 import ./rules/lives { Life, Part }
 import ./rules/troubles { Trouble }
@@ -192,6 +192,29 @@ test "on a phone held either way, a tap on a sign gives the true size of a swoll
   (width, height) = each((390, 800), (844, 390))
   tab = open_phone(width, height)
   helpers.feed(tab, :jam, :odile)
-  tab.tap(css("[data-part=verses] .socket"))
+  tab.tap(sign(:verses))
   expect_notice_in_sight(tab, "The card verses: a small flow of money, with room for a leak.")
+}
+
+// A finger that's meant for a sign mustn't land on a trouble, so the rest of the life is crowded.
+test "on a phone held either way, every sign can be tapped among troubles, and read at once" {
+  set_time_limit(4m)
+  (width, height) = each((360, 640), (568, 320), (844, 390))
+  tab = open_phone(width, height)
+  for life in Life.all {
+    visit(tab, life)
+    days = cafe.all_days(life)
+    for part in life.parts() {
+      day = days.filter(it => it.trouble_on(part) is none).max_by(it => it.troubles_in(life).size)
+        else panic("a life can be clear")
+      tab.store(:local, "cafe", json.encode(day))
+      for index in 0..part.shapes.size {
+        tab.fire_event("Hint", "click")  // This clears the last sign's answer.
+        tab.scroll_by(css(".counter"), 0, 2000)
+        tab.tap(sign(part, index))
+        expect_notice_in_sight(tab, ": a {part.bulk.name} flow of {part.current.name}")
+        expect tab.stored(:local, "cafe") == json.encode(day)
+      }
+    }
+  }
 }
