@@ -9,16 +9,12 @@ The jam might stop a novel, or finally halt a rumor.
 
 It's written in Stet, whose pages are experimental. It has only been tried in Chromium.
 
-## Open questions
-
-- Should a tap on a map's sign give its part's size? The mouse and the keyboard get a tooltip. A finger
-  has only the stream's width, which a trouble can swell. A tap could put the size in the notice.
-
 ## How to play
 
 1. **Scrape** a trouble off a map, by pressing it. It goes onto toast, in a rack that holds three.
 2. **Look** into a life, by choosing someone at the counter. Each life is a small network of money,
    news, chores and affection, which ends in things that they want and one that they dread.
+   Press a sign on the map to read about its part.
 3. **Serve** the slice, by pressing a plate or dragging it there. A comic strip shows what follows.
 
 A perfect day leaves the town clear and all six customers delighted, and can be done in eight
@@ -47,9 +43,13 @@ lasts until the page is reloaded or another tab makes a move, which also puts th
 - A customer makes their opening remark while they have no trouble, and the pigeon while all three of
   its gauges are at 0%. Whoever is delighted gives thanks. At any other time, a diner grumbles about
   the first of their gauges that's worse than usual.
+- Pressing a sign, by finger, mouse, Enter or Space, puts its part in the notice: its own size,
+  however swollen its stream, its flavor and every shape that it takes. That moves no trouble, and
+  leaves the picked slice and Undo alone.
 - On a phone that's held sideways (under 960 pixels wide and at most 520 high), a scrape leaves the
   scraped part in sight, with the slice and all seven plates.
-- In a small window, the page scrolls to show a hint, a refusal, or whatever Tab reaches in a life.
+- In a small window, the page scrolls to show a hint, a refusal, what a sign says, or whatever Tab
+  reaches in a life.
 
 ## Limits
 
@@ -117,6 +117,7 @@ slices is outside 0 to a million, is replaced by a new day when it's loaded.
 - That an episode's own ending is told exactly when the same ends rise and fall as in its figures,
   and each to the same level: nothing, less than usual, or more. When another trouble changes that,
   the page tells a plainer one.
+- That every sign gives its own part and moves no trouble, however it's pressed.
 - Everything that the page shows and does: maps, gauges, episodes, the paper, dragging, Undo, saving,
   two tabs, the keyboard, and a phone's screen, upright and sideways.
 

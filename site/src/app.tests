@@ -191,6 +191,7 @@ test "the guide warns that a blockage can make a small part's stream wider than 
   expect stream_width(tab, :verses) > stream_width(tab, :chapter)
   tab.click("How it works")
   expect tab.has_text(css(".guide"), "A wider stream is a larger part, unless")
+  expect tab.has_text(css(".guide"), "press a sign on the map")
 }
 
 test "a gauge's bar is half full at the usual amount, and stops at twice that" {

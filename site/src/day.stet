@@ -67,6 +67,8 @@ pub fn visit(life: Life) {
 
 pub fn ask_the_cook() { answer(Notice { text: wording.hint(@cafe, @visiting) }) }
 
+pub fn read_sign(part: Part) { answer(Notice { text: wording.sign(part) }) }
+
 pub fn pick(trouble: Trouble) {
   @last_picked = trouble
   @news = none

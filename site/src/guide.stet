@@ -33,7 +33,7 @@ pub view Guide(on.close) {
         "the slice, by pressing a plate or dragging it there. "
         "It settles on a free part with room for its shape: one of its own flavor if it can, "
         "and then the nearest in size. A wider stream is a larger part, unless a trouble has swollen it. "
-        "Point at a sign on the map, or tab to it, to be sure."
+        "To be sure, press a sign on the map, and read its part’s size in the notice above."
       </li>
     </ol>
     <ul>

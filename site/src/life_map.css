@@ -28,7 +28,7 @@ text { text-anchor: middle; fill: var(--ink); }
   animation: beckon 0.8s infinite alternate;
 }
 
-.socket { outline: none; }
+.socket { cursor: pointer; outline: none; }
 .socket:focus-visible circle { stroke: var(--tomato); stroke-width: 5; stroke-dasharray: none; }
 
 .trouble { cursor: pointer; outline: none; }

@@ -10,6 +10,7 @@ import ./rules/flow
 import ./rules/lives { Life, Part, Stop }
 import ./rules/troubles { Trouble }
 import ./screen
+import ./story/wording
 
 pub view LifeMap(life: Life) {
   live today = day.cafe.flow(life)
@@ -102,19 +103,22 @@ view LodgedTrouble(trouble: Trouble) {
 }
 
 // A sign for each shape of trouble that a part can take. It lights up for a slice of that shape,
-// and takes the focus so that the keyboard can bring up its tooltip.
+// and can be pressed to read about the part, since a finger brings up no tooltip.
 view Sockets(part: Part) {
-  live kind = "a {part.bulk.name} flow of {part.current.name}"
+  live kind = wording.kind_of(part)
 
   for index, shape in part.shapes key index {
     <g
       class="socket"
-      role="img"
+      role="button"
       tabindex="0"
       aria-label="Room for {shape.with_article}, on {@kind}"
       data-tip="Room for {shape.with_article}, on {@kind}"
       class.inviting={day.picked?.trouble.shape == some(shape)}
       transform="translate({index * 28 - (part.shapes.size - 1) * 14} 0)"
+      on.click={day.read_sign(part)}
+      on.keydown.enter.prevent={day.read_sign(part)}
+      on.keydown.space.prevent={day.read_sign(part)}
     >
       <circle r="13"/>
       <ShapeSign shape={shape}/>

@@ -78,6 +78,13 @@ fn slices_for(remedies: [Snag]) -> Text {
     .join(", or ")
 }
 
+pub fn kind_of(part: Part) -> Text { "a {part.bulk.name} flow of {part.current.name}" }
+
+pub fn sign(part: Part) -> Text {
+  shapes = part.shapes.map(shape => Text(shape.with_article))
+  "{capitalized(part.label)}: {kind_of(part)}, with room for {listed(shapes, "or")}."
+}
+
 pub fn scraped(trouble: Trouble, part: Part) -> Text {
   "You scrape {trouble.label} off {part.label}. It tastes of {part.current.name}. Who’s hungry?"
 }
