@@ -1,5 +1,7 @@
 import test_tabs { BrowserTab, css, open_tab }
 import ./helpers { feed, open_after, visit }
+import ./rules/lives { Life }
+import ./rules/troubles { Trouble }
 
 with test_tabs
 
@@ -115,4 +117,67 @@ test "a tie between parts of other flavors is too, but not a match that flavor d
     "the repairs",
     "Why there? Of the parts that had room for a leak and tasted of chores, it was the nearest in size.",
   ]
+}
+
+// This leaves the episode open.
+fn serve_from_town(tab: BrowserTab, trouble: Trouble, life: Life) {
+  visit(tab, :town)
+  tab.click("Scrape off {trouble.label}")
+  tab.click("Serve {life.diner}")
+}
+
+fn ending(tab: BrowserTab) -> Text { tab.texts(css("figcaption"))[2] }
+
+fn figures(tab: BrowserTab) -> List<Text> { tab.texts(css(".changes li")) }
+
+test "a crowded ending compares with just before the slice, and not with the usual" {
+  tab = open_after([(:purse, :augustus)])
+  serve_from_town(tab, :goose, :augustus)
+  expect figures(tab) == ["The cold vault: 50% → 67%", "His niece: 250% → 200%"]
+  expect ending(tab)
+    == "The vault gets more than it did, and is a degree colder. "
+      + "His niece gets less than she did, and sends a shorter thank-you."
+}
+
+test "a crowded ending goes in the order of the gauges, and tells nothing as nothing" {
+  tab = open_after([(:pipe, :asha)])
+  serve_from_town(tab, :goose, :asha)
+  expect figures(tab)
+    == ["Frayed nerves: 133% → 150%", "Her patients: 50% → 75%", "Luis: 100% → 0%"]
+  expect ending(tab)
+    == "Asha’s nerves are worse, with more to fray them than before. "
+      + "Her patients get more care than they did, and a lollipop. "
+      + "Luis gets nothing at all, and asks the mop to dance."
+}
+
+test "a crowded ending says so if the slice makes no difference" {
+  tab = open_tab("/")
+  serve_from_town(tab, :pipe, :town)
+  expect figures(tab) == ["Nothing changes"]
+  expect ending(tab) == "With the other troubles there, this one makes no difference."
+}
+
+test "a crowded ending leaves out the ends that had nothing already" {
+  tab = open_tab("/")
+  serve_from_town(tab, :jam, :town)
+  expect figures(tab) == ["Market: 75% → 0%"]
+  expect ending(tab) == "Nothing reaches the market now, not even a crumb."
+}
+
+test "three slices for Bram have a written ending, a crowded one, and nothing doing" {
+  tab = open_tab("/")
+  serve_from_town(tab, :goose, :bram)
+  expect ending(tab).starts_with("The rumor is halted at last.")
+  tab.click("Carry on")
+
+  serve_from_town(tab, :pipe, :bram)
+  expect figures(tab) == ["The till: 200% → 167%", "Bedtime stories: 200% → 167%"]
+  expect ending(tab)
+    == "The till takes less than it did, and rings a little flat. "
+      + "Bedtime stories get less time than they did, so the bear hurries."
+  tab.click("Carry on")
+
+  serve_from_town(tab, :purse, :bram)
+  expect tab.texts(css(".comic h2")) == ["Nothing Doing"]
+  expect ending(tab) == "It makes itself comfortable, and waits for the flow to come back."
 }
