@@ -9,7 +9,7 @@ table keyword(end: Stop) -> Str {
   _            => end.name
 }
 
-fn subjects(words: Str, life: Life) -> List<Stop> {
+pub fn subjects(words: Str, life: Life) -> List<Stop> {
   life.ends().filter(end => words.lower_ascii().contains(keyword(end)))
 }
 

@@ -1,4 +1,5 @@
 import ../rules/cafe { Cafe }
+import ./cast
 
 test "an episode counts only its own trouble's doing" {
   reviews_blocked = Snag { part: :reviews, shape: :blockage }
@@ -73,6 +74,49 @@ test "on every day, an aftermath is told exactly when the ends move and end up a
 
         // The comic's figures end at what the gauges then show.
         expect episode.changes().all(change => change.after == day.flow(life).at(change.stop))
+      }
+    }
+  }
+}
+
+// What a reader takes from each sentence: the ends that it names, and what it says that they get.
+fn read_ending(words: Str, life: Life) -> List<(List<Stop>, List<Text>)> {
+  words.split_text(". ").list().map(sentence => {
+    plain = sentence.lower_ascii().replace("fewer", "less")
+    amounts: List<Text> = ["more", "less", "nothing"]
+    (cast.subjects(sentence, life), amounts.filter(amount => plain.contains(amount)))
+  })
+}
+
+// The same from the figures under the comic, which are the gauges just before and after the slice.
+fn read_figures(episode: Episode) -> List<(List<Stop>, List<Text>)> {
+  life = episode.life()
+  (earlier, later) = (flow.run(life, episode.others), flow.run(life, episode.snags_after()))
+  life.ends().filter_map(end => {
+    (before, after) =
+      (mood.percent_of_usual(end, earlier.at(end)), mood.percent_of_usual(end, later.at(end)))
+    if after == before { return none }
+    ([end], [if after == 0 { "nothing" } else if after > before { "more" } else { "less" }])
+  })
+}
+
+test "beside any other troubles, an ending that isn't a written one says just what its figures do" {
+  for life in Life.all {
+    for snags in flow.all_spreads(life) {
+      for snag in snags {
+        trouble =
+          Trouble.all.first_where(it => it.shape == snag.shape) else panic("no such trouble")
+        episode = Episode { trouble, part: snag.part, others: snags.filter(it => it != snag) }
+        Telling { title, aftermath, .. } = episode.telling()
+        if title == "Nothing Doing" or aftermath == episode.script().aftermath { continue }
+
+        figures = read_figures(episode)
+        expect figures.size == episode.changes().size
+        expect read_ending(aftermath, life)
+          == (if figures.is_empty() { [([], [])] } else { figures })
+        expect aftermath.contains("makes no difference") == figures.is_empty()
+        expect not aftermath.bytes.any(byte => byte.is_digit())
+        expect Trouble.all.all(it => not aftermath.contains(it.name))
       }
     }
   }
