@@ -43,6 +43,11 @@ lasts until the page is reloaded or another tab makes a move, which also puts th
 - A customer makes their opening remark while they have no trouble, and the pigeon while all three of
   its gauges are at 0%. Whoever is delighted gives thanks. At any other time, a diner grumbles about
   the first of their gauges that's worse than usual.
+- An episode has its written ending if the same ends rise and fall as in its script, and each to the
+  same level: nothing, less than usual, or more. It's "Nothing Doing" if nothing was coming that way.
+  Any other has a sentence for each end that the slice changed, in the order of the gauges. That says
+  whether the end gets more, less or nothing at all, compared with just before the slice. If no end
+  changed, it says that the slice makes no difference.
 - Pressing a sign, by finger, mouse, Enter or Space, puts its part in the notice: its own size,
   however swollen its stream, its flavor and every shape that it takes. That moves no trouble, and
   leaves the picked slice and Undo alone.
@@ -114,15 +119,15 @@ slices is outside 0 to a million, is replaced by a new day when it's loaded.
   one thing, whose gauge is worse than usual. "Why there?" is true of every slice that could land.
 - That the town is only delighted with no trouble in it, that every episode can be reached, and that
   a perfect day can be played in eight slices.
-- That an episode's own ending is told exactly when the same ends rise and fall as in its figures,
-  and each to the same level: nothing, less than usual, or more. When another trouble changes that,
-  the page tells a plainer one.
+- Which ending is told, for every way that troubles can be in a life, and that one which is put
+  together says just what its figures do. Each life's longest fits its panel on a phone.
 - That every sign gives its own part and moves no trouble, however it's pressed.
 - Everything that the page shows and does: maps, gauges, episodes, the paper, dragging, Undo, saving,
   two tabs, the keyboard, and a phone's screen, upright and sideways.
 
 Only a reader can check that a script's prose agrees with the figures beside it, so reread it when
-they change.
+they change. The same goes for the jokes in story/outcome.stet, where a test reads only the end's name
+and "more", "less" or "nothing".
 
 ## The code
 
@@ -130,7 +135,7 @@ they change.
 |-|-|
 | rules/ | The networks, the flow, moods, cures, and where each trouble is. No vars or views |
 | rules/flow_laws.stet, flow_lemmas.stet | What's proved of a flow, and how |
-| story/ | The episodes' scripts, the paper, and the page's other sentences |
+| story/ | The episodes' scripts and endings, the paper, and the page's other sentences |
 | art/ | The SVG drawings, and where things go on a map |
 | day.stet, dragging.stet, screen.stet | The page's state |
 | The rest | Its views, starting from app.stet |

@@ -1,9 +1,10 @@
 import json
 import test_tabs { BoundingBox, BrowserTab, css, open_blank_tab, open_tab, wait }
 import ./helpers { ledger, sign, visit }
-import ./rules/cafe { Cafe }
-import ./rules/lives { Life, Part }
-import ./rules/troubles { Trouble }
+import ./rules/cafe { Cafe, Refusal }
+import ./rules/lives { Current, Life, Part }
+import ./rules/troubles { Slice, Trouble }
+import ./story/episode { Episode }
 
 with test_tabs
 
@@ -216,5 +217,45 @@ test "on a phone held either way, every sign can be tapped among troubles, and r
         expect tab.stored(:local, "cafe") == json.encode(day)
       }
     }
+  }
+}
+
+// The longest ending that a life can have, and a day with the slice for it on toast.
+fn longest_ending(life: Life) -> (Text, Cafe) {
+  var longest = (Text(""), Cafe())
+  for day in cafe.all_days(life) {
+    for trouble in Trouble.all.filter(it => not day.troubles_in(life).has(it)) {
+      for flavor in Current.all {
+        ready = cafe.with_slice(day, Slice { trouble, flavor })
+        var later = copy ready
+        part = later.serve(trouble, life) catch Refusal(_) { continue }
+        ending = Episode { trouble, part, others: day.snags(life) }.telling().aftermath
+        if ending.size > longest.0.size { longest = (ending, ready) }
+      }
+    }
+  }
+
+  longest
+}
+
+test "each life's longest ending fits its panel, on a phone held either way" {
+  set_time_limit(4m)
+  tab = open_phone(390, 800)
+  words = css("figure:last-child figcaption")
+  for life in Life.all {
+    (ending, day) = longest_ending(life)
+    tab.store(:local, "cafe", json.encode(day))
+    tab.tap("Serve {life.diner}")
+    wait(3s)
+    expect tab.texts(words) == [ending]
+    for (width, height) in [(320, 568), (390, 800), (844, 390)] {
+      tab.resize(width, height)
+      (caption, panel) = (tab.bounding_box(words), tab.bounding_box(css("figure:last-child")))
+      expect caption.y + caption.height <= panel.y + panel.height
+      expect caption.height <= tab.bounding_box(css(".comic")).height
+      expect not tab.overflows_horizontally(css(".comic, figcaption"))
+    }
+
+    tab.tap("Carry on")
   }
 }

@@ -3,6 +3,7 @@ import ../rules/flow { Snag }
 import ../rules/lives { Life, Part, Stop }
 import ../rules/mood { Change, Mood }
 import ../rules/troubles { Trouble }
+import ./outcome
 import ./script { Script }
 
 pub data Episode { trouble: Trouble, part: Part, others: List<Snag> = [] }
@@ -58,9 +59,19 @@ pub fn Episode.telling(self) -> Telling {
   Telling {
     title,
     twist,
-    aftermath: "But it isn’t the only trouble here, and between them the story takes a different turn.",
+    aftermath: @crowded_aftermath(),
     quote: if @life() == :town { "Coo. (One thing after another.)" } else { shrug(@reaction()) },
   }
+}
+
+fn Episode.crowded_aftermath(self) -> Text {
+  changes = @changes()
+  if changes.is_empty() {
+    others = if @others.size == 1 { "trouble" } else { "troubles" }
+    return "With the other {others} there, this one makes no difference."
+  }
+
+  changes.map(change => Text(outcome.tell(change))).join(" ")
 }
 
 fn Episode.quiet_telling(self) -> Telling {

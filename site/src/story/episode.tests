@@ -121,3 +121,20 @@ test "beside any other troubles, an ending that isn't a written one says just wh
     }
   }
 }
+
+test "every end can be told as more, less or nothing, even where no day yet leads to that" {
+  for life in Life.all {
+    for stop in life.ends() {
+      for (after, amount) in [(90, "more"), (30, "less"), (0, "nothing")] {
+        expect read_ending(outcome.tell(Change { stop, before: 60, after }), life)
+          == [([stop], [amount])]
+      }
+    }
+  }
+}
+
+test "an ending speaks of one other trouble, if that's all there is" {
+  others = [Snag { part: :lovers_walk, shape: :circle }]
+  expect Episode { trouble: :pipe, part: :water_main, others }.telling().aftermath
+    == "With the other trouble there, this one makes no difference."
+}
