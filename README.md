@@ -56,6 +56,17 @@ lasts until the page is reloaded or another tab makes a move, which also puts th
 - In a small window, the page scrolls to show a hint, a refusal, what a sign says, or whatever Tab
   reaches in a life.
 
+The paper's headline is the first of these that fits. The town isn't counted as a customer.
+
+| Headline | When |
+|-|-|
+| Same Troubles as Ever; Everyone Thrilled | The town and all six customers are delighted |
+| Café Opens; Nothing Changes | All six troubles are in the town |
+| Diners Blame Breakfast | More customers are miserable than delighted |
+| Town Runs Smoothly, at Some Cost | The town has no trouble, and a customer is torn or miserable |
+| Toast Does Some Good, Experts Concede | A customer is delighted |
+| Mixed Feelings on Toast | Any other day |
+
 ## Limits
 
 - The scrapbook is saved as a whole. A browser that's killed can lose its last minute, and one entry
@@ -88,8 +99,8 @@ lasts until the page is reloaded or another tab makes a move, which also puts th
   worse, and the town exactly when none is worse. Each of the other moods is as exact.
 - *The paper* comes out exactly when no trouble is on toast, with everyone's true mood and troubles.
   It calls the day perfect exactly when all seven are delighted, and so never while a trouble is in
-  the town or a customer has none. Its headlines about cost, blame and doing good each need a
-  customer who's worse off, miserable or delighted. Its other words are only tested.
+  the town or a customer has none. Each headline is given on exactly the days that the table above
+  says. Its other words are only tested.
 - *The count of slices* starts at 0, and each slice that's eaten adds one, up to a million.
 - *The cure behind a hint* names only troubles that are in that life. If scraping alone can delight
   the customer, it does, with the fewest scrapes. Otherwise it has the fewest after which one more

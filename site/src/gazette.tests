@@ -99,3 +99,19 @@ test "whatever another tab does, the paper stays open exactly if the day is unch
   )
   expect (reader.count(css(".gazette")) == 1) == (other.texts(css(".ledger small")) == places)
 }
+
+test "the diners blame breakfast only once the miserable outnumber the delighted" {
+  tab = helpers.open_after([(:jam, :bram), (:pipe, :odile)])
+  tab.click("Close up")
+  expect tab.texts(css(".gazette .mood"))[1..]
+    == ["Miserable", "Delighted", "As ever", "As ever", "As ever", "As ever"]
+  expect tab.texts(css(".gazette h2")) == ["Toast Does Some Good, Experts Concede"]
+
+  tab.click("Keep serving")
+  visit(tab, :town)
+  feed(tab, :meeting, :asha)
+  tab.click("Close up")
+  expect tab.texts(css(".gazette .mood"))[1..]
+    == ["Miserable", "Delighted", "As ever", "Miserable", "As ever", "As ever"]
+  expect tab.texts(css(".gazette h2")) == ["Diners Blame Breakfast"]
+}

@@ -80,6 +80,60 @@ pub fn Report.headline(self) -> Str {
   if delighted > 0 { "Toast Does Some Good, Experts Concede" } else { "Mixed Feelings on Toast" }
 }
 
+spec fn customers_feeling(cafe: Cafe, mood: Mood) -> Int {
+  Life.all.count(life => life != :town and cafe.mood(life) == mood)
+}
+
+// Each headline is printed on exactly the days that it's for.
+pub proof fn headline_suits_the_day(cafe: Cafe, report: Report) {
+  require of_day(cafe) == some(report)
+
+  spec headline = report.headline()
+  spec delighted = customers_feeling(cafe, :delighted)
+  spec miserable = customers_feeling(cafe, :miserable)
+  spec is_perfect = report.is_perfect()
+  spec is_unchanged = every trouble: Trouble { cafe.is_in(trouble, :town) }
+  spec is_town_clear = every trouble: Trouble { not cafe.is_in(trouble, :town) }
+  spec has_cost = is_town_clear and miserable + customers_feeling(cafe, :torn) > 0
+  claim (headline == "Same Troubles as Ever; Everyone Thrilled")
+    == (every life: Life { cafe.mood(life) == :delighted })
+  claim (headline == "Café Opens; Nothing Changes") == is_unchanged
+  claim (headline == "Diners Blame Breakfast") == (miserable > delighted)
+  claim (headline == "Town Runs Smoothly, at Some Cost") == (has_cost and miserable <= delighted)
+  claim (headline == "Toast Does Some Good, Experts Concede")
+    == (delighted > 0 and miserable <= delighted and not has_cost and not is_perfect)
+  claim (headline == "Mixed Feelings on Toast")
+    == (delighted == 0 and miserable == 0 and not has_cost and not is_unchanged)
+
+  customers_are_counted(cafe, report, :delighted)
+  customers_are_counted(cafe, report, :miserable)
+  customers_are_counted(cafe, report, :torn)
+  town_is_counted(cafe, report)
+  prove if is_unchanged { delighted == 0 and miserable == 0 }
+  prove if is_perfect { delighted > 0 and miserable == 0 and not has_cost }
+}
+
+proof fn customers_are_counted(cafe: Cafe, report: Report, mood: Mood) {
+  require of_day(cafe) == some(report)
+  claim report.customers_who_are(mood) == customers_feeling(cafe, mood)
+
+  prove report.columns.map(it => it.life != :town and it.mood == mood)
+    == Life.all.map(life => life != :town and cafe.mood(life) == mood)
+}
+
+proof fn town_is_counted(cafe: Cafe, report: Report) {
+  require of_day(cafe) == some(report)
+  claim (report.left_in_town() == 6) == (every trouble: Trouble { cafe.is_in(trouble, :town) })
+  claim (report.left_in_town() == 0) == (every trouble: Trouble { not cafe.is_in(trouble, :town) })
+
+  troubles = cafe.troubles_in(:town)
+  prove report.left_in_town() == troubles.size
+  pigeonhole_in_range(troubles, trouble => Int(trouble), 0, 6)
+  if every trouble: Trouble { troubles.has(trouble) } {
+    pigeonhole(Trouble.all, trouble => trouble, troubles)
+  }
+}
+
 pub fn Report.summary(self) -> Text {
   served = "The café served {@servings.with_noun("slice", "slices")} today."
   if @is_perfect() {
