@@ -17,10 +17,37 @@ It's written in Stet, whose pages are experimental. It has only been tried in Ch
    Press a sign on the map to read about its part.
 3. **Serve** the slice, by pressing a plate or dragging it there. A comic strip shows what follows.
 
-A perfect day leaves the town clear and all six customers delighted, and can be done in eight
-slices. **Hint** says what someone needs, **Close up** prints the evening paper, and the
-**Scrapbook** collects the 44 episodes. The day and the scrapbook are saved in the browser. Undo
-lasts until the page is reloaded or another tab makes a move, which also puts the paper away.
+A day is perfect when nothing's on toast, the town and everyone who's in are delighted, and any order
+is met. **Hint** says what someone needs, and **What next?** names a move on a shortest way to a
+perfect day. **Close up** prints the evening paper, and the **Scrapbook** collects the 44 episodes.
+The day, your bests and the scrapbook are saved in the browser. Undo lasts until the page is reloaded
+or another tab makes a move, which also puts the paper away.
+
+## The week
+
+**Week** lists seven days, which are all open. Choosing one begins its morning, and **Start over**
+begins the same day again. Undo takes back either.
+
+| Day | Away | Order | Out of town in the morning | Par |
+|-|-|-|-|-|
+| Monday | | | | 8 |
+| Tuesday | Asha, Nell | | | 6 |
+| Wednesday | Odile | Tomas's savings at least 200% | | 8 |
+| Thursday | Odile, Augustus | Sam at least 200% | The jam | 8 |
+| Friday | Tomas | The cold vault at most 40% | | 9 |
+| Saturday | Asha | The till at least 200% | All six | 9 |
+| Sunday | Bram, Tomas, Asha | Nell's hull at least 200% | | 11 |
+
+- No trouble is ever in the life of someone who's away, and that life is never shown. If Undo or
+  another tab sends away the customer in the window, it shows the town. Their chair and their plate
+  both say that they're away, whether or not there's a slice to serve. The score and the paper leave
+  them out, and the scrapbook keeps their episodes.
+- An order goes by the rounded figure on its gauge.
+- A day's best is the fewest slices in which it has been made perfect, with or without help. It counts
+  from the moment that the last slice is eaten, and nothing takes it back.
+- From anywhere, following the cook makes a perfect day in exactly the slices stated, and no way takes
+  fewer. In the morning, that's par. Scrapes aren't counted.
+- A save from before there was a week opens as Monday. If it's perfect, it counts toward Monday's best.
 
 ## What the brief left open
 
@@ -36,10 +63,11 @@ lasts until the page is reloaded or another tab makes a move, which also puts th
   life to suit another.
 - A customer is delighted if something is better than usual and nothing is worse. The town is
   delighted when it's as usual.
-- A hint is about a life as it is now. Whoever is delighted needs nothing. If scraping alone would
+- A hint is about a life as it is now. A delighted customer may have to eat more, so it says just that
+  they're delighted already, and gives their order if that's unmet. If scraping alone would
   delight a customer, it names the fewest troubles to scrape off. Otherwise it names the fewest after
   which one slice would do, and every such slice. It names the part's own flavor, even if the
-  spare trouble can't get it. A troubled town just wants its troubles gone.
+  spare trouble can't get it. A troubled town just wants its troubles gone, and a clear one nothing.
 - A customer makes their opening remark while they have no trouble, and the pigeon while all three of
   its gauges are at 0%. Whoever is delighted gives thanks. At any other time, a diner grumbles about
   the first of their gauges that's worse than usual.
@@ -56,12 +84,13 @@ lasts until the page is reloaded or another tab makes a move, which also puts th
 - In a small window, the page scrolls to show a hint, a refusal, what a sign says, or whatever Tab
   reaches in a life.
 
-The paper's headline is the first of these that fits. The town isn't counted as a customer.
+The paper's headline is the first of these that fits. It counts only the customers who are in, and
+the town isn't one.
 
 | Headline | When |
 |-|-|
-| Same Troubles as Ever; Everyone Thrilled | The town and all six customers are delighted |
-| Café Opens; Nothing Changes | All six troubles are in the town |
+| Same Troubles as Ever; Everyone Thrilled | The day is perfect |
+| Café Opens; Nothing Changes | Every trouble is in the life where it began the day |
 | Diners Blame Breakfast | More customers are miserable than delighted |
 | Town Runs Smoothly, at Some Cost | The town has no trouble, and a customer is torn or miserable |
 | Toast Does Some Good, Experts Concede | A customer is delighted |
