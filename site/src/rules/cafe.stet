@@ -4,6 +4,7 @@ import ./flow { Flow, Snag }
 import ./lives { Current, Life, Part }
 import ./mood { Mood }
 import ./troubles { Slice, Trouble }
+import ./week { Weekday, is_away }
 
 pub const rack_size = 3
 
@@ -12,10 +13,15 @@ const max_servings = 1_000_000
 
 pub type Place = lodged(Part) | toast(flavor: Current)
 
-pub type Refusal = already_on_toast | rack_is_full | not_on_toast | no_room
+pub type Refusal = already_on_toast | rack_is_full | not_on_toast | no_room | away
 
-// `places` has one entry for each trouble, in the order of Trouble's table.
-pub type Cafe { places: List<Place>, pub readonly servings: Int = 0 }
+// `places` has one entry for each trouble, in the order of Trouble's table. A day that was saved
+// before there was a week is a Monday.
+pub type Cafe {
+  places: List<Place>,
+  pub readonly servings: Int = 0,
+  pub readonly weekday: Weekday = :monday,
+}
   // The number of troubles never changes, and each has just one place.
   claim @places.size == Trouble.all.size
   // A trouble is only ever on a part that can take its shape.
@@ -32,21 +38,29 @@ pub type Cafe { places: List<Place>, pub readonly servings: Int = 0 }
   }
   claim @places.count(place => place is :toast(_)) <= rack_size
   claim 0 <= @servings <= max_servings
+  // No trouble is ever in the life of someone who's away.
+  claim every trouble in Trouble.all {
+    if @places[Int(trouble)] is :lodged(part) { not is_away(@weekday, part.life()) }
+  }
 
 // Saved text that breaks one of those claims is refused when it's read. That's why they range over
 // `Trouble.all`, since a reader can't test a claim that's over a whole type.
 pub Cafe is Json
 pub Place is Json
 
-// The day begins with every trouble in the town.
-pub fn Cafe.new() -> Cafe {
+// A day's morning.
+pub fn Cafe.new(weekday: Weekday = :monday) -> Cafe {
   claim every trouble: Trouble {
-    result.place_of(trouble) is :lodged(part) and part.life() == :town
+    result.place_of(trouble) == :lodged(week.start_of(weekday, trouble))
   }
 
-  claim result.servings == 0
+  claim if weekday is not :thursday | :saturday {
+    every trouble: Trouble { result.is_in(trouble, :town) }
+  }
 
-  Cafe { places: Trouble.all.map(trouble => Place.lodged(trouble.home)) }
+  claim result.servings == 0 and result.weekday == weekday
+
+  Cafe { places: Trouble.all.map(it => Place.lodged(week.start_of(weekday, it))), weekday }
 }
 
 pub fn Cafe.place_of(self, trouble: Trouble) -> Place { @places[Int(trouble)] }
@@ -192,7 +206,7 @@ pub fn Cafe.scrape(edit self, trouble: Trouble) -> Part {
 
   claim if succeeds { @trouble_on(result) is none }
   claim every other: Trouble { other == trouble or @place_of(other) == old @place_of(other) }
-  claim @servings == old @servings
+  claim @servings == old @servings and @weekday == old @weekday
 
   :lodged(part) = @place_of(trouble) else fail Refusal.already_on_toast
   if @is_rack_full() { fail Refusal.rack_is_full }
@@ -205,10 +219,13 @@ pub fn Cafe.serve(edit self, trouble: Trouble, life: Life) -> Part {
   spec before = old self
   claim succeeds
     == (before.place_of(trouble) is :toast(_)
+      and not is_away(before.weekday, life)
       and any part: Part { part.life() == life and before.has_room(trouble, part) })
   claim if fails { identical(self, old self) }
   claim if before.place_of(trouble) is :lodged(_) {
     fails :not_on_toast
+  } else if is_away(before.weekday, life) {
+    fails :away
   } else {
     succeeds or fails :no_room
   }
@@ -232,8 +249,10 @@ pub fn Cafe.serve(edit self, trouble: Trouble, life: Life) -> Part {
   }
 
   claim if succeeds { @servings == min(before.servings + 1, 1_000_000) }
+  claim @weekday == before.weekday
 
   slice = @slice_of(trouble) else fail Refusal.not_on_toast
+  if is_away(@weekday, life) { fail Refusal.away }
   part = slice.closest(@openings(trouble, life)) else fail Refusal.no_room
   @places[Int(trouble)] = :lodged(part)
   if @servings < max_servings { @servings += 1 }

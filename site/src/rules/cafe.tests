@@ -1,4 +1,4 @@
-fn move(edit cafe: Cafe, trouble: Trouble, life: Life) -> Part {
+pub fn move(edit cafe: Cafe, trouble: Trouble, life: Life) -> Part {
   _ = cafe.scrape(trouble)
   cafe.serve(trouble, life)
 }
@@ -39,10 +39,39 @@ test "the rack holds three slices, and nothing is scraped or served twice" {
   expect cafe.servings == 1
 }
 
+test "each day has its own customers" {
+  expect Weekday.all.map(day => Life.all.filter(it => not day.diners().has(it))) == [
+    [],
+    [:asha, :nell],
+    [:odile],
+    [:odile, :augustus],
+    [:tomas],
+    [:asha],
+    [:bram, :tomas, :asha],
+  ]
+}
+
+test "each morning has its troubles in town, but for one on Thursday and all six on Saturday" {
+  weekday = each(Weekday.all)
+  parts: List<Part> = match weekday {
+    :thursday => [:rumor, :post_round, :water_main, :taxes, :roof_vote, :lovers_walk]
+    :saturday => [:chapter, :haul, :hoard, :watering, :takings, :daydreams]
+    else => [:bridge_street, :post_round, :water_main, :taxes, :roof_vote, :lovers_walk]
+  }
+
+  expect Cafe(weekday: weekday).places == parts.map(part => Place.lodged(part))
+}
+
+test "someone who's away eats nothing" {
+  var cafe = Cafe(weekday: :tuesday)
+  expect move(edit cafe, :jam, :asha) fails Refusal.away
+  expect cafe.place_of(:jam) == :toast(:chores) and cafe.servings == 0
+}
+
 type Step = scrape(Trouble) | serve(Trouble, Life) | move(Trouble, Life)
 
-fn after(steps: [Step]) -> Cafe {
-  var cafe = Cafe()
+fn after(steps: [Step], weekday: Weekday = :monday) -> Cafe {
+  var cafe = Cafe(weekday: weekday)
   for step in steps {
     _ = match step {
       :scrape(trouble) => cafe.scrape(trouble)
@@ -56,9 +85,12 @@ fn after(steps: [Step]) -> Cafe {
   cafe
 }
 
-test "the lives and the rack always hold six troubles, two of each shape" (steps: List<Step>) {
-  cafe = after(steps)
-  shapes = Life.all.flat_map(life => cafe.snags(life).map(snag => snag.shape.name))
+test "the diners and the rack always hold six troubles, two of each shape" (
+  steps: List<Step>,
+  weekday: Weekday,
+) {
+  cafe = after(steps, weekday: weekday)
+  shapes = weekday.diners().flat_map(life => cafe.snags(life).map(snag => snag.shape.name))
     + cafe.slices().map(slice => slice.trouble.shape.name)
   expect shapes.sorted() == ["blockage", "blockage", "circle", "circle", "leak", "leak"]
 }
@@ -99,7 +131,7 @@ pub fn with_slice(cafe: Cafe, slice: Slice) -> Cafe {
 fn with_place(cafe: Cafe, trouble: Trouble, place: Place) -> Cafe {
   var places = cafe.places
   places[Int(trouble)] = place
-  Cafe { places }
+  Cafe { places, weekday: cafe.weekday }
 }
 
 // Each shape's two troubles can be on any two parts that take it, or on one, or on none.

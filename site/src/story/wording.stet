@@ -96,8 +96,11 @@ pub fn refused(refusal: Refusal, trouble: Trouble, life: Life) -> Text {
     :not_on_toast => "{capitalized(trouble.label)} isn’t on toast any more."
     :no_room =>
       "{life.title} sends it back. No free part of that life can take {trouble.shape.with_article}."
+    :away => away(life)
   }
 }
+
+pub fn away(life: Life) -> Text { "{life.title} is away today." }
 
 pub fn whereabouts(place: Place) -> Text {
   match place {
