@@ -9,7 +9,6 @@ import ./gazette { Gazette }
 import ./guide { Guide }
 import ./life_card { LifeCard }
 import ./life_window { LifeWindow }
-import ./rules/lives { Life }
 import ./scrapbook { Scrapbook }
 
 type Booklet = guide | scrapbook
@@ -39,11 +38,12 @@ view Page() {
 }
 
 view Awning(on.open: Booklet) {
-  live delighted = Life.all.count(life => day.cafe.mood(life) == :delighted)
+  live diners = day.cafe.weekday.diners()
+  live delighted = @diners.count(life => day.cafe.mood(life) == :delighted)
 
   <header class="awning">
     <h1>"Trouble " <em>"on"</em> " Toast"</h1>
-    <p class="score">"{@delighted} of {Life.all.size} delighted"</p>
+    <p class="score">"{@delighted} of {@diners.size} delighted"</p>
     <nav aria-label="The day">
       <Tool
         label="How it works"

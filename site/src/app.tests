@@ -1,5 +1,5 @@
 import test_tabs { BrowserTab, css, open_tab, wait }
-import ./rules/lives { Part }
+import ./rules/lives { Life, Part }
 import ./rules/troubles { Trouble }
 import ./helpers { feed, gauges, notice, visit }
 

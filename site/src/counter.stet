@@ -1,6 +1,6 @@
 // The counter, where the diners sit. Choosing one brings their life into the window.
 import widgets/tabs
-import ./art/people { Diner }
+import ./art/people { Diner, EmptyChair }
 import ./day
 import ./dragging
 import ./rack { Rack }
@@ -16,7 +16,9 @@ pub view Counter() {
       selected={day.visiting}
       on.select={day.visit(value)}
     >
-      view label(life) { <Seat life={life}/> }
+      view label(life) {
+        if day.is_away(life) { <EmptySeat life={life}/> } else { <Seat life={life}/> }
+      }
     </tabs.Tabs>
     <div class="plates">
       for life in Life.all { <Plate life={life}/> }
@@ -38,11 +40,20 @@ view Seat(life: Life) {
   </span>
 }
 
+view EmptySeat(life: Life) {
+  <span class="seat away" data-seat={life.name}>
+    <svg viewBox="-60 -134 120 134" aria-hidden="true"><EmptyChair/></svg>
+    <span class="seat-name">{life.title}</span>
+    <span class="mood">"Away"</span>
+  </span>
+}
+
 // An empty plate can still be pressed, so that it can say what's missing.
 view Plate(life: Life) {
   <button
     class="plate plain"
-    class.ready={day.picked is not none}
+    class.ready={day.picked is not none and not day.is_away(life)}
+    class.away={day.is_away(life)}
     data-plate={life.name}
     aria-label="Serve {life.diner}"
     on.click={day.serve(life)}

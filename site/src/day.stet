@@ -4,6 +4,7 @@ import extra/undo
 import ./rules/cafe { Cafe, Refusal }
 import ./rules/lives { Life, Part }
 import ./rules/troubles { Slice, Trouble }
+import ./rules/week
 import ./screen
 import ./story/clippings { Clipping, Clippings }
 import ./story/episode { Episode }
@@ -19,8 +20,10 @@ pub live can_undo = @history.can_undo()
 live scrapbook = storage.slot("scrapbook", Clippings {})
 pub live clippings = @scrapbook.value
 
-// The life that's in the window.
-pub var visiting = Life.town
+var last_visited = Life.town
+
+// The life that's in the window. Undo or another tab can change the day to one when it's away.
+pub live visiting = if is_away(@last_visited) { Life.town } else { @last_visited }
 
 var last_picked = Trouble.jam
 
@@ -60,8 +63,11 @@ fn answer(reply: Notice) {
 
 fn refuse(text: Text) { answer(Notice { text, is_refusal: true }) }
 
+pub fn is_away(life: Life) -> Bool { week.is_away(@cafe.weekday, life) }
+
 pub fn visit(life: Life) {
-  @visiting = life
+  if is_away(life) { return refuse(wording.away(life)) }
+  @last_visited = life
   @news = none
 }
 
@@ -90,6 +96,7 @@ pub fn scrape(trouble: Trouble) {
 }
 
 pub fn serve(life: Life) {
+  if is_away(life) { return refuse(wording.away(life)) }
   slice = @picked else return refuse("There’s nothing to serve. Scrape a trouble off a map first.")
   visit(life)
   trouble = slice.trouble
@@ -132,7 +139,7 @@ pub fn start_over() {
   if @cafe != Cafe() { @history.record(@cafe) }
   @saved.set(Cafe())
   @paper = none
-  @visiting = :town
+  @last_visited = :town
   @news = Notice { text: "It’s a new day, and every trouble is back in town." }
 }
 

@@ -78,6 +78,19 @@ test "a saved day can have three slices in the rack, but not four" {
   }
 }
 
+test "a saved day with a trouble in an absent life gives a fresh Monday" {
+  for (weekday, jam, score) in [
+    ("tuesday", "Bram: the rumor", "1 of 5 delighted"),
+    ("sunday", "The town: Bridge Street", "0 of 7 delighted"),
+  ] {
+    tab = open_tab("/")
+    places = `[{"lodged":"rumor"},{"lodged":"post_round"},` + others_at_home + "]"
+    tab.store(:local, "cafe", `{"places":` + places + `,"weekday":"` + weekday + `"}`)
+    tab.reload()
+    expect ledger(tab, :jam) == jam and helpers.score(tab) == score
+  }
+}
+
 // Loads a day on which Bram has the jam, and that says it has served this many slices.
 fn open_with_servings(count: Str) -> BrowserTab {
   tab = open_tab("/")

@@ -44,6 +44,14 @@ test "a slice that's dropped on someone with no room is sent back, and they say 
   expect tab.count(css(".slice")) == 2
 }
 
+test "a slice that's dropped at an empty place stays on toast" {
+  tab = helpers.open_on(:tuesday)
+  tab.click("Scrape off the traffic jam")
+  tab.drag(css("#slice-jam"), css(each("[data-seat=asha]", "[data-plate=asha]")))
+  expect notice(tab) == "Asha is away today."
+  expect ledger(tab, :jam) == "on toast" and helpers.life_in_window(tab) == "Map: The town"
+}
+
 test "a slice that's taken back in mid-drag isn't still held when it's scraped again" {
   tab = tab_in_mid_drag()
   tab.press_in("Undo", "enter")

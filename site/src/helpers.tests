@@ -1,7 +1,10 @@
 // Steps and questions that the page's tests share.
+import json
 import test_tabs { BrowserTab, css, open_tab }
+import ./rules/cafe { Cafe }
 import ./rules/lives { Life, Part }
 import ./rules/troubles { Trouble }
+import ./rules/week { Weekday }
 
 pub fn visit(tab: BrowserTab, life: Life) { tab.click(css("[data-seat={life.name}]")) }
 
@@ -22,6 +25,16 @@ pub fn open_after(meals: [(Trouble, Life)]) -> BrowserTab {
 
   tab
 }
+
+pub fn open_on(weekday: Weekday) -> BrowserTab {
+  tab = open_tab("/")
+  tab.store(:local, "cafe", json.encode(Cafe(weekday: weekday)))
+  tab
+}
+
+pub fn score(tab: BrowserTab) -> Text { tab.texts(css(".score")).join("") }
+
+pub fn life_in_window(tab: BrowserTab) -> Text { tab.attribute(css(".map"), "aria-label") else "" }
 
 pub fn sign(part: Part, index: Int = 0) -> Text {
   css("[data-part={part.name}] .socket:nth-child({index + 1})")

@@ -47,6 +47,8 @@
 
 .seat-name { margin-top: 0.4rem; font: 700 1.05rem/1.15 var(--font-heading); }
 
+.seat.away .seat-name, .seat.away .mood { font-style: italic; font-weight: 400; }
+
 .mood {
   padding: 0.05rem 0.5rem;
   border-radius: 1rem;
@@ -76,6 +78,7 @@ button.plate {
   transition: scale 0.15s, color 0.2s;
 }
 
+button.plate.away { opacity: 0.35; }
 button.plate.ready { color: var(--bad); }
 button.plate.ready:hover { scale: 1.1; }
 

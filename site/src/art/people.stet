@@ -18,6 +18,14 @@ pub view Diner(life: Life, mood: Mood?) {
   </g>
 }
 
+pub view EmptyChair() {
+  <g class="ink chair">
+    <path class="wood" d="M -17 4 v -66 h 8 v 66 z M 9 4 v -66 h 8 v 66 z"/>
+    <path class="wood" d="M -38 4 v -72 h 10 v 72 z M 28 4 v -72 h 10 v 72 z"/>
+    <path class="wood" d="M -42 -56 v -18 q 42 -22 84 0 v 18 q -42 -16 -84 0 z"/>
+  </g>
+}
+
 view Shoulders() {
   <path class="coat" d="M -46 4 v -12 q 0 -22 30 -26 h 32 q 30 4 30 26 v 12 z"/>
 }
