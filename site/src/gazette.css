@@ -10,6 +10,7 @@ p { margin: 0 auto; }
   outline: none;
 }
 
+.edition { margin-top: 0.3rem; font: italic 1rem var(--font-heading); }
 h2 { margin: 0.9rem 0 0.4rem; font: 900 clamp(1.7rem, 4.2vw, 2.7rem) / 1.05 var(--font-heading); }
 .summary { max-width: 38rem; font: 1.15rem/1.35 var(--font-heading); }
 

@@ -9,6 +9,7 @@ import ./story/wording { capitalized }
 pub view Gazette(report: Report) {
   <dialog.Dialog class="gazette" aria-label="The evening paper" on.close={day.reopen()}>
     <p class="masthead" tabindex="-1" autofocus>"The Evening Crumb"</p>
+    <p class="edition">"{report.weekday.title}’s edition"</p>
     <h2>{report.headline()}</h2>
     <p class="summary">{report.summary()}</p>
     <ul class.perfect={report.is_perfect()}>

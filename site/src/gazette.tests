@@ -43,7 +43,7 @@ test "everyone can be delighted with eight slices, and then the day closes by it
   tab = open_tab("/")
   play_perfect_day(tab)
   expect tab.texts(css(".gazette h2")) == ["Same Troubles as Ever; Everyone Thrilled"]
-  expect tab.has_text(css(".summary"), "served {report.par} slices")
+  expect tab.has_text(css(".summary"), "served 8 slices")
   expect tab.has_text(css(".summary"), "The cook is speechless.")
   expect tab.texts(css(".score")) == ["7 of 7 delighted"]
 
@@ -114,4 +114,15 @@ test "the diners blame breakfast only once the miserable outnumber the delighted
   expect tab.texts(css(".gazette .mood"))[1..]
     == ["Miserable", "Delighted", "As ever", "Miserable", "As ever", "As ever"]
   expect tab.texts(css(".gazette h2")) == ["Diners Blame Breakfast"]
+}
+
+test "the paper names the day, and leaves out those who are away" {
+  tab = helpers.open_on(:sunday)
+  feed(tab, :meeting, :odile)
+  tab.click("Close up")
+  expect tab.texts(css(".edition")) == ["Sunday’s edition"]
+  expect tab.texts(css(".gazette h3")) == ["The town", "Odile", "Augustus", "Nell"]
+  expect tab.texts(css(".summary")) == [
+    "The café served 1 slice today. It delighted 1 of its 3 customers, and left 5 troubles in the town.",
+  ]
 }

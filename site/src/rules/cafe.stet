@@ -172,6 +172,14 @@ pub fn Cafe.mood(self, life: Life) -> Mood {
   mood.mood_of(life, @snags(life))
 }
 
+pub fn Cafe.is_perfect(self) -> Bool {
+  claim result
+    == ((every trouble: Trouble { @place_of(trouble) is :lodged(_) })
+      and (every life: Life { is_away(@weekday, life) or @mood(life) == :delighted }))
+
+  not @has_leftovers() and @weekday.diners().all(life => @mood(life) == :delighted)
+}
+
 pub fn Cafe.has_room(self, trouble: Trouble, part: Part) -> Bool {
   claim result
     == (part.takes(trouble.shape) and every other: Trouble { @place_of(other) != :lodged(part) })

@@ -3,36 +3,32 @@ import ../rules/cafe { Cafe }
 import ../rules/lives { Life }
 import ../rules/mood { Mood }
 import ../rules/troubles { Trouble }
-
-// A test plays a perfect day with this many slices.
-pub const par = 8
+import ../rules/week { Weekday, is_away }
 
 pub data Column { key life: Life, mood: Mood, troubles: List<Trouble> }
 
-pub data Report { columns: List<Column>, servings: Int }
+pub data Report { weekday: Weekday, columns: List<Column>, servings: Int }
 
 // The café can't close while there's trouble on toast, since it only goes if somebody eats it.
 pub fn of_day(cafe: Cafe) -> Report? {
   claim (result is none) == (any trouble: Trouble { cafe.place_of(trouble) is :toast(_) })
 
-  // Everybody has a column, and it's true.
+  // Everybody who's in has a column, and it's true.
   claim if result is some(report) {
-    report.servings == cafe.servings and report.columns.size == Life.all.size and every life: Life {
-      column = report.columns[Int(life)]
-      column.life == life
-        and column.mood == cafe.mood(life)
-        and column.troubles == cafe.troubles_in(life)
-    }
+    report.weekday == cafe.weekday
+      and report.servings == cafe.servings
+      and report.columns.map(column => column.life) == cafe.weekday.diners()
+      and every column in report.columns {
+        column.mood == cafe.mood(column.life) and column.troubles == cafe.troubles_in(column.life)
+      }
   }
 
-  claim if result is some(report) {
-    report.is_perfect() == (every life: Life { cafe.mood(life) == :delighted })
-  }
+  claim if result is some(report) { report.is_perfect() == cafe.is_perfect() }
 
   if cafe.has_leftovers() { return none }
-  columns =
-    Life.all.map(life => Column { life, mood: cafe.mood(life), troubles: cafe.troubles_in(life) })
-  Report { columns, servings: cafe.servings }
+  columns = cafe.weekday.diners()
+    .map(life => Column { life, mood: cafe.mood(life), troubles: cafe.troubles_in(life) })
+  Report { weekday: cafe.weekday, columns, servings: cafe.servings }
 }
 
 pub fn Report.is_perfect(self) -> Bool {
@@ -41,10 +37,11 @@ pub fn Report.is_perfect(self) -> Bool {
   @columns.all(column => column.mood == :delighted)
 }
 
-// A day is never called perfect while a customer has no trouble, or the town has any.
+// A day is never called perfect while a customer who's in has no trouble, or the town has any.
 pub proof fn perfect_day_is_earned(cafe: Cafe, life: Life) {
   claim if of_day(cafe) is some(report) and report.is_perfect() {
-    (any trouble: Trouble { cafe.is_in(trouble, life) }) == (life != :town)
+    (any trouble: Trouble { cafe.is_in(trouble, life) })
+      == (life != :town and not is_away(cafe.weekday, life))
   }
 }
 
@@ -60,6 +57,12 @@ fn Report.left_in_town(self) -> Int {
   @columns.filter(column => column.life == :town).sum(column => column.troubles.size)
 }
 
+fn Report.is_unchanged(self) -> Bool {
+  @columns.all(column => {
+    column.troubles.all(trouble => week.start_of(@weekday, trouble).life() == column.life)
+  })
+}
+
 pub fn Report.headline(self) -> Str {
   claim (result == "Same Troubles as Ever; Everyone Thrilled") == @is_perfect()
 
@@ -73,7 +76,7 @@ pub fn Report.headline(self) -> Str {
 
   (delighted, miserable) = (@customers_who_are(:delighted), @customers_who_are(:miserable))
   if @is_perfect() { return "Same Troubles as Ever; Everyone Thrilled" }
-  if @left_in_town() == Trouble.all.size { return "Café Opens; Nothing Changes" }
+  if @is_unchanged() { return "Café Opens; Nothing Changes" }
   if miserable > delighted { return "Diners Blame Breakfast" }
   is_anyone_hurt = miserable > 0 or @customers_who_are(:torn) > 0
   if @left_in_town() == 0 and is_anyone_hurt { return "Town Runs Smoothly, at Some Cost" }
@@ -81,7 +84,7 @@ pub fn Report.headline(self) -> Str {
 }
 
 spec fn customers_feeling(cafe: Cafe, mood: Mood) -> Int {
-  Life.all.count(life => life != :town and cafe.mood(life) == mood)
+  cafe.weekday.diners().count(life => life != :town and cafe.mood(life) == mood)
 }
 
 // Each headline is printed on exactly the days that it's for.
@@ -92,16 +95,23 @@ pub proof fn headline_suits_the_day(cafe: Cafe, report: Report) {
   spec delighted = customers_feeling(cafe, :delighted)
   spec miserable = customers_feeling(cafe, :miserable)
   spec is_perfect = report.is_perfect()
-  spec is_unchanged = every trouble: Trouble { cafe.is_in(trouble, :town) }
+  spec is_unchanged = every trouble: Trouble {
+    cafe.is_in(trouble, week.start_of(cafe.weekday, trouble).life())
+  }
+
   spec is_town_clear = every trouble: Trouble { not cafe.is_in(trouble, :town) }
   spec has_cost = is_town_clear and miserable + customers_feeling(cafe, :torn) > 0
-  claim (headline == "Same Troubles as Ever; Everyone Thrilled")
-    == (every life: Life { cafe.mood(life) == :delighted })
-  claim (headline == "Café Opens; Nothing Changes") == is_unchanged
-  claim (headline == "Diners Blame Breakfast") == (miserable > delighted)
-  claim (headline == "Town Runs Smoothly, at Some Cost") == (has_cost and miserable <= delighted)
+  claim (headline == "Same Troubles as Ever; Everyone Thrilled") == cafe.is_perfect()
+  claim (headline == "Café Opens; Nothing Changes") == (is_unchanged and not is_perfect)
+  claim (headline == "Diners Blame Breakfast") == (miserable > delighted and not is_unchanged)
+  claim (headline == "Town Runs Smoothly, at Some Cost")
+    == (has_cost and miserable <= delighted and not is_unchanged)
   claim (headline == "Toast Does Some Good, Experts Concede")
-    == (delighted > 0 and miserable <= delighted and not has_cost and not is_perfect)
+    == (delighted > 0
+      and miserable <= delighted
+      and not has_cost
+      and not is_perfect
+      and not is_unchanged)
   claim (headline == "Mixed Feelings on Toast")
     == (delighted == 0 and miserable == 0 and not has_cost and not is_unchanged)
 
@@ -109,7 +119,7 @@ pub proof fn headline_suits_the_day(cafe: Cafe, report: Report) {
   customers_are_counted(cafe, report, :miserable)
   customers_are_counted(cafe, report, :torn)
   town_is_counted(cafe, report)
-  prove if is_unchanged { delighted == 0 and miserable == 0 }
+  prove report.is_unchanged() == is_unchanged
   prove if is_perfect { delighted > 0 and miserable == 0 and not has_cost }
 }
 
@@ -118,7 +128,7 @@ proof fn customers_are_counted(cafe: Cafe, report: Report, mood: Mood) {
   claim report.customers_who_are(mood) == customers_feeling(cafe, mood)
 
   prove report.columns.map(it => it.life != :town and it.mood == mood)
-    == Life.all.map(life => life != :town and cafe.mood(life) == mood)
+    == cafe.weekday.diners().map(life => life != :town and cafe.mood(life) == mood)
 }
 
 proof fn town_is_counted(cafe: Cafe, report: Report) {
@@ -137,16 +147,17 @@ proof fn town_is_counted(cafe: Cafe, report: Report) {
 pub fn Report.summary(self) -> Text {
   served = "The café served {@servings.with_noun("slice", "slices")} today."
   if @is_perfect() {
-    praise = if @servings <= par {
+    praise = if @servings <= @weekday.par {
       "The cook is speechless."
     } else {
-      "The cook says that it can be done in {par}."
+      "The cook says that it can be done in {@weekday.par}."
     }
 
     return "{served} Every trouble has found a life that needed it. {praise}"
   }
 
   delighted = @customers_who_are(:delighted)
-  "{served} It delighted {delighted} of its {lives.customers().size} customers, and left "
+  customers = @columns.count(column => column.life != :town)
+  "{served} It delighted {delighted} of its {customers} customers, and left "
     + "{@left_in_town().with_noun("trouble", "troubles")} in the town."
 }

@@ -1,5 +1,5 @@
-fn headline_after(meals: [(Trouble, Life)]) -> Text {
-  var cafe = Cafe()
+fn headline_after(meals: [(Trouble, Life)], weekday: Weekday = :monday) -> Text {
+  var cafe = Cafe(weekday: weekday)
   for (trouble, life) in meals {
     _ = cafe.scrape(trouble)
     _ = cafe.serve(trouble, life)
@@ -29,7 +29,21 @@ test "the paper speaks of no cost if nobody is worse off" {
   ]) == "Toast Does Some Good, Experts Concede"
 }
 
-test "a perfect day that took longer is told the par" {
-  columns = Life.all.map(life => Column { life, mood: :delighted, troubles: [] })
-  expect Report { columns, servings: 9 }.summary().ends_with("it can be done in 8.")
+test "nothing changes while each trouble is in the life where it began the day" {
+  unchanged = "Café Opens; Nothing Changes"
+  expect Weekday.all.all(weekday => headline_after([], weekday: weekday) == unchanged)
+
+  // All six are in the town, but the jam didn't begin there.
+  expect headline_after([(:jam, :town)], weekday: :thursday) == "Mixed Feelings on Toast"
+
+  // The goose comes back to another part of Nell's life.
+  expect headline_after([(:goose, :bram), (:goose, :nell)], weekday: :saturday) == unchanged
+}
+
+test "a perfect day that took longer is told its own par" {
+  (weekday, par) = each((Weekday.monday, 8), (Weekday.tuesday, 6), (Weekday.sunday, 11))
+  columns = weekday.diners().map(life => Column { life, mood: :delighted, troubles: [] })
+  report = Report { weekday, columns, servings: par }
+  expect report.summary().ends_with("The cook is speechless.")
+  expect Report { ..report, servings: par + 1 }.summary().ends_with("it can be done in {par}.")
 }

@@ -32,7 +32,7 @@ fn describe(slice: Slice) -> Text {
 // What to do next, for when there's no news to give.
 pub fn advice(cafe: Cafe, visiting: Life, picked: Slice?) -> Text {
   if picked is some(slice) { return "{describe(slice)} Who’s hungry?" }
-  if Life.all.all(life => cafe.mood(life) == :delighted) {
+  if cafe.is_perfect() {
     return "Everyone is delighted. Leave well alone, or stir things up for the scrapbook."
   }
 
