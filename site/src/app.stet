@@ -2,6 +2,7 @@ import icons { Icon }
 import widgets/floating
 import widgets/tabs
 import widgets/tooltips
+import ./calendar { Calendar }
 import ./comic { Comic }
 import ./counter { Counter }
 import ./day
@@ -11,7 +12,7 @@ import ./life_card { LifeCard }
 import ./life_window { LifeWindow }
 import ./scrapbook { Scrapbook }
 
-type Booklet = guide | scrapbook
+type Booklet = guide | scrapbook | calendar
 
 view Page() {
   var booklet: Booklet? = none
@@ -34,6 +35,7 @@ view Page() {
     if day.paper is some(report) { <Gazette report={report}/> }
     if @booklet == some(:guide) { <Guide on.close={@booklet = none}/> }
     if @booklet == some(:scrapbook) { <Scrapbook on.close={@booklet = none}/> }
+    if @booklet == some(:calendar) { <Calendar on.close={@booklet = none}/> }
   </div>
 }
 
@@ -65,8 +67,8 @@ view Awning(on.open: Booklet) {
         on.click={day.take_back()}
       />
       <Tool
-        label="New day"
-        data-tip="Put every trouble back in town"
+        label="Start over"
+        data-tip="Go back to this morning"
         icon={icons.sunrise}
         on.click={day.start_over()}
       />
@@ -74,7 +76,17 @@ view Awning(on.open: Booklet) {
         "Close up"
       </button>
     </nav>
+    <Today on.open_week={on.open(:calendar)}/>
   </header>
+}
+
+view Today(on.open_week) {
+  <div id="today" class="today">
+    <button class="small" data-tip="Choose a day" on.click={on.open_week()}>
+      <Icon name={icons.calendar_days}/>"Week"
+    </button>
+    <p><b class="weekday">{day.cafe.weekday.title}</b></p>
+  </div>
 }
 
 // A narrow screen shows only the icon.

@@ -205,7 +205,7 @@ test "a gauge's bar is half full at the usual amount, and stops at twice that" {
 // Visits every life, and lists the troubles that are drawn on its map or on toast.
 fn troubles_drawn(tab: BrowserTab) -> List<Trouble> {
   var drawn = List<Trouble>()
-  for life in Life.all {
+  for life in Life.all.filter(it => tab.count(css("[data-seat={it.name}] .diner")) > 0) {
     visit(tab, life)
     drawn.append(Trouble.all.filter(it => tab.count(css(".map [data-trouble={it.name}]")) > 0))
   }

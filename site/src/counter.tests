@@ -1,7 +1,5 @@
-import json
 import test_tabs { css, open_tab }
 import ./helpers { life_in_window, notice, open_on, score, visit }
-import ./rules/cafe { Cafe }
 
 with test_tabs
 
@@ -39,7 +37,7 @@ test "the arrow keys get past empty chairs, and never show an absent life" {
 test "the window shows the town if another tab sends its customer away" {
   tab = open_tab("/")
   visit(tab, :bram)
-  tab.store(:local, "cafe", json.encode(Cafe(weekday: :sunday)))
+  _ = open_on(:sunday)
   expect life_in_window(tab) == "Map: The town"
   expect tab.texts(css("[aria-selected=true] .seat-name")) == ["The town"]
 }

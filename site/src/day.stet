@@ -4,9 +4,10 @@ import extra/undo
 import ./rules/cafe { Cafe, Refusal }
 import ./rules/lives { Life, Part }
 import ./rules/troubles { Slice, Trouble }
-import ./rules/week
+import ./rules/week { Weekday }
 import ./screen
 import ./story/clippings { Clipping, Clippings }
+import ./story/diary
 import ./story/episode { Episode }
 import ./story/report { Report }
 import ./story/wording
@@ -135,12 +136,16 @@ pub fn take_back() {
   @news = none
 }
 
-pub fn start_over() {
-  if @cafe != Cafe() { @history.record(@cafe) }
-  @saved.set(Cafe())
+pub fn start_over() { begin(@cafe.weekday) }
+
+pub fn begin(weekday: Weekday) {
+  morning = Cafe(weekday: weekday)
+  if @cafe != morning { @history.record(@cafe) }
+  @saved.set(morning)
   @paper = none
   @last_visited = :town
-  @news = Notice { text: "It’s a new day, and every trouble is back in town." }
+  @news = Notice { text: diary.morning(weekday) }
+  Window.scroll_into_view("today")
 }
 
 // Undo mustn't erase what another tab has done, and what was said of the day may now be untrue.

@@ -28,12 +28,12 @@ test "undo takes back one move at a time, and skips those that were refused" {
   expect tab.is_disabled("Undo")
 }
 
-test "a new day puts every trouble back in town, and can be undone" {
+test "starting over puts every trouble back in town, and can be undone" {
   tab = open_tab("/")
   feed(tab, :jam, :bram)
-  tab.click("New day")
+  tab.click("Start over")
   expect tab.count(css(".map [data-trouble]")) == 6
-  tab.click("New day")
+  tab.click("Start over")
   tab.click("Undo")
   expect ledger(tab, :jam) == "Bram: the rumor"
 }
@@ -132,7 +132,14 @@ test "the café stays open when nothing can be saved" {
   expect ledger(tab, :jam) == "Bram: the rumor"
 }
 
-type Move = scrape(Trouble) | feed(Trouble, Life) | undo | new_day | reload | switch_tabs
+type Move =
+  | scrape(Trouble)
+  | feed(Trouble, Life)
+  | undo
+  | start_over
+  | choose(Weekday)
+  | reload
+  | switch_tabs
 
 // A player with two tabs, and the day that the rules say they should see. `earlier` is what Undo
 // should bring back in the tab that last made a move.
@@ -183,9 +190,13 @@ fn Session.make(edit self, move: Move) {
       @tabs[@current].click("Undo")
       @today = day
     }
-    :new_day => {
-      @tabs[@current].click("New day")
-      @record(Cafe())
+    :start_over => {
+      @tabs[@current].click("Start over")
+      @record(Cafe(weekday: @today.weekday))
+    }
+    :choose(weekday) => {
+      helpers.choose(@tabs[@current], weekday)
+      @record(Cafe(weekday: weekday))
     }
     :reload => {
       @tabs[@current].reload()
@@ -203,7 +214,10 @@ fn expect_page_follows_rules(moves: [Move]) {
     for index, tab in session.tabs {
       expect tab.texts(css(".ledger small"))
         == Trouble.all.map(it => wording.whereabouts(today.place_of(it)))
-      expect tab.texts(css(".seat .mood")) == Life.all.map(life => Text(today.mood(life).label))
+      expect helpers.today(tab) == today.weekday.title
+      expect tab.texts(css(".seat:has(.diner) .mood"))
+        == today.weekday.diners().map(life => Text(today.mood(life).label))
+      expect today.weekday.diners().any(it => helpers.life_in_window(tab) == "Map: {it.title}")
       expect tab.is_disabled("Undo") == (index != session.mover or session.earlier.is_empty())
     }
   }
@@ -220,12 +234,13 @@ test "throughout a random session in two tabs, both show the day that the rules 
   var moves = List<Move>()
   for _ in 0..40 {
     (trouble, life) = (Trouble.all[dice.below(6)], Life.all[dice.below(7)])
-    moves.push(match dice.below(20) {
-      0 => :new_day
+    moves.push(match dice.below(22) {
+      0 => :start_over
       1 => :reload
       2..=3 => :scrape(trouble)
       4..=6 => :switch_tabs
       7..=9 => :undo
+      10..=11 => :choose(Weekday.all[dice.below(7)])
       else => :feed(trouble, life)
     })
   }
@@ -236,6 +251,6 @@ test "throughout a random session in two tabs, both show the day that the rules 
 test "undo takes a slice off the count, and ends at a reload or another tab's move" {
   expect_page_follows_rules([
     :feed(:jam, :bram), :feed(:pipe, :tomas), :undo, :undo, :reload, :feed(:goose, :odile),
-    :switch_tabs, :feed(:jam, :nell), :new_day, :undo,
+    :switch_tabs, :feed(:jam, :nell), :start_over, :undo,
   ])
 }

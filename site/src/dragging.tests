@@ -76,7 +76,7 @@ test "however a drag is interrupted, letting go serves nothing and the slice isn
     }
     :another_picked => tab.press_in("Scrape off the stubborn goose", "enter")
     :served_in_another_tab => open_tab("/").click("Serve the pigeon")
-    :new_day_in_another_tab => open_tab("/").click("New day")
+    :new_day_in_another_tab => open_tab("/").click("Start over")
   }
 
   wait(1s)

@@ -17,7 +17,7 @@ pub view Gazette(report: Report) {
     </ul>
     <footer>
       <button on.click={day.reopen()}>"Keep serving"</button>
-      <button class="primary" on.click={day.start_over()}>"Start a new day"</button>
+      <button class="primary" on.click={day.start_over()}>"Start over"</button>
     </footer>
   </dialog.Dialog>
 }

@@ -51,7 +51,7 @@ test "everyone can be delighted with eight slices, and then the day closes by it
   expect notice(tab).starts_with("Everyone is delighted.")
   expect tab.has_text(css("blockquote"), "Nine hours!")
   tab.click("Close up")
-  tab.click("Start a new day")
+  tab.click("Start over")
   expect tab.count(css(".gazette")) == 0 and tab.texts(css(".score")) == ["0 of 7 delighted"]
 }
 
@@ -95,7 +95,7 @@ test "whatever another tab does, the paper stays open exactly if the day is unch
   reader.click("Close up")
   places = reader.texts(css(".ledger small"))
   other.click(
-    each("Scrape off the traffic jam", "Undo", "New day", "Serve Nell", "Hint", "Close up")
+    each("Scrape off the traffic jam", "Undo", "Start over", "Serve Nell", "Hint", "Close up")
   )
   expect (reader.count(css(".gazette")) == 1) == (other.texts(css(".ledger small")) == places)
 }

@@ -1,7 +1,5 @@
 // Steps and questions that the page's tests share.
-import json
 import test_tabs { BrowserTab, css, open_tab }
-import ./rules/cafe { Cafe }
 import ./rules/lives { Life, Part }
 import ./rules/troubles { Trouble }
 import ./rules/week { Weekday }
@@ -26,9 +24,16 @@ pub fn open_after(meals: [(Trouble, Life)]) -> BrowserTab {
   tab
 }
 
+pub fn choose(tab: BrowserTab, weekday: Weekday) {
+  tab.click("Week")
+  tab.click(weekday.title)
+}
+
+pub fn today(tab: BrowserTab) -> Text { tab.texts(css(".today .weekday")).join("") }
+
 pub fn open_on(weekday: Weekday) -> BrowserTab {
   tab = open_tab("/")
-  tab.store(:local, "cafe", json.encode(Cafe(weekday: weekday)))
+  choose(tab, weekday)
   tab
 }
 

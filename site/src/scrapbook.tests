@@ -16,7 +16,7 @@ test "an episode is kept once, outlasts the day, and can be read again without m
   feed(tab, :jam, :odile)
   visit(tab, :town)
   feed(tab, :goose, :bram)
-  tab.click("New day")
+  tab.click("Start over")
   tab.reload()
 
   tab.click("Scrapbook")

@@ -98,7 +98,7 @@ test "smaller and larger phones keep it all in sight too, as the rack fills" {
   tab = open_phone(844, 390)
   for (width, height) in [(568, 320), (667, 375), (844, 390), (932, 430)] {
     tab.resize(width, height)
-    tab.click("New day")
+    tab.click("Start over")
     for trouble in [Trouble.purse, :jam, :carousel] {
       scrape_after_scrolling(tab, trouble, -2000.0)
       expect_in_sight(tab, trouble.home, width, height)
@@ -178,7 +178,7 @@ test "in a small window, every hint and every refusal is brought into sight" {
   tab = open_phone(844, 390)
   for (width, height) in small_windows {
     tab.resize(width, height)
-    tab.click("New day")
+    tab.click("Start over")
     expect_answer_in_sight(tab, "Serve Bram", "There’s nothing to serve.")
     for trouble in [Trouble.jam, :goose, :meeting] { scrape_after_scrolling(tab, trouble, 0.0) }
     expect_answer_in_sight(tab, "Scrape off the holey purse", "The toast rack is full.")

@@ -14,8 +14,9 @@
 .awning {
   position: relative;
   display: flex;
+  flex-wrap: wrap;
   align-items: center;
-  gap: 0.4rem 1rem;
+  gap: 0.2rem 1rem;
   margin-bottom: 26px;
   padding: 0.45rem var(--margin);
   background: var(--ink);
@@ -64,6 +65,20 @@
   white-space: nowrap;
 }
 
+.today { display: flex; flex: 100%; align-items: center; gap: 0.8rem; }
+.today p { flex: 1; margin: 0; max-width: none; font-size: 0.95rem; line-height: 1.15; }
+.today .weekday { margin-right: 0.5rem; font: 700 1.2rem/1.15 var(--font-heading); }
+
+.today button {
+  flex: none;
+  border: 1.5px solid var(--mustard);
+  background: none;
+  color: inherit;
+  white-space: nowrap;
+}
+
+.today button:hover { background: #fff2; }
+
 /* On a small screen the card goes under the map, and the page scrolls behind the counter. */
 @media (width < 960px) {
   .cafe { height: auto; min-height: 100dvh; --margin: 0.6rem; }
@@ -79,7 +94,7 @@
 }
 
 @media (width < 620px) {
-  .awning { flex-wrap: wrap; justify-content: space-between; gap: 0; }
+  .awning { justify-content: space-between; gap: 0; }
   .awning h1 { font-size: 1.6rem; }
   .awning nav { width: 100%; }
   .awning .closing { margin-left: auto; }

@@ -12,7 +12,7 @@ pub fn capitalized(words: Str) -> Text {
 
 expect capitalized("the goose") == "The goose"
 
-fn listed(names: [Text], conjunction: Str) -> Text {
+pub fn listed(names: [Text], conjunction: Str) -> Text {
   if names.size < 2 { return names.join("") }
   last = names.size - 1
   "{names[..last].join(", ")} {conjunction} {names[last]}"
@@ -36,7 +36,7 @@ pub fn advice(cafe: Cafe, visiting: Life, picked: Slice?) -> Text {
     return "Everyone is delighted. Leave well alone, or stir things up for the scrapbook."
   }
 
-  if cafe.servings == 0 and visiting == :town {
+  if cafe.servings == 0 and visiting == :town and not cafe.troubles_in(:town).is_empty() {
     return "Your café can remove any trouble, if somebody eats it. Pick one to scrape it onto toast."
   }
 

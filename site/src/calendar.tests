@@ -1,0 +1,113 @@
+import test_tabs { css, open_tab }
+import ./helpers { choose, feed, ledger, life_in_window, notice, score, today, visit }
+
+with test_tabs
+
+test "a first visit opens Monday, and the week lists seven days" {
+  tab = open_tab("/")
+  expect today(tab) == "Monday" and tab.count(css(".map [data-trouble]")) == 6
+  tab.click("Week")
+  expect tab.texts(css(".leaf .weekday"))
+    == ["Monday", "Tuesday", "Wednesday", "Thursday", "Friday", "Saturday", "Sunday"]
+  expect tab.texts(css(".leaf .story")) == Weekday.all.map(it => Text(diary.story(it)))
+  expect tab.texts(css(".leaf .absences")) == [
+    "Everyone’s in", "Away: Asha and Nell", "Away: Odile", "Away: Odile and Augustus",
+    "Away: Tomas", "Away: Asha", "Away: Bram, Tomas and Asha",
+  ]
+  expect tab.texts(css(".leaf .record")) == [8, 6, 8, 8, 9, 9, 11].map(par => "Par {par}")
+}
+
+test "choosing a day begins its morning, Undo takes that back, and other tabs follow" {
+  tab = open_tab("/")
+  tab.click("Scrape off the traffic jam")
+  tab.click("Scrape off the stubborn goose")
+  visit(tab, :bram)
+  choose(tab, :sunday)
+  expect today(tab) == "Sunday" and tab.count(css(".slice")) == 0
+  expect life_in_window(tab) == "Map: The town" and tab.count(css(".map [data-trouble]")) == 6
+
+  tab.click("Undo")
+  expect today(tab) == "Monday" and tab.count(css(".slice")) == 2
+
+  early = open_tab("/")
+  choose(tab, :thursday)
+  for other in [early, open_tab("/")] {
+    expect today(other) == "Thursday" and ledger(other, :jam) == "Bram: the rumor"
+    expect other.texts(css("[data-seat=bram] .mood")) == ["Delighted"]
+    expect score(other) == "1 of 5 delighted"
+  }
+}
+
+test "Undo doesn't bring back a day with an absent life in the window" {
+  tab = open_tab("/")
+  choose(tab, :sunday)
+  choose(tab, :monday)
+  visit(tab, :bram)
+  tab.click("Undo")
+  expect today(tab) == "Sunday" and life_in_window(tab) == "Map: The town"
+}
+
+test "choosing the same day begins it again, with no slices served" {
+  tab = open_tab("/")
+  feed(tab, :jam, :bram)
+  choose(tab, :monday)
+  tab.click("Close up")
+  expect tab.has_text(css(".summary"), "served 0 slices")
+}
+
+test "Saturday begins with the troubles out of town, and starts over that way" {
+  tab = open_tab("/")
+  choose(tab, :saturday)
+  expect notice(tab) == "It’s Saturday morning. The town slept well. Its troubles went visiting."
+  expect tab.texts(css("[data-seat=town] .mood")) == ["Delighted"]
+  expect score(tab) == "1 of 6 delighted"
+  tab.reload()
+  expect notice(tab).starts_with("There’s nothing to scrape here.")
+  tab.click("Scrapbook")
+  expect tab.is_visible("0 of 44 episodes found")
+  tab.click("Close")
+
+  tab.click("Close up")
+  expect tab.texts(css(".gazette h2")) == ["Café Opens; Nothing Changes"]
+  tab.click("Keep serving")
+  visit(tab, :odile)
+  feed(tab, :jam, :town)
+  tab.click("Close up")
+  expect tab.texts(css(".gazette li:has(.mood.miserable):not(.life-town) h3")) == ["Bram"]
+  expect tab.count(css(".gazette .mood.delighted")) == 0
+  expect tab.texts(css(".gazette h2")) == ["Diners Blame Breakfast"]
+
+  tab.click("Start over")
+  expect today(tab) == "Saturday" and ledger(tab, :jam) == "Odile: chapter twelve"
+}
+
+test "a day can be chosen by keyboard, and Escape chooses none" {
+  tab = open_tab("/")
+  tab.press_in("Week", "enter")
+  expect tab.is_focused("Monday")
+  tab.press("tab")
+  tab.press("enter")
+  expect today(tab) == "Tuesday" and tab.is_focused("Week")
+
+  tab.press("enter")
+  expect tab.is_focused("Tuesday")
+  tab.press("tab")
+  tab.press("escape")
+  expect today(tab) == "Tuesday" and tab.count(css(".calendar")) == 0
+}
+
+test "a save from before there was a week opens as Monday, with its count and scrapbook" {
+  tab = open_tab("/")
+  places = ["rumor", "post_round", "water_main", "taxes", "roof_vote", "lovers_walk"].map(
+    part => `{"lodged":"` + part + `"}`
+  )
+  tab.store(:local, "cafe", `{"places":[` + places.join(",") + `],"servings":1}`)
+  tab.store(:local, "scrapbook", `{"all":[{"trouble":"jam","flavor":"chores","part":"rumor"}]}`)
+  tab.reload()
+  expect today(tab) == "Monday" and ledger(tab, :jam) == "Bram: the rumor"
+  tab.click("Close up")
+  expect tab.has_text(css(".summary"), "served 1 slice today")
+  tab.click("Keep serving")
+  tab.click("Scrapbook")
+  expect tab.texts(css("button.entry")) == ["You’ll Never Guess"]
+}
