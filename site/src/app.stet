@@ -10,7 +10,9 @@ import ./gazette { Gazette }
 import ./guide { Guide }
 import ./life_card { LifeCard }
 import ./life_window { LifeWindow }
+import ./rules/week
 import ./scrapbook { Scrapbook }
+import ./story/wording
 
 type Booklet = guide | scrapbook | calendar
 
@@ -85,7 +87,16 @@ view Today(on.open_week) {
     <button class="small" data-tip="Choose a day" on.click={on.open_week()}>
       <Icon name={icons.calendar_days}/>"Week"
     </button>
-    <p><b class="weekday">{day.cafe.weekday.title}</b></p>
+    <p>
+      <b class="weekday">{day.cafe.weekday.title}</b>
+      if week.order_of(day.cafe.weekday) is some(order) {
+        is_met = day.cafe.unmet_order() is none
+        " " <span class="order">"Order: {wording.order(order)}"</span> " "
+        <b class="verdict" class.met={is_met}>
+          if is_met { "Met" } else { "Not met" }
+        </b>
+      }
+    </p>
   </div>
 }
 

@@ -8,7 +8,7 @@ li { display: grid; margin: 0; }
 
 button.leaf {
   display: grid;
-  grid-template: "weekday story record" auto "weekday absences order" auto / 7.5rem 1fr auto;
+  grid-template: "weekday story story record" "weekday absences order record" / 7rem 12rem 1fr auto;
   align-items: center;
   gap: 0.1rem 0.6rem;
   height: auto;
@@ -30,6 +30,7 @@ button.leaf:is(:hover, [aria-current]) { background: var(--butter); }
 .weekday { grid-area: weekday; font: 700 1.25rem/1.15 var(--font-heading); }
 .story { grid-area: story; font: italic 1.05rem/1.15 var(--font-heading); }
 .absences { grid-area: absences; }
+.order { grid-area: order; }
 .record { grid-area: record; font-weight: 700; text-align: end; white-space: nowrap; }
 
 /* On a phone the whole week is in sight: in a column if it's upright, and two rows on its side. */

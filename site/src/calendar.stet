@@ -3,6 +3,7 @@ import widgets/dialog
 import ./day
 import ./rules/week { Weekday }
 import ./story/diary
+import ./story/wording
 
 pub view Calendar(on.close) {
   <dialog.Dialog class="calendar" aria-label="The week" on.close={on.close()}>
@@ -41,6 +42,13 @@ view Leaf(weekday: Weekday, on.choose) {
     <span class="about" id="about-{weekday.name}">
       <i class="story">{diary.story(weekday)}</i>
       <span class="absences">{diary.absences(weekday)}</span>
+      <span class="order">
+        if week.order_of(weekday) is some(order) {
+          "Order: {wording.order(order)}"
+        } else {
+          "No order"
+        }
+      </span>
       <span class="record">"Par {weekday.par}"</span>
     </span>
   </button>

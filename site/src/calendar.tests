@@ -14,6 +14,15 @@ test "a first visit opens Monday, and the week lists seven days" {
     "Everyone’s in", "Away: Asha and Nell", "Away: Odile", "Away: Odile and Augustus",
     "Away: Tomas", "Away: Asha", "Away: Bram, Tomas and Asha",
   ]
+  expect tab.texts(css(".leaf .order")) == [
+    "No order",
+    "No order",
+    "Order: Tomas’s savings at least 200%",
+    "Order: Sam at least 200%",
+    "Order: The cold vault at most 40%",
+    "Order: The till at least 200%",
+    "Order: Nell’s hull at least 200%",
+  ]
   expect tab.texts(css(".leaf .record")) == [8, 6, 8, 8, 9, 9, 11].map(par => "Par {par}")
 }
 

@@ -13,6 +13,7 @@ p { margin: 0 auto; }
 .edition { margin-top: 0.3rem; font: italic 1rem var(--font-heading); }
 h2 { margin: 0.9rem 0 0.4rem; font: 900 clamp(1.7rem, 4.2vw, 2.7rem) / 1.05 var(--font-heading); }
 .summary { max-width: 38rem; font: 1.15rem/1.35 var(--font-heading); }
+.order { margin-top: 0.3rem; font: 700 1.15rem/1.35 var(--font-heading); }
 
 ul {
   display: flex;
@@ -34,6 +35,7 @@ li p { margin-top: 0.2rem; font: italic 0.9rem/1.2 var(--font-heading); }
 
 footer {
   display: flex;
+  flex-wrap: wrap;
   justify-content: center;
   gap: 0.6rem;
   padding-top: 0.9rem;

@@ -7,17 +7,23 @@ import ./story/report { Column, Report }
 import ./story/wording { capitalized }
 
 pub view Gazette(report: Report) {
+  live tomorrow = if report.is_perfect() { report.weekday.next() } else { none }
+
   <dialog.Dialog class="gazette" aria-label="The evening paper" on.close={day.reopen()}>
     <p class="masthead" tabindex="-1" autofocus>"The Evening Crumb"</p>
     <p class="edition">"{report.weekday.title}’s edition"</p>
     <h2>{report.headline()}</h2>
     <p class="summary">{report.summary()}</p>
+    if report.word_on_order() is some(words) { <p class="order">{words}</p> }
     <ul class.perfect={report.is_perfect()}>
       for column in report.columns { <Portrait column={column}/> }
     </ul>
     <footer>
       <button on.click={day.reopen()}>"Keep serving"</button>
-      <button class="primary" on.click={day.start_over()}>"Start over"</button>
+      <button class.primary={@tomorrow is none} on.click={day.start_over()}>"Start over"</button>
+      if @tomorrow is some(weekday) {
+        <button class="primary" on.click={day.begin(weekday)}>"On to {weekday.title}"</button>
+      }
     </footer>
   </dialog.Dialog>
 }

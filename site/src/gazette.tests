@@ -1,8 +1,9 @@
 import json
 import test_tabs { css, open_tab }
-import ./helpers { feed, notice, play_perfect_day, visit }
+import ./helpers { feed, feed_all, gauges, notice, open_on, play_perfect_day, score, visit }
 import ./rules/cafe { Place }
-import ./rules/lives { Part }
+import ./rules/lives { Life, Part }
+import ./rules/troubles { Trouble }
 
 with test_tabs
 
@@ -117,7 +118,7 @@ test "the diners blame breakfast only once the miserable outnumber the delighted
 }
 
 test "the paper names the day, and leaves out those who are away" {
-  tab = helpers.open_on(:sunday)
+  tab = open_on(:sunday)
   feed(tab, :meeting, :odile)
   tab.click("Close up")
   expect tab.texts(css(".edition")) == ["Sunday’s edition"]
@@ -125,4 +126,46 @@ test "the paper names the day, and leaves out those who are away" {
   expect tab.texts(css(".summary")) == [
     "The café served 1 slice today. It delighted 1 of its 3 customers, and left 5 troubles in the town.",
   ]
+}
+
+test "a perfect Tuesday has five portraits, and the paper offers Wednesday" {
+  tab = open_on(:tuesday)
+  feed_all(tab, helpers.most_of_tuesday + [(Trouble.jam, Life.tomas)])
+  expect tab.texts(css(".gazette h2")) == ["Same Troubles as Ever; Everyone Thrilled"]
+  expect tab.count(css(".gazette li")) == 5 and tab.count(css(".gazette .order")) == 0
+  tab.click("On to Wednesday")
+  expect helpers.today(tab) == "Wednesday" and score(tab) == "0 of 6 delighted"
+  expect tab.count(css(".gazette")) == 0
+}
+
+test "delighting everyone isn't enough while the order is unmet" {
+  tab = open_on(:wednesday)
+  feed_all(tab, helpers.delightful_wednesday)
+  expect score(tab) == "6 of 6 delighted" and tab.count(css(".gazette")) == 0
+  visit(tab, :tomas)
+  expect gauges(tab)[2] == "100%" and helpers.verdict(tab) == "Not met"
+  expect notice(tab) == "Scrape a trouble onto toast, or choose another diner at the counter."
+
+  tab.click("Close up")
+  expect tab.texts(css(".gazette h2")) == ["Toast Does Some Good, Experts Concede"]
+  expect tab.texts(css(".gazette .order"))
+    == ["Tomas’s savings at least 200%: the order wasn’t met."]
+  expect tab.texts(css(".gazette button")) == ["Keep serving", "Start over"]
+}
+
+test "a perfect Sunday has four portraits, and no day after it" {
+  tab = open_on(:sunday)
+  feed_all(tab, [
+    (:meeting, :augustus), (:goose, :augustus), (:jam, :nell), (:pipe, :nell), (:purse, :nell),
+    (:carousel, :augustus), (:pipe, :augustus), (:jam, :odile), (:carousel, :odile),
+    (:jam, :augustus), (:jam, :nell),
+  ])
+  expect tab.texts(css(".summary")) == [
+    "The café served 11 slices today. Every trouble has found a life that needed it. The cook is speechless.",
+  ]
+  expect tab.texts(css(".gazette .order")) == ["Nell’s hull at least 200%: the order was met."]
+  expect tab.count(css(".gazette li")) == 4
+  expect tab.texts(css(".gazette button")) == ["Keep serving", "Start over"]
+  tab.click("Keep serving")
+  expect gauges(tab)[1] == "200%" and helpers.verdict(tab) == "Met"
 }

@@ -13,6 +13,30 @@ pub fn feed(tab: BrowserTab, trouble: Trouble, life: Life) {
   tab.click("Carry on")
 }
 
+// Scrapes each trouble from wherever it is, and feeds it to its diner.
+pub fn feed_all(tab: BrowserTab, meals: [(Trouble, Life)]) {
+  for (trouble, life) in meals {
+    visit(tab, host_of(tab, trouble))
+    feed(tab, trouble, life)
+  }
+}
+
+pub fn host_of(tab: BrowserTab, trouble: Trouble) -> Life {
+  place = ledger(tab, trouble)
+  Life.all.first_where(life => place.starts_with(life.title)) else panic("it's on toast")
+}
+
+// These are all but the last slice of a perfect Tuesday, which is the jam for Tomas.
+pub const most_of_tuesday: List<(Trouble, Life)> = [
+  (:carousel, :bram), (:meeting, :odile), (:purse, :augustus), (:pipe, :tomas), (:goose, :augustus),
+]
+
+// These delight everyone on Wednesday, and leave its order unmet.
+pub const delightful_wednesday: List<(Trouble, Life)> = [
+  (:meeting, :bram), (:pipe, :tomas), (:purse, :augustus), (:goose, :nell), (:jam, :augustus),
+  (:jam, :nell), (:carousel, :augustus), (:carousel, :asha),
+]
+
 // Opens a new day, and feeds each of these troubles from the town to its diner.
 pub fn open_after(meals: [(Trouble, Life)]) -> BrowserTab {
   tab = open_tab("/")
@@ -30,6 +54,8 @@ pub fn choose(tab: BrowserTab, weekday: Weekday) {
 }
 
 pub fn today(tab: BrowserTab) -> Text { tab.texts(css(".today .weekday")).join("") }
+
+pub fn verdict(tab: BrowserTab) -> Text { tab.texts(css(".today .verdict")).join("") }
 
 pub fn open_on(weekday: Weekday) -> BrowserTab {
   tab = open_tab("/")

@@ -65,6 +65,29 @@ ul { display: grid; gap: 0.45rem; margin: 0; padding: 0; list-style: none; }
   border-left: 2px solid var(--ink);
 }
 
+/* The day's order is a mustard diamond on the bar, with its figure below. */
+.flag {
+  position: absolute;
+  top: 50%;
+  width: 11px;
+  height: 11px;
+  border: 2px solid var(--ink);
+  background: var(--mustard);
+  translate: -50% -50%;
+  rotate: 45deg;
+}
+
+.order {
+  grid-column: 1 / -1;
+  justify-self: start;
+  margin-top: 0.2rem;
+  padding: 0 0.5rem;
+  border-radius: 1rem;
+  background: var(--mustard);
+  font-size: 0.78rem;
+  font-weight: 700;
+}
+
 @media (width < 960px) {
   blockquote { display: none; }
 }

@@ -4,7 +4,9 @@ import ./ledger { Ledger }
 import ./rules/flow
 import ./rules/lives { Life }
 import ./rules/mood { Change }
+import ./rules/week { Order }
 import ./story/cast
+import ./story/wording
 
 pub view LifeCard(life: Life) {
   live profile = cast.profile(life)
@@ -26,6 +28,11 @@ pub view LifeCard(life: Life) {
 
 view Gauge(end: Change) {
   live percent = mood.percent_of_usual(end.stop, end.after)
+  live order: Order? = if week.order_of(day.cafe.weekday) is some(it) and it.end == end.stop {
+    some(it)
+  } else {
+    none
+  }
 
   <li class="gauge" class.better={end.is_welcome()} class.worse={end.is_unwelcome()}>
     <span class="end-name">{end.stop.label}</span>
@@ -34,6 +41,10 @@ view Gauge(end: Change) {
     </small>
     <b>"{@percent}%"</b>
     // The usual amount is halfway along the bar.
-    <span class="bar"><span style.width="{min(@percent, 200) / 2}%"></span></span>
+    <span class="bar">
+      <span style.width="{min(@percent, 200) / 2}%"></span>
+      if @order is some(order) { <i class="flag" style.left="{order.percent / 2}%"></i> }
+    </span>
+    if @order is some(order) { <span class="order">"Order: {wording.target(order)}"</span> }
   </li>
 }

@@ -102,3 +102,19 @@ test "the pigeon grumbles about the school when that's all that's short" {
   expect gauges(tab) == ["100%", "100%", "75%"]
   expect remark(tab) == "Coo. (The school is short of roof. It rained all through fractions.)"
 }
+
+test "an order is marked on its own gauge, and goes by the figure there" {
+  tab = helpers.open_on(:friday)
+  expect tab.texts(css(".today .order")) == ["Order: The cold vault at most 40%"]
+  expect tab.count(css(".gauge .order, .flag")) == 0
+  helpers.feed_all(tab, [(:purse, :augustus)])
+  expect tab.texts(css(".gauge:has(.order, .flag) .end-name")) == ["The cold vault"]
+  expect tab.texts(css(".gauge .order")) == ["Order: at most 40%"]
+  expect tab.attribute(css(".flag"), "style") == "left: 20%;"
+  expect tab.texts(css("[data-seat=augustus] .mood")) == ["Delighted"]
+  expect gauges(tab)[0] == "50%" and helpers.verdict(tab) == "Not met"
+
+  helpers.feed_all(tab, [(:meeting, :augustus)])
+  expect ledger(tab, :meeting) == "Augustus: the stock tips"
+  expect gauges(tab)[0] == "38%" and helpers.verdict(tab) == "Met"
+}

@@ -69,6 +69,18 @@
 .today p { flex: 1; margin: 0; max-width: none; font-size: 0.95rem; line-height: 1.15; }
 .today .weekday { margin-right: 0.5rem; font: 700 1.2rem/1.15 var(--font-heading); }
 
+.verdict {
+  margin-left: 0.2rem;
+  padding: 0.05rem 0.5rem;
+  border-radius: 1rem;
+  background: var(--stone);
+  color: var(--ink);
+  font-size: 0.8rem;
+  white-space: nowrap;
+}
+
+.verdict.met { background: var(--good); color: var(--white); }
+
 .today button {
   flex: none;
   border: 1.5px solid var(--mustard);

@@ -4,7 +4,7 @@ import ./flow { Flow, Snag }
 import ./lives { Current, Life, Part }
 import ./mood { Mood }
 import ./troubles { Slice, Trouble }
-import ./week { Weekday, is_away }
+import ./week { Order, Weekday, is_away }
 
 pub const rack_size = 3
 
@@ -172,12 +172,21 @@ pub fn Cafe.mood(self, life: Life) -> Mood {
   mood.mood_of(life, @snags(life))
 }
 
+// The day's order, unless there's none or it's met.
+pub fn Cafe.unmet_order(self) -> Order? {
+  order = try week.order_of(@weekday)
+  if order.is_met_by(@flow(order.end.life)) { none } else { order }
+}
+
 pub fn Cafe.is_perfect(self) -> Bool {
   claim result
     == ((every trouble: Trouble { @place_of(trouble) is :lodged(_) })
-      and (every life: Life { is_away(@weekday, life) or @mood(life) == :delighted }))
+      and (every life: Life { is_away(@weekday, life) or @mood(life) == :delighted })
+      and (if week.order_of(@weekday) is some(order) { order.is_met_by(@flow(order.end.life)) }))
 
-  not @has_leftovers() and @weekday.diners().all(life => @mood(life) == :delighted)
+  not @has_leftovers()
+    and @weekday.diners().all(life => @mood(life) == :delighted)
+    and @unmet_order() is none
 }
 
 pub fn Cafe.has_room(self, trouble: Trouble, part: Part) -> Bool {

@@ -4,10 +4,16 @@ import ../rules/lives { Life }
 import ../rules/mood { Mood }
 import ../rules/troubles { Trouble }
 import ../rules/week { Weekday, is_away }
+import ./wording
 
 pub data Column { key life: Life, mood: Mood, troubles: List<Trouble> }
 
-pub data Report { weekday: Weekday, columns: List<Column>, servings: Int }
+pub data Report {
+  weekday: Weekday,
+  columns: List<Column>,
+  servings: Int,
+  has_unmet_order: Bool = false,
+}
 
 // The café can't close while there's trouble on toast, since it only goes if somebody eats it.
 pub fn of_day(cafe: Cafe) -> Report? {
@@ -17,6 +23,7 @@ pub fn of_day(cafe: Cafe) -> Report? {
   claim if result is some(report) {
     report.weekday == cafe.weekday
       and report.servings == cafe.servings
+      and report.has_unmet_order == (cafe.unmet_order() is not none)
       and report.columns.map(column => column.life) == cafe.weekday.diners()
       and every column in report.columns {
         column.mood == cafe.mood(column.life) and column.troubles == cafe.troubles_in(column.life)
@@ -28,13 +35,14 @@ pub fn of_day(cafe: Cafe) -> Report? {
   if cafe.has_leftovers() { return none }
   columns = cafe.weekday.diners()
     .map(life => Column { life, mood: cafe.mood(life), troubles: cafe.troubles_in(life) })
-  Report { weekday: cafe.weekday, columns, servings: cafe.servings }
+  has_unmet_order = cafe.unmet_order() is not none
+  Report { weekday: cafe.weekday, columns, servings: cafe.servings, has_unmet_order }
 }
 
 pub fn Report.is_perfect(self) -> Bool {
-  claim result == (every column in @columns { column.mood == :delighted })
+  claim result == (not @has_unmet_order and every column in @columns { column.mood == :delighted })
 
-  @columns.all(column => column.mood == :delighted)
+  not @has_unmet_order and @columns.all(column => column.mood == :delighted)
 }
 
 // A day is never called perfect while a customer who's in has no trouble, or the town has any.
@@ -160,4 +168,9 @@ pub fn Report.summary(self) -> Text {
   customers = @columns.count(column => column.life != :town)
   "{served} It delighted {delighted} of its {customers} customers, and left "
     + "{@left_in_town().with_noun("trouble", "troubles")} in the town."
+}
+
+pub fn Report.word_on_order(self) -> Text? {
+  order = try week.order_of(@weekday)
+  "{wording.order(order)}: the order {if @has_unmet_order { "wasn’t" } else { "was" }} met."
 }

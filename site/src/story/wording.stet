@@ -4,6 +4,7 @@ import ../rules/cure { Cure }
 import ../rules/flow { Snag }
 import ../rules/lives { Current, Life, Part }
 import ../rules/troubles { Slice, Trouble }
+import ../rules/week { Order }
 
 // The page's own words all begin with an ASCII letter.
 pub fn capitalized(words: Str) -> Text {
@@ -77,6 +78,10 @@ fn slices_for(remedies: [Snag]) -> Text {
     })
     .join(", or ")
 }
+
+pub fn target(order: Order) -> Text { "{order.bound.words} {order.percent}%" }
+
+pub fn order(order: Order) -> Text { "{order.subject} {target(order)}" }
 
 pub fn kind_of(part: Part) -> Text { "a {part.bulk.name} flow of {part.current.name}" }
 
