@@ -14,7 +14,7 @@ test "the cook asks for no slice if scraping will do, and for nothing once it's 
   expect hint(tab) == "The cook says: just scrape off the traffic jam."
   tab.click("Scrape off the traffic jam")
   expect gauges(tab) == ["0%", "150%", "150%"]
-  expect hint(tab) == "The cook says: Odile needs nothing. Leave well alone."
+  expect hint(tab) == "The cook says: Odile is delighted already."
 }
 
 test "the cook would rather scrape than serve, even if one more slice would do" {
@@ -117,4 +117,17 @@ test "an order is marked on its own gauge, and goes by the figure there" {
   helpers.feed_all(tab, [(:meeting, :augustus)])
   expect ledger(tab, :meeting) == "Augustus: the stock tips"
   expect gauges(tab)[0] == "38%" and helpers.verdict(tab) == "Met"
+}
+
+test "a delighted customer's hint adds their own order, for as long as it's unmet" {
+  tab = helpers.open_on(:wednesday)
+  helpers.feed_all(tab, helpers.delightful_wednesday)
+  expect hint(tab) == "The cook says: Asha is delighted already."
+  visit(tab, :tomas)
+  expect hint(tab)
+    == "The cook says: Tomas is delighted already. The order isn’t met yet: Tomas’s savings at least 200%."
+
+  helpers.feed_all(tab, [(:jam, :tomas)])
+  expect gauges(tab)[2] == "200%"
+  expect hint(tab) == "The cook says: Tomas is delighted already."
 }

@@ -51,12 +51,15 @@ pub fn advice(cafe: Cafe, visiting: Life, picked: Slice?) -> Text {
 pub fn hint(cafe: Cafe, life: Life) -> Text { "The cook says: {cooks_words(cafe, life)}" }
 
 fn cooks_words(cafe: Cafe, life: Life) -> Text {
-  if cafe.mood(life) == :delighted {
-    return "{if life == :town { "the town" } else { life.title }} needs nothing. Leave well alone."
+  is_delighted = cafe.mood(life) == :delighted
+  if life == :town {
+    if is_delighted { return "the town needs nothing. Leave well alone." }
+    return "the town wants no trouble at all. Feed it to the customers."
   }
 
-  if life == :town {
-    return "the town wants no trouble at all. Feed it to the customers."
+  // A delighted customer may have to eat more, so they're never to be left alone.
+  if is_delighted {
+    return "{life.title} is delighted already.{reminder(cafe, life)}"
   }
 
   Cure { scrapes, remedies } = cure.find(cafe, life)
@@ -64,6 +67,11 @@ fn cooks_words(cafe: Cafe, life: Life) -> Text {
   if remedies.is_empty() { return "just {scraping}." }
   serving = "try {slices_for(remedies)}"
   if scrapes.is_empty() { "{serving}." } else { "{scraping}, and then {serving}." }
+}
+
+fn reminder(cafe: Cafe, life: Life) -> Text {
+  unmet = cafe.unmet_order() else return ""
+  if unmet.end.life == life { " The order isn’t met yet: {order(unmet)}." } else { "" }
 }
 
 // Remedies of one flavor are named together, so that it's only said once.

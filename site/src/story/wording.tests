@@ -93,12 +93,15 @@ test "the cook asks for as little as will do, and leaves out no slice that would
   }
 }
 
-test "the cook says that nothing is needed exactly when someone is delighted" {
+test "the cook knows exactly who's delighted, and never says to leave a customer alone" {
   for life in Life.all {
     for day in cafe.all_days(life) {
       words = hint(day, life)
       is_delighted = day.mood(life) == :delighted
-      expect words.contains("needs nothing") == is_delighted
+      expect (words == "The cook says: {life.title} is delighted already.")
+        == (life != :town and is_delighted)
+      expect words.contains("needs nothing") == (life == :town and is_delighted)
+      expect words.contains("alone") == (life == :town and is_delighted)
       expect words.contains("the town wants no trouble") == (life == :town and not is_delighted)
     }
   }
