@@ -32,6 +32,9 @@ button.leaf:is(:hover, [aria-current]) { background: var(--butter); }
 .absences { grid-area: absences; }
 .order { grid-area: order; }
 .record { grid-area: record; font-weight: 700; text-align: end; white-space: nowrap; }
+.best, .no-best { margin-left: 0.3rem; }
+.best { padding: 0.05rem 0.45rem; border-radius: 1rem; background: var(--good); color: var(--white); }
+.no-best { color: var(--faint-ink); font-weight: 400; }
 
 /* On a phone the whole week is in sight: in a column if it's upright, and two rows on its side. */
 @media (width < 620px) or (height <= 520px) {

@@ -49,7 +49,14 @@ view Leaf(weekday: Weekday, on.choose) {
           "No order"
         }
       </span>
-      <span class="record">"Par {weekday.par}"</span>
+      <span class="record">
+        <span class="par">"Par {weekday.par}"</span> " "
+        if day.bests.on(weekday) is some(best) {
+          <span class="best">"Best {best}"</span>
+        } else {
+          <span class="no-best">"No best yet"</span>
+        }
+      </span>
     </span>
   </button>
 }

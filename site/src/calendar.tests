@@ -1,5 +1,10 @@
-import test_tabs { css, open_tab }
-import ./helpers { choose, feed, ledger, life_in_window, notice, score, today, visit }
+import test_tabs { BrowserTab, css, open_tab }
+import ./rules/lives { Life }
+import ./rules/troubles { Trouble }
+import ./helpers {
+  choose, feed, feed_all, most_of_tuesday, open_on, ledger, life_in_window, notice, score, today,
+  visit,
+}
 
 with test_tabs
 
@@ -23,7 +28,8 @@ test "a first visit opens Monday, and the week lists seven days" {
     "Order: The till at least 200%",
     "Order: Nell’s hull at least 200%",
   ]
-  expect tab.texts(css(".leaf .record")) == [8, 6, 8, 8, 9, 9, 11].map(par => "Par {par}")
+  expect tab.texts(css(".leaf .par")) == [8, 6, 8, 8, 9, 9, 11].map(par => "Par {par}")
+  expect tab.count(css(".no-best")) == 7 and tab.count(css(".best")) == 0
 }
 
 test "choosing a day begins its morning, Undo takes that back, and other tabs follow" {
@@ -119,4 +125,73 @@ test "a save from before there was a week opens as Monday, with its count and sc
   tab.click("Keep serving")
   tab.click("Scrapbook")
   expect tab.texts(css("button.entry")) == ["You’ll Never Guess"]
+}
+
+fn bests(tab: BrowserTab) -> List<Text> {
+  tab.click("Week")
+  found = tab.texts(css(".leaf:has(.best) :is(.weekday, .best)"))
+  tab.click("Close")
+  found
+}
+
+// The last slice goes to the pigeon this many times, before it goes to Tomas.
+fn play_tuesday(tab: BrowserTab, detours: Int) {
+  choose(tab, :tuesday)
+  feed_all(tab, most_of_tuesday + List.filled(detours, (Trouble.jam, Life.town)))
+  feed_all(tab, [(:jam, :tomas)])
+  expect tab.has_text(css(".summary"), "served {6 + detours} slices")
+  tab.click("Keep serving")
+}
+
+test "a best outlasts Undo, Start over, a reload and a longer perfect day" {
+  tab = open_tab("/")
+  play_tuesday(tab, 0)
+  tab.click("Undo")
+  tab.click("Undo")
+  tab.click("Start over")
+  tab.reload()
+  expect today(tab) == "Tuesday" and tab.count(css(".map [data-trouble]")) == 6
+  expect bests(tab) == ["Tuesday", "Best 6"]
+  play_tuesday(tab, 1)
+  expect bests(tab) == ["Tuesday", "Best 6"]
+}
+
+test "each day keeps its own best, whichever tab it's set or beaten in" {
+  (first, second) = (open_tab("/"), open_tab("/"))
+  helpers.play_perfect_day(first)
+  first.click("Keep serving")
+  play_tuesday(second, 1)
+  expect bests(first) == ["Monday", "Best 8", "Tuesday", "Best 7"]
+  play_tuesday(first, 0)
+  expect bests(second) == ["Monday", "Best 8", "Tuesday", "Best 6"]
+}
+
+test "a best counts before its last episode is read, and outlasts a saved day that's unreadable" {
+  tab = open_on(:tuesday)
+  feed_all(tab, most_of_tuesday)
+  visit(tab, :town)
+  tab.click("Scrape off the traffic jam")
+  expect bests(tab) == []
+  tab.click("Serve Tomas")
+  tab.store(:local, "cafe", "crumbs")
+  tab.reload()
+  expect today(tab) == "Monday" and bests(tab) == ["Tuesday", "Best 6"]
+}
+
+test "there's no best while the order is unmet" {
+  tab = open_on(:wednesday)
+  feed_all(tab, helpers.delightful_wednesday)
+  expect bests(tab) == []
+}
+
+test "a perfect day that was saved before there were bests is Monday's best" {
+  tab = open_tab("/")
+  places = ["interest", "rumor", "letters", "hoard", "reviews", "favors"].map(part => {
+    `{"lodged":"` + part + `"}`
+  })
+
+  tab.store(:local, "cafe", `{"places":[` + places.join(",") + `],"servings":12}`)
+  tab.reload()
+  tab.click("Start over")
+  expect bests(tab) == ["Monday", "Best 12"]
 }

@@ -1,6 +1,7 @@
 // The day's state, and everything that a person can do to change it.
 import storage
 import extra/undo
+import ./rules/bests { Bests }
 import ./rules/cafe { Cafe, Refusal }
 import ./rules/lives { Life, Part }
 import ./rules/troubles { Slice, Trouble }
@@ -20,6 +21,10 @@ pub live can_undo = @history.can_undo()
 
 live scrapbook = storage.slot("scrapbook", Clippings {})
 pub live clippings = @scrapbook.value
+
+// These are saved apart from the day, so that nothing that's done to the day can lose one.
+live record_book = storage.slot("bests", Bests())
+pub live bests = @record_book.value
 
 var last_visited = Life.town
 
@@ -106,6 +111,7 @@ pub fn serve(life: Life) {
   }
 
   @history.record(before)
+  note_best()
   episode = Episode { trouble, part, others: before.snags(life) }
   reason = wording.reason(slice, part, before.openings(trouble, life))
   @last_meal = Meal { episode, slice, reason }
@@ -113,6 +119,14 @@ pub fn serve(life: Life) {
   clipping = Clipping { trouble, flavor: slice.flavor, part }
   if not episode.is_dry() { @scrapbook.change(it => it.add(clipping)) }
 }
+
+fn note_best() {
+  today = @cafe
+  if @bests.is_beaten_by(today) { @record_book.change(it => it.note(today)) }
+}
+
+// A day that was made perfect before there were bests counts too.
+task note_saved_best { note_best() }
 
 // A perfect day closes by itself, once its last episode has been read.
 pub fn clear_table() {
