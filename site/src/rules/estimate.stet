@@ -1,0 +1,91 @@
+// A number of slices that a goal is sure to need, which lets the cook pass over most ways.
+//
+// It adds up what the two troubles of each shape would need on their own, if troubles of the other
+// shapes were always just where they were wanted.
+import ./board { Board, Menu, flavor_at, making_way }
+import ./cafe { Place }
+import ./flow { Snag }
+import ./goals { Goal }
+import ./lives { Current, Part }
+import ./troubles { Trouble }
+
+pub type Estimate { blockages: Pair, leaks: Pair, circles: Pair }
+
+pub fn Estimate.new(menu: Menu, goal: Goal) -> Estimate {
+  Estimate {
+    blockages: Pair(menu, goal, :jam, :goose),
+    leaks: Pair(menu, goal, :pipe, :purse),
+    circles: Pair(menu, goal, :meeting, :carousel),
+  }
+}
+
+pub fn Estimate.at(self, board: Board) -> Int {
+  @blockages.at(board) + @leaks.at(board) + @circles.at(board)
+}
+
+// Two troubles of one shape, and the slices that they need from each two places.
+type Pair { first: Trouble, second: Trouble, slices: List<List<u8>> }
+
+const place_count = Part.all.size + Current.all.size
+
+// This stands for a number that isn't known yet.
+const far: u8 = 99
+
+fn index_of(place: Place) -> Int {
+  match place {
+    :lodged(part) => Int(part)
+    :toast(flavor) => Part.all.size + Int(flavor)
+  }
+}
+
+fn Pair.new(menu: Menu, goal: Goal, first: Trouble, second: Trouble) -> Pair {
+  places = Part.all.filter(part => part.takes(first.shape)).map(part => Place.lodged(part))
+    + Current.all.map(flavor => Place.toast(flavor))
+  var pair = Pair { first, second, slices: List.filled(place_count, List.filled(place_count, far)) }
+  loop {
+    var is_settled = true
+    for one in places {
+      for other in places {
+        fewest = pair.fewest(menu, goal, one, other)
+        if fewest < pair.from(one, other) {
+          pair.slices[index_of(one)][index_of(other)] = u8(fewest)
+          is_settled = false
+        }
+      }
+    }
+
+    if is_settled { return pair }
+  }
+}
+
+fn Pair.from(self, one: Place, other: Place) -> Int { @slices[index_of(one)][index_of(other)] }
+
+fn Pair.at(self, board: Board) -> Int { @from(board.place_of(@first), board.place_of(@second)) }
+
+// The fewest slices from these places, going by what's known of those that are one move on.
+fn Pair.fewest(self, menu: Menu, goal: Goal, one: Place, other: Place) -> Int {
+  if is_home(goal, @first, one) and is_home(goal, @second, other) and one != other { return 0 }
+  var fewest = min(@from(:toast(flavor_at(one)), other), @from(one, :toast(flavor_at(other))))
+  for route in menu.routes_from(@first, one) {
+    if may_be_taken(route.rivals, other) {
+      fewest = min(fewest, 1 + @from(:lodged(route.part), making_way(other, route.part)))
+    }
+  }
+
+  for route in menu.routes_from(@second, other) {
+    if may_be_taken(route.rivals, one) {
+      fewest = min(fewest, 1 + @from(making_way(one, route.part), :lodged(route.part)))
+    }
+  }
+
+  fewest
+}
+
+fn is_home(goal: Goal, trouble: Trouble, place: Place) -> Bool {
+  place is :lodged(part) and goal.snags.has(Snag { part, shape: trouble.shape })
+}
+
+// Each has the other trouble of the pair on it, or could have one of another shape.
+fn may_be_taken(parts: [Part], partner: Place) -> Bool {
+  parts.all(part => partner == :lodged(part) or part.shapes.size > 1)
+}
