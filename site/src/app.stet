@@ -1,4 +1,5 @@
 import icons { Icon }
+import site
 import widgets/floating
 import widgets/tabs
 import widgets/tooltips
@@ -13,6 +14,9 @@ import ./life_window { LifeWindow }
 import ./rules/week
 import ./scrapbook { Scrapbook }
 import ./story/wording
+
+// The cook's longest search is five times as fast in Wasm, which keeps it well within a second.
+const config = site.Config { wasm: ["site/src/rules/search"] }
 
 type Booklet = guide | scrapbook | calendar
 
@@ -97,6 +101,9 @@ view Today(on.open_week) {
         </b>
       }
     </p>
+    <button class="small" data-tip="Ask the cook for the next move" on.click={day.ask_what_next()}>
+      <Icon name={icons.chef_hat}/>"What next?"
+    </button>
   </div>
 }
 

@@ -79,6 +79,8 @@ pub fn visit(life: Life) {
 
 pub fn ask_the_cook() { answer(Notice { text: wording.hint(@cafe, @visiting) }) }
 
+pub fn ask_what_next() { answer(Notice { text: wording.what_next(@cafe) }) }
+
 pub fn read_sign(part: Part) { answer(Notice { text: wording.sign(part) }) }
 
 pub fn pick(trouble: Trouble) {

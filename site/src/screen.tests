@@ -137,7 +137,7 @@ test "in a small window, all that Tab reaches in a life is in sight, going eithe
   stops = tab.count(css(".scene :is([tabindex='0'], button)"))
   for (width, height) in small_windows {
     tab.resize(width, height)
-    tab.focus("Close up")
+    tab.focus("What next?")
     tab.press("tab")
     for key in ["tab", "shift+tab"] {
       for _ in 0..stops {

@@ -1,4 +1,5 @@
 // The cook's way to a perfect day, from anywhere.
+import ./board { Board }
 import ./cafe { Cafe, Refusal }
 import ./lives { Life }
 import ./search { Landing }
@@ -22,9 +23,9 @@ pub fn after(cafe: Cafe, move: Move) -> Cafe? {
 }
 
 // The search has its own quick rules, so what it finds is played through by the café's.
-export fn shortest_way(cafe: Cafe) -> List<Move> {
+pub fn shortest_way(cafe: Cafe) -> List<Move> {
   var way = List<Move>(), later = cafe
-  for landing in search.fewest_landings(cafe) {
+  for landing in search.fewest_landings(cafe.weekday, Board.of(cafe)) {
     for move in moves_for(later, landing) {
       later = after(later, move) else panic("the café allows every move that the search does")
       way.push(move)

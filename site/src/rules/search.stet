@@ -1,16 +1,16 @@
 // Searches for the fewest landings that reach a goal, by trying with one more slice each time.
 import ./board { Board, Menu }
-import ./cafe { Cafe }
 import ./estimate { Estimate }
 import ./goals
 import ./lives { Part }
 import ./troubles { Trouble }
+import ./week { Weekday }
 
 pub data Landing { trouble: Trouble, part: Part }
 
-pub fn fewest_landings(cafe: Cafe) -> List<Landing> {
-  (menu, start) = (Menu(cafe.weekday), Board.of(cafe))
-  var searches = goals.of_day(cafe.weekday).map(goal => Search { estimate: Estimate(menu, goal) })
+export fn fewest_landings(weekday: Weekday, start: Board) -> List<Landing> {
+  menu = Menu(weekday)
+  var searches = goals.of_day(weekday).map(goal => Search { estimate: Estimate(menu, goal) })
   var slices = 0
   loop {
     for edit search in searches {

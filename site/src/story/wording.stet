@@ -1,5 +1,6 @@
 // The sentences that the page puts together from the state of the day.
 import ../rules/cafe { Cafe, Place, Refusal }
+import ../rules/cook { Move }
 import ../rules/cure { Cure }
 import ../rules/flow { Snag }
 import ../rules/lives { Current, Life, Part }
@@ -85,6 +86,23 @@ fn slices_for(remedies: [Snag]) -> Text {
       "{listed(names, "or")}, from a slice that tastes of {flavor.name}"
     })
     .join(", or ")
+}
+
+pub fn what_next(cafe: Cafe) -> Text {
+  way = cook.shortest_way(cafe)
+  move = way.first() else return "The cook says: it’s a perfect day already."
+  slices = cook.slices_in(way).with_noun("slice", "slices")
+  "The cook says: {instruction(cafe, move)}. {slices} to go."
+}
+
+fn instruction(cafe: Cafe, move: Move) -> Text {
+  match move {
+    :serve(trouble, life) => "serve {trouble.label} to {life.diner}"
+    :scrape(trouble) => {
+      :lodged(part) = cafe.place_of(trouble) else panic("the cook's moves are never refused")
+      "scrape {trouble.label} off {part.label}"
+    }
+  }
 }
 
 pub fn target(order: Order) -> Text { "{order.bound.words} {order.percent}%" }
