@@ -91,17 +91,21 @@ view Today(on.open_week) {
     <button class="small" data-tip="Choose a day" on.click={on.open_week()}>
       <Icon name={icons.calendar_days}/>"Week"
     </button>
-    <p>
-      <b class="weekday">{day.cafe.weekday.title}</b>
-      if week.order_of(day.cafe.weekday) is some(order) {
-        is_met = day.cafe.unmet_order() is none
-        " " <span class="order">"Order: {wording.order(order)}"</span> " "
+    <b class="weekday">{day.cafe.weekday.title}</b>
+    if week.order_of(day.cafe.weekday) is some(order) {
+      is_met = day.cafe.unmet_order() is none
+      <p>
+        <span class="order">"Order: {wording.order(order)}"</span> " "
         <b class="verdict" class.met={is_met}>
           if is_met { "Met" } else { "Not met" }
         </b>
-      }
-    </p>
-    <button class="small" data-tip="Ask the cook for the next move" on.click={day.ask_what_next()}>
+      </p>
+    }
+    <button
+      class="small ask"
+      data-tip="Ask the cook for the next move"
+      on.click={day.ask_what_next()}
+    >
       <Icon name={icons.chef_hat}/>"What next?"
     </button>
   </div>

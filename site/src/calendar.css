@@ -1,4 +1,4 @@
-dialog.calendar { width: min(44rem, 100vw - 1.5rem); }
+dialog.calendar { width: min(50rem, 100vw - 1.5rem); }
 
 header { display: flex; align-items: center; justify-content: space-between; }
 h2 { margin: 0; font: 700 2rem var(--font-heading); }
@@ -6,7 +6,7 @@ h2 { margin: 0; font: 700 2rem var(--font-heading); }
 ul { display: grid; gap: 0.4rem; margin: 0.5rem 0 0; padding: 0; list-style: none; }
 li { display: grid; margin: 0; }
 
-button.leaf {
+button.day-card {
   display: grid;
   grid-template: "weekday story story record" "weekday absences order record" / 7rem 12rem 1fr auto;
   align-items: center;
@@ -24,7 +24,7 @@ button.leaf {
   white-space: normal;
 }
 
-button.leaf:is(:hover, [aria-current]) { background: var(--butter); }
+button.day-card:is(:hover, [aria-current]) { background: var(--butter); }
 
 .about { display: contents; }
 .weekday { grid-area: weekday; font: 700 1.25rem/1.15 var(--font-heading); }
@@ -40,7 +40,7 @@ button.leaf:is(:hover, [aria-current]) { background: var(--butter); }
 @media (width < 620px) or (height <= 520px) {
   h2 { font-size: 1.5rem; }
 
-  button.leaf {
+  button.day-card {
     grid-template: "weekday record" "story story" "absences absences" "order order" / 1fr auto;
     align-content: start;
     gap: 0.1rem 0.3rem;
@@ -55,4 +55,6 @@ button.leaf:is(:hover, [aria-current]) { background: var(--butter); }
 @media (width >= 620px) and (height <= 520px) {
   dialog.calendar[open] { width: min(60rem, 100vw - 1.5rem); padding: 0.6rem 0.8rem; }
   ul { grid-template-columns: repeat(auto-fill, minmax(11.5rem, 1fr)); }
+  button.day-card { grid-template: "weekday" "story" "absences" "order" "record"; }
+  .record { text-align: start; }
 }

@@ -14,7 +14,7 @@ pub view Calendar(on.close) {
     <ul>
       for weekday in Weekday.all {
         <li>
-          <Leaf
+          <DayCard
             weekday={weekday}
             on.choose={
               day.begin(weekday)
@@ -27,11 +27,11 @@ pub view Calendar(on.close) {
   </dialog.Dialog>
 }
 
-view Leaf(weekday: Weekday, on.choose) {
+view DayCard(weekday: Weekday, on.choose) {
   live is_today = weekday == day.cafe.weekday
 
   <button
-    class="leaf plain"
+    class="day-card plain"
     aria-label={weekday.title}
     aria-describedby="about-{weekday.name}"
     aria-current={if @is_today { some("date") } else { none }}

@@ -12,14 +12,14 @@ test "a first visit opens Monday, and the week lists seven days" {
   tab = open_tab("/")
   expect today(tab) == "Monday" and tab.count(css(".map [data-trouble]")) == 6
   tab.click("Week")
-  expect tab.texts(css(".leaf .weekday"))
+  expect tab.texts(css(".day-card .weekday"))
     == ["Monday", "Tuesday", "Wednesday", "Thursday", "Friday", "Saturday", "Sunday"]
-  expect tab.texts(css(".leaf .story")) == Weekday.all.map(it => Text(diary.story(it)))
-  expect tab.texts(css(".leaf .absences")) == [
+  expect tab.texts(css(".day-card .story")) == Weekday.all.map(it => Text(diary.story(it)))
+  expect tab.texts(css(".day-card .absences")) == [
     "Everyone’s in", "Away: Asha and Nell", "Away: Odile", "Away: Odile and Augustus",
     "Away: Tomas", "Away: Asha", "Away: Bram, Tomas and Asha",
   ]
-  expect tab.texts(css(".leaf .order")) == [
+  expect tab.texts(css(".day-card .order")) == [
     "No order",
     "No order",
     "Order: Tomas’s savings at least 200%",
@@ -28,7 +28,7 @@ test "a first visit opens Monday, and the week lists seven days" {
     "Order: The till at least 200%",
     "Order: Nell’s hull at least 200%",
   ]
-  expect tab.texts(css(".leaf .par")) == [8, 6, 8, 8, 9, 9, 11].map(par => "Par {par}")
+  expect tab.texts(css(".day-card .par")) == [8, 6, 8, 8, 9, 9, 11].map(par => "Par {par}")
   expect tab.count(css(".no-best")) == 7 and tab.count(css(".best")) == 0
 }
 
@@ -129,7 +129,7 @@ test "a save from before there was a week opens as Monday, with its count and sc
 
 fn bests(tab: BrowserTab) -> List<Text> {
   tab.click("Week")
-  found = tab.texts(css(".leaf:has(.best) :is(.weekday, .best)"))
+  found = tab.texts(css(".day-card:has(.best) :is(.weekday, .best)"))
   tab.click("Close")
   found
 }

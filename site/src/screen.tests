@@ -186,6 +186,7 @@ test "in a small window, every hint and every refusal is brought into sight" {
     expect_answer_in_sight(tab, "Serve Nell", "Nell sends it back.")
     visit(tab, :bram)  // His is the longest hint.
     expect_answer_in_sight(tab, "Hint", "The cook says")
+    expect_answer_in_sight(tab, "What next?", "slices to go.")
   }
 }
 
@@ -258,4 +259,46 @@ test "each life's longest ending fits its panel, on a phone held either way" {
 
     tab.tap("Carry on")
   }
+}
+
+// It's all in the window, and isn't behind the counter.
+fn expect_readable(tab: BrowserTab, target: Str, width: Int, height: Int) {
+  box = tab.bounding_box(target)
+  expect fits(box, width, height) and not box.overlaps(tab.bounding_box(css(".counter")))
+}
+
+test "on a phone held either way, a finger can choose Sunday, and read its order and the cook" {
+  (width, height) = each((390, 800), (844, 390))
+  tab = open_phone(width, height)
+  tab.tap("Week")
+  wait(1s)
+  cards = tab.bounding_boxes(css(".day-card"))
+  expect cards.all(card => fits(card, width, height) and cards.count(it => it.overlaps(card)) == 1)
+  expect not tab.overflows_horizontally(css(".calendar, .day-card"))
+
+  tab.tap("Sunday")
+  wait(1s)
+  expect tab.texts(css(".today .order")) == ["Order: Nell’s hull at least 200%"]
+  expect_readable(tab, css(".today p"), width, height)
+  tab.tap("What next?")
+  expect_notice_in_sight(tab, "11 slices to go.")
+  expect_readable(tab, css(".notice"), width, height)
+
+  tab.tap(css("[data-seat=asha]"))
+  expect_notice_in_sight(tab, "Asha is away today.")
+}
+
+test "on a small phone, the next day's order is in sight, even if the paper came at the page's foot" {
+  set_time_limit(120s)
+  (width, height) = each((320, 568), (568, 320))
+  tab = open_phone(width, height)
+  helpers.choose(tab, :tuesday)
+  helpers.feed_all(tab, helpers.most_of_tuesday + [(Trouble.jam, Life.tomas)])
+  tab.tap("Keep serving")
+  tab.scroll_by(css(".counter"), 0, 2000)
+  tab.fire_event("Close up", "click")
+  tab.tap("On to Wednesday")
+  wait(1s)
+  expect_readable(tab, css(".today p"), width, height)
+  expect not tab.overflows_horizontally(css("html"))
 }

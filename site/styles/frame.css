@@ -3,7 +3,7 @@
   display: grid;
   grid-template-rows: auto minmax(0, 1fr);
   height: 100dvh;
-  min-height: 660px;
+  min-height: 690px;
   background: var(--paper);
   color: var(--ink);
   --margin: max(1.25rem, (100vw - 1560px) / 2);
@@ -65,9 +65,17 @@
   white-space: nowrap;
 }
 
-.today { display: flex; flex: 100%; align-items: center; gap: 0.8rem; }
-.today p { flex: 1; margin: 0; max-width: none; font-size: 0.95rem; line-height: 1.15; }
-.today .weekday { margin-right: 0.5rem; font: 700 1.2rem/1.15 var(--font-heading); }
+.today {
+  display: flex;
+  flex: 100%;
+  align-items: center;
+  gap: 0.3rem 0.8rem;
+  scroll-margin-top: 0.5rem;
+}
+
+.today p { margin: 0; max-width: none; font-size: 0.95rem; line-height: 1.15; }
+.today .weekday { font: 700 1.2rem/1.15 var(--font-heading); }
+.today .ask { margin-left: auto; }
 
 .verdict {
   margin-left: 0.2rem;
@@ -103,6 +111,7 @@
 
   .awning .tool { padding-inline: 0.55rem; }
   .awning .tool span { display: none; }
+  .today button { min-height: 2rem; }
 }
 
 @media (width < 620px) {
@@ -111,4 +120,10 @@
   .awning nav { width: 100%; }
   .awning .closing { margin-left: auto; }
   .score { font-size: 1rem; }
+  .today { margin-top: 0.3rem; }
+}
+
+@media (width < 620px) and (orientation: portrait) {
+  .today { flex-wrap: wrap; column-gap: 0.5rem; }
+  .today p { flex: 100%; order: 1; font-size: 0.88rem; }
 }
