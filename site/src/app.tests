@@ -138,6 +138,16 @@ test "the guide opens and closes" {
   expect tab.count(css(".guide")) == 0
 }
 
+test "the guide explains the week" {
+  tab = open_tab("/")
+  tab.click("How it works")
+  for words in [
+    "seven days", "empty chair", "any order is met", "Par is", "your best", "What next?",
+  ] {
+    expect tab.has_text(css(".guide"), words)
+  }
+}
+
 test "a tooltip gives the size and flavor of a part" {
   tab = open_tab("/")
   visit(tab, :nell)

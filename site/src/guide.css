@@ -1,6 +1,7 @@
 dialog.guide { width: min(44rem, 100vw - 1.5rem); font-size: 0.98rem; line-height: 1.4; }
 
 h2 { margin: 0; font: 700 2rem var(--font-heading); outline: none; }
+h3 { margin: 0.9rem 0 0; font: 700 1.3rem var(--font-heading); }
 p, ol { margin: 0.6rem 0; max-width: none; }
 ol li { margin: 0.2rem 0; }
 

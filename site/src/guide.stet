@@ -23,7 +23,7 @@ pub view Guide(on.close) {
     <h2 tabindex="-1" autofocus>"How it works"</h2>
     <p>
       "You can’t get rid of a trouble, but one person’s trouble is another’s relief. "
-      "Find a home for all six that delights the town and every customer."
+      "Find a home for all six that delights the town and every customer who’s in."
     </p>
     <ol>
       <li><b>"Scrape "</b> "a trouble off any map. What it was holding up flows again."</li>
@@ -43,6 +43,23 @@ pub view Guide(on.close) {
       <b>"The cook’s secret: "</b>
       "a trouble keeps its shape, but tastes of whatever it was last scraped from. "
       "So it may have to pass through one customer to be right for another."
+    </p>
+    <h3>"A whole week"</h3>
+    <p>
+      <b>"Week "</b>
+      "lets you begin any of seven days. An empty chair is someone who’s away, and can’t be served. "
+      "Most days have an order, which is a figure for one gauge to reach, and is marked on it. "
+      "A day is perfect when nothing’s on toast, the town and everyone who’s in are delighted, "
+      "and any order is met."
+    </p>
+    <p>
+      "Par is the fewest slices that will do it, and your best is the fewest that you’ve used. "
+      <b>"Start over "</b> "begins the same day again, and never loses a best."
+    </p>
+    <p>
+      "If you’re stuck, " <b>"Hint "</b> "says what one diner needs, and " <b>"What next? "</b>
+      "names a move on a shortest way to a perfect day, with the slices still to go. "
+      "Someone who’s delighted may have to eat more. A best counts with or without help."
     </p>
     <footer><button class="primary" on.click={on.close()}>"Back to the café"</button></footer>
   </dialog.Dialog>
