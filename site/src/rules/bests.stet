@@ -20,7 +20,7 @@ pub fn Bests.is_beaten_by(self, cafe: Cafe) -> Bool {
 }
 
 pub fn Bests.note(edit self, cafe: Cafe) {
-  claim if cafe.is_perfect() {
+  claim if cafe.has_no_flaw() {
     @on(cafe.weekday) == some(min(cafe.servings, old @on(cafe.weekday) else cafe.servings))
   } else {
     identical(self, old self)

@@ -172,17 +172,27 @@ pub fn Cafe.mood(self, life: Life) -> Mood {
   mood.mood_of(life, @snags(life))
 }
 
+pub spec fn Cafe.meets_any_order(self) -> Bool {
+  if week.order_of(@weekday) is some(order) { order.is_met_by(@flow(order.end.life)) }
+}
+
 // The day's order, unless there's none or it's met.
 pub fn Cafe.unmet_order(self) -> Order? {
+  claim result == (if @meets_any_order() { none } else { week.order_of(@weekday) })
+
   order = try week.order_of(@weekday)
   if order.is_met_by(@flow(order.end.life)) { none } else { order }
 }
 
+// What a perfect day is.
+pub spec fn Cafe.has_no_flaw(self) -> Bool {
+  (every trouble: Trouble { @place_of(trouble) is :lodged(_) })
+    and (every life: Life { is_away(@weekday, life) or @mood(life) == :delighted })
+    and @meets_any_order()
+}
+
 pub fn Cafe.is_perfect(self) -> Bool {
-  claim result
-    == ((every trouble: Trouble { @place_of(trouble) is :lodged(_) })
-      and (every life: Life { is_away(@weekday, life) or @mood(life) == :delighted })
-      and (if week.order_of(@weekday) is some(order) { order.is_met_by(@flow(order.end.life)) }))
+  claim result == @has_no_flaw()
 
   not @has_leftovers()
     and @weekday.diners().all(life => @mood(life) == :delighted)

@@ -76,6 +76,7 @@ pub table start_of(weekday: Weekday, trouble: Trouble) -> Part {
 // The town, and the customers who are in.
 pub fn Weekday.diners(self) -> List<Life> {
   claim every life: Life { result.has(life) == not is_away(self, life) }
+  claim result[0] == :town and every index in 1..result.size { result[index] != :town }
 
   Life.all.filter(life => not is_away(self, life))
 }

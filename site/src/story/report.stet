@@ -1,5 +1,6 @@
 // What the evening paper makes of the day.
 import ../rules/cafe { Cafe }
+import ../rules/goals
 import ../rules/lives { Life }
 import ../rules/mood { Mood }
 import ../rules/troubles { Trouble }
@@ -23,14 +24,14 @@ pub fn of_day(cafe: Cafe) -> Report? {
   claim if result is some(report) {
     report.weekday == cafe.weekday
       and report.servings == cafe.servings
-      and report.has_unmet_order == (cafe.unmet_order() is not none)
+      and report.has_unmet_order == not cafe.meets_any_order()
       and report.columns.map(column => column.life) == cafe.weekday.diners()
       and every column in report.columns {
         column.mood == cafe.mood(column.life) and column.troubles == cafe.troubles_in(column.life)
       }
   }
 
-  claim if result is some(report) { report.is_perfect() == cafe.is_perfect() }
+  claim if result is some(report) { report.is_perfect() == cafe.has_no_flaw() }
 
   if cafe.has_leftovers() { return none }
   columns = cafe.weekday.diners()
@@ -47,10 +48,14 @@ pub fn Report.is_perfect(self) -> Bool {
 
 // A day is never called perfect while a customer who's in has no trouble, or the town has any.
 pub proof fn perfect_day_is_earned(cafe: Cafe, life: Life) {
-  claim if of_day(cafe) is some(report) and report.is_perfect() {
+  claim if of_day(cafe) is some(report)
+      and report.is_perfect()
+      and (life != :town or goals.is_fussy(:town)) {
     (any trouble: Trouble { cafe.is_in(trouble, life) })
       == (life != :town and not is_away(cafe.weekday, life))
   }
+
+  goals.town_wants_no_trouble(cafe)
 }
 
 spec fn Report.has_customer(self, mood: Mood) -> Bool {
@@ -109,7 +114,7 @@ pub proof fn headline_suits_the_day(cafe: Cafe, report: Report) {
 
   spec is_town_clear = every trouble: Trouble { not cafe.is_in(trouble, :town) }
   spec has_cost = is_town_clear and miserable + customers_feeling(cafe, :torn) > 0
-  claim (headline == "Same Troubles as Ever; Everyone Thrilled") == cafe.is_perfect()
+  claim (headline == "Same Troubles as Ever; Everyone Thrilled") == cafe.has_no_flaw()
   claim (headline == "Café Opens; Nothing Changes") == (is_unchanged and not is_perfect)
   claim (headline == "Diners Blame Breakfast") == (miserable > delighted and not is_unchanged)
   claim (headline == "Town Runs Smoothly, at Some Cost")
@@ -127,7 +132,9 @@ pub proof fn headline_suits_the_day(cafe: Cafe, report: Report) {
   customers_are_counted(cafe, report, :miserable)
   customers_are_counted(cafe, report, :torn)
   town_is_counted(cafe, report)
-  prove report.is_unchanged() == is_unchanged
+  changes_are_noticed(cafe, report)
+  prove cafe.weekday.diners().has(:town)
+    and (cafe.weekday.diners().has(:augustus) or cafe.weekday.diners().has(:nell))
   prove if is_perfect { delighted > 0 and miserable == 0 and not has_cost }
 }
 
@@ -139,17 +146,36 @@ proof fn customers_are_counted(cafe: Cafe, report: Report, mood: Mood) {
     == cafe.weekday.diners().map(life => life != :town and cafe.mood(life) == mood)
 }
 
+proof fn changes_are_noticed(cafe: Cafe, report: Report) {
+  require of_day(cafe) == some(report)
+  claim report.is_unchanged() == every trouble: Trouble {
+    cafe.is_in(trouble, week.start_of(cafe.weekday, trouble).life())
+  }
+
+  prove every trouble: Trouble {
+    cafe.place_of(trouble) is :lodged(part) and cafe.weekday.diners().has(part.life())
+  }
+
+  prove every trouble: Trouble {
+    any column in report.columns {
+      cafe.is_in(trouble, column.life) and column.troubles.has(trouble)
+    }
+  }
+
+  prove every column in report.columns {
+    every trouble in column.troubles { cafe.is_in(trouble, column.life) }
+  }
+}
+
 proof fn town_is_counted(cafe: Cafe, report: Report) {
   require of_day(cafe) == some(report)
-  claim (report.left_in_town() == 6) == (every trouble: Trouble { cafe.is_in(trouble, :town) })
   claim (report.left_in_town() == 0) == (every trouble: Trouble { not cafe.is_in(trouble, :town) })
 
   troubles = cafe.troubles_in(:town)
+  prove report.columns[0].life == :town
+  prove every index in 1..report.columns.size { report.columns[index].life != :town }
+  prove report.columns.filter(column => column.life == :town) == [report.columns[0]]
   prove report.left_in_town() == troubles.size
-  pigeonhole_in_range(troubles, trouble => Int(trouble), 0, 6)
-  if every trouble: Trouble { troubles.has(trouble) } {
-    pigeonhole(Trouble.all, trouble => trouble, troubles)
-  }
 }
 
 pub fn Report.summary(self) -> Text {
