@@ -4,7 +4,6 @@
 // shapes were always just where they were wanted.
 import ./board { Board, Menu, flavor_at, making_way }
 import ./cafe { Place }
-import ./flow { Snag }
 import ./goals { Goal }
 import ./lives { Current, Part }
 import ./troubles { Trouble }
@@ -64,7 +63,7 @@ fn Pair.at(self, board: Board) -> Int { @from(board.place_of(@first), board.plac
 
 // The fewest slices from these places, going by what's known of those that are one move on.
 fn Pair.fewest(self, menu: Menu, goal: Goal, one: Place, other: Place) -> Int {
-  if is_home(goal, @first, one) and is_home(goal, @second, other) and one != other { return 0 }
+  if goal.is_home(@first, one) and goal.is_home(@second, other) { return 0 }
   var fewest = min(@from(:toast(flavor_at(one)), other), @from(one, :toast(flavor_at(other))))
   for route in menu.routes_from(@first, one) {
     if may_be_taken(route.rivals, other) {
@@ -79,10 +78,6 @@ fn Pair.fewest(self, menu: Menu, goal: Goal, one: Place, other: Place) -> Int {
   }
 
   fewest
-}
-
-fn is_home(goal: Goal, trouble: Trouble, place: Place) -> Bool {
-  place is :lodged(part) and goal.snags.has(Snag { part, shape: trouble.shape })
 }
 
 // Each has the other trouble of the pair on it, or could have one of another shape.

@@ -1,21 +1,114 @@
 // The ways that the six troubles can be placed on a perfect day. There are only a few.
-import ./cafe { Cafe }
+import ./cafe { Cafe, Place }
 import ./flow { Snag }
 import ./lives { Life, Part, Shape }
 import ./mood
+import ./troubles { Trouble }
 import ./week { Weekday, is_away }
 
 // It goes by shape, since a flow can't tell two troubles of one shape apart.
 pub data Goal { snags: List<Snag> }
 
+pub fn Goal.is_home(self, trouble: Trouble, place: Place) -> Bool {
+  place is :lodged(part) and @snags.has(Snag { part, shape: trouble.shape })
+}
+
 pub fn of_day(weekday: Weekday) -> List<Goal> {
-  var found: List<List<Snag>> = [[]]
-  for life in Life.all {
-    choices = spreads(life).filter(snags => will_do(weekday, life, snags))
-    found = joined(found, choices)
+  // No perfect day is missed.
+  claim every cafe: Cafe {
+    if cafe.weekday == weekday and cafe.has_no_flaw() {
+      any goal in result { goal.is_met_by(cafe) }
+    }
   }
 
-  found.filter(snags => has_two_of_each(snags)).map(snags => Goal { snags })
+  var found: List<List<Snag>> = [[]]
+  for index, life in Life.all {
+    invariant every cafe: Cafe {
+      if cafe.weekday == weekday and cafe.has_no_flaw() {
+        any snags in found { are_snags_of(snags, cafe, index) }
+      }
+    }
+
+    spec earlier = found
+    choices = spreads(life).filter(snags => will_do(weekday, life, snags))
+    found = joined(found, choices)
+    prove every cafe: Cafe {
+      if cafe.weekday == weekday and cafe.has_no_flaw() {
+        any snags in found { are_snags_of(snags, cafe, index + 1) }
+      }
+    } by {
+      snags_are_a_spread(cafe, life)
+      prove choices.has(cafe.snags(life))
+      if earlier.first_where(snags => are_snags_of(snags, cafe, index)) is some(snags) {
+        one_more_life(snags, cafe, life)
+        prove found.has(snags + cafe.snags(life))
+      }
+    }
+  }
+
+  goals = found.filter(snags => has_two_of_each(snags)).map(snags => Goal { snags })
+  prove every cafe: Cafe {
+    if cafe.weekday == weekday and cafe.has_no_flaw() {
+      any goal in goals { goal.is_met_by(cafe) }
+    }
+  } by {
+    if found.first_where(snags => are_snags_of(snags, cafe, 7)) is some(snags) {
+      makes_a_goal(snags, cafe)
+      prove goals.has(Goal { snags })
+    }
+  }
+
+  goals
+}
+
+pub spec fn Goal.is_met_by(self, cafe: Cafe) -> Bool {
+  every trouble: Trouble { @is_home(trouble, cafe.place_of(trouble)) }
+}
+
+// These are just the troubles that the day has in its first few lives.
+spec fn are_snags_of(snags: [Snag], cafe: Cafe, life_count: Int) -> Bool {
+  opaque
+
+  every snag: Snag {
+    snags.has(snag)
+      == (Int(snag.part.life()) < life_count and any trouble: Trouble {
+        trouble.shape == snag.shape and cafe.place_of(trouble) == :lodged(snag.part)
+      })
+  }
+}
+
+proof fn one_more_life(snags: [Snag], cafe: Cafe, life: Life) {
+  require are_snags_of(snags, cafe, Int(life))
+  claim are_snags_of(snags + cafe.snags(life), cafe, Int(life) + 1)
+}
+
+proof fn makes_a_goal(snags: List<Snag>, cafe: Cafe) {
+  require are_snags_of(snags, cafe, 7),
+    every trouble: Trouble { cafe.place_of(trouble) is :lodged(_) }
+  claim has_two_of_each(snags) and Goal { snags }.is_met_by(cafe)
+
+  has_two(snags, cafe, :jam, :goose)
+  has_two(snags, cafe, :pipe, :purse)
+  has_two(snags, cafe, :meeting, :carousel)
+}
+
+proof fn has_two(snags: [Snag], cafe: Cafe, first: Trouble, second: Trouble) {
+  require are_snags_of(snags, cafe, 7), troubles.are_a_pair(first, second)
+  require cafe.place_of(first) is :lodged(_), cafe.place_of(second) is :lodged(_)
+  claim Part.all.count(part => snags.has(Snag { part, shape: first.shape })) == 2
+
+  if cafe.place_of(first) is :lodged(one) and cafe.place_of(second) is :lodged(other) {
+    prove every part: Part {
+      snags.has(Snag { part, shape: first.shape }) == (part == one or part == other)
+    }
+
+    two_parts(one, other, part => snags.has(Snag { part, shape: first.shape }))
+  }
+}
+
+proof fn two_parts(one: Part, other: Part, is_counted: fn(Part) -> Bool) {
+  require one != other, every part: Part { is_counted(part) == (part == one or part == other) }
+  claim Part.all.count(is_counted) == 2
 }
 
 fn will_do(weekday: Weekday, life: Life, snags: [Snag]) -> Bool {

@@ -18,6 +18,13 @@ pub Trouble is Json
 claim Trouble.all.size == 6
 claim every shape: Shape { Trouble.all.count(trouble => trouble.shape == shape) == 2 }
 
+// Whether these are the two troubles of one shape.
+pub spec fn are_a_pair(first: Trouble, second: Trouble) -> Bool {
+  first != second and every trouble: Trouble {
+    (trouble.shape == first.shape) == (trouble == first or trouble == second)
+  }
+}
+
 // A trouble on toast. It tastes of whatever it was last scraped from.
 pub data Slice { key trouble: Trouble, flavor: Current }
 
