@@ -2,15 +2,19 @@
 //
 // It adds up what the two troubles of each shape would need on their own, if troubles of the other
 // shapes were always just where they were wanted.
-import ./board { Board, Menu, flavor_at, making_way }
+import ./board { Board, Menu, Route, fits, flavor_at, making_way }
 import ./cafe { Place }
 import ./goals { Goal }
 import ./lives { Current, Part }
 import ./troubles { Trouble }
 
+part estimate_laws
+
 pub type Estimate { blockages: Pair, leaks: Pair, circles: Pair }
 
 pub fn Estimate.new(menu: Menu, goal: Goal) -> Estimate {
+  claim result.is_settled(menu, goal)
+
   Estimate {
     blockages: Pair(menu, goal, :jam, :goose),
     leaks: Pair(menu, goal, :pipe, :purse),
@@ -23,7 +27,7 @@ pub fn Estimate.at(self, board: Board) -> Int {
 }
 
 // Two troubles of one shape, and the slices that they need from each two places.
-type Pair { first: Trouble, second: Trouble, slices: List<List<u8>> }
+type Pair { first: Trouble, second: Trouble, slices: [[u8; place_count]; place_count] }
 
 const place_count = Part.all.size + Current.all.size
 
@@ -38,23 +42,49 @@ fn index_of(place: Place) -> Int {
 }
 
 fn Pair.new(menu: Menu, goal: Goal, first: Trouble, second: Trouble) -> Pair {
-  places = Part.all.filter(part => part.takes(first.shape)).map(part => Place.lodged(part))
-    + Current.all.map(flavor => Place.toast(flavor))
-  var pair = Pair { first, second, slices: List.filled(place_count, List.filled(place_count, far)) }
-  loop {
-    var is_settled = true
+  proved require first.shape == second.shape
+  claim result.first == first and result.second == second and result.is_settled(menu, goal)
+
+  places = places_for(first)
+  var pair = Pair { first, second, slices: [[far; place_count]; place_count] }
+  while not pair.check(menu, goal, places) {
     for one in places {
       for other in places {
-        fewest = pair.fewest(menu, goal, one, other)
-        if fewest < pair.from(one, other) {
-          pair.slices[index_of(one)][index_of(other)] = u8(fewest)
-          is_settled = false
-        }
+        fewest = min(pair.from(one, other), pair.fewest(menu, goal, one, other))
+        pair.slices[index_of(one)][index_of(other)] = u8(fewest)
       }
     }
-
-    if is_settled { return pair }
   }
+
+  pair
+}
+
+fn places_for(trouble: Trouble) -> List<Place> {
+  claim every place: Place { result.has(place) == fits(trouble, place) }
+
+  Part.all.filter(part => part.takes(trouble.shape)).map(part => Place.lodged(part))
+    + Current.all.map(flavor => Place.toast(flavor))
+}
+
+// Whether no figure is more than one move from it would give.
+fn Pair.check(self, menu: Menu, goal: Goal, places: [Place]) -> Bool {
+  claim if result {
+    every one in places {
+      every other in places { @is_no_more(menu, goal, one, other, @from(one, other)) }
+    }
+  }
+
+  for at, one in places {
+    invariant every done in places[..at] {
+      every other in places { @is_no_more(menu, goal, done, other, @from(done, other)) }
+    }
+
+    for other in places {
+      if @from(one, other) > @fewest(menu, goal, one, other) { return false }
+    }
+  }
+
+  true
 }
 
 fn Pair.from(self, one: Place, other: Place) -> Int { @slices[index_of(one)][index_of(other)] }
@@ -63,6 +93,8 @@ fn Pair.at(self, board: Board) -> Int { @from(board.place_of(@first), board.plac
 
 // The fewest slices from these places, going by what's known of those that are one move on.
 fn Pair.fewest(self, menu: Menu, goal: Goal, one: Place, other: Place) -> Int {
+  claim @is_no_more(menu, goal, one, other, result)
+
   if goal.is_home(@first, one) and goal.is_home(@second, other) { return 0 }
   var fewest = min(@from(:toast(flavor_at(one)), other), @from(one, :toast(flavor_at(other))))
   for route in menu.routes_from(@first, one) {
