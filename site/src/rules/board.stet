@@ -47,7 +47,9 @@ pub fn making_way(place: Place, part: Part) -> Place {
 }
 
 pub fn Board.allows(self, trouble: Trouble, route: Route) -> Bool {
-  route.rivals.all(rival => @place_of(trouble) != :lodged(rival) and @places.has(:lodged(rival)))
+  route.rivals.all(
+    rival => Trouble.all.any(it => it != trouble and @place_of(it) == :lodged(rival))
+  )
     and Trouble.all.count(it => {
       it == trouble or making_way(@place_of(it), route.part) is :toast(_)
     }) <= rack_size

@@ -1,32 +1,25 @@
 // The cook's way to a perfect day, from anywhere.
 import ./board { Board }
-import ./cafe { Cafe, Refusal }
-import ./lives { Life }
+import ./cafe { Cafe }
+import ./moves { Move, after, makes_perfect, played, slices_in }
 import ./search { Landing }
-import ./troubles { Trouble }
-
-pub type Move = scrape(Trouble) | serve(Trouble, Life)
-
-pub fn slices_in(moves: [Move]) -> Int { moves.count(move => move is :serve(_, _)) }
-
-// The day after a move, unless it's refused.
-pub fn after(cafe: Cafe, move: Move) -> Cafe? {
-  var later = copy cafe
-  _ = match move {
-    :scrape(trouble) => later.scrape(trouble)
-    :serve(trouble, life) => later.serve(trouble, life)
-  } catch Refusal(_) {
-    return none
-  }
-
-  later
-}
 
 // The search has its own quick rules, so what it finds is played through by the café's.
 pub fn shortest_way(cafe: Cafe) -> List<Move> {
+  claim makes_perfect(result, cafe)
+  claim every other: List<Move> {
+    if makes_perfect(other, cafe) { slices_in(result) <= slices_in(other) }
+  }
+
   var way = List<Move>(), later = cafe
-  for landing in search.fewest_landings(cafe.weekday, Board.of(cafe)) {
-    for move in moves_for(later, landing) {
+  for index, landing in search.fewest_landings(cafe.weekday, Board.of(cafe)) {
+    invariant played(cafe, way) == some(later) and slices_in(way) == index
+
+    steps = moves_for(later, landing)
+    for at, move in steps {
+      invariant played(cafe, way) == some(later)
+        and slices_in(way) == index + slices_in(steps[..at])
+
       later = after(later, move) else panic("the café allows every move that the search does")
       way.push(move)
     }
@@ -37,10 +30,12 @@ pub fn shortest_way(cafe: Cafe) -> List<Move> {
 }
 
 fn moves_for(cafe: Cafe, landing: Landing) -> List<Move> {
+  claim slices_in(result) == 1
+
   Landing { trouble, part } = landing
-  var moves = List<Move>()
-  if cafe.place_of(trouble) is :lodged(_) { moves.push(:scrape(trouble)) }
-  if cafe.trouble_on(part) is some(other) and other != trouble { moves.push(:scrape(other)) }
-  moves.push(:serve(trouble, part.life()))
-  moves
+  var steps = List<Move>()
+  if cafe.place_of(trouble) is :lodged(_) { steps.push(:scrape(trouble)) }
+  if cafe.trouble_on(part) is some(other) and other != trouble { steps.push(:scrape(other)) }
+  steps.push(:serve(trouble, part.life()))
+  steps
 }

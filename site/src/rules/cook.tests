@@ -1,4 +1,6 @@
 import random
+import ./lives { Life }
+import ./troubles { Trouble }
 import ./week { Weekday }
 
 fn slices_to_go(cafe: Cafe) -> Int { slices_in(shortest_way(cafe)) }

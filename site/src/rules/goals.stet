@@ -14,12 +14,7 @@ pub fn Goal.is_home(self, trouble: Trouble, place: Place) -> Bool {
 }
 
 pub fn of_day(weekday: Weekday) -> List<Goal> {
-  // No perfect day is missed.
-  claim every cafe: Cafe {
-    if cafe.weekday == weekday and cafe.has_no_flaw() {
-      any goal in result { goal.is_met_by(cafe) }
-    }
-  }
+  claim are_all(result, weekday)
 
   var found: List<List<Snag>> = [[]]
   for index, life in Life.all {
@@ -59,6 +54,15 @@ pub fn of_day(weekday: Weekday) -> List<Goal> {
   }
 
   goals
+}
+
+// No perfect day is missed.
+pub spec fn are_all(goals: [Goal], weekday: Weekday) -> Bool {
+  every cafe: Cafe {
+    if cafe.weekday == weekday and cafe.has_no_flaw() {
+      any goal in goals { goal.is_met_by(cafe) }
+    }
+  }
 }
 
 pub spec fn Goal.is_met_by(self, cafe: Cafe) -> Bool {

@@ -1,9 +1,10 @@
 // The sentences that the page puts together from the state of the day.
 import ../rules/cafe { Cafe, Place, Refusal }
-import ../rules/cook { Move }
+import ../rules/cook
 import ../rules/cure { Cure }
 import ../rules/flow { Snag }
 import ../rules/lives { Current, Life, Part }
+import ../rules/moves { Move }
 import ../rules/troubles { Slice, Trouble }
 import ../rules/week { Order }
 
@@ -91,7 +92,7 @@ fn slices_for(remedies: [Snag]) -> Text {
 pub fn what_next(cafe: Cafe) -> Text {
   way = cook.shortest_way(cafe)
   move = way.first() else return "The cook says: it’s a perfect day already."
-  slices = cook.slices_in(way).with_noun("slice", "slices")
+  slices = moves.slices_in(way).with_noun("slice", "slices")
   "The cook says: {instruction(cafe, move)}. {slices} to go."
 }
 
