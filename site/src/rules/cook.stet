@@ -6,14 +6,13 @@ import ./search { Landing }
 
 // The search has its own quick rules, so what it finds is played through by the café's.
 pub fn shortest_way(cafe: Cafe) -> List<Move> {
-  claim makes_perfect(result, cafe)
-  claim every other: List<Move> {
-    if makes_perfect(other, cafe) { slices_in(result) <= slices_in(other) }
-  }
+  claim moves.is_shortest(result, cafe)
+  claim result.is_empty() == cafe.has_no_flaw()
 
   var way = List<Move>(), later = cafe
   for index, landing in search.fewest_landings(cafe.weekday, Board.of(cafe)) {
     invariant played(cafe, way) == some(later) and slices_in(way) == index
+    invariant index > 0 or way.is_empty()
 
     steps = moves_for(later, landing)
     for at, move in steps {
@@ -25,6 +24,7 @@ pub fn shortest_way(cafe: Cafe) -> List<Move> {
     }
   }
 
+  prove makes_perfect([], cafe) == cafe.has_no_flaw()
   if not later.is_perfect() { panic("every goal is a perfect day") }
   way
 }

@@ -5,7 +5,14 @@ import ./troubles { Trouble }
 
 pub type Move = scrape(Trouble) | serve(Trouble, Life)
 
-pub fn slices_in(way: [Move]) -> Int { way.count(move => move is :serve(_, _)) }
+// Only slices count, and scrapes are free.
+spec fn cost(way: [Move]) -> Int { way.count(move => move is :serve(_, _)) }
+
+pub fn slices_in(way: [Move]) -> Int {
+  claim result == cost(way)
+
+  way.count(move => move is :serve(_, _))
+}
 
 // The day after a move, unless it's refused.
 pub fn after(cafe: Cafe, move: Move) -> Cafe? {
@@ -30,8 +37,49 @@ pub spec fn makes_perfect(way: [Move], cafe: Cafe) -> Bool {
   played(cafe, way) is some(later) and later.has_no_flaw()
 }
 
+pub spec fn is_shortest(way: [Move], cafe: Cafe) -> Bool {
+  makes_perfect(way, cafe) and every other: List<Move> {
+    if makes_perfect(other, cafe) { cost(way) <= cost(other) }
+  }
+}
+
+// A player makes just the first move and then asks again, so the count has to go down with them.
+pub proof fn asking_again_counts_down(
+  cafe: Cafe,
+  move: Move,
+  rest: List<Move>,
+  later: Cafe,
+  next_way: List<Move>,
+) {
+  require is_shortest([move] + rest, cafe),
+    after(cafe, move) == some(later),
+    is_shortest(next_way, later)
+  require rest.size < Size.max_items(), next_way.size < Size.max_items()
+  claim cost(next_way) == cost(rest)
+
+  first_move_comes_first(cafe, move, rest)
+  first_move_comes_first(cafe, move, next_way)
+  prove makes_perfect(rest, later) and makes_perfect([move] + next_way, cafe)
+  is_no_longer([move] + rest, cafe, [move] + next_way)
+  is_no_longer(next_way, later, rest)
+  prove cost([move] + rest) == cost([move]) + cost(rest)
+  prove cost([move] + next_way) == cost([move]) + cost(next_way)
+}
+
+proof fn is_no_longer(way: [Move], cafe: Cafe, other: List<Move>) {
+  require is_shortest(way, cafe), makes_perfect(other, cafe)
+  claim cost(way) <= cost(other)
+}
+
 pub proof fn keeps_the_weekday(cafe: Cafe, way: [Move]) {
   claim if played(cafe, way) is some(later) { later.weekday == cafe.weekday }
 
   if not way.is_empty() { keeps_the_weekday(cafe, way[..way.size - 1]) }
+}
+
+proof fn first_move_comes_first(cafe: Cafe, move: Move, rest: [Move]) {
+  claim played(cafe, [move] + rest)
+    == (if after(cafe, move) is some(later) { played(later, rest) } else { none })
+
+  if not rest.is_empty() { first_move_comes_first(cafe, move, rest[..rest.size - 1]) }
 }
