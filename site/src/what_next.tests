@@ -75,6 +75,14 @@ test "the cook counts from where the day is" {
   expect what_next(tab).ends_with(". 7 slices to go.")
 }
 
+test "the cook answers from the hardest position that's been found" {
+  tab = open_tab("/")
+  blockages = `{"lodged":"card"},{"lodged":"bridge_street"},`
+  others = `{"lodged":"bake"},{"toast":"affection"},{"lodged":"small_talk"},{"lodged":"roof_vote"}`
+  tab.store(:local, "cafe", `{"places":[` + blockages + others + "]}")
+  expect what_next(tab).ends_with(". 10 slices to go.")
+}
+
 test "asking moves nothing, by mouse or by keyboard" {
   tab = open_tab("/")
   tab.click("Scrape off the traffic jam")
