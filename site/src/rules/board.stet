@@ -46,6 +46,7 @@ pub fn making_way(place: Place, part: Part) -> Place {
   if place == :lodged(part) { :toast(part.current) } else { place }
 }
 
+// The closer matches are all taken, and the rack can hold what has to be scraped off first.
 pub fn Board.allows(self, trouble: Trouble, route: Route) -> Bool {
   route.rivals.all(
     rival => Trouble.all.any(it => it != trouble and @place_of(it) == :lodged(rival))

@@ -41,6 +41,7 @@ fn index_of(place: Place) -> Int {
   }
 }
 
+// It lowers each figure to what one more move would give, until none can be lowered.
 fn Pair.new(menu: Menu, goal: Goal, first: Trouble, second: Trouble) -> Pair {
   proved require first.shape == second.shape
   claim result.first == first and result.second == second and result.is_settled(menu, goal)

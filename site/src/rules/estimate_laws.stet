@@ -93,9 +93,6 @@ proof fn pair_falls(
     rivals_may_be_taken(menu, board, trouble, pair.second, route)
   } else if trouble == pair.second {
     rivals_may_be_taken(menu, board, trouble, pair.first, route)
-  } else {
-    moved = making_way(one, route.part)
-    prove pair.is_no_more(menu, goal, moved, other, pair.from(moved, other))
   }
 }
 
@@ -110,10 +107,4 @@ proof fn rivals_may_be_taken(
   require menu.routes_from(trouble, board.place_of(trouble)).has(route),
     board.allows(trouble, route)
   claim may_be_taken(route.rivals, board.place_of(partner))
-
-  prove every rival in route.rivals {
-    any holder: Trouble {
-      holder != trouble and board.place_of(holder) == :lodged(rival)
-    }
-  }
 }

@@ -102,10 +102,6 @@ proof fn has_two(snags: [Snag], cafe: Cafe, first: Trouble, second: Trouble) {
   claim Part.all.count(part => snags.has(Snag { part, shape: first.shape })) == 2
 
   if cafe.place_of(first) is :lodged(one) and cafe.place_of(second) is :lodged(other) {
-    prove every part: Part {
-      snags.has(Snag { part, shape: first.shape }) == (part == one or part == other)
-    }
-
     two_parts(one, other, part => snags.has(Snag { part, shape: first.shape }))
   }
 }

@@ -61,9 +61,6 @@ pub proof fn asking_again_counts_down(
   first_move_comes_first(cafe, move, next_way)
   prove makes_perfect(rest, later) and makes_perfect([move] + next_way, cafe)
   is_no_longer([move] + rest, cafe, [move] + next_way)
-  is_no_longer(next_way, later, rest)
-  prove cost([move] + rest) == cost([move]) + cost(rest)
-  prove cost([move] + next_way) == cost([move]) + cost(next_way)
 }
 
 proof fn is_no_longer(way: [Move], cafe: Cafe, other: List<Move>) {

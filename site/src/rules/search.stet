@@ -21,12 +21,12 @@ export fn fewest_landings(weekday: Weekday, start: Board) -> List<Landing> {
   var searches = targets.map(goal => Search { goal, estimate: Estimate(menu, goal) })
   var slices = 0
   loop {
-    invariant slices >= 0 and searches.size == targets.size
     invariant every at, search in searches { search.goal == targets[at] and search.is_right(menu) }
+
+    // Every goal has been tried with fewer slices, so the first way that's found is a shortest.
     invariant every goal in targets { needs_more(menu, goal, start, slices - 1) }
 
     for index in 0..searches.size {
-      invariant searches.size == targets.size
       invariant every at, search in searches {
         search.goal == targets[at] and search.is_right(menu)
       }

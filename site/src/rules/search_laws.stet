@@ -122,7 +122,6 @@ proof fn serving_is_a_landing(menu: Menu, cafe: Cafe, trouble: Trouble, life: Li
   routes = menu.routes_from(trouble, board.place_of(trouble))
   prove later.place_of(trouble) is :lodged(part) and any route in routes { route.part == part }
   if routes.first_where(it => later.place_of(trouble) == :lodged(it.part)) is some(route) {
-    prove every other: Trouble { cafe.place_of(other) != :lodged(route.part) }
     prove every rival in route.rivals { not cafe.has_room(trouble, rival) }
     prove every other: Trouble {
       (other == trouble or making_way(board.place_of(other), route.part) is :toast(_))
