@@ -7,7 +7,8 @@ The jam might stop a novel, or finally halt a rumor.
     stet run --watch    # serves the page at http://127.0.0.1:8080
     stet release        # writes the site to site/dist
 
-It's written in Stet, whose pages are experimental. It has only been tried in Chromium.
+It's written in Stet, whose pages are experimental. It has only been tried in Chromium. The cook's
+search runs as Wasm, so a host that sets its own content policy has to allow that.
 
 ## How to play
 
@@ -101,19 +102,24 @@ the town isn't one.
 - The scrapbook is saved as a whole. A browser that's killed can lose its last minute, and one entry
   that can't be read empties it.
 - A saved day isn't checked against its count of slices, so someone who edits their own save can have
-  a perfect day in 0.
+  a perfect day, and a best, in 0.
+- The bests are saved as a whole too, apart from the day.
+- The page waits while the cook thinks. On a desktop that's usually a few hundredths of a second, and
+  0.3 s for the hardest position that's been found. It hasn't been timed on a real phone.
 - The paper's count of slices stops at a million, and the café goes on serving.
 
 ## The rules, and how they're kept
 
 **Proved**, in site/src/rules and site/src/story/report.stet:
 
-- *Where troubles are.* There are always six, two of each shape, and each is in exactly one place: on
-  one part that can take its shape, or on toast. The shape itself is a constant. No part holds two,
-  and the rack never holds more than three. Neither the rack nor a life lists a trouble twice.
+- *Where troubles are.* On every day there are six, two of each shape, and each is in exactly one
+  place: on one part that can take its shape, or on toast. The shape itself is a constant. None is in
+  the life of someone who's away. No part holds two, and the rack never holds more than three.
+  Neither the rack nor a life lists a trouble twice.
 - *Moves.* A trouble can be scraped off its part unless the rack has three already, and then tastes
-  of that part. A slice is eaten whenever the diner has a free part for it, which the town always
-  has. Neither moves another trouble. One that's refused changes nothing, and has the right reason.
+  of that part. A slice is eaten whenever the diner is in and has a free part for it, which the town
+  always has. Neither moves another trouble, or changes the weekday. One that's refused changes
+  nothing, and has the right reason.
 - *The closest match.* A slice lands in its diner's life. No other free part there that takes its
   shape is closer in flavor and size, and none that's just as close is listed earlier. Of the parts
   that it's given, the search for ties finds exactly the others that are just as close.
@@ -126,10 +132,18 @@ the town isn't one.
   brings back the very same flow in every life.
 - *Moods.* A customer is delighted exactly when one of their ends is better than usual and none is
   worse, and the town exactly when none is worse. Each of the other moods is as exact.
-- *The paper* comes out exactly when no trouble is on toast, with everyone's true mood and troubles.
-  It calls the day perfect exactly when all seven are delighted, and so never while a trouble is in
-  the town or a customer has none. Each headline is given on exactly the days that the table above
-  says. Its other words are only tested.
+- *A perfect day* is exactly one with nothing on toast, the town and everyone who's in delighted, and
+  any order met. Comparing an order with its gauge's figure is only tested.
+- *The paper* comes out exactly when no trouble is on toast, with the true mood and troubles of just
+  those who are in. It calls the day perfect exactly when it is, and so never while a customer who's
+  in has no trouble. Each headline is given on exactly the days that the table above says. Its other
+  words are only tested.
+- *The cook's way* is a shortest. From any position of any day, no scrapes and slices that the café
+  allows make it perfect in fewer slices. The way is empty exactly on a perfect day. After its first
+  move, asking again gives one slice fewer if that was a slice, and as many if it was a scrape. That
+  the way itself works is checked on every call, and that the cook always answers is only tested.
+- *A best* is only set by a perfect day, and is then the lesser of its slices and that day's old
+  best. Noting one never loses or worsens any.
 - *The count of slices* starts at 0, and each slice that's eaten adds one, up to a million.
 - *The cure behind a hint* names only troubles that are in that life. If scraping alone can delight
   the customer, it does, with the fewest scrapes. Otherwise it has the fewest after which one more
@@ -143,10 +157,13 @@ answers, is only tested. They cover calls that return, so that no flow overflows
 - Without trouble, each part carries its full size.
 - Every life with no trouble is delighted, or has a remedy. The search for a cure is proved to reach
   its panic only for a life of which that's false.
+- The town isn't delighted while it has any trouble. Given that, it's proved that the paper never
+  calls such a day perfect.
 - Every trouble that can land has a script, whose `figures` are just what it does to that life.
 
 **Checked at run time:** a saved day that breaks a rule about where troubles are, or whose count of
-slices is outside 0 to a million, is replaced by a new day when it's loaded.
+slices is outside 0 to a million, is replaced by a fresh Monday when it's loaded. The cook's way is
+played through by the café's own rules before its first move is named, and has to end in a perfect day.
 
 **Only tested:**
 
@@ -157,13 +174,17 @@ slices is outside 0 to a million, is replaced by a new day when it's loaded.
   cook says delights the customer, and a hint has the scrapes and slices that the rule above gives.
   The test is handed a slice of the right flavor, which a player has to come by. A grumble names just
   one thing, whose gauge is worse than usual. "Why there?" is true of every slice that could land.
-- That the town is only delighted with no trouble in it, that every episode can be reached, and that
-  a perfect day can be played in eight slices.
+- That every episode can be reached on a Monday.
+- That the week is as its table says, and that following the cook from each morning takes par.
+- That the cook always answers. slow/every_day.stet works out all 91 million positions by a plain
+  model, in three minutes. None is a dead end or needs over 12 slices, and the cook agrees on 200 at
+  each distance on each day, within a second. The gate doesn't run it, so run it if a life, a day or
+  the search changes.
 - Which ending is told, for every way that troubles can be in a life, and that one which is put
   together says just what its figures do. Each life's longest fits its panel on a phone.
 - That every sign gives its own part and moves no trouble, however it's pressed.
-- Everything that the page shows and does: maps, gauges, episodes, the paper, dragging, Undo, saving,
-  two tabs, the keyboard, and a phone's screen, upright and sideways.
+- Everything that the page shows and does: maps, gauges, episodes, the paper, the week, empty chairs,
+  orders, when a best is noted, dragging, Undo, saving, two tabs, the keyboard, and a phone's screen, upright and sideways.
 
 Only a reader can check that a script's prose agrees with the figures beside it, so reread it when
 they change. The same goes for the jokes in story/outcome.stet, where a test reads only the end's name
@@ -173,8 +194,10 @@ and "more", "less" or "nothing".
 
 | In site/src | |
 |-|-|
-| rules/ | The networks, the flow, moods, cures, and where each trouble is. No vars or views |
+| rules/ | The networks, the flow, moods, cures, the week, and where each trouble is. No vars or views |
 | rules/flow_laws.stet, flow_lemmas.stet | What's proved of a flow, and how |
+| rules/cook.stet | The shortest way. search.stet finds it, with goals.stet, board.stet and estimate.stet |
+| rules/moves.stet, search_laws.stet, estimate_laws.stet | What "shortest" means, and why it's so |
 | story/ | The episodes' scripts and endings, the paper, and the page's other sentences |
 | art/ | The SVG drawings, and where things go on a map |
 | day.stet, dragging.stet, screen.stet | The page's state |
@@ -184,4 +207,5 @@ The page uses Stet's look, icons, dialogs, tabs, tooltips and undo. It leaves th
 
 - extra/sortable reorders rows, and extra/gestures pans and zooms. A slice is dropped on a person.
 - widgets/toasts would vanish, and would cover the toast rack. Advice stays in a line above the map.
-- extra/data_table sorts and filters, which the fixed list of six troubles has no use for.
+- extra/data_table sorts and filters, which the fixed list of six troubles has no use for. Nor has
+  the week, whose seven days are each one button, and which has to fit a phone held either way.
