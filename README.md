@@ -20,9 +20,9 @@ search runs as Wasm, so a host that sets its own content policy has to allow tha
 
 A day is perfect when nothing's on toast, the town and everyone who's in are delighted, and any order
 is met. **Hint** says what someone needs, and **What next?** names a move on a shortest way to a
-perfect day. **Close up** prints the evening paper, and the **Scrapbook** collects the 44 episodes.
-The day, your bests and the scrapbook are saved in the browser. Undo lasts until the page is reloaded
-or another tab makes a move, which also puts the paper away.
+perfect day. **Close up** has the pigeon take any leftovers home, and prints the evening paper. The
+**Scrapbook** collects the 44 episodes. The day, your bests and the scrapbook are saved in the browser.
+Undo lasts until the page is reloaded or another tab makes a move, which also puts the paper away.
 
 ## The week
 
@@ -50,12 +50,33 @@ begins the same day again. Undo takes back either.
   fewer. In the morning, that's par. Scrapes aren't counted.
 - A save from before there was a week opens as Monday. If it's perfect, it counts toward Monday's best.
 
+## Closing up
+
+- The pigeon takes each slice in the rack home, to the part of town where that trouble is on Monday
+  morning. Each counts as a slice served. There's no episode, and the scrapbook gains nothing.
+- When the paper comes out, nothing is on toast, there are still six troubles, and none has moved that
+  wasn't on toast. It names the leftovers in one line, in the order of "All 6 troubles".
+- One Undo puts them all back, with their flavors and the earlier count. With an empty rack, closing
+  up only prints the paper, and there's nothing to undo.
+
+Two older rules come before "home". Either way the café closes, with the same count and the same line.
+
+- *No part holds two troubles.* If the other trouble of its shape is on a leftover's home, the leftover
+  goes to the town's other part for that shape.
+- *No way takes fewer slices than the cook's.* Going home can give a trouble a flavor that serving it
+  wouldn't, and you can keep serving afterward. So if going home would bring a perfect day nearer by
+  more slices than it counts, the leftovers land just as if each were served to the pigeon, in the
+  order of the list. Otherwise Saturday could be done in 8: serve Nell the jam, scrape the goose,
+  close up, and six more would do.
+
+**A question for the owner:** would you rather that leftovers went home even then? The cook would
+have to learn to close up, and Saturday's par would be 8. The other pars wouldn't change.
+
 ## What the brief left open
 
 - There are six troubles, two of each shape. A *blockage* sends the flow another way, if there is
   one. A *leak* loses half, which sometimes turns up elsewhere. An *endless circle* keeps it all.
-- Toast is a place too, but the café can't close while a slice is uneaten. The pigeon eats for the
-  town, so a slice that nobody wants can go back there.
+- Toast is a place too. The pigeon eats for the town, so a slice that nobody wants can go back there.
 - The *closest match* is a free part that can take the shape. A part of the slice's own flavor comes
   first, then the nearest in size, and then the one that's listed first. If there's no such part,
   the slice is sent back. "Why there?" names every other free part that was just as close, as a tie,
@@ -77,6 +98,10 @@ begins the same day again. Undo takes back either.
   Any other has a sentence for each end that the slice changed, in the order of the gauges. That says
   whether the end gets more, less or nothing at all, compared with just before the slice. If no end
   changed, it says that the slice makes no difference.
+- An episode's third picture agrees with the figures below it. It shows each end that the slice changed,
+  by its picture from the map, from left to right in the order of the gauges. Each has an arrow up for
+  more, an arrow down for less or a cross for nothing at all, in its figure's color. They stand on the
+  table, clear of the face and the speech bubble. If no end changed, there are none.
 - Pressing a sign, by finger, mouse, Enter or Space, puts its part in the notice: its own size,
   however swollen its stream, its flavor and every shape that it takes. That moves no trouble, and
   leaves the picked slice and Undo alone.
