@@ -1,4 +1,4 @@
-// Where every trouble is, and the only two ways to move one: scraping and serving.
+// Where every trouble is, and the only ways to move one: scraping, serving and taking it home.
 import json { Json }
 import ./flow { Flow, Snag }
 import ./lives { Current, Life, Part }
@@ -104,6 +104,14 @@ pub fn Cafe.has_leftovers(self) -> Bool {
   claim result == (any trouble: Trouble { @place_of(trouble) is :toast(_) })
 
   Trouble.all.any(trouble => @place_of(trouble) is :toast(_))
+}
+
+// The troubles that are on toast, in the order of Trouble's table.
+pub fn Cafe.leftovers(self) -> List<Trouble> {
+  claim every trouble: Trouble { result.has(trouble) == (@place_of(trouble) is :toast(_)) }
+  claim has_no_repeats(result)
+
+  Trouble.all.filter(trouble => @place_of(trouble) is :toast(_))
 }
 
 pub spec fn Cafe.is_in(self, trouble: Trouble, life: Life) -> Bool {
@@ -281,9 +289,28 @@ pub fn Cafe.serve(edit self, trouble: Trouble, life: Life) -> Part {
   slice = @slice_of(trouble) else fail Refusal.not_on_toast
   if is_away(@weekday, life) { fail Refusal.away }
   part = slice.closest(@openings(trouble, life)) else fail Refusal.no_room
+  @settle(trouble, part)
+  part
+}
+
+// Has the pigeon take a slice to the part of town where its trouble is on Monday morning. If the
+// other trouble of its shape is there, it's served to the pigeon as usual.
+pub fn Cafe.take_home(edit self, trouble: Trouble) {
+  require @place_of(trouble) is :toast(_)
+  claim @is_in(trouble, :town)
+  claim (@place_of(trouble) == :lodged(trouble.home)) == (old @trouble_on(trouble.home) is none)
+  claim every other: Trouble { other == trouble or @place_of(other) == old @place_of(other) }
+  claim @servings == min(old @servings + 1, 1_000_000) and @weekday == old @weekday
+
+  if @has_room(trouble, trouble.home) { return @settle(trouble, trouble.home) }
+  _ = @serve(trouble, :town) catch _ { panic("the town has room for every trouble") }
+}
+
+fn Cafe.settle(edit self, trouble: Trouble, part: Part) {
+  proved require @has_room(trouble, part), not is_away(@weekday, part.life())
+
   @places[Int(trouble)] = :lodged(part)
   if @servings < max_servings { @servings += 1 }
-  part
 }
 
 // Whatever else is in a life, the part that a trouble is scraped off runs freely again.

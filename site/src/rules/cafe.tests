@@ -68,6 +68,25 @@ test "someone who's away eats nothing" {
   expect cafe.place_of(:jam) == :toast(:chores) and cafe.servings == 0
 }
 
+test "the pigeon takes a slice to its Monday morning's part, whatever its flavor and the day" {
+  var cafe = Cafe(weekday: each(Weekday.all))
+  trouble = each(Trouble.all)
+  cafe = with_slice(cafe, Slice { trouble, flavor: each(Current.all) })
+  expect cafe.leftovers() == [trouble]
+  cafe.take_home(trouble)
+  expect cafe.place_of(trouble) == Cafe().place_of(trouble) and cafe.servings == 1
+}
+
+test "a slice whose home is taken goes to the town's other part for its shape" {
+  var cafe = Cafe()
+  _ = cafe.scrape(:goose)
+  expect move(edit cafe, :jam, :bram) == :rumor
+  expect move(edit cafe, :jam, :town) == :post_round
+  cafe.take_home(:goose)
+  expect cafe.places[..2] == [Place.lodged(:post_round), :lodged(:bridge_street)]
+  expect cafe.servings == 3
+}
+
 type Step = scrape(Trouble) | serve(Trouble, Life) | move(Trouble, Life)
 
 fn after(steps: [Step], weekday: Weekday = :monday) -> Cafe {
