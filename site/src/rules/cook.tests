@@ -28,7 +28,7 @@ fn every_move() -> List<Move> {
   Trouble.all.flat_map(it => [Move.scrape(it)] + Life.all.map(life => Move.serve(it, life)))
 }
 
-fn after_random_moves(weekday: Weekday, seed: Int) -> Cafe {
+pub fn after_random_moves(weekday: Weekday, seed: Int) -> Cafe {
   var dice = random.new(u64(seed)), cafe = Cafe(weekday: weekday)
   for _ in 0..30 {
     choices = every_move().filter_map(move => after(cafe, move))
