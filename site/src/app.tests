@@ -148,6 +148,12 @@ test "the guide explains the week" {
   }
 }
 
+test "the guide says what becomes of leftovers" {
+  tab = open_tab("/")
+  tab.click("How it works")
+  expect tab.has_text(css(".guide"), "The pigeon takes any leftovers home")
+}
+
 test "a tooltip gives the size and flavor of a part" {
   tab = open_tab("/")
   visit(tab, :nell)

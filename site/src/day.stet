@@ -3,6 +3,7 @@ import storage
 import extra/undo
 import ./rules/bests { Bests }
 import ./rules/cafe { Cafe, Refusal }
+import ./rules/closing
 import ./rules/lives { Life, Part }
 import ./rules/troubles { Slice, Trouble }
 import ./rules/week { Weekday }
@@ -137,10 +138,16 @@ pub fn clear_table() {
 }
 
 pub fn close_up() {
-  @paper = report.of_day(@cafe)
-  if @paper is none {
-    refuse("You can’t close with trouble on toast. If nobody else will eat it, the pigeon will.")
-  }
+  taken_home = if @cafe.has_leftovers() { clear_rack() } else { [] }
+  @paper = report.of_day(@cafe).map(today => Report { ..today, taken_home })
+}
+
+// It's one move, however many slices there were. Returns their troubles.
+fn clear_rack() -> List<Trouble> {
+  before = @saved.change(it => replace(edit it, closing.cleared(it)))
+  @history.record(before)
+  @news = none
+  before.leftovers()
 }
 
 pub fn reopen() { @paper = none }

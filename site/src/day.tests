@@ -125,6 +125,14 @@ test "a saved count of slices carries on, and the café still serves once it has
   }
 }
 
+test "the pigeon still takes leftovers home once the count has stopped" {
+  tab = open_with_servings("999999")
+  tab.click("Scrape off the stubborn goose")
+  tab.click("Scrape off the burst pipe")
+  expect paper_says_served(tab) == "The café served 1,000,000 slices today"
+  expect tab.count(css(".slice")) == 0
+}
+
 test "the café stays open when nothing can be saved" {
   tab = open_tab("/")
   tab.set_storage_full(true)
@@ -135,6 +143,7 @@ test "the café stays open when nothing can be saved" {
 type Move =
   | scrape(Trouble)
   | feed(Trouble, Life)
+  | close_up
   | undo
   | start_over
   | choose(Weekday)
@@ -186,6 +195,13 @@ fn Session.make(edit self, move: Move) {
   match move {
     :scrape(trouble) => @scrape(trouble)
     :feed(trouble, life) => @feed(trouble, life)
+    :close_up => {
+      @tabs[@current].click("Close up")
+      expect @tabs[@current].count(css(".leftovers"))
+        == (if @today.has_leftovers() { 1 } else { 0 })
+      @tabs[@current].click("Keep serving")
+      @record(closing.cleared(@today))
+    }
     :undo => if @mover == @current and @earlier.pop() is some(day) {
       @tabs[@current].click("Undo")
       @today = day
@@ -222,9 +238,9 @@ fn expect_page_follows_rules(moves: [Move]) {
     }
   }
 
-  if session.today.has_leftovers() { return }
+  served = session.today.servings + session.today.slices().size
   expect paper_says_served(session.tabs[0])
-    == "The café served {session.today.servings.with_noun("slice", "slices")} today"
+    == "The café served {served.with_noun("slice", "slices")} today"
 }
 
 // A few long sessions reach more crowded days than hundreds of short ones, in far less time.
@@ -234,13 +250,14 @@ test "throughout a random session in two tabs, both show the day that the rules 
   var moves = List<Move>()
   for _ in 0..40 {
     (trouble, life) = (Trouble.all[dice.below(6)], Life.all[dice.below(7)])
-    moves.push(match dice.below(22) {
+    moves.push(match dice.below(24) {
       0 => :start_over
       1 => :reload
       2..=3 => :scrape(trouble)
       4..=6 => :switch_tabs
       7..=9 => :undo
       10..=11 => :choose(Weekday.all[dice.below(7)])
+      12..=13 => :close_up
       else => :feed(trouble, life)
     })
   }
@@ -252,5 +269,12 @@ test "undo takes a slice off the count, and ends at a reload or another tab's mo
   expect_page_follows_rules([
     :feed(:jam, :bram), :feed(:pipe, :tomas), :undo, :undo, :reload, :feed(:goose, :odile),
     :switch_tabs, :feed(:jam, :nell), :start_over, :undo,
+  ])
+}
+
+test "closing up is one move to undo, and ends the other tab's undo only if it moves something" {
+  expect_page_follows_rules([
+    :scrape(:jam), :scrape(:pipe), :close_up, :close_up, :undo, :switch_tabs, :close_up, :undo,
+    :feed(:jam, :bram), :close_up, :switch_tabs, :close_up, :switch_tabs, :undo,
   ])
 }

@@ -14,6 +14,7 @@ p { margin: 0 auto; }
 h2 { margin: 0.9rem 0 0.4rem; font: 900 clamp(1.7rem, 4.2vw, 2.7rem) / 1.05 var(--font-heading); }
 .summary { max-width: 38rem; font: 1.15rem/1.35 var(--font-heading); }
 .order { margin-top: 0.3rem; font: 700 1.15rem/1.35 var(--font-heading); }
+.leftovers { margin-top: 0.3rem; font: italic 1.15rem/1.35 var(--font-heading); }
 
 ul {
   display: flex;

@@ -15,6 +15,7 @@ pub view Gazette(report: Report) {
     <h2>{report.headline()}</h2>
     <p class="summary">{report.summary()}</p>
     if report.word_on_order() is some(words) { <p class="order">{words}</p> }
+    if report.word_on_leftovers() is some(words) { <p class="leftovers">{words}</p> }
     <ul class.perfect={report.is_perfect()}>
       for column in report.columns { <Portrait column={column}/> }
     </ul>

@@ -7,18 +7,6 @@ import ./rules/troubles { Trouble }
 
 with test_tabs
 
-test "the café can't close until every slice is eaten" {
-  tab = open_tab("/")
-  tab.click("Scrape off the stubborn goose")
-  tab.click("Close up")
-  expect notice(tab).starts_with("You can’t close with trouble on toast.")
-  expect tab.count(css(".gazette")) == 0
-  tab.click("Serve the pigeon")
-  tab.click("Carry on")
-  tab.click("Close up")
-  expect tab.texts(css(".gazette h2")) == ["Café Opens; Nothing Changes"]
-}
-
 test "the paper reports who has what" {
   tab = open_tab("/")
   feed(tab, :jam, :bram)

@@ -44,6 +44,12 @@ pub view Guide(on.close) {
       "a trouble keeps its shape, but tastes of whatever it was last scraped from. "
       "So it may have to pass through one customer to be right for another."
     </p>
+    <p>
+      <b>"Close up "</b>
+      "prints the evening paper. The pigeon takes any leftovers home, to where they are on Monday morning, "
+      "and each counts as a slice served. If that part is taken, or it would be a shortcut that beats the cook, "
+      "the pigeon eats them as usual. One Undo puts them all back on toast."
+    </p>
     <h3>"A whole week"</h3>
     <p>
       <b>"Week "</b>

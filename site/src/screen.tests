@@ -182,7 +182,6 @@ test "in a small window, every hint and every refusal is brought into sight" {
     expect_answer_in_sight(tab, "Serve Bram", "There’s nothing to serve.")
     for trouble in [Trouble.jam, :goose, :meeting] { scrape_after_scrolling(tab, trouble, 0.0) }
     expect_answer_in_sight(tab, "Scrape off the holey purse", "The toast rack is full.")
-    expect_answer_in_sight(tab, "Close up", "You can’t close")
     expect_answer_in_sight(tab, "Serve Nell", "Nell sends it back.")
     visit(tab, :bram)  // His is the longest hint.
     expect_answer_in_sight(tab, "Hint", "The cook says")

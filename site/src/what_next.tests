@@ -57,9 +57,9 @@ test "the cook sees Tuesday's last slice through, which has to be eaten" {
   visit(tab, :town)
   tab.click("Scrape off the traffic jam")
   expect what_next(tab) == "The cook says: serve the traffic jam to Tomas. 1 slice to go."
-  expect score(tab) == "5 of 5 delighted"
+  expect score(tab) == "5 of 5 delighted" and tab.count(css(".gazette")) == 0
   tab.click("Close up")
-  expect tab.count(css(".gazette")) == 0
+  expect tab.texts(css(".gazette h2")) == ["Toast Does Some Good, Experts Concede"]
 }
 
 test "the cook minds the order, even if a delighted customer has to give something up" {

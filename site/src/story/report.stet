@@ -14,9 +14,11 @@ pub data Report {
   columns: List<Column>,
   servings: Int,
   has_unmet_order: Bool = false,
+  // The leftovers that the pigeon cleared away for this edition.
+  taken_home: List<Trouble> = [],
 }
 
-// The café can't close while there's trouble on toast, since it only goes if somebody eats it.
+// There's no paper while there's trouble on toast, so closing up clears the rack first.
 pub fn of_day(cafe: Cafe) -> Report? {
   claim (result is none) == (any trouble: Trouble { cafe.place_of(trouble) is :toast(_) })
 
@@ -199,4 +201,9 @@ pub fn Report.summary(self) -> Text {
 pub fn Report.word_on_order(self) -> Text? {
   order = try week.order_of(@weekday)
   "{wording.order(order)}: the order {if @has_unmet_order { "wasn’t" } else { "was" }} met."
+}
+
+pub fn Report.word_on_leftovers(self) -> Text? {
+  if @taken_home.is_empty() { return none }
+  "The pigeon took home {wording.listed(@taken_home.map(trouble => Text(trouble.label)), "and")}."
 }
