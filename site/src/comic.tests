@@ -1,7 +1,9 @@
+import json
 import test_tabs { BrowserTab, css, open_tab }
-import ./helpers { feed, open_after, visit }
+import ./helpers { feed, feed_all, marks, open_after, visit }
 import ./rules/lives { Life }
 import ./rules/troubles { Trouble }
+import ./story/clippings { Clippings }
 
 with test_tabs
 
@@ -72,17 +74,16 @@ test "a double click on a plate serves one slice, and leaves its episode open" {
   expect tab.count(css(".slice")) == 1
 }
 
-test "the last picture shows the diner's reaction, and the trouble's shape" {
-  for (trouble, diner, mood, motion) in [
-    ("traffic jam", "Odile", "torn", ".heaped"),
-    ("burst pipe", "Tomas", "delighted", ".drip"),
-    ("endless meeting", "Asha", "miserable", ".orbit"),
+test "the last picture shows the diner's reaction" {
+  for (trouble, diner, mood) in [
+    ("traffic jam", "Odile", "torn"),
+    ("burst pipe", "Tomas", "delighted"),
+    ("endless meeting", "Asha", "miserable"),
   ] {
     tab = open_tab("/")
     tab.click("Scrape off the {trouble}")
     tab.click("Serve {diner}")
     expect tab.count(css("figure:last-child [data-mood={mood}]")) == 1
-    expect tab.count(css("{motion} .prop")) == tab.count(css(".prop")) > 0
     tab.click("Carry on")
     expect tab.count(css("[aria-selected=true] [data-mood={mood}]")) == 1
   }
@@ -180,4 +181,54 @@ test "three slices for Bram have a written ending, a crowded one, and nothing do
   serve_from_town(tab, :purse, :bram)
   expect tab.texts(css(".comic h2")) == ["Nothing Doing"]
   expect ending(tab) == "It makes itself comfortable, and waits for the flow to come back."
+}
+
+test "the last picture marks each end that changed, and looks the same from the scrapbook" {
+  tab = open_tab("/")
+  serve_from_town(tab, :jam, :bram)
+  brams: List<Text> = [
+    "Funny looks: nothing, better",
+    "The till: more, better",
+    "Bedtime stories: more, better",
+  ]
+  expect marks(tab) == brams
+  tab.click("Carry on")
+  tab.click("Scrapbook")
+  tab.click("You’ll Never Guess")
+  expect marks(tab) == brams
+  tab.click("Carry on")
+  tab.click("Close")
+
+  tab.click("Start over")
+  serve_from_town(tab, :jam, :odile)
+  expect marks(tab) == ["The novel: nothing, worse", "The rent: more, better"]
+}
+
+test "a mark compares with just before the slice, and not with the usual" {
+  tab = open_after([(:purse, :augustus)])
+  serve_from_town(tab, :goose, :augustus)
+  expect marks(tab) == ["The cold vault: more, worse", "His niece: less, worse"]
+}
+
+test "if no end changed, the last picture has just the diner in their room" {
+  tab = open_tab("/")
+  feed_all(tab, [(:goose, :bram), (:purse, :asha), (:pipe, :asha)])
+  tab.click("Scrape off the burst pipe")
+  tab.click("Serve Bram")
+  expect tab.texts(css(".comic h2")) == ["Nothing Doing"] and marks(tab).is_empty()
+  expect tab.count(css("figure:last-child .diner.bram")) == 1
+  expect tab.count(css("figure:last-child .medallion-icon")) == 0
+}
+
+test "in all 44 episodes, the last picture agrees with the figures below it" {
+  set_time_limit(120s)
+  all = helpers.every_clipping()
+  tab = open_tab("/")
+  tab.store(:local, "scrapbook", json.encode(Clippings { all }))
+  tab.click("Scrapbook")
+  for clipping in all {
+    tab.click(clipping.episode().script().title)
+    expect marks(tab) == helpers.marks_for_figures(tab) and not marks(tab).is_empty()
+    tab.click("Carry on")
+  }
 }

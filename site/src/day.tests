@@ -185,6 +185,7 @@ fn Session.feed(edit self, trouble: Trouble, life: Life) {
   var later = copy @today
   part = later.serve(trouble, life) catch Refusal(_) { return }
   expect tab.texts(css("figcaption b")) == [part.label]
+  expect helpers.marks(tab) == helpers.marks_for_figures(tab)
   tab.click("Carry on")
   expect gauges(tab)
     == life.ends().map(end => "{mood.percent_of_usual(end, later.flow(life).at(end))}%")

@@ -1,8 +1,9 @@
 // Steps and questions that the page's tests share.
 import test_tabs { BrowserTab, css, open_tab }
-import ./rules/lives { Life, Part }
+import ./rules/lives { Life, Part, Stop }
 import ./rules/troubles { Trouble }
 import ./rules/week { Weekday }
+import ./story/clippings { Clipping }
 
 pub fn visit(tab: BrowserTab, life: Life) { tab.click(css("[data-seat={life.name}]")) }
 
@@ -77,6 +78,39 @@ pub fn gauges(tab: BrowserTab) -> List<Text> { tab.texts(css(".gauge b")) }
 
 pub fn ledger(tab: BrowserTab, trouble: Trouble) -> Text {
   tab.texts(css(".ledger small"))[Int(trouble)]
+}
+
+pub fn every_clipping() -> List<Clipping> {
+  clippings.every_snag().map(snag => {
+    trouble = Trouble.all.first_where(it => it.shape == snag.shape) else panic("no such trouble")
+    Clipping { trouble, flavor: snag.part.current, part: snag.part }
+  })
+}
+
+// The ends in an episode's last picture, in order, each with its mark and that mark's color.
+pub fn marks(tab: BrowserTab) -> List<Text> {
+  var found = List<Text>()
+  for place in 1..=tab.count(css(".changed-end")) {
+    end = ":nth-child({place} of :has(> .changed-end)) > .changed-end"
+    stop = Stop.from_name(tab.attribute(css(end), "data-end") else "") else panic("no such end")
+    trend = tab.attribute(css(end), "data-trend") else panic("it has no mark")
+    color = tab.attribute(css("{end} .trend"), "class")?.strip_prefix("trend ") else panic("no color")
+    found.push("{stop.label}: {trend}, {color}")
+  }
+
+  found
+}
+
+// What those should be, going by the figures below the strip, such as "Sam: 200% → 133%".
+pub fn marks_for_figures(tab: BrowserTab) -> List<Text> {
+  better = tab.texts(css(".changes .better"))
+  tab.texts(css(".changes :is(.better, .worse)")).map(figure => {
+    (label, some(amounts)) = figure.cut(':') else panic("it has no amounts")
+    [before, after] = amounts.replace("%", "").words().list().filter_map(it => it.to_int())
+      else panic("it has two amounts")
+    trend = if after == 0 { "nothing" } else if after > before { "more" } else { "less" }
+    "{label}: {trend}, {if better.has(figure) { "better" } else { "worse" }}"
+  })
 }
 
 // The jam and the carousel each go by way of a second diner, to pick up the flavor that they need.

@@ -4,6 +4,7 @@ import ./helpers { ledger, sign, visit }
 import ./rules/cafe { Cafe, Refusal }
 import ./rules/lives { Current, Life, Part }
 import ./rules/troubles { Slice, Trouble }
+import ./story/clippings { Clippings }
 import ./story/episode { Episode }
 
 with test_tabs
@@ -257,6 +258,59 @@ test "each life's longest ending fits its panel, on a phone held either way" {
     }
 
     tab.tap("Carry on")
+  }
+}
+
+// They're inside the picture, from left to right with none touching, and below the face and words.
+fn expect_ends_in_the_clear(tab: BrowserTab, count: Int) {
+  // 720 pixels is the narrowest window that has the three pictures side by side.
+  for (width, height) in [(1366, 768), (390, 800), (844, 390), (320, 568), (720, 400)] {
+    tab.resize(width, height)
+    picture = tab.bounding_box(css("figure:last-child .picture"))
+    face = tab.bounding_box(css("figure:last-child :is(ellipse.skin, .diner.town .mustard)"))
+    words = tab.bounding_box(css("figure:last-child q"))
+    ends = tab.bounding_boxes(css(".changed-end"))
+    expect ends.size == count
+    var left = picture.x
+    for end in ends {
+      expect left < end.x and end.x + end.width < picture.x + picture.width
+      expect max(face.y + face.height, words.y + words.height) < end.y
+      expect end.y + end.height < picture.y + picture.height
+      left = end.x + end.width
+    }
+  }
+}
+
+test "Tuesday's last picture has Tomas's three ends, clear of his face and his words" {
+  set_time_limit(120s)
+  tab = open_phone(390, 800)
+  helpers.choose(tab, :tuesday)
+  helpers.feed_all(tab, helpers.most_of_tuesday)
+  visit(tab, :town)
+  tab.tap("Scrape off the traffic jam")
+  tab.tap("Serve Tomas")
+  wait(3s)
+  expect helpers.marks(tab) == [
+    "The locked drawer: less, better",
+    "Sam next door: less, worse",
+    "His savings: more, better",
+  ]
+  expect_ends_in_the_clear(tab, 3)
+}
+
+test "in every episode, the ends are clear of the face and the words, on any screen" {
+  set_time_limit(4m)
+  life = each(Life.all)
+  tab = open_phone(390, 800)
+  all = helpers.every_clipping().filter(it => it.part.life() == life)
+  tab.store(:local, "scrapbook", json.encode(Clippings { all }))
+  tab.click("Scrapbook")
+  for clipping in all {
+    script = clipping.episode().script()
+    tab.fire_event(script.title, "click")
+    wait(3s)
+    expect_ends_in_the_clear(tab, script.figures.size)
+    tab.press("escape")
   }
 }
 

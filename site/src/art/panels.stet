@@ -1,9 +1,9 @@
 // The three pictures of an episode: the bite, the trouble taking hold, and the aftermath.
-import icons { Drawing, Icon }
 import ../rules/flow
-import ../rules/lives { Shape }
+import ../rules/mood { Change }
 import ../rules/troubles { Slice }
 import ../story/episode { Episode }
+import ../story/outcome { Trend }
 import ./geometry { Curve, Point }
 import ./marks { StopPicture }
 import ./people { Diner }
@@ -59,49 +59,41 @@ pub view TwistPanel(episode: Episode) {
   </Picture>
 }
 
+// The ends stand in a row on the table, which is below every face and far from the speech balloon.
 pub view AftermathPanel(episode: Episode) {
+  live changes = episode.changes()
+
   <Picture>
     <Room life={episode.life()}/>
     <g transform="translate(150 202) scale(1.15)">
       <Diner life={episode.life()} mood={episode.reaction()}/>
     </g>
     <Tabletop/>
-    if not episode.is_dry() {
-      <g class={episode.part.current.name}>
-        <Props prop={episode.script().prop} shape={episode.trouble.shape}/>
+    for index, change in @changes {
+      <g transform="translate({150 + (2 * index + 1 - @changes.size) * 49} 203)">
+        <ChangedEnd change={change}/>
       </g>
     }
   </Picture>
 }
 
-const heap: List<(Int, Int)> = [
-  (22, 204), (56, 206), (90, 208), (38, 176), (72, 178), (54, 148), (232, 210),
-]
+view ChangedEnd(change: Change) {
+  trend = outcome.trend_of(change)
 
-// The trouble's shape shows in what happens to the script's prop: it piles up, drips or circles.
-view Props(prop: Drawing, shape: Shape) {
-  match shape {
-    :blockage => for index, spot in heap key index {
-      <g class="heaped" transform="translate({spot.0} {spot.1}) rotate({index * 37 % 50 - 25})">
-        <Prop drawing={prop}/>
-      </g>
-    }
-    :leak => for index, x in [30, 228, 74, 272] key index {
-      <g transform="translate({x} {110 + index * 24})">
-        <g class="drip" style.animation-delay="{-index * 650}ms"><Prop drawing={prop}/></g>
-      </g>
-    }
-    :circle => <g transform="translate(150 140)">
-      for index in 0..6 {
-        <g class="orbit" style.--turn="{index * 60}deg"><Prop drawing={prop}/></g>
-      }
+  <g class="changed-end" data-end={change.stop.name} data-trend={trend.name}>
+    <g transform="translate(-13 0) scale(0.78)"><StopPicture stop={change.stop}/></g>
+    <g
+      class="trend {if change.is_welcome() { "better" } else { "worse" }}"
+      transform="translate(26 6)"
+    >
+      <circle class="ink white fine" r="17"/>
+      <path d={mark_for(trend)}/>
     </g>
-  }
+  </g>
 }
 
-view Prop(drawing: Drawing) {
-  <g class="prop">
-    <circle class="ink fine tinted" r="19"/>
-    <Icon name={drawing} class="medallion-icon" x="-13" y="-13" width="26" height="26"/>
-  </g>
+table mark_for(trend: Trend) -> Str {
+  :more    => "M 0 10 v -20 m -8 8 l 8 -8 l 8 8"
+  :less    => "M 0 -10 v 20 m -8 -8 l 8 8 l 8 -8"
+  :nothing => "M -7.5 -7.5 l 15 15 m 0 -15 l -15 15"
 }

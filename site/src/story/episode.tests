@@ -122,6 +122,20 @@ test "beside any other troubles, an ending that isn't a written one says just wh
   }
 }
 
+test "beside any other troubles, the last picture's marks say just what the figures do" {
+  for life in Life.all {
+    for snags in flow.all_spreads(life) {
+      for snag in snags {
+        trouble =
+          Trouble.all.first_where(it => it.shape == snag.shape) else panic("no such trouble")
+        episode = Episode { trouble, part: snag.part, others: snags.filter(it => it != snag) }
+        expect read_figures(episode).map(((ends, amounts)) => (ends[0], copy amounts[0]))
+          == episode.changes().map(it => (it.stop, Text(outcome.trend_of(it).name)))
+      }
+    }
+  }
+}
+
 test "every end can be told as more, less or nothing, even where no day yet leads to that" {
   for life in Life.all {
     for stop in life.ends() {

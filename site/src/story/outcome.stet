@@ -2,11 +2,22 @@
 import ../rules/lives { Stop }
 import ../rules/mood { Change }
 
-pub fn tell(change: Change) -> Literal {
+pub type Trend = more | less | nothing
+
+// What an end gets, compared with just before the slice. The third picture is marked by this too.
+pub fn trend_of(change: Change) -> Trend {
   require change.after != change.before
 
+  if change.after == 0 { :nothing } else if change.after > change.before { :more } else { :less }
+}
+
+pub fn tell(change: Change) -> Literal {
   Outcomes { more, less, nothing } = outcomes_at(change.stop)
-  if change.after == 0 { nothing } else if change.after > change.before { more } else { less }
+  match trend_of(change) {
+    :more => more
+    :less => less
+    :nothing => nothing
+  }
 }
 
 data Outcomes { more: Literal, less: Literal, nothing: Literal }
