@@ -1,5 +1,4 @@
 // What happens when a shape of trouble lands on a part. There's a script for each that can.
-import icons { Drawing }
 import ../rules/flow { Snag }
 import ../rules/lives { Life, Part, Shape, Stop }
 import ./scripts/asha
@@ -12,12 +11,11 @@ import ./scripts/town
 import ../rules/mood
 
 // The twist is what the trouble does to the part, and the aftermath is what that does to a life
-// that has no other trouble. The prop is the thing that piles up, drips or circles in the picture.
+// that has no other trouble.
 pub data Script {
   part: Part,
   shape: Shape,
   title: Text,
-  prop: Drawing,
   twist: Text,
   aftermath: Text,
   // What the aftermath was written from: each end that changes, and its percent of the usual.

@@ -1,5 +1,4 @@
 // The episodes of Asha’s life.
-import icons
 import ../script { Script }
 
 pub const scripts: List<Script> = [
@@ -7,7 +6,6 @@ pub const scripts: List<Script> = [
     part: :favors,
     shape: :circle,
     title: "Pass It On",
-    prop: icons.gift,
     twist: "Number 2 asks Number 4, who asks Number 6, and so on round to Number 2.",
     aftermath: "The whole street is feeding each other’s cats. Not one favor gets as far as Asha.",
     figures: [(:nerves, 0)],
@@ -17,7 +15,6 @@ pub const scripts: List<Script> = [
     part: :call_fees,
     shape: :leak,
     title: "Paid in Carrots",
-    prop: icons.carrot,
     twist: "Her fees drain away on the walk back, and only the vegetables are left.",
     aftermath: "She has to sell the bicycle, and is late for her patients and for Luis.",
     figures: [(:patients, 83), (:luis, 83)],
@@ -27,7 +24,6 @@ pub const scripts: List<Script> = [
     part: :rounds,
     shape: :blockage,
     title: "The Doctor Is In",
-    prop: icons.clipboard_list,
     twist: "The clinic’s door is stopped up, with Asha on the inside.",
     aftermath: "She sees whoever can reach the window. Luis waits below, with a rose going limp in his teeth.",
     figures: [(:patients, 33), (:luis, 33)],
@@ -37,7 +33,6 @@ pub const scripts: List<Script> = [
     part: :results,
     shape: :leak,
     title: "Common Knowledge",
-    prop: icons.file_heart,
     twist: "The test results seep under the door and down the street.",
     aftermath: "The butcher knows about the vicar’s knee before the vicar does, and everyone complains to Asha.",
     figures: [(:nerves, 133), (:patients, 50)],
@@ -47,7 +42,6 @@ pub const scripts: List<Script> = [
     part: :results,
     shape: :circle,
     title: "A Second Opinion",
-    prop: icons.test_tube,
     twist: "Each result recommends another test, which recommends the first.",
     aftermath: "Her patients are the most thoroughly examined in the country, and have no idea how they are.",
     figures: [(:patients, 0)],
@@ -57,7 +51,6 @@ pub const scripts: List<Script> = [
     part: :tango,
     shape: :blockage,
     title: "Sitting This One Out",
-    prop: icons.music,
     twist: "Something is standing on Thursday night, and won’t get off it.",
     aftermath: "Asha fills the gap with appointments. Her patients bloom, and Luis dances with a mop.",
     figures: [(:patients, 150), (:luis, 0)],
@@ -67,7 +60,6 @@ pub const scripts: List<Script> = [
     part: :tango,
     shape: :circle,
     title: "One More Turn",
-    prop: icons.music,
     twist: "She goes into a spin on the second bar, and doesn’t come out.",
     aftermath: "Luis holds out his hand every time that she comes by. At midnight, he gets his coat.",
     figures: [(:luis, 0)],

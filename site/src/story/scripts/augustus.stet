@@ -1,5 +1,4 @@
 // The episodes of Augustus’s life.
-import icons
 import ../script { Script }
 
 pub const scripts: List<Script> = [
@@ -7,7 +6,6 @@ pub const scripts: List<Script> = [
     part: :tips,
     shape: :circle,
     title: "Buy, Sell, Buy",
-    prop: icons.trending_up,
     twist: "The ticker tells him to buy whatever he has just sold.",
     aftermath: "He spends the week trading one share with himself. The vault goes down, and he forgets his niece.",
     figures: [(:vault, 75), (:niece, 75)],
@@ -17,7 +15,6 @@ pub const scripts: List<Script> = [
     part: :rents,
     shape: :blockage,
     title: "Nothing to Count",
-    prop: icons.flower_2,
     twist: "The rents are held up at the bottom of the drive.",
     aftermath: "With nothing to count, he gardens, and the roses are magnificent. He can’t bear to buy a stamp for his niece.",
     figures: [(:vault, 25), (:niece, 25), (:roses, 250)],
@@ -27,7 +24,6 @@ pub const scripts: List<Script> = [
     part: :watering,
     shape: :leak,
     title: "The Gravel Prize",
-    prop: icons.droplet,
     twist: "The watering can is empty by the time that it reaches the beds.",
     aftermath: "The roses droop. The gravel path is highly commended.",
     figures: [(:roses, 50)],
@@ -37,7 +33,6 @@ pub const scripts: List<Script> = [
     part: :watering,
     shape: :circle,
     title: "The Water Feature",
-    prop: icons.droplet,
     twist: "The hose finds its own other end, and is perfectly happy.",
     aftermath: "Not a drop is wasted, or used. The roses are entered in the show as potpourri.",
     figures: [(:roses, 0)],
@@ -47,7 +42,6 @@ pub const scripts: List<Script> = [
     part: :hoard,
     shape: :leak,
     title: "Trickle Down",
-    prop: icons.coins,
     twist: "Gold begins to dribble out of the vault, down the hill and under his niece’s door.",
     aftermath: "She takes it for a present, and comes to thank him. He can’t find the moment to explain.",
     figures: [(:vault, 50), (:niece, 250)],
@@ -57,7 +51,6 @@ pub const scripts: List<Script> = [
     part: :card,
     shape: :blockage,
     title: "Many Happy Returns",
-    prop: icons.mail,
     twist: "The one kind thought that he has each year is stuck in the mailbox.",
     aftermath: "His niece hears nothing. He puts the price of the stamp in the vault, where it’s colder than ever.",
     figures: [(:vault, 133), (:niece, 0)],

@@ -1,5 +1,4 @@
 // The episodes of the town, when the pigeon takes a trouble back there.
-import icons
 import ../script { Script }
 
 pub const scripts: List<Script> = [
@@ -7,7 +6,6 @@ pub const scripts: List<Script> = [
     part: :post_round,
     shape: :blockage,
     title: "No Post Today",
-    prop: icons.mail,
     twist: "The postman gets as far as the corner, and no farther.",
     aftermath: "With no catalogs and no invitations, fewer people go shopping, and fewer go courting.",
     figures: [(:market, 75), (:chapel, 92)],
@@ -17,7 +15,6 @@ pub const scripts: List<Script> = [
     part: :bridge_street,
     shape: :blockage,
     title: "The Long Way Round",
-    prop: icons.car_front,
     twist: "Bridge Street stands still from end to end.",
     aftermath: "Nobody reaches the market. They all cut through the park instead, and several get engaged.",
     figures: [(:market, 0), (:chapel, 200)],
@@ -27,7 +24,6 @@ pub const scripts: List<Script> = [
     part: :water_main,
     shape: :leak,
     title: "A Dry Spell",
-    prop: icons.droplet,
     twist: "Half of the town’s water goes off to see the world.",
     aftermath: "The park turns brown, and it’s hard to propose beside a dead begonia.",
     figures: [(:chapel, 67)],
@@ -37,7 +33,6 @@ pub const scripts: List<Script> = [
     part: :lovers_walk,
     shape: :circle,
     title: "A Long Engagement",
-    prop: icons.heart,
     twist: "Lovers’ Walk bends a little to the left, and keeps on bending.",
     aftermath: "Couples set out for the chapel at nine, and pass the same bench until dark.",
     figures: [(:chapel, 0)],
@@ -47,7 +42,6 @@ pub const scripts: List<Script> = [
     part: :taxes,
     shape: :leak,
     title: "Small Change",
-    prop: icons.coins,
     twist: "The taxes jingle all the way to the town hall, more and more quietly.",
     aftermath: "The council can afford most of a school roof. Geography will be taught in the wet part.",
     figures: [(:school, 75)],
@@ -57,7 +51,6 @@ pub const scripts: List<Script> = [
     part: :roof_vote,
     shape: :circle,
     title: "Any Other Business",
-    prop: icons.gavel,
     twist: "The vote on the school roof is referred to a committee, which refers it to itself.",
     aftermath: "The minutes run to nine volumes. The school uses them to catch the drips.",
     figures: [(:school, 0)],
