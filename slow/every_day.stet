@@ -4,9 +4,11 @@
 //
 // The model works back from the perfect days, a single scrape or slice at a time. It shows that
 // none is a dead end, which no claim does. The cook is then asked about a sample at each distance.
+// So is the pigeon, about the same sample and one of the closings that would be a shortcut.
 import json
 import random
 import /site/src/rules/cafe { Cafe, Place }
+import /site/src/rules/closing
 import /site/src/rules/cook
 import /site/src/rules/lives { Current, Part }
 import /site/src/rules/moves
@@ -128,6 +130,59 @@ fn reach(edit layer: List<Int>, edit is_reached: List<Bool>, positions: [Int]) {
   }
 }
 
+// The position once each leftover has gone to a free part of the town. That's its home if it can
+// be, or else the closest match.
+fn Model.cleared(self, position: Int, prefers_home: Bool) -> Int {
+  var later = position
+  for index, trouble in Trouble.all {
+    places = @places(later)
+    :toast(flavor) = places[index] else continue
+    part = town_parts
+        .filter(it => it.takes(trouble.shape) and not places.has(:lodged(it)))
+        .min_by(it => (prefers_home and it != trouble.home, rank(trouble, flavor, it)))
+      else panic("the town has room")
+    digit = @options[index].find(:lodged(part)) else panic("the town is never away")
+    later += (digit - @digit(later, index)) * @strides[index]
+  }
+
+  later
+}
+
+const town_parts: List<Part> = Part.all.filter(it => it.life() == :town)
+
+// Returns how many closings would be a shortcut if the leftovers always went home.
+fn Model.check_closings(self, layers: [List<Int>], edit dice: random.Rng) -> Int {
+  var distances = List.filled(@strides[6], u8(0))
+  for distance, layer in layers {
+    for position in layer { distances[position] = u8(distance) }
+  }
+
+  var total = 0
+  for distance, layer in layers {
+    shortcuts = layer.filter(it => @is_shortcut(it, distances))
+    total += shortcuts.size
+    for positions in [layer[..], shortcuts[..]] {
+      for _ in 0..min(samples_per_distance, positions.size) {
+        position = positions[dice.below(positions.size)]
+        (cafe, start) = (@cafe(position), Clock.monotonic())
+        closed = closing.cleared(cafe)
+        if Clock.monotonic() - start > 1s { panic("closing {json.encode(cafe)} is slow") }
+        later = @cleared(position, not @is_shortcut(position, distances))
+        if Trouble.all.any(it => closed.place_of(it) != @places(later)[Int(it)])
+            or closed.servings + Int(distances[later]) < distance {
+          panic("{json.encode(cafe)} closed as {json.encode(closed)}")
+        }
+      }
+    }
+  }
+
+  total
+}
+
+fn Model.is_shortcut(self, position: Int, distances: [u8]) -> Bool {
+  on_toast(@places(position)) + Int(distances[@cleared(position, true)]) < Int(distances[position])
+}
+
 fn main() -> u8 {
   var dice = random.new(1)
   for weekday in Weekday.all {
@@ -153,6 +208,8 @@ fn main() -> u8 {
     Console.print(
       "{weekday.title}: {positions} positions, none over {layers.size - 1} slices, slowest {slowest}"
     )
+    shortcuts = model.check_closings(layers, edit dice).with_commas()
+    Console.print("  From {shortcuts} of them, going home would be a shortcut.")
   }
 
   0
