@@ -94,7 +94,8 @@ pub fn marks(tab: BrowserTab) -> List<Text> {
     end = ":nth-child({place} of :has(> .changed-end)) > .changed-end"
     stop = Stop.from_name(tab.attribute(css(end), "data-end") else "") else panic("no such end")
     trend = tab.attribute(css(end), "data-trend") else panic("it has no mark")
-    color = tab.attribute(css("{end} .trend"), "class")?.strip_prefix("trend ") else panic("no color")
+    color =
+      tab.attribute(css("{end} .trend"), "class")?.strip_prefix("trend ") else panic("no color")
     found.push("{stop.label}: {trend}, {color}")
   }
 

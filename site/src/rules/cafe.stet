@@ -109,7 +109,7 @@ pub fn Cafe.has_leftovers(self) -> Bool {
 // The troubles that are on toast, in the order of Trouble's table.
 pub fn Cafe.leftovers(self) -> List<Trouble> {
   claim every trouble: Trouble { result.has(trouble) == (@place_of(trouble) is :toast(_)) }
-  claim has_no_repeats(result)
+  claim has_no_repeats(result) and result.size <= rack_size
 
   Trouble.all.filter(trouble => @place_of(trouble) is :toast(_))
 }

@@ -1,7 +1,8 @@
 import ./cafe { Place, move }
 import ./lives { Part }
-import ./troubles { Trouble }
 import ./week { Weekday }
+
+fn slices_to_go(cafe: Cafe) -> Int { slices_in(cook.shortest_way(cafe)) }
 
 fn with_leftovers(cafe: Cafe, troubles: [Trouble]) -> Cafe {
   var later = copy cafe

@@ -63,6 +63,28 @@ pub proof fn asking_again_counts_down(
   is_no_longer([move] + rest, cafe, [move] + next_way)
 }
 
+pub proof fn no_detour_is_shorter(
+  cafe: Cafe,
+  way: [Move],
+  first: List<Move>,
+  later: Cafe,
+  rest: List<Move>,
+) {
+  require is_shortest(way, cafe), played(cafe, first) == some(later), makes_perfect(rest, later)
+  require first.size + rest.size <= Size.max_items()
+  claim cost(way) <= first.size + cost(rest)
+
+  plays_on(cafe, first, later, rest)
+  is_no_longer(way, cafe, first + rest)
+}
+
+proof fn plays_on(cafe: Cafe, first: [Move], later: Cafe, rest: [Move]) {
+  require played(cafe, first) == some(later)
+  claim played(cafe, first + rest) == played(later, rest)
+
+  if not rest.is_empty() { plays_on(cafe, first, later, rest[..rest.size - 1]) }
+}
+
 proof fn is_no_longer(way: [Move], cafe: Cafe, other: List<Move>) {
   require is_shortest(way, cafe), makes_perfect(other, cafe)
   claim cost(way) <= cost(other)

@@ -1,5 +1,6 @@
 // What the evening paper makes of the day.
 import ../rules/cafe { Cafe }
+import ../rules/closing
 import ../rules/goals
 import ../rules/lives { Life }
 import ../rules/mood { Mood }
@@ -58,6 +59,17 @@ pub proof fn perfect_day_is_earned(cafe: Cafe, life: Life) {
   }
 
   goals.town_wants_no_trouble(cafe)
+}
+
+// Closing up always brings out a paper. If there were leftovers, it doesn't call the day perfect.
+pub proof fn closing_prints_a_paper(cafe: Cafe, closed: Cafe) {
+  require closing.is_cleared(closed, cafe)
+  claim if of_day(closed) returns paper { paper is not none }
+  claim if cafe.has_leftovers() and goals.is_fussy(:town) and of_day(closed) is some(report) {
+    not report.is_perfect()
+  }
+
+  perfect_day_is_earned(closed, :town)
 }
 
 spec fn Report.has_customer(self, mood: Mood) -> Bool {
