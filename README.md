@@ -67,7 +67,7 @@ Two older rules come before "home". Either way the café closes, with the same c
   wouldn't, and you can keep serving afterward. So if going home would bring a perfect day nearer by
   more slices than it counts, the leftovers land just as if each were served to the pigeon, in the
   order of the list. Otherwise Saturday could be done in 8: serve Nell the jam, scrape the goose,
-  close up, and six more would do.
+  close up, and six more would do. It applies to about 55,000 of the 91 million positions.
 
 **A question for the owner:** would you rather that leftovers went home even then? The cook would
 have to learn to close up, and Saturday's par would be 8. The other pars wouldn't change.
@@ -130,7 +130,8 @@ the town isn't one.
   a perfect day, and a best, in 0.
 - The bests are saved as a whole too, apart from the day.
 - The page waits while the cook thinks. On a desktop that's usually a few hundredths of a second, and
-  0.3 s for the hardest position that's been found. It hasn't been timed on a real phone.
+  0.3 s for the hardest position that's been found. It hasn't been timed on a real phone. Closing up
+  asks the cook twice, if a leftover's home isn't where serving it to the pigeon would put it.
 - The paper's count of slices stops at a million, and the café goes on serving.
 
 ## The rules, and how they're kept
@@ -145,9 +146,14 @@ the town isn't one.
   of that part. A slice is eaten whenever the diner is in and has a free part for it, which the town
   always has. Neither moves another trouble, or changes the weekday. One that's refused changes
   nothing, and has the right reason.
-- *The closest match.* A slice lands in its diner's life. No other free part there that takes its
-  shape is closer in flavor and size, and none that's just as close is listed earlier. Of the parts
-  that it's given, the search for ties finds exactly the others that are just as close.
+- *Closing up* puts every leftover in the town, counts each as a slice, and moves no other trouble.
+  With an empty rack it changes nothing. Each leftover goes to its Monday morning's part if that's
+  free, unless going home would beat every way of scrapes and slices. Counting the leftovers, no such
+  way on from a closing takes fewer slices than the cook's from before it. There's always a paper
+  afterward. Where in town they land instead of taking a shortcut, and the paper's line, are only tested.
+- *The closest match.* A slice that's served lands in its diner's life. No other free part there that
+  takes its shape is closer in flavor and size, and none that's just as close is listed earlier. Of the
+  parts that it's given, the search for ties finds exactly the others that are just as close.
 - *The flow.* A blockage lets nothing in, a leak loses half, and a circle keeps it all. Each stop has
   just what starts there and what's brought to it. Unless every way out is blocked, all of that
   leaves, and each open way gets at least its share by size, rounded down.
@@ -159,7 +165,7 @@ the town isn't one.
   worse, and the town exactly when none is worse. Each of the other moods is as exact.
 - *A perfect day* is exactly one with nothing on toast, the town and everyone who's in delighted, and
   any order met. Comparing an order with its gauge's figure is only tested.
-- *The paper* comes out exactly when no trouble is on toast, with the true mood and troubles of just
+- *The paper* can be printed exactly when no trouble is on toast, with the true mood and troubles of just
   those who are in. It calls the day perfect exactly when it is, and so never while a customer who's
   in has no trouble. Each headline is given on exactly the days that the table above says. Its other
   words are only tested.
@@ -183,7 +189,7 @@ answers, is only tested. They cover calls that return, so that no flow overflows
 - Every life with no trouble is delighted, or has a remedy. The search for a cure is proved to reach
   its panic only for a life of which that's false.
 - The town isn't delighted while it has any trouble. Given that, it's proved that the paper never
-  calls such a day perfect.
+  calls such a day perfect, nor one that closed with leftovers.
 - Every trouble that can land has a script, whose `figures` are just what it does to that life.
 
 **Checked at run time:** a saved day that breaks a rule about where troubles are, or whose count of
@@ -202,11 +208,15 @@ played through by the café's own rules before its first move is named, and has 
 - That every episode can be reached on a Monday.
 - That the week is as its table says, and that following the cook from each morning takes par.
 - That the cook always answers. slow/every_day.stet works out all 91 million positions by a plain
-  model, in three minutes. None is a dead end or needs over 12 slices, and the cook agrees on 200 at
-  each distance on each day, within a second. The gate doesn't run it, so run it if a life, a day or
-  the search changes.
+  model, in four minutes. None is a dead end or needs over 12 slices, and the cook agrees on 200 at
+  each distance on each day, within a second. Closing up agrees on as many, and on up to 200 more where
+  going home would be a shortcut. The gate doesn't run it, so run it if a life, a day, the search or
+  closing up changes.
 - Which ending is told, for every way that troubles can be in a life, and that one which is put
   together says just what its figures do. Each life's longest fits its panel on a phone.
+- That the third picture's arrows and crosses say what the figures do, for every way that troubles can
+  be in a life. In all 44 episodes, the page draws them in the figures' order and colors, inside the
+  picture and clear of each other, the face and the speech bubble, at five sizes of screen.
 - That every sign gives its own part and moves no trouble, however it's pressed.
 - Everything that the page shows and does: maps, gauges, episodes, the paper, the week, empty chairs,
   orders, when a best is noted, dragging, Undo, saving, two tabs, the keyboard, and a phone's screen, upright and sideways.
@@ -222,6 +232,7 @@ and "more", "less" or "nothing".
 | rules/ | The networks, the flow, moods, cures, the week, and where each trouble is. No vars or views |
 | rules/flow_laws.stet, flow_lemmas.stet | What's proved of a flow, and how |
 | rules/cook.stet | The shortest way. search.stet finds it, with goals.stet, board.stet and estimate.stet |
+| rules/closing.stet | Where the leftovers go, and why that's no shortcut |
 | rules/moves.stet, search_laws.stet, estimate_laws.stet | What "shortest" means, and why it's so |
 | story/ | The episodes' scripts and endings, the paper, and the page's other sentences |
 | art/ | The SVG drawings, and where things go on a map |
