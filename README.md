@@ -136,58 +136,60 @@ the town isn't one.
 
 ## The rules, and how they're kept
 
-**Proved**, in site/src/rules and site/src/story/report.stet:
+**Proved**, in site/src/rules and site/src/story/report.stet. Two gaps apply to every rule here. The
+proofs stop at the page, so what it asks of these rules, and how it words and draws their answers, is
+only tested. And they show that an answer is right, but not that one always comes: that no flow
+overflows, and that the cook always answers, is only tested.
 
-- *Where troubles are.* On every day there are six, two of each shape, and each is in exactly one
-  place: on one part that can take its shape, or on toast. The shape itself is a constant. None is in
-  the life of someone who's away. No part holds two, and the rack never holds more than three.
-  Neither the rack nor a life lists a trouble twice.
+- *Where troubles are.* There are always six, two of each shape, and none ever changes shape. Each is in
+  exactly one place: on one part that can take its shape, or on toast. None is in the life of someone
+  who's away. No part holds two, and the rack never holds more than three. Neither the rack nor a life
+  lists a trouble twice.
 - *Moves.* A trouble can be scraped off its part unless the rack has three already, and then tastes
   of that part. A slice is eaten whenever the diner is in and has a free part for it, which the town
-  always has. Neither moves another trouble, or changes the weekday. One that's refused changes
+  always has. Neither moves another trouble, or changes the weekday. A move that's refused changes
   nothing, and has the right reason.
 - *Closing up* puts every leftover in the town, counts each as a slice, and moves no other trouble.
-  With an empty rack it changes nothing. Each leftover goes to its Monday morning's part if that's
-  free, unless going home would beat every way of scrapes and slices. Counting the leftovers, no such
-  way on from a closing takes fewer slices than the cook's from before it. There's always a paper
-  afterward. Where in town they land instead of taking a shortcut, and the paper's line, are only tested.
+  With an empty rack it changes nothing. Each leftover goes home if its home is free, unless going home
+  would be a shortcut to a perfect day. Where in town they land then is only tested. Closing up and
+  serving on never takes fewer slices than the cook's way. Once the rack is cleared, the paper can be
+  printed. Clearing it may mean asking the cook, so that the café always closes is only tested.
 - *The closest match.* A slice that's served lands in its diner's life. No other free part there that
-  takes its shape is closer in flavor and size, and none that's just as close is listed earlier. Of the
-  parts that it's given, the search for ties finds exactly the others that are just as close.
+  takes its shape is closer in flavor and size, and none that's just as close is listed earlier. The
+  parts that count as a tie are exactly the others that are just as close.
 - *The flow.* A blockage lets nothing in, a leak loses half, and a circle keeps it all. Each stop has
   just what starts there and what's brought to it. Unless every way out is blocked, all of that
   leaves, and each open way gets at least its share by size, rounded down.
-- *Scraping restores the flow.* The scraped part, like any clear one, passes on all that enters it,
-  and gets at least its usual fraction of what's at its start. A life's flow depends only on the
-  troubles that are in it now, and with none it's the usual one. Serving a slice and scraping it off
-  brings back the very same flow in every life.
-- *Moods.* A customer is delighted exactly when one of their ends is better than usual and none is
-  worse, and the town exactly when none is worse. Each of the other moods is as exact.
+- *Scraping restores the flow.* The scraped part, like any clear one, gets at least its usual share of
+  what reaches its start, and passes all of it on. A life's flow depends only on the troubles that are
+  in it now, and with none it's the usual one. Serving a slice and scraping it off brings back the very
+  same flow in every life.
+- *Moods.* A customer is delighted if some end is better than usual and none is worse, and as ever if
+  none has changed. The town is delighted if none is worse. Anyone with a worse end is torn if another
+  is better, and otherwise miserable.
 - *A perfect day* is exactly one with nothing on toast, the town and everyone who's in delighted, and
   any order met. Comparing an order with its gauge's figure is only tested.
-- *The paper* can be printed exactly when no trouble is on toast, with the true mood and troubles of just
-  those who are in. It calls the day perfect exactly when it is, and so never while a customer who's
-  in has no trouble. Each headline is given on exactly the days that the table above says. Its other
-  words are only tested.
-- *The cook's way* is a shortest. From any position of any day, no scrapes and slices that the café
-  allows make it perfect in fewer slices. The way is empty exactly on a perfect day. After its first
-  move, asking again gives one slice fewer if that was a slice, and as many if it was a scrape. That
-  the way itself works is checked on every call, and that the cook always answers is only tested.
+- *The paper* only comes out once nothing is on toast. It has the true mood and troubles of just those
+  who are in. It calls the day perfect exactly when it is, and so never while a customer who's in has
+  no trouble. Each headline is given on exactly the days that the table above says. Its other words,
+  such as the line about the pigeon, are only tested.
+- *The cook's way* is a shortest: from any position of any day, no scrapes and slices make it perfect
+  in fewer slices. The cook has no move to name exactly when the day is perfect. If you make the move
+  and ask again, there's one slice fewer to go after a slice, and just as many after a scrape. That the
+  way itself works is checked on every call.
 - *A best* is only set by a perfect day, and is then the lesser of its slices and that day's old
-  best. Noting one never loses or worsens any.
+  best. Setting one never loses or worsens any.
 - *The count of slices* starts at 0, and each slice that's eaten adds one, up to a million.
-- *The cure behind a hint* names only troubles that are in that life. If scraping alone can delight
-  the customer, it does, with the fewest scrapes. Otherwise it has the fewest after which one more
-  trouble would, and exactly those troubles. That a slice then lands there is only tested.
-
-The proofs stop at the page: what it passes to these rules, and what it words and draws from their
-answers, is only tested. They cover calls that return, so that no flow overflows is only tested too.
+- *A hint* only has you scrape troubles that are in that life. If scraping alone can delight the
+  customer, it names the fewest scrapes that will. Otherwise it names the fewest after which one more
+  trouble would, and every shape and part that would do. That a slice of the part's flavor lands there
+  is only tested. Such a slice can't always be made, as for Nell and Asha on Thursday morning.
 
 **Worked out by the build,** for every case, so that `stet prove` fails if one is false:
 
 - Without trouble, each part carries its full size.
-- Every life with no trouble is delighted, or has a remedy. The search for a cure is proved to reach
-  its panic only for a life of which that's false.
+- One trouble, on the right part, can delight any customer who has none. Given that, it's proved that
+  the cook never runs out of hints.
 - The town isn't delighted while it has any trouble. Given that, it's proved that the paper never
   calls such a day perfect, nor one that closed with leftovers.
 - Every trouble that can land has a script, whose `figures` are just what it does to that life.
