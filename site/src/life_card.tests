@@ -131,3 +131,51 @@ test "a delighted customer's hint adds their own order, for as long as it's unme
   expect gauges(tab)[2] == "200%"
   expect hint(tab) == "The cook says: Tomas is delighted already."
 }
+
+const nells_hint_by_size = "The cook says: try a blockage on the interest. "
+  + "No other part can give it the taste of money today, so it has to land there by size."
+
+test "on Thursday, Nell's and Asha's hints ask for no flavor, and size is enough" {
+  tab = helpers.open_on(:thursday)
+  visit(tab, :nell)
+  expect hint(tab) == nells_hint_by_size
+  visit(tab, :asha)
+  expect hint(tab)
+    == "The cook says: try an endless circle on the little favors. "
+      + "No other part can give it the taste of chores today, so it has to land there by size."
+
+  helpers.feed_all(tab, [(:carousel, :bram), (:carousel, :asha)])
+  expect ledger(tab, :carousel) == "Asha: the little favors"
+  expect tab.texts(css("[data-seat=asha] .mood")) == ["Delighted"]
+}
+
+test "a hint asks for a flavor that no other part gives, while a slice on toast has it" {
+  tab = helpers.open_on(:thursday)
+  helpers.feed_all(tab, [(:jam, :nell), (:goose, :nell)])
+  expect ledger(tab, :goose) == "Nell: the interest"
+  tab.click("Scrape off the stubborn goose")
+  expect hint(tab)
+    == "The cook says: try a blockage on the interest, from a slice that tastes of money."
+
+  for _ in 0..3 { tab.click("Undo") }
+  expect ledger(tab, :goose) == "The town: the post round"
+  expect hint(tab) == nells_hint_by_size
+}
+
+test "a hint that asks for no flavor still names the troubles to scrape off first" {
+  tab = helpers.open_on(:thursday)
+  helpers.feed_all(tab, [(:pipe, :nell), (:purse, :nell)])
+  expect hint(tab)
+    == "The cook says: scrape off the burst pipe, and then try a blockage on the interest. "
+      + "No other part can give it the taste of money today, so it has to land there by size."
+}
+
+test "while Asha is away, Bram's hint leaves out the leak that would have to taste of news" {
+  offers = "try a blockage on the rumor or an endless circle on the rumor, from a slice that tastes of news."
+  tab = helpers.open_on(:tuesday)
+  visit(tab, :bram)
+  expect hint(tab) == "The cook says: {offers}"
+  helpers.choose(tab, :saturday)
+  visit(tab, :bram)
+  expect hint(tab) == "The cook says: scrape off the endless meeting, and then {offers}"
+}
