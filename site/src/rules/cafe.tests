@@ -129,8 +129,8 @@ fn place_outside(life: Life, trouble: Trouble) -> Place {
 }
 
 // A day for every way that the six troubles can be in a life or out of it.
-pub fn all_days(life: Life) -> List<Cafe> {
-  var days: List<Cafe> = [Cafe { places: Trouble.all.map(it => place_outside(life, it)) }]
+pub fn all_days(life: Life, weekday: Weekday = :monday) -> List<Cafe> {
+  var days: List<Cafe> = [Cafe { places: Trouble.all.map(it => place_outside(life, it)), weekday }]
   for trouble in Trouble.all {
     with_one_more = days.flat_map(cafe => {
       cafe.openings(trouble, life).map(part => with_place(cafe, trouble, :lodged(part)))

@@ -1,4 +1,5 @@
 import ../rules/mood
+import ../rules/week { Weekday }
 
 // What a player takes from a hint: the troubles to scrape off, and then the slices to choose from.
 data Reading { scrapes: List<Trouble>, offers: List<(Snag, Current)> }
@@ -88,6 +89,66 @@ test "the cook asks for as little as will do, and leaves out no slice that would
         == scrapes.size
       for snag in delights_on_offer(after_scraping(day, scrapes), life) {
         expect offers.has((snag, snag.part.current))
+      }
+    }
+  }
+}
+
+// Whether three meals from the morning can leave a slice on toast for this offer. It plays them by
+// the café's own rules, and doesn't count a slice that has been on the offer's part already.
+fn can_come_by(offer: Snag, weekday: Weekday) -> Bool {
+  var days: List<Cafe> = [Cafe(weekday: weekday)], tried = Set<List<Place>>()
+  for _ in 0..3 {
+    for day in replace(edit days, []) {
+      for trouble in Trouble.all {
+        for life in weekday.diners() {
+          var later = day
+          _ = later.scrape(trouble)
+          part = later.serve(trouble, life) catch Refusal(_) { continue }
+          if part == offer.part { continue }
+          if trouble.shape == offer.shape and part.current == offer.part.current { return true }
+          if tried.add(Trouble.all.map(it => later.place_of(it))) { days.push(later) }
+        }
+      }
+    }
+  }
+
+  false
+}
+
+// One day for each way that troubles can be in a life, and one for each slice that can be on toast.
+fn days_to_hint_at(life: Life, weekday: Weekday) -> List<Cafe> {
+  days = cafe.all_days(life, weekday: weekday)
+  Map.of(days, day => (day.snags(life), copy day)).values() + Trouble.all.flat_map(trouble => {
+    Current.all.map(flavor => cafe.with_slice(days[0], Slice { trouble, flavor }))
+  })
+}
+
+test "on every day, a hint asks for just those slices that would do and that a player can come by" {
+  set_time_limit(4m)
+  weekday = each(Weekday.all)
+  for life in weekday.diners().filter(it => it != :town) {
+    var is_within_reach = Map<Snag, Bool>()
+    for day in days_to_hint_at(life, weekday) {
+      Cure { scrapes, remedies } = cure.find(day, life)
+      for snag in remedies {
+        if not is_within_reach.has(snag) { is_within_reach[snag] = can_come_by(snag, weekday) }
+      }
+
+      expected = remedies.filter(snag => {
+        is_within_reach.get(snag) == true
+          or day.slices()
+            .any(it => (it.trouble.shape, it.flavor) == (snag.shape, snag.part.current))
+      })
+
+      words = hint(day, life)
+      reading = read_hint(words, life)
+      expect reading.offers == expected.map(snag => (snag, snag.part.current))
+      expect reading.scrapes == Trouble.all.filter(it => scrapes.has(it))
+      expect words.contains("by size") == (expected.is_empty() and not remedies.is_empty())
+      for snag in remedies {
+        expect words.contains("{snag.shape.with_article} on {snag.part.label}")
+          == (expected.has(snag) or expected.is_empty())
       }
     }
   }
