@@ -88,8 +88,11 @@ have to learn to close up, and Saturday's par would be 8. The other pars wouldn'
 - A hint is about a life as it is now. A delighted customer may have to eat more, so it says just that
   they're delighted already, and gives their order if that's unmet. If scraping alone would
   delight a customer, it names the fewest troubles to scrape off. Otherwise it names the fewest after
-  which one slice would do, and every such slice. It names the part's own flavor, even if the
-  spare trouble can't get it. A troubled town just wants its troubles gone, and a clear one nothing.
+  which one slice would do, and offers every such slice that can be made, in its part's own flavor.
+  A troubled town just wants its troubles gone, and a clear one nothing.
+- An offer can be made if a slice of its shape and flavor is on toast, or if another part of that
+  flavor takes that shape, in the town or in the life of someone who's in. If none can, the hint names
+  the shape and the part, asks for no flavor, and says that the slice has to land there by size.
 - A customer makes their opening remark while they have no trouble, and the pigeon while all three of
   its gauges are at 0%. Whoever is delighted gives thanks. At any other time, a diner grumbles about
   the first of their gauges that's worse than usual.
@@ -182,8 +185,9 @@ overflows, and that the cook always answers, is only tested.
 - *The count of slices* starts at 0, and each slice that's eaten adds one, up to a million.
 - *A hint* only has you scrape troubles that are in that life. If scraping alone can delight the
   customer, it names the fewest scrapes that will. Otherwise it names the fewest after which one more
-  trouble would, and every shape and part that would do. That a slice of the part's flavor lands there
-  is only tested. Such a slice can't always be made, as for Nell and Asha on Thursday morning.
+  trouble would, and finds every shape and part that would do. Of those, its offers are exactly the
+  ones that can be made, as that's defined above. That a player can really come by such a slice, and
+  that it lands on that part, is only tested.
 
 **Worked out by the build,** for every case, so that `stet prove` fails if one is false:
 
@@ -205,8 +209,9 @@ played through by the café's own rules before its first move is named, and has 
   more along its part, unless nothing was coming.
 - What the cook and the diners say, for every way that troubles can be in a life. Doing what the
   cook says delights the customer, and a hint has the scrapes and slices that the rule above gives.
-  The test is handed a slice of the right flavor, which a player has to come by. A grumble names just
-  one thing, whose gauge is worse than usual. "Why there?" is true of every slice that could land.
+  On each day, a hint asks for a slice just if it's on toast, or four meals from the morning can make
+  it. A grumble names just one thing, whose gauge is worse than usual. "Why there?" is true of every
+  slice that could land.
 - That every episode can be reached on a Monday.
 - That the week is as its table says, and that following the cook from each morning takes par.
 - That the cook always answers. slow/every_day.stet works out all 91 million positions by a plain

@@ -184,9 +184,20 @@ test "in a small window, every hint and every refusal is brought into sight" {
     for trouble in [Trouble.jam, :goose, :meeting] { scrape_after_scrolling(tab, trouble, 0.0) }
     expect_answer_in_sight(tab, "Scrape off the holey purse", "The toast rack is full.")
     expect_answer_in_sight(tab, "Serve Nell", "Nell sends it back.")
-    visit(tab, :bram)  // His is the longest hint.
+    visit(tab, :bram)  // His hint has the most offers.
     expect_answer_in_sight(tab, "Hint", "The cook says")
     expect_answer_in_sight(tab, "What next?", "slices to go.")
+  }
+}
+
+test "in a small window, a long hint that asks for no flavor is brought into sight" {
+  set_time_limit(120s)
+  tab = open_phone(844, 390)
+  helpers.choose(tab, :thursday)
+  helpers.feed_all(tab, [(:goose, :asha), (:pipe, :asha), (:purse, :asha)])
+  for (width, height) in small_windows {
+    tab.resize(width, height)
+    expect_answer_in_sight(tab, "Hint", "and then try an endless circle on the little favors. No")
   }
 }
 

@@ -1,9 +1,10 @@
 // Works out the least that it would take to delight a customer, as their life is now.
 import ./cafe { Cafe }
 import ./flow { Snag }
-import ./lives { Life }
+import ./lives { Life, Part }
 import ./mood
 import ./troubles { Trouble }
+import ./week { is_away }
 
 // The troubles to scrape off, and then a choice of remedies, unless scraping is enough.
 pub data Cure { scrapes: List<Trouble>, remedies: List<Snag> = [] }
@@ -50,6 +51,43 @@ pub fn find(cafe: Cafe, life: Life) -> Cure {
   prove mood.mood_of(life, []) != :delighted
   prove mood.remedies(life, []).is_empty()
   give_up(life)
+}
+
+// The remedies for which a slice of the part's own flavor can be made today.
+pub fn offers(cafe: Cafe, remedies: [Snag]) -> List<Snag> {
+  claim every remedy: Snag {
+    result.has(remedy) == (remedies.has(remedy) and can_be_made(cafe, remedy))
+  }
+
+  remedies.filter(remedy => can_be_made(cafe, remedy))
+}
+
+fn can_be_made(cafe: Cafe, remedy: Snag) -> Bool {
+  spec is_on_toast = any trouble: Trouble {
+    trouble.shape == remedy.shape and cafe.place_of(trouble) == :toast(remedy.part.current)
+  }
+
+  spec has_source = any part: Part {
+    part != remedy.part
+      and part.current == remedy.part.current
+      and part.takes(remedy.shape)
+      and (part.life() == :town or not is_away(cafe.weekday, part.life()))
+  }
+
+  claim result == (is_on_toast or has_source)
+
+  (shape, flavor) = (remedy.shape, remedy.part.current)
+  if Trouble.all.any(it => it.shape == shape and cafe.place_of(it) == :toast(flavor)) {
+    return true
+  }
+
+  proof lives.parts_are_listed()
+  Part.all.any(it => {
+    it != remedy.part
+      and it.current == flavor
+      and it.takes(shape)
+      and not is_away(cafe.weekday, it.life())
+  })
 }
 
 // Only a life that can't be cured could get here, and the build checks that there's none.

@@ -67,7 +67,8 @@ fn cooks_words(cafe: Cafe, life: Life) -> Text {
   Cure { scrapes, remedies } = cure.find(cafe, life)
   scraping = "scrape off {listed(scrapes.map(trouble => Text(trouble.label)), "and")}"
   if remedies.is_empty() { return "just {scraping}." }
-  serving = "try {slices_for(remedies)}"
+  offers = cure.offers(cafe, remedies)
+  serving = "try {if offers.is_empty() { by_size(remedies) } else { slices_for(offers) }}"
   if scrapes.is_empty() { "{serving}." } else { "{scraping}, and then {serving}." }
 }
 
@@ -76,17 +77,24 @@ fn reminder(cafe: Cafe, life: Life) -> Text {
   if unmet.end.life == life { " The order isn’t met yet: {order(unmet)}." } else { "" }
 }
 
+fn landing(remedy: Snag) -> Text { "{remedy.shape.with_article} on {remedy.part.label}" }
+
 // Remedies of one flavor are named together, so that it's only said once.
 fn slices_for(remedies: [Snag]) -> Text {
   Current.all
     .filter_map(flavor => {
-      names = remedies
-        .filter(snag => snag.part.current == flavor)
-        .map(snag => "{snag.shape.with_article} on {snag.part.label}")
+      names = remedies.filter(snag => snag.part.current == flavor).map(landing)
       if names.is_empty() { return none }
       "{listed(names, "or")}, from a slice that tastes of {flavor.name}"
     })
     .join(", or ")
+}
+
+fn by_size(remedies: [Snag]) -> Text {
+  flavors = Current.all.filter(flavor => remedies.any(snag => snag.part.current == flavor))
+  taste = listed(flavors.map(flavor => Text(flavor.name)), "or")
+  "{listed(remedies.map(landing), "or")}. "
+    + "No other part can give it the taste of {taste} today, so it has to land there by size"
 }
 
 pub fn what_next(cafe: Cafe) -> Text {

@@ -94,11 +94,11 @@ test "the cook asks for as little as will do, and leaves out no slice that would
   }
 }
 
-// Whether three meals from the morning can leave a slice on toast for this offer. It plays them by
+// Whether four meals from the morning can leave a slice on toast for this offer. It plays them by
 // the café's own rules, and doesn't count a slice that has been on the offer's part already.
 fn can_come_by(offer: Snag, weekday: Weekday) -> Bool {
   var days: List<Cafe> = [Cafe(weekday: weekday)], tried = Set<List<Place>>()
-  for _ in 0..3 {
+  for _ in 0..4 {
     for day in replace(edit days, []) {
       for trouble in Trouble.all {
         for life in weekday.diners() {
