@@ -109,7 +109,7 @@ class Tab:
     def texts(self, selector):
         return self.run(f"[...document.querySelectorAll({json.dumps(selector)})].map(it => it.textContent)")
 
-    def reach(self, selector):
+    def reach(self, selector, where=""):
         """Scrolls to each match, and returns its middle. It fails if one is always covered or cut off."""
         self.wait_until(f"document.querySelector({json.dumps(selector)})")
         points = self.run(f"""[...document.querySelectorAll({json.dumps(selector)})].map(it => {{
@@ -122,7 +122,7 @@ class Tab:
             return it.ariaLabel ?? it.textContent
         }})""")
         hidden = [point for point in points if isinstance(point, str)]
-        assert not hidden, f"{hidden} can't be reached"
+        assert not hidden, f"{hidden} can't be reached {where}"
         return points
 
     def click(self, selector):
