@@ -112,6 +112,9 @@ have to learn to close up, and Saturday's par would be 8. The other pars wouldn'
   scraped part in sight, with the slice and all seven plates.
 - In a small window, the page scrolls to show a hint, a refusal, what a sign says, or whatever Tab
   reaches in a life.
+- With a font size over 16 pixels, up to 24, the map's names are at least as large as they are at 16 in
+  the same window. The page scrolls to make room, but never sideways. The words on the counter only
+  grow as far as they fit, and in a low window the notice scrolls away with the map.
 
 The paper's headline is the first of these that fits. It counts only the customers who are in, and
 the town isn't one.
@@ -227,6 +230,8 @@ played through by the café's own rules before its first move is named, and has 
 - That every sign gives its own part and moves no trouble, however it's pressed.
 - Everything that the page shows and does: maps, gauges, episodes, the paper, the week, empty chairs,
   orders, when a best is noted, dragging, Undo, saving, two tabs, the keyboard, and a phone's screen, upright and sideways.
+- That larger text shrinks no name on the map, and leaves every control and gauge within reach, in 16
+  sizes of window. A page test can't set the font size, so test/large_text.py drives Chromium itself.
 
 Only a reader can check that a script's prose agrees with the figures beside it, so reread it when
 they change. The same goes for the jokes in story/outcome.stet, where a test reads only the end's name

@@ -3,6 +3,7 @@
 @import "./styles/frame.css";
 @import "./styles/counter.css";
 @import "./styles/dialogs.css";
+@import "./styles/large_text.css";
 
 @palette { color: #c63d27; gray: warm }
 

@@ -113,8 +113,9 @@ class Tab:
         """Scrolls to each match, and returns its middle. It fails if one is always covered or cut off."""
         self.wait_until(f"document.querySelector({json.dumps(selector)})")
         points = self.run(f"""[...document.querySelectorAll({json.dumps(selector)})].map(it => {{
-            for (const block of ["nearest", "center", "start", "end"]) {{
-                it.scrollIntoView({{ block, behavior: "instant" }})
+            for (let lift = 0; lift < innerHeight / 2; lift += 20) {{
+                it.scrollIntoView({{ block: "center" }})
+                scrollBy(0, lift)  // A small window's counter can reach its middle.
                 const box = it.getBoundingClientRect()
                 const [x, y] = [box.x + box.width / 2, box.y + box.height / 2]
                 if (scrollX == 0 && it.contains(document.elementFromPoint(x, y))) return {{ x, y }}

@@ -20,14 +20,20 @@ def name_height(tab, name):
         .find(it => it.textContent == "{name}").getBoundingClientRect().height""")
 
 
+def fit_the_usual_text(tab, address):
+    begin_afresh(tab, address)
+    for width, height in [(1024, 700), (1366, 690), (1920, 900)]:
+        tab.resize(width, height)
+        assert tab.run("document.documentElement.scrollHeight") == height, f"it scrolls at {width} by {height}"
+
+
 def play_monday(tab, address):
     for width, height, least in [(1366, 625, 14), (1024, 700, 11)]:
         for font_size in [20, 24]:
-            print(f"Monday at {width} by {height}, with a font size of {font_size}", flush=True)
             begin_afresh(tab, address)
             tab.resize(width, height, font_size)
             size = name_height(tab, "Bridge Street")
-            assert size >= least, f"Bridge Street is {size:.1f} pixels high"
+            assert size >= least, f"Bridge Street is {size:.1f} pixels high at {width} by {height}"
 
             tab.feed("the stubborn goose", "Bram")
             assert len(tab.reach(".gauge b")) == 3
@@ -73,7 +79,38 @@ def try_quiet_and_crowded_days(tab, address):
     try_every_window(tab, [18, 24])
 
 
+def ask_the_cook(tab):
+    for width, height in [(320, 568), (568, 320), (1366, 625)]:
+        tab.resize(width, height, 24)
+        tab.click(".today .ask")
+        assert tab.run("""{
+            const top = selector => document.querySelector(selector).getBoundingClientRect().top
+            top(".notice") > -1 && top(".notice") + 60 < Math.min(top(".counter"), innerHeight)
+        }"""), f"the cook's answer is out of sight at {width} by {height}"
+
+
+def open_every_card_and_booklet(tab, address):
+    begin_afresh(tab, address)
+    for width, height in [(320, 568), (568, 320), (960, 500)]:
+        where = f"at {width} by {height}"
+        tab.resize(width, height, 24)
+        for life in ["town", "odile", "bram", "tomas", "asha", "augustus", "nell"]:
+            tab.run(f'document.querySelector("[data-seat={life}]").click()')
+            tab.draw()
+            tab.reach(".scene :is(button, [role=button], .gauge b)", where)
+            assert tab.run("""[...document.querySelectorAll("html, .life-card")]
+                .every(it => it.scrollWidth == it.clientWidth)"""), f"{life}'s card is too wide {where}"
+
+        for opener in ['[aria-label="How it works"]', "[aria-label=Scrapbook]", ".today button:first-child", ".closing"]:
+            tab.click(opener)
+            tab.reach("dialog button", where)
+            tab.run('document.querySelector("dialog").requestClose()')
+
+
 with serve() as host, open_tab() as tab:
     tab.visit(host.address)
+    fit_the_usual_text(tab, host.address)
     try_quiet_and_crowded_days(tab, host.address)
+    ask_the_cook(tab)
+    open_every_card_and_booklet(tab, host.address)
     play_monday(tab, host.address)

@@ -1,0 +1,44 @@
+/* Text that's larger than 16 pixels takes no room from the map, and the page scrolls instead.
+   A query can't ask for the browser's font size. So this asks for a width that no window has while
+   1em is 16 pixels, and that every window has once it's more. */
+@media (width >= max(0px, (16.1px - 1em) * 1000000)) {
+  .cafe { grid-template-columns: minmax(0, 1fr); height: auto; min-height: 100dvh; }
+
+  /* The margins, the card and the gap are no wider than at 16, and a scrollbar only takes room
+     from the margins. So the map is as wide as ever, and it's as high as that width calls for. */
+  .scene { justify-self: center; width: calc(100vw - 2 * var(--margin)); padding-inline: 0; }
+  .window .map { flex: 1 0 auto; }
+
+  .awning nav, .today { flex-wrap: wrap; }
+
+  /* Seven seats share a row, so their words only grow as far as there's room. */
+  .seat, .plates { container-type: inline-size; }
+  .seat .seat-name { font-size: clamp(11.5px, 23cqi, 1.05rem); }
+  .seat .mood { font-size: clamp(9.6px, 18cqi, 0.75rem); }
+  .plates button.plate { font-size: clamp(11.5px, 3.5cqi, 1em); }
+
+  @media (width >= 960px) {
+    .cafe { --margin: max(20px, (100vw - 1560px) / 2); }
+    .scene, .counter { grid-template-columns: minmax(0, 1fr) 328px; column-gap: 14px; }
+    .rack .tag { font-size: min(0.78rem, 15px); }
+
+    /* The card scrolls by itself, so that it doesn't push the counter away from the map. */
+    .scene .life-card { contain: size; padding-inline: 14px; }
+  }
+
+  @media (width < 960px) {
+    .cafe { --margin: 9.5px; }
+    .window .notice { scroll-margin-bottom: var(--clearance, 15rem); }
+  }
+
+  /* Three slices only fit in a row if each is above its tag. */
+  @media (width < 25em) {
+    .rack .slice { flex-direction: column; gap: 0.2rem; }
+    .rack .tag { font-size: min(0.66rem, 4vw); }
+  }
+
+  /* Between them, a long notice and the counter would cover all of a low window. */
+  @media (height < 26em) {
+    .window .notice { position: relative; }
+  }
+}
