@@ -8,7 +8,8 @@ The jam might stop a novel, or finally halt a rumor.
     stet release        # writes the site to site/dist
 
 It's written in Stet, whose pages are experimental. It has only been tried in Chromium. The cook's
-search runs as Wasm, so a host that sets its own content policy has to allow that.
+search runs as WebAssembly, so a host that sets its own content policy has to allow that. Where the
+browser or the host has turned it off, the page says only that, and touches nothing that's saved.
 
 ## How to play
 
@@ -232,6 +233,8 @@ played through by the café's own rules before its first move is named, and has 
   orders, when a best is noted, dragging, Undo, saving, two tabs, the keyboard, and a phone's screen, upright and sideways.
 - That larger text shrinks no name on the map, and leaves every control and gauge within reach, in 16
   sizes of window. A page test can't set the font size, so test/large_text.py drives Chromium itself.
+- That the page says it needs WebAssembly just when that's off, and leaves what's saved alone.
+  test/without_wasm.py tries that in the same way, under three content policies.
 
 Only a reader can check that a script's prose agrees with the figures beside it, so reread it when
 they change. The same goes for the jokes in story/outcome.stet, where a test reads only the end's name
@@ -250,6 +253,9 @@ and "more", "less" or "nothing".
 | art/ | The SVG drawings, and where things go on a map |
 | day.stet, dragging.stet, screen.stet | The page's state |
 | The rest | Its views, starting from app.stet |
+
+site/public/needs_wasm.js is the page's only JavaScript of its own, since it has to run where the Stet
+code can't. For its sake, app.stet lets site/public hold scripts, which Stet doesn't check.
 
 The page uses Stet's look, icons, dialogs, tabs, tooltips and undo. It leaves these parts:
 

@@ -7,6 +7,7 @@
   <meta name="description" content="Scrape a traffic jam off the town and serve it for breakfast.">
   <link rel="icon" href="/icon.svg">
   %SCRIPTS%
+  <script defer src="/needs_wasm.js"></script>
   %STYLES%
 </head>
 <body></body>

@@ -41,6 +41,19 @@
 .life-augustus { --wall: #e9e4c6; }
 .life-nell { --wall: #d2e8f2; }
 
+/* This is all that the page shows if WebAssembly is off. */
+.needs-wasm {
+  width: min(32rem, 100% - 2rem);
+  margin: 20vh auto 0;
+  padding: 1.25rem 1.5rem;
+  border: var(--line);
+  border-radius: 18px;
+  background: var(--paper);
+  color: var(--ink);
+  font: 1.3rem/1.35 var(--font-heading);
+  text-align: center;
+}
+
 @media (prefers-reduced-motion: reduce) {
   *, ::before, ::after { animation: none !important; transition: none !important; }
 }

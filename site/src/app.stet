@@ -15,8 +15,12 @@ import ./rules/week
 import ./scrapbook { Scrapbook }
 import ./story/wording
 
-// The cook's longest search is five times as fast in Wasm, which keeps it well within a second.
-const config = site.Config { wasm: ["site/src/rules/search"] }
+const config = site.Config {
+  // The cook's longest search is five times as fast in Wasm, which keeps it well within a second.
+  wasm: ["site/src/rules/search"],
+  // These are for public/needs_wasm.js, which speaks up if Wasm is off. It reads no attributes.
+  permissions: [:code_in_public_folder, :script_reads(:in_index_html, :only_text)],
+}
 
 type Booklet = guide | scrapbook | calendar
 

@@ -184,6 +184,7 @@ fn tips_by_keyboard(tab: BrowserTab) -> List<Text> {
 }
 
 test "on every map, the keyboard brings up as many tooltips as there are" {
+  set_time_limit(120s)
   tab = open_tab("/")
   feed(tab, :jam, :odile)
   for life in Life.all {

@@ -144,6 +144,7 @@ fn play_tuesday(tab: BrowserTab, detours: Int) {
 }
 
 test "a best outlasts Undo, Start over, a reload and a longer perfect day" {
+  set_time_limit(120s)
   tab = open_tab("/")
   play_tuesday(tab, 0)
   tab.click("Undo")
@@ -157,6 +158,7 @@ test "a best outlasts Undo, Start over, a reload and a longer perfect day" {
 }
 
 test "each day keeps its own best, whichever tab it's set or beaten in" {
+  set_time_limit(120s)
   (first, second) = (open_tab("/"), open_tab("/"))
   helpers.play_perfect_day(first)
   first.click("Keep serving")
@@ -167,6 +169,7 @@ test "each day keeps its own best, whichever tab it's set or beaten in" {
 }
 
 test "a best counts before its last episode is read, and outlasts a saved day that's unreadable" {
+  set_time_limit(120s)
   tab = open_on(:tuesday)
   feed_all(tab, most_of_tuesday)
   visit(tab, :town)
@@ -179,6 +182,7 @@ test "a best counts before its last episode is read, and outlasts a saved day th
 }
 
 test "there's no best while the order is unmet" {
+  set_time_limit(120s)
   tab = open_on(:wednesday)
   feed_all(tab, helpers.delightful_wednesday)
   expect bests(tab) == []

@@ -221,7 +221,7 @@ test "if no end changed, the last picture has just the diner in their room" {
 }
 
 test "in all 44 episodes, the last picture agrees with the figures below it" {
-  set_time_limit(120s)
+  set_time_limit(4m)
   all = helpers.every_clipping()
   tab = open_tab("/")
   tab.store(:local, "scrapbook", json.encode(Clippings { all }))

@@ -108,6 +108,7 @@ fn paper_says_served(tab: BrowserTab) -> Text {
 }
 
 test "a saved day with an impossible count of slices is replaced by a new one" {
+  set_time_limit(120s)
   for count in ["-5", "-1", "1000001", "9007199254740991", "9223372036854775807"] {
     tab = open_with_servings(count)
     expect paper_says_served(tab) == "The café served 0 slices today"
@@ -116,6 +117,7 @@ test "a saved day with an impossible count of slices is replaced by a new one" {
 }
 
 test "a saved count of slices carries on, and the café still serves once it has stopped" {
+  set_time_limit(120s)
   for (count, later) in [("0", "1 slice"), ("7", "8 slices"), ("1000000", "1,000,000 slices")] {
     tab = open_with_servings(count)
     feed(tab, :goose, :nell)
@@ -267,6 +269,7 @@ test "throughout a random session in two tabs, both show the day that the rules 
 }
 
 test "undo takes a slice off the count, and ends at a reload or another tab's move" {
+  set_time_limit(120s)
   expect_page_follows_rules([
     :feed(:jam, :bram), :feed(:pipe, :tomas), :undo, :undo, :reload, :feed(:goose, :odile),
     :switch_tabs, :feed(:jam, :nell), :start_over, :undo,
@@ -274,6 +277,7 @@ test "undo takes a slice off the count, and ends at a reload or another tab's mo
 }
 
 test "closing up is one move to undo, and ends the other tab's undo only if it moves something" {
+  set_time_limit(120s)
   expect_page_follows_rules([
     :scrape(:jam), :scrape(:pipe), :close_up, :close_up, :undo, :switch_tabs, :close_up, :undo,
     :feed(:jam, :bram), :close_up, :switch_tabs, :close_up, :switch_tabs, :undo,

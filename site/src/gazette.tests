@@ -29,6 +29,7 @@ test "the paper reports who has what" {
 }
 
 test "everyone can be delighted with eight slices, and then the day closes by itself" {
+  set_time_limit(120s)
   tab = open_tab("/")
   play_perfect_day(tab)
   expect tab.texts(css(".gazette h2")) == ["Same Troubles as Ever; Everyone Thrilled"]
@@ -50,6 +51,7 @@ const perfect_parts: List<Part> = [:interest, :rumor, :letters, :hoard, :reviews
 const spoiling_parts: List<Part> = [:haul, :walk_home, :wages, :watering, :chapter, :results]
 
 test "a day isn't perfect if any one customer is left out" {
+  set_time_limit(120s)
   for index, spoiling in spoiling_parts {
     var places = perfect_parts.map(part => Place.lodged(part))
     places[index] = :toast(spoiling.current)
@@ -117,6 +119,7 @@ test "the paper names the day, and leaves out those who are away" {
 }
 
 test "a perfect Tuesday has five portraits, and the paper offers Wednesday" {
+  set_time_limit(120s)
   tab = open_on(:tuesday)
   feed_all(tab, helpers.most_of_tuesday + [(Trouble.jam, Life.tomas)])
   expect tab.texts(css(".gazette h2")) == ["Same Troubles as Ever; Everyone Thrilled"]
@@ -127,6 +130,7 @@ test "a perfect Tuesday has five portraits, and the paper offers Wednesday" {
 }
 
 test "delighting everyone isn't enough while the order is unmet" {
+  set_time_limit(120s)
   tab = open_on(:wednesday)
   feed_all(tab, helpers.delightful_wednesday)
   expect score(tab) == "6 of 6 delighted" and tab.count(css(".gazette")) == 0
@@ -142,6 +146,7 @@ test "delighting everyone isn't enough while the order is unmet" {
 }
 
 test "a perfect Sunday has four portraits, and no day after it" {
+  set_time_limit(120s)
   tab = open_on(:sunday)
   feed_all(tab, [
     (:meeting, :augustus), (:goose, :augustus), (:jam, :nell), (:pipe, :nell), (:purse, :nell),

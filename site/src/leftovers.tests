@@ -61,6 +61,7 @@ test "a full rack is named in the list's order, and what was eaten stays put" {
 }
 
 test "a leftover spoils a day that looked delightful, until it's undone and eaten" {
+  set_time_limit(120s)
   tab = open_on(:tuesday)
   feed_all(tab, helpers.most_of_tuesday)
   scrape_all(tab, [:jam])

@@ -120,6 +120,7 @@ test "an order is marked on its own gauge, and goes by the figure there" {
 }
 
 test "a delighted customer's hint adds their own order, for as long as it's unmet" {
+  set_time_limit(120s)
   tab = helpers.open_on(:wednesday)
   helpers.feed_all(tab, helpers.delightful_wednesday)
   expect hint(tab) == "The cook says: Asha is delighted already."

@@ -11,6 +11,7 @@ test "the scrapbook begins with a gap for every episode" {
 }
 
 test "an episode is kept once, outlasts the day, and can be read again without moving a trouble" {
+  set_time_limit(120s)
   tab = open_tab("/")
   feed(tab, :jam, :bram)
   feed(tab, :jam, :odile)

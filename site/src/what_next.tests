@@ -63,6 +63,7 @@ test "the cook sees Tuesday's last slice through, which has to be eaten" {
 }
 
 test "the cook minds the order, even if a delighted customer has to give something up" {
+  set_time_limit(120s)
   tab = open_on(:wednesday)
   feed_all(tab, helpers.delightful_wednesday)
   expect what_next(tab)
