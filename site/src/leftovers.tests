@@ -106,9 +106,27 @@ test "a leftover whose home is taken goes next door, and turns nobody out" {
   tab.click("Serve the pigeon")
   tab.click("Carry on")
   tab.click("Close up")
-  expect pigeons_lines(tab) == ["The pigeon took home the stubborn goose."] and has_served(tab, 3)
+  expect pigeons_lines(tab) == ["The pigeon left the stubborn goose on Bridge Street."]
+  expect has_served(tab, 3)
   expect ledger(tab, :jam) == "The town: the post round"
   expect ledger(tab, :goose) == "The town: Bridge Street"
+}
+
+test "the paper names the leftovers that went home, and then says where another was left" {
+  tab = open_after([(:jam, :bram)])
+  scrape_all(tab, [:goose])
+  feed_all(tab, [(:jam, :town)])
+  scrape_all(tab, [:purse])
+  tab.click("Close up")
+  expect has_served(tab, 4)
+  expect pigeons_lines(tab) == [
+    "The pigeon took home the holey purse. The pigeon left the stubborn goose on Bridge Street.",
+  ]
+
+  tab.click(css(".gazette button", text: "Start over"))
+  scrape_all(tab, [:purse, :jam])
+  tab.click("Close up")
+  expect pigeons_lines(tab) == ["The pigeon took home the traffic jam and the holey purse."]
 }
 
 test "the cook's count doesn't fall by more than the leftovers" {
@@ -118,8 +136,11 @@ test "the cook's count doesn't fall by more than the leftovers" {
   tab.click("What next?")
   expect notice(tab).ends_with(". 8 slices to go.")
   tab.click("Close up")
-  expect pigeons_lines(tab) == ["The pigeon took home the stubborn goose."] and has_served(tab, 2)
+  expect pigeons_lines(tab) == ["The pigeon left the stubborn goose on Bridge Street."]
+  expect has_served(tab, 2) and not tab.has_text(css(".gazette"), "took home")
   tab.click("Keep serving")
+  visit(tab, :town)
+  expect gauges(tab) == ["0%", "200%", "100%"]
   expect ledger(tab, :goose) == "The town: Bridge Street"
   tab.click("What next?")
   expect notice(tab).ends_with(". 8 slices to go.")
