@@ -138,8 +138,8 @@ pub fn clear_table() {
 }
 
 pub fn close_up() {
-  taken_home = if @cafe.has_leftovers() { clear_rack() } else { [] }
-  @paper = report.of_day(@cafe).map(today => Report { ..today, taken_home })
+  leftovers = if @cafe.has_leftovers() { clear_rack() } else { [] }
+  @paper = report.of_closing(@cafe, leftovers)
 }
 
 // It's one move, however many slices there were. Returns their troubles.

@@ -43,6 +43,19 @@ pub fn of_day(cafe: Cafe) -> Report? {
   Report { weekday: cafe.weekday, columns, servings: cafe.servings, has_unmet_order }
 }
 
+// The paper once the pigeon has cleared these leftovers away.
+pub fn of_closing(closed: Cafe, leftovers: [Trouble]) -> Report? {
+  // It says that a trouble was taken home just if it was left over, and is there now.
+  claim if result is some(report) {
+    every trouble: Trouble {
+      report.taken_home.has(trouble)
+        == (leftovers.has(trouble) and closed.place_of(trouble) == :lodged(trouble.home))
+    }
+  }
+
+  Report { ..try of_day(closed), taken_home: leftovers }
+}
+
 pub fn Report.is_perfect(self) -> Bool {
   claim result == (not @has_unmet_order and every column in @columns { column.mood == :delighted })
 

@@ -47,3 +47,30 @@ test "a perfect day that took longer is told its own par" {
   expect report.summary().ends_with("The cook is speechless.")
   expect Report { ..report, servings: par + 1 }.summary().ends_with("it can be done in {par}.")
 }
+
+// What a reader takes from the pigeon's line: each trouble that it names, and where that now is.
+fn read_leftovers(words: Str) -> List<(Trouble, cafe.Place)> {
+  words.split_text("The pigeon ").list().flat_map(sentence => {
+    Trouble.all.filter(trouble => sentence.contains(trouble.label)).map(trouble => {
+      if sentence.starts_with("took home") { return (trouble, Cafe().place_of(trouble)) }
+      part = Life.town.parts()
+        .first_where(it => sentence.trim() == "left {trouble.label} on {it.label}.")
+      (trouble, :lodged(part else panic("it names no part of the town")))
+    })
+  })
+}
+
+test "however the town is left, the paper has each leftover where it is, and those at home first" {
+  for closed in cafe.all_days(:town) {
+    leftovers = Trouble.all.filter(trouble => closed.troubles_in(:town).has(trouble))
+    if leftovers.size > cafe.rack_size { continue }
+    words = of_closing(closed, leftovers)?.word_on_leftovers() else ""
+    is_astray = leftovers.map(trouble => closed.place_of(trouble) != Cafe().place_of(trouble))
+    expect read_leftovers(words)
+      == leftovers
+        .sorted_by(trouble => closed.place_of(trouble) != Cafe().place_of(trouble))
+        .map(trouble => (trouble, closed.place_of(trouble)))
+    expect words.starts_with("The pigeon took home") == is_astray.has(false)
+    expect words.contains("took home") == is_astray.has(false)
+  }
+}
