@@ -56,11 +56,14 @@ begins the same day again. Undo takes back either.
 - The pigeon takes each slice in the rack home, to the part of town where that trouble is on Monday
   morning. Each counts as a slice served. There's no episode, and the scrapbook gains nothing.
 - When the paper comes out, nothing is on toast, there are still six troubles, and none has moved that
-  wasn't on toast. It names the leftovers in one line, in the order of "All 6 troubles".
+  wasn't on toast.
+- The paper's "took home" names just the leftovers that are now on their home parts, and is left out if
+  there are none. Each other leftover then has a sentence that says where the pigeon left it. Both go
+  in the order of "All 6 troubles".
 - One Undo puts them all back, with their flavors and the earlier count. With an empty rack, closing
   up only prints the paper, and there's nothing to undo.
 
-Two older rules come before "home". Either way the café closes, with the same count and the same line.
+Two older rules come before "home". Either way the café closes, with the same count.
 
 - *No part holds two troubles.* If the other trouble of its shape is on a leftover's home, the leftover
   goes to the town's other part for that shape.
@@ -69,9 +72,6 @@ Two older rules come before "home". Either way the café closes, with the same c
   more slices than it counts, the leftovers land just as if each were served to the pigeon, in the
   order of the list. Otherwise Saturday could be done in 8: serve Nell the jam, scrape the goose,
   close up, and six more would do. It applies to about 55,000 of the 91 million positions.
-
-**A question for the owner:** would you rather that leftovers went home even then? The cook would
-have to learn to close up, and Saturday's par would be 8. The other pars wouldn't change.
 
 ## What the brief left open
 
@@ -178,8 +178,9 @@ overflows, and that the cook always answers, is only tested.
   any order met. Comparing an order with its gauge's figure is only tested.
 - *The paper* only comes out once nothing is on toast. It has the true mood and troubles of just those
   who are in. It calls the day perfect exactly when it is, and so never while a customer who's in has
-  no trouble. Each headline is given on exactly the days that the table above says. Its other words,
-  such as the line about the pigeon, are only tested.
+  no trouble. Each headline is given on exactly the days that the table above says. It lists as taken
+  home exactly the leftovers that are on their home parts, and has each other one on the part where it
+  is. How it words that, and its other sentences, are only tested.
 - *The cook's way* is a shortest: from any position of any day, no scrapes and slices make it perfect
   in fewer slices. The cook has no move to name exactly when the day is perfect. If you make the move
   and ask again, there's one slice fewer to go after a slice, and just as many after a scrape. That the

@@ -2,13 +2,16 @@
 import ../rules/cafe { Cafe }
 import ../rules/closing
 import ../rules/goals
-import ../rules/lives { Life }
+import ../rules/lives { Life, Part }
 import ../rules/mood { Mood }
 import ../rules/troubles { Trouble }
 import ../rules/week { Weekday, is_away }
 import ./wording
 
 pub data Column { key life: Life, mood: Mood, troubles: List<Trouble> }
+
+// A leftover that didn't get home, and the part that it's on.
+pub data Stray { trouble: Trouble, part: Part }
 
 pub data Report {
   weekday: Weekday,
@@ -17,6 +20,7 @@ pub data Report {
   has_unmet_order: Bool = false,
   // The leftovers that the pigeon cleared away for this edition.
   taken_home: List<Trouble> = [],
+  strays: List<Stray> = [],
 }
 
 // There's no paper while there's trouble on toast, so closing up clears the rack first.
@@ -53,7 +57,29 @@ pub fn of_closing(closed: Cafe, leftovers: [Trouble]) -> Report? {
     }
   }
 
-  Report { ..try of_day(closed), taken_home: leftovers }
+  // Each other leftover is given with the part that it's on.
+  claim if result is some(report) {
+    every stray: Stray {
+      report.strays.has(stray)
+        == (leftovers.has(stray.trouble)
+          and closed.place_of(stray.trouble) == :lodged(stray.part)
+          and stray.part != stray.trouble.home)
+    }
+  }
+
+  // The rest is the day's paper.
+  claim (result is none) == closed.has_leftovers()
+  claim if result is some(report) and of_day(closed) is some(today) {
+    report == Report { ..today, taken_home: report.taken_home, strays: report.strays }
+  }
+
+  taken_home = leftovers.filter(trouble => closed.place_of(trouble) == :lodged(trouble.home))
+  strays = leftovers.filter_map(trouble => {
+    :lodged(part) = closed.place_of(trouble) else return none
+    if part == trouble.home { none } else { Stray { trouble, part } }
+  })
+
+  Report { ..try of_day(closed), taken_home, strays }
 }
 
 pub fn Report.is_perfect(self) -> Bool {
@@ -229,6 +255,12 @@ pub fn Report.word_on_order(self) -> Text? {
 }
 
 pub fn Report.word_on_leftovers(self) -> Text? {
-  if @taken_home.is_empty() { return none }
-  "The pigeon took home {wording.listed(@taken_home.map(trouble => Text(trouble.label)), "and")}."
+  var sentences = List<Text>()
+  if not @taken_home.is_empty() {
+    names = @taken_home.map(trouble => Text(trouble.label))
+    sentences.push("The pigeon took home {wording.listed(names, "and")}.")
+  }
+
+  sentences.append(@strays.map(it => "The pigeon left {it.trouble.label} on {it.part.label}."))
+  if sentences.is_empty() { none } else { sentences.join(" ") }
 }
