@@ -180,3 +180,19 @@ test "while Asha is away, Bram's hint leaves out the leak that would have to tas
   visit(tab, :bram)
   expect hint(tab) == "The cook says: scrape off the endless meeting, and then {offers}"
 }
+
+test "a hull that gets 18.75% shows as 19%, in the comic and on its gauge" {
+  tab = open_after([(:pipe, :nell), (:goose, :nell)])
+  visit(tab, :town)
+  tab.click("Scrape off the holey purse")
+  tab.click("Serve Nell")
+  expect tab.texts(css(".changes li")) == ["A sound hull: 38% → 19%"]
+  tab.click("Carry on")
+  expect gauges(tab) == ["38%", "19%", "38%"]
+}
+
+test "Odile's 87.5% and 43.75% are rounded up" {
+  tab = open_after([(:purse, :odile), (:pipe, :tomas)])
+  helpers.feed(tab, :pipe, :odile)
+  expect gauges(tab) == ["100%", "88%", "44%"]
+}
