@@ -81,7 +81,7 @@ test "in every spread of troubles, scraping one off lets more through, unless no
 }
 
 // A plain model, which works back from a stop and never rounds.
-fn exactly_at(stop: Stop, snags: [Snag]) -> F64 {
+pub fn exactly_at(stop: Stop, snags: [Snag]) -> F64 {
   (ways_in, ways_on) =
     (Part.all.filter(it => it.to == stop), Part.all.filter(it => it.from == stop))
   var amount = F64(max(0, ways_on.sum(it => it.bulk.amount) - ways_in.sum(it => it.bulk.amount)))
@@ -103,16 +103,12 @@ fn exactly_at(stop: Stop, snags: [Snag]) -> F64 {
   amount
 }
 
-test "in every spread of troubles, the flow matches an exact model, and rounding decides no mood" {
+// Moods and percentages are worked out from these amounts, so any rounding here could show there.
+test "in every spread of troubles, the flow is just what an exact model says" {
   for life in Life.all {
     for snags in all_spreads(life) {
-      (today, usually) = (run(life, snags), usual(life))
-      for stop in life.stops() {
-        (exact, exact_usual) = (exactly_at(stop, snags), exactly_at(stop, []))
-        expect F64(today.at(stop)) == exact.floor()
-        expect (today.at(stop) > usually.at(stop)) == (exact > exact_usual)
-        expect (today.at(stop) < usually.at(stop)) == (exact < exact_usual)
-      }
+      today = run(life, snags)
+      for stop in life.stops() { expect F64(today.at(stop)) == exactly_at(stop, snags) }
     }
   }
 }

@@ -33,6 +33,12 @@ pub fn Change.is_unwelcome(self) -> Bool {
 
 // An amount at an end, in hundredths of the usual one.
 pub fn percent_of_usual(stop: Stop, amount: Int) -> Int {
+  // It's the nearest whole number, and a half goes up.
+  spec whole = flow.usual(stop.life).at(stop)
+  claim if amount >= 0 and whole > 0 {
+    (2 * result - 1) * whole <= 200 * amount < (2 * result + 1) * whole
+  }
+
   usual = flow.usual(stop.life).at(stop)
   (amount * 100 + usual / 2) / usual
 }

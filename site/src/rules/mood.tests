@@ -42,3 +42,15 @@ test "no trouble goes unnoticed" {
 expect percent_of_usual(:novel, 360) == 100
 expect percent_of_usual(:novel, 240) == 67
 expect percent_of_usual(:rent, 480) == 400
+
+test "in every spread of troubles, each percentage is the exact one, with a half going up" {
+  for life in Life.all {
+    for snags in flow.all_spreads(life) {
+      today = flow.run(life, snags)
+      for end in life.ends() {
+        exact = 100.0 * flow.exactly_at(end, snags) / flow.exactly_at(end, [])
+        expect F64(percent_of_usual(end, today.at(end))) == (exact + 0.5).floor()
+      }
+    }
+  }
+}
