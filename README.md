@@ -86,6 +86,7 @@ Two older rules come before "home". Either way the café closes, with the same c
   life to suit another.
 - A customer is delighted if something is better than usual and nothing is worse. The town is
   delighted when it's as usual.
+- Every percentage is the exact figure, rounded to the nearest whole number, with a half going up.
 - A hint is about a life as it is now. A delighted customer may have to eat more, so it says just that
   they're delighted already, and gives their order if that's unmet. If scraping alone would
   delight a customer, it names the fewest troubles to scrape off. Otherwise it names the fewest after
@@ -174,6 +175,8 @@ overflows, and that the cook always answers, is only tested.
 - *Moods.* A customer is delighted if some end is better than usual and none is worse, and as ever if
   none has changed. The town is delighted if none is worse. Anyone with a worse end is torn if another
   is better, and otherwise miserable.
+- *A percentage* is its amount's share of the usual one, to the nearest whole number, with a half going
+  up. That the amount itself is exact is only tested.
 - *A perfect day* is exactly one with nothing on toast, the town and everyone who's in delighted, and
   any order met. Comparing an order with its gauge's figure is only tested.
 - *The paper* only comes out once nothing is on toast. It has the true mood and troubles of just those
@@ -209,9 +212,9 @@ played through by the café's own rules before its first move is named, and has 
 
 **Only tested:**
 
-- For every way that troubles can be spread over each life: the amounts are an exact model's,
-  rounded down, rounding decides no mood, and the total is accounted for. Scraping a trouble off lets
-  more along its part, unless nothing was coming.
+- For every way that troubles can be spread over each life: the amounts are just an exact model's,
+  with nothing rounded, each percentage is that model's, and the total is accounted for. Scraping a
+  trouble off lets more along its part, unless nothing was coming.
 - What the cook and the diners say, for every way that troubles can be in a life. Doing what the
   cook says delights the customer, and a hint has the scrapes and slices that the rule above gives.
   On each day, a hint asks for a slice just if it's on toast, or four meals from the morning can make

@@ -6,7 +6,7 @@ import ./marks { Token }
 
 const seconds_to_cross = 3.0
 
-fn width_for(amount: Int) -> F64 { 3.0 + F64(min(amount, 480)) / 20.0 }
+fn width_for(amount: Int) -> F64 { 3.0 + F64(min(amount, 960)) / 40.0 }
 
 fn tokens_for(amount: Int) -> Int { min(amount.ceil_div(Bulk.small.amount), 4) }
 

@@ -22,19 +22,19 @@ test "without trouble, each part carries its bulk" {
 
 test "a blockage sends its share the other way" {
   // Odile's ends are lying awake, the novel and the rent.
-  expect at_ends(:odile, []) == [240, 360, 120]
-  expect at_ends(:odile, [Snag { part: :chapter, shape: :blockage }]) == [240, 0, 480]
-  expect at_ends(:odile, [Snag { part: :reviews, shape: :blockage }]) == [0, 540, 180]
+  expect at_ends(:odile, []) == [480, 720, 240]
+  expect at_ends(:odile, [Snag { part: :chapter, shape: :blockage }]) == [480, 0, 960]
+  expect at_ends(:odile, [Snag { part: :reviews, shape: :blockage }]) == [0, 1080, 360]
 }
 
 test "a circle keeps all that enters it" {
-  expect at_ends(:odile, [Snag { part: :chapter, shape: :circle }]) == [240, 0, 120]
+  expect at_ends(:odile, [Snag { part: :chapter, shape: :circle }]) == [480, 0, 240]
 }
 
 test "a leak loses half, which may turn up elsewhere" {
   // Tomas's ends are the drawer, Sam and his savings.
-  expect at_ends(:tomas, [Snag { part: :wages, shape: :leak }]) == [240, 120, 60]
-  expect at_ends(:tomas, [Snag { part: :letters, shape: :leak }]) == [120, 240, 120]
+  expect at_ends(:tomas, [Snag { part: :wages, shape: :leak }]) == [480, 240, 120]
+  expect at_ends(:tomas, [Snag { part: :letters, shape: :leak }]) == [240, 480, 240]
 }
 
 test "in every spread of troubles, all that starts is accounted for" {

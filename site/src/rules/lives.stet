@@ -20,12 +20,12 @@ pub table Shape | with_article: Str {
   circle        | "an endless circle"
 }
 
-// `amount` is what a part carries on a day without trouble. The numbers are large and divide well,
-// so that rounding a share never decides a mood.
+// `amount` is what a part carries on a day without trouble. The numbers divide so well that no
+// share and no leak is ever rounded, which flow.tests checks for every spread of troubles.
 pub table Bulk | amount: Int {
-  small        | 120
-  medium       | 240
-  large        | 360
+  small        | 240
+  medium       | 480
+  large        | 720
 }
 
 // A flow ends at a stop that's wanted or dreaded. It starts at, or passes through, the others.

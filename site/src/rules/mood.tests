@@ -39,9 +39,9 @@ test "no trouble goes unnoticed" {
   }
 }
 
-expect percent_of_usual(:novel, 360) == 100
-expect percent_of_usual(:novel, 240) == 67
-expect percent_of_usual(:rent, 480) == 400
+expect percent_of_usual(:novel, 720) == 100
+expect percent_of_usual(:novel, 480) == 67
+expect percent_of_usual(:rent, 960) == 400
 
 test "in every spread of troubles, each percentage is the exact one, with a half going up" {
   for life in Life.all {

@@ -4,7 +4,7 @@ import ./cast
 test "an episode counts only its own trouble's doing" {
   reviews_blocked = Snag { part: :reviews, shape: :blockage }
   episode = Episode { trouble: :purse, part: :verses, others: [reviews_blocked] }
-  expect episode.changes() == [Change { stop: :rent, before: 180, after: 90 }]
+  expect episode.changes() == [Change { stop: :rent, before: 360, after: 180 }]
   expect episode.reaction() == :miserable
   expect episode.telling().quote == "Would he take a sonnet?"
 }
