@@ -8,11 +8,18 @@ WINDOWS = [
     (960, 500), (960, 700), (1024, 700), (1024, 1300), (1366, 625), (1440, 900), (1920, 1080), (2560, 1400),
 ]
 
+GUIDE, SCRAPBOOK = '[aria-label="How it works"]', '[aria-label="Scrapbook"]'
+WEEK, CLOSE_UP = ".today button:first-child", ".closing"
+
 
 def begin_afresh(tab, address):
     tab.run("localStorage.clear()")
     tab.visit(address)
     tab.wait_until('document.querySelector(".map")')
+
+
+def fits_across(tab, selector):
+    return tab.run(f'[...document.querySelectorAll("{selector}")].every(it => it.scrollWidth == it.clientWidth)')
 
 
 def name_height(tab, name):
@@ -38,7 +45,7 @@ def play_monday(tab, address):
             tab.feed("the stubborn goose", "Bram")
             assert len(tab.reach(".gauge b")) == 3
             assert tab.texts(".gauge b") == ["0%", "200%", "200%"]
-            tab.click(".closing")
+            tab.click(CLOSE_UP)
             assert tab.texts(".gazette h2") == ["Toast Does Some Good, Experts Concede"]
 
 
@@ -58,8 +65,7 @@ def try_every_window(tab, font_sizes):
             tab.resize(width, height, font_size)
             for size, least in zip(letter_sizes(tab), usual, strict=True):
                 assert size >= least, f"a name shrinks from {least:.2f} to {size:.2f} {where}"
-            spare = tab.run("document.documentElement.clientWidth - document.documentElement.scrollWidth")
-            assert spare == 0, f"the page is too wide {where}"
+            assert fits_across(tab, "html"), f"the page is too wide {where}"
             tab.reach("button:enabled, [role=tab], [role=button], .gauge b, .ledger small, .legend b", where)
 
 
@@ -69,7 +75,7 @@ def try_quiet_and_crowded_days(tab, address):
 
     # An order, a full rack and a long hint all take room.
     tab.resize(1366, 768)
-    tab.click(".today button:first-child")
+    tab.click(WEEK)
     tab.click(".calendar li:nth-child(3) .day-card")
     for trouble in ["the traffic jam", "the stubborn goose", "the runaway carousel"]:
         tab.click(f'[aria-label="Scrape off {trouble}"]')
@@ -91,19 +97,19 @@ def ask_the_cook(tab):
 
 def open_every_card_and_booklet(tab, address):
     begin_afresh(tab, address)
-    for width, height in [(320, 568), (568, 320), (960, 500)]:
+    for width, height in [(320, 568), (568, 320), (640, 700), (960, 500)]:
         where = f"at {width} by {height}"
         tab.resize(width, height, 24)
         for life in ["town", "odile", "bram", "tomas", "asha", "augustus", "nell"]:
             tab.run(f'document.querySelector("[data-seat={life}]").click()')
             tab.draw()
             tab.reach(".scene :is(button, [role=button], .gauge b)", where)
-            assert tab.run("""[...document.querySelectorAll("html, .life-card")]
-                .every(it => it.scrollWidth == it.clientWidth)"""), f"{life}'s card is too wide {where}"
+            assert fits_across(tab, "html, .life-card"), f"{life}'s card is too wide {where}"
 
-        for opener in ['[aria-label="How it works"]', "[aria-label=Scrapbook]", ".today button:first-child", ".closing"]:
+        for opener in [GUIDE, SCRAPBOOK, WEEK, CLOSE_UP]:
             tab.click(opener)
             tab.reach("dialog button", where)
+            assert fits_across(tab, "dialog"), f"what {opener} opens is too wide {where}"
             tab.run('document.querySelector("dialog").requestClose()')
 
 

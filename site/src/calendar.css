@@ -36,8 +36,9 @@ button.day-card:is(:hover, [aria-current]) { background: var(--butter); }
 .best { padding: 0.05rem 0.45rem; border-radius: 1rem; background: var(--good); color: var(--white); }
 .no-best { color: var(--faint-ink); font-weight: 400; }
 
-/* On a phone the whole week is in sight: in a column if it's upright, and two rows on its side. */
-@media (width < 620px) or (height <= 520px) {
+/* On a phone the whole week is in sight: in a column if it's upright, and two rows on its side.
+   Larger text needs the narrow cards sooner. */
+@media (width < max(620px, 38.75em)) or (height <= 520px) {
   h2 { font-size: 1.5rem; }
 
   button.day-card {

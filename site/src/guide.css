@@ -7,7 +7,7 @@ ol li { margin: 0.2rem 0; }
 
 ul {
   display: grid;
-  grid-template-columns: repeat(auto-fit, minmax(11rem, 1fr));
+  grid-template-columns: repeat(auto-fit, minmax(min(11rem, 100%), 1fr));
   gap: 0.6rem;
   margin: 0.8rem 0;
   padding: 0;

@@ -30,7 +30,7 @@ section > svg {
 ul {
   flex: 1;
   display: grid;
-  grid-template-columns: repeat(auto-fill, minmax(7.6rem, 1fr));
+  grid-template-columns: repeat(auto-fill, minmax(min(7.6rem, 100%), 1fr));
   gap: 0.4rem;
   margin: 0;
   padding: 0;

@@ -37,6 +37,12 @@
     .rack .tag { font-size: min(0.66rem, 4vw); }
   }
 
+  /* There's no room for a day's par beside its name. */
+  @media (width < 19em) {
+    .calendar button.day-card { grid-template: "weekday" "story" "absences" "order" "record"; }
+    .calendar .record { text-align: start; white-space: normal; }
+  }
+
   /* Between them, a long notice and the counter would cover all of a low window. */
   @media (height < 26em) {
     .window .notice { position: relative; }
