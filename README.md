@@ -138,9 +138,13 @@ the town isn't one.
   a perfect day, and a best, in 0.
 - The bests are saved as a whole too, apart from the day.
 - The page waits while the cook thinks. On a desktop that's usually a few hundredths of a second, and
-  0.3 s for the hardest position that's been found. It hasn't been timed on a real phone. Closing up
-  asks the cook twice, if a leftover's home isn't where serving it to the pigeon would put it.
+  under half a second for the hardest position that's been found. That position took 1.8 s with the
+  processor slowed four times, and no real phone has been timed. Closing up asks the cook twice, if a
+  leftover's home isn't where serving it to the pigeon would put it.
 - The paper's count of slices stops at a million, and the café goes on serving.
+- Undo goes back 1,000 moves at most.
+- In a window 320 pixels wide, a full rack can be cut off at its ends.
+- In an upright window as low as 390 by 500, a scrape jumps the page down to the counter.
 
 ## The rules, and how they're kept
 
