@@ -1,7 +1,7 @@
 import test_tabs { BrowserTab, css, open_tab, wait }
 import ./rules/lives { Life, Part }
 import ./rules/troubles { Trouble }
-import ./helpers { feed, gauges, notice, visit }
+import ./helpers { feed, gauges, notice, scrape_all, visit }
 
 with test_tabs
 
@@ -100,10 +100,7 @@ test "each mistake is explained, and moves nothing" {
   tab.click("Serve Bram")
   expect notice(tab) == "There’s nothing to serve. Scrape a trouble off a map first."
 
-  for name in ["the traffic jam", "the burst pipe", "the endless meeting", "the holey purse"] {
-    tab.click("Scrape off {name}")
-  }
-
+  scrape_all(tab, [:jam, :pipe, :meeting, :purse])
   expect notice(tab) == "The toast rack is full. Somebody has to eat a slice first."
   expect tab.count(css(".map [data-trouble=purse]")) == 1
 
@@ -203,7 +200,6 @@ test "the guide warns that a blockage can make a small part's stream wider than 
   tab = open_tab("/")
   visit(tab, :odile)
   expect stream_width(tab, :verses) < stream_width(tab, :chapter)
-  visit(tab, :town)
   feed(tab, :jam, :odile)
   expect stream_width(tab, :verses) > stream_width(tab, :chapter)
   tab.click("How it works")

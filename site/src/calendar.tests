@@ -3,7 +3,7 @@ import ./rules/lives { Life }
 import ./rules/troubles { Trouble }
 import ./helpers {
   choose, feed, feed_all, most_of_tuesday, open_on, ledger, life_in_window, notice, score, today,
-  visit,
+  scrape, visit,
 }
 
 with test_tabs
@@ -85,7 +85,6 @@ test "Saturday begins with the troubles out of town, and starts over that way" {
   tab.click("Close up")
   expect tab.texts(css(".gazette h2")) == ["Café Opens; Nothing Changes"]
   tab.click("Keep serving")
-  visit(tab, :odile)
   feed(tab, :jam, :town)
   tab.click("Close up")
   expect tab.texts(css(".gazette li:has(.mood.miserable):not(.life-town) h3")) == ["Bram"]
@@ -138,7 +137,7 @@ fn bests(tab: BrowserTab) -> List<Text> {
 fn play_tuesday(tab: BrowserTab, detours: Int) {
   choose(tab, :tuesday)
   feed_all(tab, most_of_tuesday + List.filled(detours, (Trouble.jam, Life.town)))
-  feed_all(tab, [(:jam, :tomas)])
+  feed(tab, :jam, :tomas)
   expect tab.has_text(css(".summary"), "served {6 + detours} slices")
   tab.click("Keep serving")
 }
@@ -160,7 +159,7 @@ test "a best outlasts Undo, Start over, a reload and a longer perfect day" {
 test "each day keeps its own best, whichever tab it's set or beaten in" {
   set_time_limit(120s)
   (first, second) = (open_tab("/"), open_tab("/"))
-  helpers.play_perfect_day(first)
+  feed_all(first, helpers.perfect_monday)
   first.click("Keep serving")
   play_tuesday(second, 1)
   expect bests(first) == ["Monday", "Best 8", "Tuesday", "Best 7"]
@@ -172,8 +171,7 @@ test "a best counts before its last episode is read, and outlasts a saved day th
   set_time_limit(120s)
   tab = open_on(:tuesday)
   feed_all(tab, most_of_tuesday)
-  visit(tab, :town)
-  tab.click("Scrape off the traffic jam")
+  scrape(tab, :jam)
   expect bests(tab) == []
   tab.click("Serve Tomas")
   tab.store(:local, "cafe", "crumbs")

@@ -1,6 +1,6 @@
 import json
 import test_tabs { BrowserTab, css, open_tab }
-import ./helpers { feed, feed_all, marks, open_after, visit }
+import ./helpers { marks, open_after, serve }
 import ./rules/lives { Life }
 import ./rules/troubles { Trouble }
 import ./story/clippings { Clippings }
@@ -9,8 +9,7 @@ with test_tabs
 
 test "an episode follows a meal, and says what changed and why" {
   tab = open_tab("/")
-  tab.click("Scrape off the traffic jam")
-  tab.click("Serve Odile")
+  serve(tab, :jam, :odile)
   expect tab.texts(css(".comic h2")) == ["Writer’s Block"]
   expect tab.texts(css("figcaption"))[0]
     == "Odile has the traffic jam on toast. It tastes of chores."
@@ -26,19 +25,14 @@ test "an episode follows a meal, and says what changed and why" {
 }
 
 test "an episode's figures start from the troubles that were there already" {
-  tab = open_tab("/")
-  feed(tab, :goose, :odile)
-  visit(tab, :town)
-  tab.click("Scrape off the holey purse")
-  tab.click("Serve Odile")
+  tab = open_after([(:goose, :odile)])
+  serve(tab, :purse, :odile)
   expect tab.texts(css(".changes li")) == ["The rent: 150% → 75%"]
 }
 
 test "an ending doesn't say that nothing gets through, beside figures that show plenty" {
   tab = open_after([(:purse, :augustus)])
-  visit(tab, :town)
-  tab.click("Scrape off the stubborn goose")
-  tab.click("Serve Augustus")
+  serve(tab, :goose, :augustus)
   expect tab.texts(css(".comic h2")) == ["Many Happy Returns"]
   expect tab.texts(css(".changes li")) == ["The cold vault: 50% → 67%", "His niece: 250% → 200%"]
   expect not tab.has_text(css("figcaption"), "His niece hears nothing.")
@@ -51,13 +45,8 @@ test "an ending doesn't say that nothing gets through, beside figures that show 
 }
 
 test "a trouble that lands where nothing flows changes nothing" {
-  tab = open_tab("/")
-  feed(tab, :goose, :bram)
-  visit(tab, :town)
-  feed(tab, :pipe, :bram)
-  visit(tab, :town)
-  tab.click("Scrape off the holey purse")
-  tab.click("Serve Bram")
+  tab = open_after([(:goose, :bram), (:pipe, :bram)])
+  serve(tab, :purse, :bram)
   expect tab.texts(css(".comic h2")) == ["Nothing Doing"]
   expect tab.texts(css(".changes li")) == ["Nothing changes"]
   expect tab.texts(css(".footnote")) == ["Why there? No other part had room for a leak."]
@@ -76,27 +65,26 @@ test "a double click on a plate serves one slice, and leaves its episode open" {
 
 test "the last picture shows the diner's reaction" {
   for (trouble, diner, mood) in [
-    ("traffic jam", "Odile", "torn"),
-    ("burst pipe", "Tomas", "delighted"),
-    ("endless meeting", "Asha", "miserable"),
+    (Trouble.jam, Life.odile, "torn"),
+    (Trouble.pipe, Life.tomas, "delighted"),
+    (Trouble.meeting, Life.asha, "miserable"),
   ] {
     tab = open_tab("/")
-    tab.click("Scrape off the {trouble}")
-    tab.click("Serve {diner}")
+    serve(tab, trouble, diner)
     expect tab.count(css("figure:last-child [data-mood={mood}]")) == 1
     tab.click("Carry on")
     expect tab.count(css("[aria-selected=true] [data-mood={mood}]")) == 1
   }
 }
 
-fn reason_for_serving_nell(tab: BrowserTab, trouble: Str) -> List<Text> {
-  tab.click("Scrape off {trouble}")
-  tab.click("Serve Nell")
+fn landing_and_reason(tab: BrowserTab) -> List<Text> {
   tab.texts(css("figcaption b")) + tab.texts(css(".footnote"))
 }
 
 test "a tie between parts of the slice's flavor is owned up to" {
-  expect reason_for_serving_nell(open_tab("/"), "the burst pipe") == [
+  tab = open_tab("/")
+  serve(tab, :pipe, :nell)
+  expect landing_and_reason(tab) == [
     "the haul",
     "Why there? Of the parts that had room for a leak and tasted of chores, none was nearer in size. "
       + "It was a tie with the repairs.",
@@ -106,7 +94,8 @@ test "a tie between parts of the slice's flavor is owned up to" {
 test "a tie between parts of other flavors is too, but not a match that flavor decides" {
   // The repairs and the postcards are both small, and neither tastes of money.
   tab = open_tab("/")
-  expect reason_for_serving_nell(tab, "the holey purse") == [
+  serve(tab, :purse, :nell)
+  expect landing_and_reason(tab) == [
     "the repairs",
     "Why there? No part with room for a leak tasted of money, and none was nearer in size than this. "
       + "It was a tie with the postcards.",
@@ -114,17 +103,11 @@ test "a tie between parts of other flavors is too, but not a match that flavor d
 
   // Scraped off the repairs, the purse tastes of chores, which the postcards don't.
   tab.click("Carry on")
-  expect reason_for_serving_nell(tab, "the holey purse") == [
+  serve(tab, :purse, :nell)
+  expect landing_and_reason(tab) == [
     "the repairs",
     "Why there? Of the parts that had room for a leak and tasted of chores, it was the nearest in size.",
   ]
-}
-
-// This leaves the episode open.
-fn serve_from_town(tab: BrowserTab, trouble: Trouble, life: Life) {
-  visit(tab, :town)
-  tab.click("Scrape off {trouble.label}")
-  tab.click("Serve {life.diner}")
 }
 
 fn ending(tab: BrowserTab) -> Text { tab.texts(css("figcaption"))[2] }
@@ -133,7 +116,7 @@ fn figures(tab: BrowserTab) -> List<Text> { tab.texts(css(".changes li")) }
 
 test "a crowded ending compares with just before the slice, and not with the usual" {
   tab = open_after([(:purse, :augustus)])
-  serve_from_town(tab, :goose, :augustus)
+  serve(tab, :goose, :augustus)
   expect figures(tab) == ["The cold vault: 50% → 67%", "His niece: 250% → 200%"]
   expect ending(tab)
     == "The vault gets more than it did, and is a degree colder. "
@@ -142,7 +125,7 @@ test "a crowded ending compares with just before the slice, and not with the usu
 
 test "a crowded ending goes in the order of the gauges, and tells nothing as nothing" {
   tab = open_after([(:pipe, :asha)])
-  serve_from_town(tab, :goose, :asha)
+  serve(tab, :goose, :asha)
   expect figures(tab)
     == ["Frayed nerves: 133% → 150%", "Her patients: 50% → 75%", "Luis: 100% → 0%"]
   expect ending(tab)
@@ -153,39 +136,39 @@ test "a crowded ending goes in the order of the gauges, and tells nothing as not
 
 test "a crowded ending says so if the slice makes no difference" {
   tab = open_tab("/")
-  serve_from_town(tab, :pipe, :town)
+  serve(tab, :pipe, :town)
   expect figures(tab) == ["Nothing changes"]
   expect ending(tab) == "With the other troubles there, this one makes no difference."
 }
 
 test "a crowded ending leaves out the ends that had nothing already" {
   tab = open_tab("/")
-  serve_from_town(tab, :jam, :town)
+  serve(tab, :jam, :town)
   expect figures(tab) == ["Market: 75% → 0%"]
   expect ending(tab) == "Nothing reaches the market now, not even a crumb."
 }
 
 test "three slices for Bram have a written ending, a crowded one, and nothing doing" {
   tab = open_tab("/")
-  serve_from_town(tab, :goose, :bram)
+  serve(tab, :goose, :bram)
   expect ending(tab).starts_with("The rumor is halted at last.")
   tab.click("Carry on")
 
-  serve_from_town(tab, :pipe, :bram)
+  serve(tab, :pipe, :bram)
   expect figures(tab) == ["The till: 200% → 167%", "Bedtime stories: 200% → 167%"]
   expect ending(tab)
     == "The till takes less than it did, and rings a little flat. "
       + "Bedtime stories get less time than they did, so the bear hurries."
   tab.click("Carry on")
 
-  serve_from_town(tab, :purse, :bram)
+  serve(tab, :purse, :bram)
   expect tab.texts(css(".comic h2")) == ["Nothing Doing"]
   expect ending(tab) == "It makes itself comfortable, and waits for the flow to come back."
 }
 
 test "the last picture marks each end that changed, and looks the same from the scrapbook" {
   tab = open_tab("/")
-  serve_from_town(tab, :jam, :bram)
+  serve(tab, :jam, :bram)
   brams: List<Text> = [
     "Funny looks: nothing, better",
     "The till: more, better",
@@ -200,21 +183,19 @@ test "the last picture marks each end that changed, and looks the same from the 
   tab.click("Close")
 
   tab.click("Start over")
-  serve_from_town(tab, :jam, :odile)
+  serve(tab, :jam, :odile)
   expect marks(tab) == ["The novel: nothing, worse", "The rent: more, better"]
 }
 
 test "a mark compares with just before the slice, and not with the usual" {
   tab = open_after([(:purse, :augustus)])
-  serve_from_town(tab, :goose, :augustus)
+  serve(tab, :goose, :augustus)
   expect marks(tab) == ["The cold vault: more, worse", "His niece: less, worse"]
 }
 
 test "if no end changed, the last picture has just the diner in their room" {
-  tab = open_tab("/")
-  feed_all(tab, [(:goose, :bram), (:purse, :asha), (:pipe, :asha)])
-  tab.click("Scrape off the burst pipe")
-  tab.click("Serve Bram")
+  tab = open_after([(:goose, :bram), (:purse, :asha), (:pipe, :asha)])
+  serve(tab, :pipe, :bram)
   expect tab.texts(css(".comic h2")) == ["Nothing Doing"] and marks(tab).is_empty()
   expect tab.count(css("figure:last-child .diner.bram")) == 1
   expect tab.count(css("figure:last-child .medallion-icon")) == 0

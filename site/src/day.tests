@@ -170,9 +170,8 @@ fn Session.record(edit self, later: Cafe) {
 }
 
 fn Session.scrape(edit self, trouble: Trouble) {
-  :lodged(part) = @today.place_of(trouble) else return
-  helpers.visit(@tabs[@current], part.life())
-  @tabs[@current].click("Scrape off {trouble.label}")
+  if @today.place_of(trouble) is :toast(_) { return }
+  helpers.scrape(@tabs[@current], trouble)
   var later = copy @today
   _ = later.scrape(trouble) catch Refusal(_) { return }
   @record(later)

@@ -1,6 +1,6 @@
 import json
 import test_tabs { css, open_tab }
-import ./helpers { feed, feed_all, gauges, notice, open_on, play_perfect_day, score, visit }
+import ./helpers { feed, feed_all, gauges, notice, open_after, open_on, score, visit }
 import ./rules/cafe { Place }
 import ./rules/lives { Life, Part }
 import ./rules/troubles { Trouble }
@@ -8,12 +8,7 @@ import ./rules/troubles { Trouble }
 with test_tabs
 
 test "the paper reports who has what" {
-  tab = open_tab("/")
-  feed(tab, :jam, :bram)
-  visit(tab, :town)
-  feed(tab, :meeting, :odile)
-  visit(tab, :town)
-  feed(tab, :purse, :odile)
+  tab = open_after([(:jam, :bram), (:meeting, :odile), (:purse, :odile)])
   expect tab.texts(css(".score")) == ["1 of 7 delighted"]
 
   tab.click("Close up")
@@ -30,8 +25,7 @@ test "the paper reports who has what" {
 
 test "everyone can be delighted with eight slices, and then the day closes by itself" {
   set_time_limit(120s)
-  tab = open_tab("/")
-  play_perfect_day(tab)
+  tab = open_after(helpers.perfect_monday)
   expect tab.texts(css(".gazette h2")) == ["Same Troubles as Ever; Everyone Thrilled"]
   expect tab.has_text(css(".summary"), "served 8 slices")
   expect tab.has_text(css(".summary"), "The cook is speechless.")
@@ -92,14 +86,13 @@ test "whatever another tab does, the paper stays open exactly if the day is unch
 }
 
 test "the diners blame breakfast only once the miserable outnumber the delighted" {
-  tab = helpers.open_after([(:jam, :bram), (:pipe, :odile)])
+  tab = open_after([(:jam, :bram), (:pipe, :odile)])
   tab.click("Close up")
   expect tab.texts(css(".gazette .mood"))[1..]
     == ["Miserable", "Delighted", "As ever", "As ever", "As ever", "As ever"]
   expect tab.texts(css(".gazette h2")) == ["Toast Does Some Good, Experts Concede"]
 
   tab.click("Keep serving")
-  visit(tab, :town)
   feed(tab, :meeting, :asha)
   tab.click("Close up")
   expect tab.texts(css(".gazette .mood"))[1..]

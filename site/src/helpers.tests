@@ -7,25 +7,49 @@ import ./story/clippings { Clipping }
 
 pub fn visit(tab: BrowserTab, life: Life) { tab.click(css("[data-seat={life.name}]")) }
 
-// Scrapes a trouble off the map that's showing, serves it and closes the episode.
-pub fn feed(tab: BrowserTab, trouble: Trouble, life: Life) {
+// Scrapes a trouble from wherever it is. None of these steps minds which map is showing.
+pub fn scrape(tab: BrowserTab, trouble: Trouble) {
+  if tab.count(css(".map [data-trouble={trouble.name}]")) == 0 {
+    place = ledger(tab, trouble)
+    host = Life.all.first_where(life => place.starts_with(life.title)) else panic("it's on toast")
+    visit(tab, host)
+  }
+
   tab.click("Scrape off {trouble.label}")
+}
+
+pub fn scrape_all(tab: BrowserTab, troubles: [Trouble]) {
+  for trouble in troubles { scrape(tab, trouble) }
+}
+
+// Scrapes a trouble and serves it, which leaves its episode open.
+pub fn serve(tab: BrowserTab, trouble: Trouble, life: Life) {
+  scrape(tab, trouble)
   tab.click("Serve {life.diner}")
+}
+
+// Serves a trouble and closes its episode, which leaves the diner's map showing.
+pub fn feed(tab: BrowserTab, trouble: Trouble, life: Life) {
+  serve(tab, trouble, life)
   tab.click("Carry on")
 }
 
-// Scrapes each trouble from wherever it is, and feeds it to its diner.
 pub fn feed_all(tab: BrowserTab, meals: [(Trouble, Life)]) {
-  for (trouble, life) in meals {
-    visit(tab, host_of(tab, trouble))
-    feed(tab, trouble, life)
-  }
+  for (trouble, life) in meals { feed(tab, trouble, life) }
 }
 
-pub fn host_of(tab: BrowserTab, trouble: Trouble) -> Life {
-  place = ledger(tab, trouble)
-  Life.all.first_where(life => place.starts_with(life.title)) else panic("it's on toast")
+// Opens Monday morning, and feeds each of these troubles to its diner.
+pub fn open_after(meals: [(Trouble, Life)]) -> BrowserTab {
+  tab = open_tab("/")
+  feed_all(tab, meals)
+  tab
 }
+
+// The jam and the carousel each go by way of a second diner, to pick up the flavor that they need.
+pub const perfect_monday: List<(Trouble, Life)> = [
+  (:jam, :augustus), (:jam, :nell), (:carousel, :odile), (:carousel, :asha), (:goose, :bram),
+  (:pipe, :tomas), (:purse, :augustus), (:meeting, :odile),
+]
 
 // These are all but the last slice of a perfect Tuesday, which is the jam for Tomas.
 pub const most_of_tuesday: List<(Trouble, Life)> = [
@@ -37,17 +61,6 @@ pub const delightful_wednesday: List<(Trouble, Life)> = [
   (:meeting, :bram), (:pipe, :tomas), (:purse, :augustus), (:goose, :nell), (:jam, :augustus),
   (:jam, :nell), (:carousel, :augustus), (:carousel, :asha),
 ]
-
-// Opens a new day, and feeds each of these troubles from the town to its diner.
-pub fn open_after(meals: [(Trouble, Life)]) -> BrowserTab {
-  tab = open_tab("/")
-  for (trouble, life) in meals {
-    visit(tab, :town)
-    feed(tab, trouble, life)
-  }
-
-  tab
-}
 
 pub fn choose(tab: BrowserTab, weekday: Weekday) {
   tab.click("Week")
@@ -112,21 +125,4 @@ pub fn marks_for_figures(tab: BrowserTab) -> List<Text> {
     trend = if after == 0 { "nothing" } else if after > before { "more" } else { "less" }
     "{label}: {trend}, {if better.has(figure) { "better" } else { "worse" }}"
   })
-}
-
-// The jam and the carousel each go by way of a second diner, to pick up the flavor that they need.
-pub fn play_perfect_day(tab: BrowserTab) {
-  routes: List<(Trouble, List<Life>)> = [
-    (:jam, [:augustus, :nell]),
-    (:carousel, [:odile, :asha]),
-    (:goose, [:bram]),
-    (:pipe, [:tomas]),
-    (:purse, [:augustus]),
-    (:meeting, [:odile]),
-  ]
-
-  for (trouble, diners) in routes {
-    visit(tab, :town)
-    for life in diners { feed(tab, trouble, life) }
-  }
 }

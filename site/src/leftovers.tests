@@ -1,17 +1,9 @@
 import test_tabs { BrowserTab, css, open_tab }
 import ./helpers {
-  feed, feed_all, gauges, host_of, ledger, notice, open_after, open_on, score, visit,
+  feed, feed_all, gauges, ledger, notice, open_after, open_on, score, scrape, scrape_all, visit,
 }
-import ./rules/troubles { Trouble }
 
 with test_tabs
-
-fn scrape_all(tab: BrowserTab, troubles: [Trouble]) {
-  for trouble in troubles {
-    visit(tab, host_of(tab, trouble))
-    tab.click("Scrape off {trouble.label}")
-  }
-}
 
 fn headline(tab: BrowserTab) -> Text { tab.texts(css(".gazette h2")).join("") }
 
@@ -64,7 +56,7 @@ test "a leftover spoils a day that looked delightful, until it's undone and eate
   set_time_limit(120s)
   tab = open_on(:tuesday)
   feed_all(tab, helpers.most_of_tuesday)
-  scrape_all(tab, [:jam])
+  scrape(tab, :jam)
   expect score(tab) == "5 of 5 delighted"
   tab.click("Close up")
   expect tab.texts(css(".gazette .life-town .mood")) == ["Torn"] and has_served(tab, 6)
@@ -102,9 +94,8 @@ test "on Saturday, home is still Monday's, and a reload and a second tab agree" 
 
 test "a leftover whose home is taken goes next door, and turns nobody out" {
   tab = open_after([(:jam, :bram)])
-  scrape_all(tab, [:goose, :jam])
-  tab.click("Serve the pigeon")
-  tab.click("Carry on")
+  scrape(tab, :goose)
+  feed(tab, :jam, :town)
   tab.click("Close up")
   expect pigeons_lines(tab) == ["The pigeon left the stubborn goose on Bridge Street."]
   expect has_served(tab, 3)
@@ -114,9 +105,9 @@ test "a leftover whose home is taken goes next door, and turns nobody out" {
 
 test "the paper names the leftovers that went home, and then says where another was left" {
   tab = open_after([(:jam, :bram)])
-  scrape_all(tab, [:goose])
-  feed_all(tab, [(:jam, :town)])
-  scrape_all(tab, [:purse])
+  scrape(tab, :goose)
+  feed(tab, :jam, :town)
+  scrape(tab, :purse)
   tab.click("Close up")
   expect has_served(tab, 4)
   expect pigeons_lines(tab) == [
@@ -131,8 +122,8 @@ test "the paper names the leftovers that went home, and then says where another 
 
 test "the cook's count doesn't fall by more than the leftovers" {
   tab = open_on(:saturday)
-  feed_all(tab, [(:jam, :nell)])
-  scrape_all(tab, [:goose])
+  feed(tab, :jam, :nell)
+  scrape(tab, :goose)
   tab.click("What next?")
   expect notice(tab).ends_with(". 8 slices to go.")
   tab.click("Close up")

@@ -1,5 +1,5 @@
 import test_tabs { BrowserTab, css, open_tab }
-import ./helpers { gauges, ledger, notice, open_after, visit }
+import ./helpers { feed, feed_all, gauges, ledger, notice, open_after, open_on, serve, visit }
 
 with test_tabs
 
@@ -104,31 +104,31 @@ test "the pigeon grumbles about the school when that's all that's short" {
 }
 
 test "an order is marked on its own gauge, and goes by the figure there" {
-  tab = helpers.open_on(:friday)
+  tab = open_on(:friday)
   expect tab.texts(css(".today .order")) == ["Order: The cold vault at most 40%"]
   expect tab.count(css(".gauge .order, .flag")) == 0
-  helpers.feed_all(tab, [(:purse, :augustus)])
+  feed(tab, :purse, :augustus)
   expect tab.texts(css(".gauge:has(.order, .flag) .end-name")) == ["The cold vault"]
   expect tab.texts(css(".gauge .order")) == ["Order: at most 40%"]
   expect tab.attribute(css(".flag"), "style") == "left: 20%;"
   expect tab.texts(css("[data-seat=augustus] .mood")) == ["Delighted"]
   expect gauges(tab)[0] == "50%" and helpers.verdict(tab) == "Not met"
 
-  helpers.feed_all(tab, [(:meeting, :augustus)])
+  feed(tab, :meeting, :augustus)
   expect ledger(tab, :meeting) == "Augustus: the stock tips"
   expect gauges(tab)[0] == "38%" and helpers.verdict(tab) == "Met"
 }
 
 test "a delighted customer's hint adds their own order, for as long as it's unmet" {
   set_time_limit(120s)
-  tab = helpers.open_on(:wednesday)
-  helpers.feed_all(tab, helpers.delightful_wednesday)
+  tab = open_on(:wednesday)
+  feed_all(tab, helpers.delightful_wednesday)
   expect hint(tab) == "The cook says: Asha is delighted already."
   visit(tab, :tomas)
   expect hint(tab)
     == "The cook says: Tomas is delighted already. The order isn’t met yet: Tomas’s savings at least 200%."
 
-  helpers.feed_all(tab, [(:jam, :tomas)])
+  feed(tab, :jam, :tomas)
   expect gauges(tab)[2] == "200%"
   expect hint(tab) == "The cook says: Tomas is delighted already."
 }
@@ -137,7 +137,7 @@ const nells_hint_by_size = "The cook says: try a blockage on the interest. "
   + "No other part can give it the taste of money today, so it has to land there by size."
 
 test "on Thursday, Nell's and Asha's hints ask for no flavor, and size is enough" {
-  tab = helpers.open_on(:thursday)
+  tab = open_on(:thursday)
   visit(tab, :nell)
   expect hint(tab) == nells_hint_by_size
   visit(tab, :asha)
@@ -145,14 +145,14 @@ test "on Thursday, Nell's and Asha's hints ask for no flavor, and size is enough
     == "The cook says: try an endless circle on the little favors. "
       + "No other part can give it the taste of chores today, so it has to land there by size."
 
-  helpers.feed_all(tab, [(:carousel, :bram), (:carousel, :asha)])
+  feed_all(tab, [(:carousel, :bram), (:carousel, :asha)])
   expect ledger(tab, :carousel) == "Asha: the little favors"
   expect tab.texts(css("[data-seat=asha] .mood")) == ["Delighted"]
 }
 
 test "a hint asks for a flavor that no other part gives, while a slice on toast has it" {
-  tab = helpers.open_on(:thursday)
-  helpers.feed_all(tab, [(:jam, :nell), (:goose, :nell)])
+  tab = open_on(:thursday)
+  feed_all(tab, [(:jam, :nell), (:goose, :nell)])
   expect ledger(tab, :goose) == "Nell: the interest"
   tab.click("Scrape off the stubborn goose")
   expect hint(tab)
@@ -164,8 +164,8 @@ test "a hint asks for a flavor that no other part gives, while a slice on toast 
 }
 
 test "a hint that asks for no flavor still names the troubles to scrape off first" {
-  tab = helpers.open_on(:thursday)
-  helpers.feed_all(tab, [(:pipe, :nell), (:purse, :nell)])
+  tab = open_on(:thursday)
+  feed_all(tab, [(:pipe, :nell), (:purse, :nell)])
   expect hint(tab)
     == "The cook says: scrape off the burst pipe, and then try a blockage on the interest. "
       + "No other part can give it the taste of money today, so it has to land there by size."
@@ -173,7 +173,7 @@ test "a hint that asks for no flavor still names the troubles to scrape off firs
 
 test "while Asha is away, Bram's hint leaves out the leak that would have to taste of news" {
   offers = "try a blockage on the rumor or an endless circle on the rumor, from a slice that tastes of news."
-  tab = helpers.open_on(:tuesday)
+  tab = open_on(:tuesday)
   visit(tab, :bram)
   expect hint(tab) == "The cook says: {offers}"
   helpers.choose(tab, :saturday)
@@ -183,9 +183,7 @@ test "while Asha is away, Bram's hint leaves out the leak that would have to tas
 
 test "a hull that gets 18.75% shows as 19%, in the comic and on its gauge" {
   tab = open_after([(:pipe, :nell), (:goose, :nell)])
-  visit(tab, :town)
-  tab.click("Scrape off the holey purse")
-  tab.click("Serve Nell")
+  serve(tab, :purse, :nell)
   expect tab.texts(css(".changes li")) == ["A sound hull: 38% → 19%"]
   tab.click("Carry on")
   expect gauges(tab) == ["38%", "19%", "38%"]
@@ -193,6 +191,6 @@ test "a hull that gets 18.75% shows as 19%, in the comic and on its gauge" {
 
 test "Odile's 87.5% and 43.75% are rounded up" {
   tab = open_after([(:purse, :odile), (:pipe, :tomas)])
-  helpers.feed(tab, :pipe, :odile)
+  feed(tab, :pipe, :odile)
   expect gauges(tab) == ["100%", "88%", "44%"]
 }

@@ -1,5 +1,5 @@
 import test_tabs { BrowserTab, css, open_tab }
-import ./helpers { feed, ledger, notice, sign, visit }
+import ./helpers { feed, ledger, notice, scrape_all, sign, visit }
 
 with test_tabs
 
@@ -39,9 +39,7 @@ test "however it's pressed, every sign gives its own part, and plays no move" {
   how = each("click", "enter", "space")
   tab = open_tab("/")
   feed(tab, :jam, :odile)  // This swells the card verses.
-  visit(tab, :town)
-  tab.click("Scrape off the stubborn goose")
-  tab.click("Scrape off the holey purse")
+  scrape_all(tab, [:goose, :purse])
   before = play_so_far(tab)
   for life in Life.all {
     visit(tab, life)

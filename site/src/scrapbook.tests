@@ -1,6 +1,5 @@
 import test_tabs { css, open_tab }
-import ./helpers { feed, ledger, visit }
-import ./rules/troubles
+import ./helpers { ledger, open_after }
 
 with test_tabs
 
@@ -12,11 +11,7 @@ test "the scrapbook begins with a gap for every episode" {
 
 test "an episode is kept once, outlasts the day, and can be read again without moving a trouble" {
   set_time_limit(120s)
-  tab = open_tab("/")
-  feed(tab, :jam, :bram)
-  feed(tab, :jam, :odile)
-  visit(tab, :town)
-  feed(tab, :goose, :bram)
+  tab = open_after([(:jam, :bram), (:jam, :odile), (:goose, :bram)])
   tab.click("Start over")
   tab.reload()
 
@@ -33,12 +28,7 @@ test "an episode is kept once, outlasts the day, and can be read again without m
 }
 
 test "an episode in which nothing happened isn't kept" {
-  tab = open_tab("/")
-  for trouble in [troubles.Trouble.goose, :pipe, :purse] {
-    visit(tab, :town)
-    feed(tab, trouble, :bram)
-  }
-
+  tab = open_after([(:goose, :bram), (:pipe, :bram), (:purse, :bram)])
   tab.click("Scrapbook")
   expect tab.texts(css("button.entry")) == ["You’ll Never Guess", "The Flour Trail"]
 }

@@ -1,5 +1,5 @@
 import test_tabs { BrowserTab, css, open_tab }
-import ./helpers { feed_all, ledger, life_in_window, notice, open_on, score, visit }
+import ./helpers { feed_all, ledger, life_in_window, notice, open_on, score, scrape, visit }
 import ./rules/lives { Life }
 import ./rules/troubles { Trouble }
 import ./rules/week { Weekday }
@@ -17,8 +17,7 @@ fn obey(tab: BrowserTab, words: Str) -> Int {
   if words.starts_with("The cook says: scrape ") {
     part = ledger(tab, trouble).cut(':').1 else panic("it's on toast")
     expect words.contains("scrape {trouble.label} off{part}. ")
-    visit(tab, helpers.host_of(tab, trouble))
-    tab.click("Scrape off {trouble.label}")
+    scrape(tab, trouble)
     return 0
   }
 
@@ -54,8 +53,7 @@ test "the cook sees Tuesday's last slice through, which has to be eaten" {
   tab = open_on(:tuesday)
   feed_all(tab, helpers.most_of_tuesday)
   expect what_next(tab) == "The cook says: scrape the traffic jam off Bridge Street. 1 slice to go."
-  visit(tab, :town)
-  tab.click("Scrape off the traffic jam")
+  scrape(tab, :jam)
   expect what_next(tab) == "The cook says: serve the traffic jam to Tomas. 1 slice to go."
   expect score(tab) == "5 of 5 delighted" and tab.count(css(".gazette")) == 0
   tab.click("Close up")
