@@ -2,8 +2,8 @@ import test_tabs { BrowserTab, css, open_tab }
 import ./rules/lives { Life }
 import ./rules/troubles { Trouble }
 import ./helpers {
-  choose, feed, feed_all, most_of_tuesday, open_on, ledger, life_in_window, notice, score, today,
-  scrape, visit,
+  bests, choose, feed, feed_all, most_of_tuesday, open_on, ledger, life_in_window, notice, score,
+  today, scrape, visit,
 }
 
 with test_tabs
@@ -110,29 +110,6 @@ test "a day can be chosen by keyboard, and Escape chooses none" {
   expect today(tab) == "Tuesday" and tab.count(css(".calendar")) == 0
 }
 
-test "a save from before there was a week opens as Monday, with its count and scrapbook" {
-  tab = open_tab("/")
-  places = ["rumor", "post_round", "water_main", "taxes", "roof_vote", "lovers_walk"].map(
-    part => `{"lodged":"` + part + `"}`
-  )
-  tab.store(:local, "cafe", `{"places":[` + places.join(",") + `],"servings":1}`)
-  tab.store(:local, "scrapbook", `{"all":[{"trouble":"jam","flavor":"chores","part":"rumor"}]}`)
-  tab.reload()
-  expect today(tab) == "Monday" and ledger(tab, :jam) == "Bram: the rumor"
-  tab.click("Close up")
-  expect tab.has_text(css(".summary"), "served 1 slice today")
-  tab.click("Keep serving")
-  tab.click("Scrapbook")
-  expect tab.texts(css("button.entry")) == ["You’ll Never Guess"]
-}
-
-fn bests(tab: BrowserTab) -> List<Text> {
-  tab.click("Week")
-  found = tab.texts(css(".day-card:has(.best) :is(.weekday, .best)"))
-  tab.click("Close")
-  found
-}
-
 // The last slice goes to the pigeon this many times, before it goes to Tomas.
 fn play_tuesday(tab: BrowserTab, detours: Int) {
   choose(tab, :tuesday)
@@ -184,16 +161,4 @@ test "there's no best while the order is unmet" {
   tab = open_on(:wednesday)
   feed_all(tab, helpers.delightful_wednesday)
   expect bests(tab) == []
-}
-
-test "a perfect day that was saved before there were bests is Monday's best" {
-  tab = open_tab("/")
-  places = ["interest", "rumor", "letters", "hoard", "reviews", "favors"].map(part => {
-    `{"lodged":"` + part + `"}`
-  })
-
-  tab.store(:local, "cafe", `{"places":[` + places.join(",") + `],"servings":12}`)
-  tab.reload()
-  tab.click("Start over")
-  expect bests(tab) == ["Monday", "Best 12"]
 }

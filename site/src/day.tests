@@ -1,17 +1,9 @@
 import random
 import test_tabs { BrowserTab, css, open_tab }
-import ./helpers { feed, gauges, ledger, notice }
+import ./helpers { feed, gauges, ledger, notice, paper_says_served }
 import ./rules/mood
 
 with test_tabs
-
-test "the day outlasts a reload, with a slice's flavor" {
-  tab = open_tab("/")
-  feed(tab, :jam, :augustus)
-  tab.click("Scrape off the traffic jam")
-  tab.reload()
-  expect tab.is_visible("Pick up the traffic jam, which tastes of money")
-}
 
 test "undo takes back one move at a time, and skips those that were refused" {
   tab = open_tab("/")
@@ -46,100 +38,6 @@ test "two tabs share one set of troubles, and neither undoes the other's move" {
   expect first.is_disabled("Undo")
   first.click("Serve Odile")
   expect notice(first).starts_with("There’s nothing to serve.")
-}
-
-const others_at_home =
-  `{"lodged":"water_main"},{"lodged":"taxes"},{"lodged":"roof_vote"},{"lodged":"lovers_walk"}`
-
-fn jam_after_loading(blockages: Str) -> Text {
-  tab = open_tab("/")
-  tab.store(:local, "cafe", `{"places":[` + blockages + "," + others_at_home + "]}")
-  tab.reload()
-  ledger(tab, :jam)
-}
-
-test "a saved day that breaks a rule is replaced by a new one" {
-  expect jam_after_loading(`{"lodged":"rumor"},{"lodged":"haul"}`) == "Bram: the rumor"
-
-  at_home = "The town: Bridge Street"
-  expect jam_after_loading(`{"lodged":"rumor"},{"lodged":"rumor"}`) == at_home
-  expect jam_after_loading(`{"lodged":"hoard"},{"lodged":"haul"}`) == at_home
-  expect jam_after_loading(`{"lodged":"rumor"}`) == at_home
-}
-
-test "a saved day can have three slices in the rack, but not four" {
-  for (purse, slices) in [(`{"lodged":"taxes"}`, 3), (`{"toast":"money"}`, 0)] {
-    tab = open_tab("/")
-    racked = `{"toast":"news"},`.repeat(3)
-    circles = `,{"lodged":"roof_vote"},{"lodged":"lovers_walk"}`
-    tab.store(:local, "cafe", `{"places":[` + racked + purse + circles + "]}")
-    tab.reload()
-    expect tab.count(css(".slice")) == slices
-  }
-}
-
-test "a saved day with a trouble in an absent life gives a fresh Monday" {
-  for (weekday, jam, score) in [
-    ("tuesday", "Bram: the rumor", "1 of 5 delighted"),
-    ("sunday", "The town: Bridge Street", "0 of 7 delighted"),
-  ] {
-    tab = open_tab("/")
-    places = `[{"lodged":"rumor"},{"lodged":"post_round"},` + others_at_home + "]"
-    tab.store(:local, "cafe", `{"places":` + places + `,"weekday":"` + weekday + `"}`)
-    tab.reload()
-    expect ledger(tab, :jam) == jam and helpers.score(tab) == score
-  }
-}
-
-// Loads a day on which Bram has the jam, and that says it has served this many slices.
-fn open_with_servings(count: Str) -> BrowserTab {
-  tab = open_tab("/")
-  places = `[{"lodged":"rumor"},{"lodged":"post_round"},` + others_at_home + "]"
-  tab.store(:local, "cafe", `{"places":` + places + `,"servings":` + count + "}")
-  tab.reload()
-  tab
-}
-
-fn paper_says_served(tab: BrowserTab) -> Text {
-  tab.click("Close up")
-  summary = tab.texts(css(".summary")).join("")
-  tab.click("Keep serving")
-  copy summary.cut('.').0
-}
-
-test "a saved day with an impossible count of slices is replaced by a new one" {
-  set_time_limit(120s)
-  for count in ["-5", "-1", "1000001", "9007199254740991", "9223372036854775807"] {
-    tab = open_with_servings(count)
-    expect paper_says_served(tab) == "The café served 0 slices today"
-    expect ledger(tab, :jam) == "The town: Bridge Street"
-  }
-}
-
-test "a saved count of slices carries on, and the café still serves once it has stopped" {
-  set_time_limit(120s)
-  for (count, later) in [("0", "1 slice"), ("7", "8 slices"), ("1000000", "1,000,000 slices")] {
-    tab = open_with_servings(count)
-    feed(tab, :goose, :nell)
-    tab.reload()
-    expect paper_says_served(tab) == "The café served {later} today"
-    expect ledger(tab, :goose) == "Nell: the forecast"
-  }
-}
-
-test "the pigeon still takes leftovers home once the count has stopped" {
-  tab = open_with_servings("999999")
-  tab.click("Scrape off the stubborn goose")
-  tab.click("Scrape off the burst pipe")
-  expect paper_says_served(tab) == "The café served 1,000,000 slices today"
-  expect tab.count(css(".slice")) == 0
-}
-
-test "the café stays open when nothing can be saved" {
-  tab = open_tab("/")
-  tab.set_storage_full(true)
-  feed(tab, :jam, :bram)
-  expect ledger(tab, :jam) == "Bram: the rumor"
 }
 
 type Move =

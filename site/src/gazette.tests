@@ -1,6 +1,5 @@
-import json
 import test_tabs { css, open_tab }
-import ./helpers { feed, feed_all, gauges, notice, open_after, open_on, score, visit }
+import ./helpers { feed, feed_all, gauges, notice, open_after, open_at, open_on, score, visit }
 import ./rules/cafe { Place }
 import ./rules/lives { Life, Part }
 import ./rules/troubles { Trouble }
@@ -39,19 +38,24 @@ test "everyone can be delighted with eight slices, and then the day closes by it
   expect tab.count(css(".gazette")) == 0 and tab.texts(css(".score")) == ["0 of 7 delighted"]
 }
 
-// For each trouble in turn, its part on a perfect day, and one in the same life that delights
-// nobody.
-const perfect_parts: List<Part> = [:interest, :rumor, :letters, :hoard, :reviews, :favors]
-const spoiling_parts: List<Part> = [:haul, :walk_home, :wages, :watering, :chapter, :results]
+// Each trouble's part on a perfect day, and one in the same life where it delights nobody.
+const perfect_and_spoiling: List<(Trouble, Part, Part)> = [
+  (:jam, :interest, :haul),
+  (:goose, :rumor, :walk_home),
+  (:pipe, :letters, :wages),
+  (:purse, :hoard, :watering),
+  (:meeting, :reviews, :chapter),
+  (:carousel, :favors, :results),
+]
 
 test "a day isn't perfect if any one customer is left out" {
   set_time_limit(120s)
-  for index, spoiling in spoiling_parts {
-    var places = perfect_parts.map(part => Place.lodged(part))
-    places[index] = :toast(spoiling.current)
-    tab = open_tab("/")
-    tab.store(:local, "cafe", `{"servings":7,"places":` + json.encode(places) + "}")
-    tab.reload()
+  for (last, _, spoiling) in perfect_and_spoiling {
+    places = perfect_and_spoiling.map(((trouble, part, _)) => {
+      (trouble, if trouble == last { Place.toast(spoiling.current) } else { Place.lodged(part) })
+    })
+
+    tab = open_at(cafe.monday_with(places, servings: 7))
     tab.click("Serve {spoiling.life().diner}")
     tab.click("Carry on")
     expect tab.count(css(".gazette")) == 0 and tab.texts(css(".score")) == ["6 of 7 delighted"]

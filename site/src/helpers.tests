@@ -1,5 +1,7 @@
 // Steps and questions that the page's tests share.
+import json
 import test_tabs { BrowserTab, css, open_tab }
+import ./rules/cafe { Cafe }
 import ./rules/lives { Life, Part, Stop }
 import ./rules/troubles { Trouble }
 import ./rules/week { Weekday }
@@ -77,6 +79,17 @@ pub fn open_on(weekday: Weekday) -> BrowserTab {
   tab
 }
 
+// The page hears of this as it would of another tab's move.
+pub fn store_day(tab: BrowserTab, day: Cafe) { tab.store(:local, "cafe", json.encode(day)) }
+
+// Opens the page with this day saved.
+pub fn open_at(day: Cafe) -> BrowserTab {
+  tab = open_tab("/")
+  store_day(tab, day)
+  tab.reload()
+  tab
+}
+
 pub fn score(tab: BrowserTab) -> Text { tab.texts(css(".score")).join("") }
 
 pub fn life_in_window(tab: BrowserTab) -> Text { tab.attribute(css(".map"), "aria-label") else "" }
@@ -91,6 +104,20 @@ pub fn gauges(tab: BrowserTab) -> List<Text> { tab.texts(css(".gauge b")) }
 
 pub fn ledger(tab: BrowserTab, trouble: Trouble) -> Text {
   tab.texts(css(".ledger small"))[Int(trouble)]
+}
+
+pub fn paper_says_served(tab: BrowserTab) -> Text {
+  tab.click("Close up")
+  summary = tab.texts(css(".summary")).join("")
+  tab.click("Keep serving")
+  copy summary.cut('.').0
+}
+
+pub fn bests(tab: BrowserTab) -> List<Text> {
+  tab.click("Week")
+  found = tab.texts(css(".day-card:has(.best) :is(.weekday, .best)"))
+  tab.click("Close")
+  found
 }
 
 pub fn every_clipping() -> List<Clipping> {

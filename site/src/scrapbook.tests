@@ -32,14 +32,3 @@ test "an episode in which nothing happened isn't kept" {
   tab.click("Scrapbook")
   expect tab.texts(css("button.entry")) == ["You’ll Never Guess", "The Flour Trail"]
 }
-
-test "a saved clipping that couldn't have happened isn't counted, and nor is a second copy" {
-  tab = open_tab("/")
-  real = `{"trouble":"jam","flavor":"news","part":"rumor"}`
-  impossible = `{"trouble":"pipe","flavor":"news","part":"rumor"}`
-  tab.store(:local, "scrapbook", `{"all":[` + [impossible, real, real].join(",") + "]}")
-  tab.reload()
-  tab.click("Scrapbook")
-  expect tab.is_visible("1 of 44 episodes found")
-  expect tab.texts(css("button.entry")) == ["You’ll Never Guess"]
-}

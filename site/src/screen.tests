@@ -1,6 +1,6 @@
 import json
 import test_tabs { BoundingBox, BrowserTab, css, open_blank_tab, open_tab, wait }
-import ./helpers { ledger, sign, visit }
+import ./helpers { ledger, sign, store_day, visit }
 import ./rules/cafe { Cafe, Refusal }
 import ./rules/lives { Current, Life, Part }
 import ./rules/troubles { Slice, Trouble }
@@ -86,7 +86,7 @@ test "held sideways, every part is in sight once it's scraped, wherever the page
       day = days.first_where(it => it.trouble_on(part) is not none) else continue
       trouble = day.trouble_on(part) else panic("that's how the day was chosen")
       for pixels in [-2000.0, 2000.0] {
-        tab.store(:local, "cafe", json.encode(day))
+        store_day(tab, day)
         scrape_after_scrolling(tab, trouble, pixels)
         expect_in_sight(tab, part, 844, 390)
       }
@@ -220,7 +220,7 @@ test "on a phone held either way, every sign can be tapped among troubles, and r
     for part in life.parts() {
       day = days.filter(it => it.trouble_on(part) is none).max_by(it => it.troubles_in(life).size)
         else panic("a life can be clear")
-      tab.store(:local, "cafe", json.encode(day))
+      store_day(tab, day)
       for index in 0..part.shapes.size {
         tab.fire_event("Hint", "click")  // This clears the last sign's answer.
         tab.scroll_by(css(".counter"), 0, 2000)
@@ -256,7 +256,7 @@ test "each life's longest ending fits its panel, on a phone held either way" {
   words = css("figure:last-child figcaption")
   for life in Life.all {
     (ending, day) = longest_ending(life)
-    tab.store(:local, "cafe", json.encode(day))
+    store_day(tab, day)
     tab.tap("Serve {life.diner}")
     wait(3s)
     expect tab.texts(words) == [ending]

@@ -1,5 +1,8 @@
 import test_tabs { BrowserTab, css, open_tab }
-import ./helpers { feed_all, ledger, life_in_window, notice, open_on, score, scrape, visit }
+import ./helpers {
+  feed_all, ledger, life_in_window, notice, open_at, open_on, score, scrape, visit,
+}
+import ./rules/cafe
 import ./rules/lives { Life }
 import ./rules/troubles { Trouble }
 import ./rules/week { Weekday }
@@ -75,10 +78,11 @@ test "the cook counts from where the day is" {
 }
 
 test "the cook answers from the hardest position that's been found" {
-  tab = open_tab("/")
-  blockages = `{"lodged":"card"},{"lodged":"bridge_street"},`
-  others = `{"lodged":"bake"},{"toast":"affection"},{"lodged":"small_talk"},{"lodged":"roof_vote"}`
-  tab.store(:local, "cafe", `{"places":[` + blockages + others + "]}")
+  tab = open_at(cafe.monday_with([
+    (:jam, :lodged(:card)), (:goose, :lodged(:bridge_street)), (:pipe, :lodged(:bake)),
+    (:purse, :toast(:affection)), (:meeting, :lodged(:small_talk)),
+    (:carousel, :lodged(:roof_vote)),
+  ]))
   expect what_next(tab).ends_with(". 10 slices to go.")
 }
 

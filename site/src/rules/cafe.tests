@@ -147,6 +147,13 @@ pub fn with_slice(cafe: Cafe, slice: Slice) -> Cafe {
   with_place(cafe, slice.trouble, :toast(slice.flavor))
 }
 
+// A Monday with these troubles in these places, and the others at home.
+pub fn monday_with(moved: [(Trouble, Place)], servings: Int = 0) -> Cafe {
+  var places = Cafe().places
+  for (trouble, place) in moved { places[Int(trouble)] = place }
+  Cafe { places, servings }
+}
+
 fn with_place(cafe: Cafe, trouble: Trouble, place: Place) -> Cafe {
   var places = cafe.places
   places[Int(trouble)] = place
