@@ -25,18 +25,21 @@ test "a trouble has nothing to do where nothing flows" {
   expect episode.changes().is_empty()
 }
 
+// Each trouble's episode beside the others, for every way that troubles can be spread over a life.
+fn every_episode() -> List<Episode> {
+  Life.all.flat_map(life => flow.all_spreads(life)).flat_map(snags => {
+    snags.map(snag => {
+      trouble = Trouble.all.first_where(it => it.shape == snag.shape) else panic("no such trouble")
+      Episode { trouble, part: snag.part, others: snags.filter(it => it != snag) }
+    })
+  })
+}
+
 test "every episode can be told beside any other troubles, and claims no change that didn't happen" {
-  for life in Life.all {
-    for snags in flow.all_spreads(life) {
-      for snag in snags {
-        trouble =
-          Trouble.all.first_where(it => it.shape == snag.shape) else panic("no such trouble")
-        episode = Episode { trouble, part: snag.part, others: snags.filter(it => it != snag) }
-        if episode.is_dry() { expect episode.changes().is_empty() }
-        if episode.telling().aftermath == episode.script().aftermath {
-          expect episode.reaction() == Episode { trouble, part: snag.part }.reaction()
-        }
-      }
+  for episode in every_episode() {
+    if episode.is_dry() { expect episode.changes().is_empty() }
+    if episode.telling().aftermath == episode.script().aftermath {
+      expect episode.reaction() == Episode { ..episode, others: [] }.reaction()
     }
   }
 }
@@ -101,38 +104,24 @@ fn read_figures(episode: Episode) -> List<(List<Stop>, List<Text>)> {
 }
 
 test "beside any other troubles, an ending that isn't a written one says just what its figures do" {
-  for life in Life.all {
-    for snags in flow.all_spreads(life) {
-      for snag in snags {
-        trouble =
-          Trouble.all.first_where(it => it.shape == snag.shape) else panic("no such trouble")
-        episode = Episode { trouble, part: snag.part, others: snags.filter(it => it != snag) }
-        Telling { title, aftermath, .. } = episode.telling()
-        if title == "Nothing Doing" or aftermath == episode.script().aftermath { continue }
+  for episode in every_episode() {
+    Telling { title, aftermath, .. } = episode.telling()
+    if title == "Nothing Doing" or aftermath == episode.script().aftermath { continue }
 
-        figures = read_figures(episode)
-        expect figures.size == episode.changes().size
-        expect read_ending(aftermath, life)
-          == (if figures.is_empty() { [([], [])] } else { figures })
-        expect aftermath.contains("makes no difference") == figures.is_empty()
-        expect not aftermath.bytes.any(byte => byte.is_digit())
-        expect Trouble.all.all(it => not aftermath.contains(it.name))
-      }
-    }
+    figures = read_figures(episode)
+    expect figures.size == episode.changes().size
+    expect read_ending(aftermath, episode.life())
+      == (if figures.is_empty() { [([], [])] } else { figures })
+    expect aftermath.contains("makes no difference") == figures.is_empty()
+    expect not aftermath.bytes.any(byte => byte.is_digit())
+    expect Trouble.all.all(it => not aftermath.contains(it.name))
   }
 }
 
 test "beside any other troubles, the last picture's marks say just what the figures do" {
-  for life in Life.all {
-    for snags in flow.all_spreads(life) {
-      for snag in snags {
-        trouble =
-          Trouble.all.first_where(it => it.shape == snag.shape) else panic("no such trouble")
-        episode = Episode { trouble, part: snag.part, others: snags.filter(it => it != snag) }
-        expect read_figures(episode).map(((ends, amounts)) => (ends[0], copy amounts[0]))
-          == episode.changes().map(it => (it.stop, Text(outcome.trend_of(it).name)))
-      }
-    }
+  for episode in every_episode() {
+    expect read_figures(episode).map(((ends, amounts)) => (ends[0], copy amounts[0]))
+      == episode.changes().map(it => (it.stop, Text(outcome.trend_of(it).name)))
   }
 }
 
