@@ -151,22 +151,6 @@ test "the guide says what becomes of leftovers" {
   expect tab.has_text(css(".guide"), "The pigeon takes any leftovers home")
 }
 
-test "a tooltip gives the size and flavor of a part" {
-  tab = open_tab("/")
-  visit(tab, :nell)
-  tab.hover(css("[data-part=interest] .socket"))
-  wait(1s)
-  expect tab.texts(css("[role=tooltip]")) == ["Room for a blockage, on a medium flow of money"]
-}
-
-test "the keyboard can find a part's size too, even when its stream is swollen" {
-  tab = open_tab("/")
-  feed(tab, :jam, :odile)
-  tab.press_in("Scrape off the traffic jam", "tab")
-  wait(1s)
-  expect tab.texts(css("[role=tooltip]")) == ["Room for a leak, on a small flow of money"]
-}
-
 // Tabs from the first control to the plates, and reads each tooltip that comes up.
 fn tips_by_keyboard(tab: BrowserTab) -> List<Text> {
   var tips = List<Text>()

@@ -1,10 +1,11 @@
-import test_tabs { BrowserTab, css, open_tab }
+import test_tabs { BrowserTab, css, open_tab, wait }
 import ./rules/lives { Life }
 import ./rules/troubles { Trouble }
 import ./helpers {
   bests, choose, feed, feed_all, most_of_tuesday, open_on, ledger, life_in_window, notice, score,
   today, scrape, visit,
 }
+import ./phones { expect_notice_in_sight, fits, open_phone }
 
 with test_tabs
 
@@ -161,4 +162,46 @@ test "there's no best while the order is unmet" {
   tab = open_on(:wednesday)
   feed_all(tab, helpers.delightful_wednesday)
   expect bests(tab) == []
+}
+
+// It's all in the window, and isn't behind the counter.
+fn expect_readable(tab: BrowserTab, target: Str, width: Int, height: Int) {
+  box = tab.bounding_box(target)
+  expect fits(box, width, height) and not box.overlaps(tab.bounding_box(css(".counter")))
+}
+
+test "on a phone held either way, a finger can choose Sunday, and read its order and the cook" {
+  (width, height) = each((390, 800), (844, 390))
+  tab = open_phone(width, height)
+  tab.tap("Week")
+  wait(1s)
+  cards = tab.bounding_boxes(css(".day-card"))
+  expect cards.all(card => fits(card, width, height) and cards.count(it => it.overlaps(card)) == 1)
+  expect not tab.overflows_horizontally(css(".calendar, .day-card"))
+
+  tab.tap("Sunday")
+  wait(1s)
+  expect tab.texts(css(".today .order")) == ["Order: Nell’s hull at least 200%"]
+  expect_readable(tab, css(".today p"), width, height)
+  tab.tap("What next?")
+  expect_notice_in_sight(tab, "11 slices to go.")
+  expect_readable(tab, css(".notice"), width, height)
+
+  tab.tap(css("[data-seat=asha]"))
+  expect_notice_in_sight(tab, "Asha is away today.")
+}
+
+test "on a small phone, the next day's order is in sight, even if the paper came at the page's foot" {
+  set_time_limit(120s)
+  (width, height) = each((320, 568), (568, 320))
+  tab = open_phone(width, height)
+  choose(tab, :tuesday)
+  feed_all(tab, most_of_tuesday + [(Trouble.jam, Life.tomas)])
+  tab.tap("Keep serving")
+  tab.scroll_by(css(".counter"), 0, 2000)
+  tab.fire_event("Close up", "click")
+  tab.tap("On to Wednesday")
+  wait(1s)
+  expect_readable(tab, css(".today p"), width, height)
+  expect not tab.overflows_horizontally(css("html"))
 }

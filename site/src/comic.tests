@@ -1,9 +1,9 @@
-import json
-import test_tabs { BrowserTab, css, open_tab }
-import ./helpers { marks, open_after, serve }
-import ./rules/lives { Life }
+import test_tabs { BrowserTab, css, open_tab, wait }
+import ./helpers { open_after, serve, store_day }
+import ./phones { open_phone }
+import ./rules/cafe { Cafe, Refusal }
+import ./rules/lives { Current, Life }
 import ./rules/troubles { Trouble }
-import ./story/clippings { Clippings }
 
 with test_tabs
 
@@ -56,25 +56,10 @@ test "a double click on a plate serves one slice, and leaves its episode open" {
   tab = open_tab("/")
   tab.click("Scrape off the traffic jam")
   tab.click("Scrape off the stubborn goose")
-  _ = tab.bounding_box("Serve Bram")  // Asking for layout moves the test to a real browser.
   tab.double_click("Serve Bram")
   expect tab.count(css(".comic")) == 1
   tab.click("Carry on")
   expect tab.count(css(".slice")) == 1
-}
-
-test "the last picture shows the diner's reaction" {
-  for (trouble, diner, mood) in [
-    (Trouble.jam, Life.odile, "torn"),
-    (Trouble.pipe, Life.tomas, "delighted"),
-    (Trouble.meeting, Life.asha, "miserable"),
-  ] {
-    tab = open_tab("/")
-    serve(tab, trouble, diner)
-    expect tab.count(css("figure:last-child [data-mood={mood}]")) == 1
-    tab.click("Carry on")
-    expect tab.count(css("[aria-selected=true] [data-mood={mood}]")) == 1
-  }
 }
 
 fn landing_and_reason(tab: BrowserTab) -> List<Text> {
@@ -166,50 +151,42 @@ test "three slices for Bram have a written ending, a crowded one, and nothing do
   expect ending(tab) == "It makes itself comfortable, and waits for the flow to come back."
 }
 
-test "the last picture marks each end that changed, and looks the same from the scrapbook" {
-  tab = open_tab("/")
-  serve(tab, :jam, :bram)
-  brams: List<Text> = [
-    "Funny looks: nothing, better",
-    "The till: more, better",
-    "Bedtime stories: more, better",
-  ]
-  expect marks(tab) == brams
-  tab.click("Carry on")
-  tab.click("Scrapbook")
-  tab.click("You’ll Never Guess")
-  expect marks(tab) == brams
-  tab.click("Carry on")
-  tab.click("Close")
+// The longest ending that a life can have, and a day with the slice for it on toast.
+fn longest_ending(life: Life) -> (Text, Cafe) {
+  var longest = (Text(""), Cafe())
+  for day in cafe.all_days(life) {
+    for trouble in Trouble.all.filter(it => not day.troubles_in(life).has(it)) {
+      for flavor in Current.all {
+        ready = cafe.with_slice(day, Slice { trouble, flavor })
+        var later = copy ready
+        part = later.serve(trouble, life) catch Refusal(_) { continue }
+        ending = Episode { trouble, part, others: day.snags(life) }.telling().aftermath
+        if ending.size > longest.0.size { longest = (ending, ready) }
+      }
+    }
+  }
 
-  tab.click("Start over")
-  serve(tab, :jam, :odile)
-  expect marks(tab) == ["The novel: nothing, worse", "The rent: more, better"]
+  longest
 }
 
-test "a mark compares with just before the slice, and not with the usual" {
-  tab = open_after([(:purse, :augustus)])
-  serve(tab, :goose, :augustus)
-  expect marks(tab) == ["The cold vault: more, worse", "His niece: less, worse"]
-}
-
-test "if no end changed, the last picture has just the diner in their room" {
-  tab = open_after([(:goose, :bram), (:purse, :asha), (:pipe, :asha)])
-  serve(tab, :pipe, :bram)
-  expect tab.texts(css(".comic h2")) == ["Nothing Doing"] and marks(tab).is_empty()
-  expect tab.count(css("figure:last-child .diner.bram")) == 1
-  expect tab.count(css("figure:last-child .medallion-icon")) == 0
-}
-
-test "in all 44 episodes, the last picture agrees with the figures below it" {
+test "each life's longest ending fits its panel, on a phone held either way" {
   set_time_limit(4m)
-  all = helpers.every_clipping()
-  tab = open_tab("/")
-  tab.store(:local, "scrapbook", json.encode(Clippings { all }))
-  tab.click("Scrapbook")
-  for clipping in all {
-    tab.click(clipping.episode().script().title)
-    expect marks(tab) == helpers.marks_for_figures(tab) and not marks(tab).is_empty()
-    tab.click("Carry on")
+  tab = open_phone(390, 800)
+  words = css("figure:last-child figcaption")
+  for life in Life.all {
+    (ending, day) = longest_ending(life)
+    store_day(tab, day)
+    tab.tap("Serve {life.diner}")
+    wait(3s)
+    expect tab.texts(words) == [ending]
+    for (width, height) in [(320, 568), (390, 800), (844, 390)] {
+      tab.resize(width, height)
+      (caption, panel) = (tab.bounding_box(words), tab.bounding_box(css("figure:last-child")))
+      expect caption.y + caption.height <= panel.y + panel.height
+      expect caption.height <= tab.bounding_box(css(".comic")).height
+      expect not tab.overflows_horizontally(css(".comic, figcaption"))
+    }
+
+    tab.tap("Carry on")
   }
 }

@@ -2,10 +2,9 @@
 import json
 import test_tabs { BrowserTab, css, open_tab }
 import ./rules/cafe { Cafe }
-import ./rules/lives { Life, Part, Stop }
+import ./rules/lives { Life, Stop }
 import ./rules/troubles { Trouble }
 import ./rules/week { Weekday }
-import ./story/clippings { Clipping }
 
 pub fn visit(tab: BrowserTab, life: Life) { tab.click(css("[data-seat={life.name}]")) }
 
@@ -94,10 +93,6 @@ pub fn score(tab: BrowserTab) -> Text { tab.texts(css(".score")).join("") }
 
 pub fn life_in_window(tab: BrowserTab) -> Text { tab.attribute(css(".map"), "aria-label") else "" }
 
-pub fn sign(part: Part, index: Int = 0) -> Text {
-  css("[data-part={part.name}] .socket:nth-child({index + 1})")
-}
-
 pub fn notice(tab: BrowserTab) -> Text { tab.texts(css(".notice")).join("") }
 
 pub fn gauges(tab: BrowserTab) -> List<Text> { tab.texts(css(".gauge b")) }
@@ -118,13 +113,6 @@ pub fn bests(tab: BrowserTab) -> List<Text> {
   found = tab.texts(css(".day-card:has(.best) :is(.weekday, .best)"))
   tab.click("Close")
   found
-}
-
-pub fn every_clipping() -> List<Clipping> {
-  clippings.every_snag().map(snag => {
-    trouble = Trouble.all.first_where(it => it.shape == snag.shape) else panic("no such trouble")
-    Clipping { trouble, flavor: snag.part.current, part: snag.part }
-  })
 }
 
 // The ends in an episode's last picture, in order, each with its mark and that mark's color.
