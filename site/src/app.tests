@@ -1,40 +1,10 @@
+// Playing the café as a whole.
 import test_tabs { BrowserTab, css, open_tab, wait }
-import ./rules/lives { Life, Part }
+import ./rules/lives { Life }
 import ./rules/troubles { Trouble }
 import ./helpers { feed, gauges, notice, scrape_all, visit }
 
 with test_tabs
-
-test "a map names its stops and parts" {
-  tab = open_tab("/")
-  visit(tab, :nell)
-  expect tab.texts(css(".stop-name")) == [
-    "The sea", "The coastguard", "The Marigold", "The moneylender", "A sound hull", "Maggie ashore",
-  ]
-  expect tab.texts(css(".part-name"))
-    == ["the haul", "the forecast", "the interest", "the repairs", "the postcards"]
-}
-
-test "the day begins with every trouble in the town, holding up its flow" {
-  tab = open_tab("/")
-  expect tab.count(css(".map [data-trouble]")) == 6
-  expect tab.count(css("[data-part=bridge_street] [data-trouble=jam]")) == 1
-  expect tab.count(css("[data-part=bridge_street] .queuer")) == 3
-  expect tab.count(css("[data-part=bridge_street] .traveler")) == 0
-  expect tab.count(css("[data-part=water_main] .upstream .traveler")) == 2
-  expect tab.count(css("[data-part=water_main] .downstream .traveler")) == 1
-}
-
-test "the counter shows each mood, and the card shows what gets through" {
-  tab = open_tab("/")
-  expect tab.texts(css(".seat .mood")) == ["Miserable"] + List<Text>.filled(6, "As ever")
-  expect gauges(tab) == ["0%", "0%", "0%"]
-  visit(tab, :odile)
-  expect tab.texts(css(".life-card h2")) == ["Odile Marsh"]
-  expect tab.texts(css(".gauge .end-name")) == ["Lying awake", "The novel", "The rent"]
-  expect tab.texts(css(".gauge small")) == ["wants less", "wants more", "wants more"]
-  expect gauges(tab) == ["100%", "100%", "100%"]
-}
 
 test "scraping puts a trouble on toast, and its part flows again" {
   tab = open_tab("/")
@@ -63,36 +33,6 @@ test "a slice that's served settles in the diner's life, and can be scraped off 
   tab.click("Scrape off the traffic jam")
   expect gauges(tab) == ["100%", "100%", "100%"]
   expect tab.texts(css("[data-seat=odile] .mood")) == ["As ever"]
-}
-
-test "the ledger has each trouble in its one place" {
-  tab = open_tab("/")
-  tab.click("Scrape off the holey purse")
-  feed(tab, :goose, :nell)
-  expect tab.texts(css(".ledger small")) == [
-    "The town: Bridge Street",
-    "Nell: the forecast",
-    "The town: the water main",
-    "on toast",
-    "The town: the roof vote",
-    "The town: Lovers’ Walk",
-  ]
-}
-
-test "the slice that's picked is the one that's served" {
-  tab = open_tab("/")
-  tab.click("Scrape off the burst pipe")
-  tab.click("Scrape off the traffic jam")
-  visit(tab, :tomas)
-  expect tab.count(css("[data-part=shelving] .inviting")) == 1
-  tab.click("Pick up the burst pipe, which tastes of chores")
-  expect notice(tab) == "The burst pipe is a medium leak, and tastes of chores. Who’s hungry?"
-  expect tab.count(css("[data-part=shelving] .inviting")) == 0
-  tab.click("Serve Tomas")
-  tab.click("Carry on")
-  expect tab.count(css("[data-part=letters] [data-trouble=pipe]")) == 1
-  expect tab.count(css(".runoff .water")) == 1
-  expect tab.count(css(".slice[aria-pressed=true] [data-trouble=jam]")) == 1
 }
 
 test "each mistake is explained, and moves nothing" {
@@ -127,30 +67,6 @@ test "the advice suits the map that's showing, and the cook gives hints" {
     == "The cook says: try a blockage on the interest, from a slice that tastes of money."
 }
 
-test "the guide opens and closes" {
-  tab = open_tab("/")
-  tab.click("How it works")
-  expect tab.count(css(".guide ul li")) == 3
-  tab.click("Back to the café")
-  expect tab.count(css(".guide")) == 0
-}
-
-test "the guide explains the week" {
-  tab = open_tab("/")
-  tab.click("How it works")
-  for words in [
-    "seven days", "empty chair", "any order is met", "Par is", "your best", "What next?",
-  ] {
-    expect tab.has_text(css(".guide"), words)
-  }
-}
-
-test "the guide says what becomes of leftovers" {
-  tab = open_tab("/")
-  tab.click("How it works")
-  expect tab.has_text(css(".guide"), "The pigeon takes any leftovers home")
-}
-
 // Tabs from the first control to the plates, and reads each tooltip that comes up.
 fn tips_by_keyboard(tab: BrowserTab) -> List<Text> {
   var tips = List<Text>()
@@ -175,30 +91,6 @@ test "on every map, the keyboard brings up as many tooltips as there are" {
   }
 }
 
-fn stream_width(tab: BrowserTab, part: Part) -> F64 {
-  width = tab.attribute(css("[data-part={part.name}] .bed"), "stroke-width")
-  width?.to_float() else panic("a stream has a width")
-}
-
-test "the guide warns that a blockage can make a small part's stream wider than a large one's" {
-  tab = open_tab("/")
-  visit(tab, :odile)
-  expect stream_width(tab, :verses) < stream_width(tab, :chapter)
-  feed(tab, :jam, :odile)
-  expect stream_width(tab, :verses) > stream_width(tab, :chapter)
-  tab.click("How it works")
-  expect tab.has_text(css(".guide"), "A wider stream is a larger part, unless")
-  expect tab.has_text(css(".guide"), "press a sign on the map")
-}
-
-test "a gauge's bar is half full at the usual amount, and stops at twice that" {
-  tab = open_tab("/")
-  feed(tab, :jam, :odile)
-  bars =
-    [1, 2, 3].map(row => tab.attribute(css(".gauge:nth-child({row}) .bar span"), "style") else "")
-  expect bars == ["width: 50%;", "width: 0%;", "width: 100%;"]
-}
-
 // Visits every life, and lists the troubles that are drawn on its map or on toast.
 fn troubles_drawn(tab: BrowserTab) -> List<Trouble> {
   var drawn = List<Trouble>()
@@ -218,12 +110,4 @@ test "after a random session, each trouble is drawn in exactly one place" {
   tab.run_random_steps(60)
   tab.reload()
   expect troubles_drawn(tab).map(it => Int(it)).sorted() == [0, 1, 2, 3, 4, 5]
-}
-
-test "a slice's spread and tag show the flavor that it has now" {
-  tab = open_tab("/")
-  feed(tab, :jam, :augustus)
-  tab.click("Scrape off the traffic jam")
-  expect tab.texts(css(".slice .tag > span")) == ["blockage", "money"]
-  expect tab.count(css(".slice .money > .spread")) == 1
 }

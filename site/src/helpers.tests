@@ -2,7 +2,7 @@
 import json
 import test_tabs { BrowserTab, css, open_tab }
 import ./rules/cafe { Cafe }
-import ./rules/lives { Life, Stop }
+import ./rules/lives { Life, Part, Stop }
 import ./rules/troubles { Trouble }
 import ./rules/week { Weekday }
 
@@ -96,6 +96,11 @@ pub fn life_in_window(tab: BrowserTab) -> Text { tab.attribute(css(".map"), "ari
 pub fn notice(tab: BrowserTab) -> Text { tab.texts(css(".notice")).join("") }
 
 pub fn gauges(tab: BrowserTab) -> List<Text> { tab.texts(css(".gauge b")) }
+
+pub fn bed_width(tab: BrowserTab, part: Part) -> F64 {
+  width = tab.attribute(css("[data-part={part.name}] .bed"), "stroke-width")
+  width?.to_float() else panic("a bed has a width")
+}
 
 pub fn ledger(tab: BrowserTab, trouble: Trouble) -> Text {
   tab.texts(css(".ledger small"))[Int(trouble)]
