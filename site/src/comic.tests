@@ -1,5 +1,5 @@
 import test_tabs { BrowserTab, css, open_tab, wait }
-import ./helpers { open_after, serve, store_day }
+import ./helpers { feed, open_after, serve, store_day }
 import ./phones { open_phone }
 import ./rules/cafe { Cafe, Refusal }
 import ./rules/lives { Current, Life }
@@ -149,6 +149,28 @@ test "three slices for Bram have a written ending, a crowded one, and nothing do
   serve(tab, :purse, :bram)
   expect tab.texts(css(".comic h2")) == ["Nothing Doing"]
   expect ending(tab) == "It makes itself comfortable, and waits for the flow to come back."
+}
+
+fn speech(tab: BrowserTab, picture: Int) -> List<Text> {
+  tab.texts(css("figure:nth-child({picture}) q"))
+}
+
+test "in a crowded ending a customer says how they take it, and the pigeon coos" {
+  tab = open_after([(:purse, :augustus)])
+  serve(tab, :goose, :augustus)
+  expect speech(tab, 3) == ["Oh, not that as well."]
+
+  tab.click("Carry on")
+  tab.click("Start over")
+  feed(tab, :pipe, :asha)
+  serve(tab, :goose, :asha)
+  expect speech(tab, 3) == ["You win some, I suppose."]
+
+  tab.click("Carry on")
+  tab.click("Start over")
+  serve(tab, :jam, :town)
+  expect speech(tab, 1) == ["Coo. (Crunchy. Is that a bus?)"]
+  expect speech(tab, 3) == ["Coo. (One thing after another.)"]
 }
 
 // The longest ending that a life can have, and a day with the slice for it on toast.

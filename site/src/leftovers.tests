@@ -120,6 +120,21 @@ test "the paper names the leftovers that went home, and then says where another 
   expect pigeons_lines(tab) == ["The pigeon took home the traffic jam and the holey purse."]
 }
 
+test "two leftovers that don't get home each have a sentence, after the one that does" {
+  tab = open_after([(:jam, :bram)])
+  scrape(tab, :goose)
+  feed_all(tab, [(:jam, :town), (:carousel, :bram)])
+  scrape(tab, :meeting)
+  feed(tab, :carousel, :town)
+  scrape(tab, :purse)
+  tab.click("Close up")
+  expect has_served(tab, 7)
+  expect pigeons_lines(tab) == [
+    "The pigeon took home the holey purse. The pigeon left the stubborn goose on Bridge Street. "
+      + "The pigeon left the endless meeting on Lovers’ Walk.",
+  ]
+}
+
 test "the cook's count doesn't fall by more than the leftovers" {
   tab = open_on(:saturday)
   feed(tab, :jam, :nell)

@@ -1,7 +1,22 @@
-import test_tabs { css, open_tab }
-import ./helpers { feed, notice, visit }
+import test_tabs { BrowserTab, css, open_tab }
+import ./helpers { feed, notice, scrape_all, visit }
 
 with test_tabs
+
+fn picked(tab: BrowserTab) -> Text? { tab.attribute(css(".slice[aria-pressed=true]"), "id") }
+
+test "the rack goes in the list's order, and once the last scraped is eaten, its first is picked" {
+  tab = open_tab("/")
+  scrape_all(tab, [:purse, :goose, :carousel])
+  expect [1, 2, 3].map(slot => tab.attribute(css(".slice:nth-child({slot})"), "id") else "")
+    == ["slice-goose", "slice-purse", "slice-carousel"]
+  expect picked(tab) == "slice-carousel"
+
+  tab.click("Serve Odile")
+  tab.click("Carry on")
+  expect picked(tab) == "slice-goose"
+  expect notice(tab) == "The stubborn goose is a small blockage, and tastes of news. Who’s hungry?"
+}
 
 test "the slice that's picked is the one that's served" {
   tab = open_tab("/")

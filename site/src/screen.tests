@@ -1,4 +1,4 @@
-import test_tabs { css, open_blank_tab, wait }
+import test_tabs { css, open_blank_tab, open_tab, wait }
 import ./helpers { ledger }
 
 with test_tabs
@@ -24,4 +24,16 @@ test "on a phone the map stands upright, the page fits, and taps can serve a sli
   tab.resize(1000, 800)
   wait(1s)
   expect tab.attribute(css(".map"), "viewBox") == "0 0 900 440"
+}
+
+test "the map is long in a low, wide window, and tall in a narrow one" {
+  tab = open_tab("/")
+  for (width, height, units) in [
+    (1366, 803, "1080 440"), (1366, 804, "900 440"), (960, 500, "1080 440"), (959, 500, "900 440"),
+    (619, 800, "440 680"), (620, 800, "900 440"),
+  ] {
+    tab.resize(width, height)
+    wait(1s)
+    expect tab.attribute(css(".map"), "viewBox") == "0 0 {units}"
+  }
 }

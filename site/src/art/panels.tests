@@ -1,8 +1,8 @@
 import json
 import test_tabs { BrowserTab, css, open_tab, wait }
-import ../helpers { marks, open_after, serve, visit }
+import ../helpers { feed, marks, open_after, serve, visit }
 import ../phones { open_phone }
-import ../rules/lives { Life }
+import ../rules/lives { Life, Stop }
 import ../rules/troubles { Trouble }
 import ../story/clippings { Clipping, Clippings }
 
@@ -47,6 +47,52 @@ test "a mark compares with just before the slice, and not with the usual" {
   tab = open_after([(:purse, :augustus)])
   serve(tab, :goose, :augustus)
   expect marks(tab) == ["The cold vault: more, worse", "His niece: less, worse"]
+}
+
+// The straight lines that an SVG path draws, each from one point to another.
+fn lines_of(path: Str) -> List<(Point, Point)> {
+  var lines = List<(Point, Point)>(), pen = Point { x: 0.0, y: 0.0 }
+  for step in path.replace(" m", ",m").replace(" l", ",l").replace(" v", ",v").split(',') {
+    numbers = step.words().list().filter_map(word => word.to_float())
+    next = match (step[0], numbers[..]) {
+      ('M', [x, y]) => Point { x, y }
+      ('m' | 'l', [x, y]) => Point { x: pen.x + x, y: pen.y + y }
+      ('v', [y]) => Point { x: pen.x, y: pen.y + y }
+      else => panic("a mark is made of straight lines")
+    }
+
+    if step[0] is 'l' | 'v' { lines.push((pen, next)) }
+    pen = next
+  }
+
+  lines
+}
+
+// What an end's mark looks like, going by its lines alone. An arrow's three all meet at its tip.
+fn drawn_as(tab: BrowserTab, end: Stop) -> Str {
+  lines = lines_of(tab.attribute(css("[data-end={end.name}] .trend path"), "d") else "")
+  points = lines.flat_map(((from, to)) => [from, to])
+  if points.first_where(point => points.count(it => it == point) == 3) is some(tip) {
+    if points.all(it => it == tip or it.y > tip.y) { return "an arrow up" }
+    if points.all(it => it == tip or it.y < tip.y) { return "an arrow down" }
+  }
+
+  middles = lines.map(((from, to)) => from.toward(to, 0.5))
+  slants = lines.map(((from, to)) => (to.x - from.x) * (to.y - from.y))
+  is_cross = lines.size == 2 and middles[0] == middles[1] and slants[0] * slants[1] < 0.0
+  if is_cross { "a cross" } else { "something else" }
+}
+
+test "nothing is drawn as a cross, more as an arrow up, and less as an arrow down" {
+  tab = open_tab("/")
+  serve(tab, :jam, :odile)
+  expect drawn_as(tab, :novel) == "a cross" and drawn_as(tab, :rent) == "an arrow up"
+
+  tab.click("Carry on")
+  tab.click("Start over")
+  feed(tab, :purse, :augustus)
+  serve(tab, :goose, :augustus)
+  expect drawn_as(tab, :vault) == "an arrow up" and drawn_as(tab, :niece) == "an arrow down"
 }
 
 test "if no end changed, the last picture has just the diner in their room" {
