@@ -10,7 +10,7 @@ import random
 import /site/src/rules/cafe { Cafe, Place }
 import /site/src/rules/closing
 import /site/src/rules/cook
-import /site/src/rules/lives { Current, Part }
+import /site/src/rules/lives { Flavor, Part }
 import /site/src/rules/moves
 import /site/src/rules/troubles { Trouble }
 import /site/src/rules/week { Weekday, is_away }
@@ -23,7 +23,7 @@ data Model { weekday: Weekday, options: List<List<Place>>, strides: List<Int> }
 fn Model.new(weekday: Weekday) -> Model {
   options = Trouble.all.map(trouble => {
     parts = Part.all.filter(it => it.takes(trouble.shape) and not is_away(weekday, it.life()))
-    parts.map(it => Place.lodged(it)) + Current.all.map(it => Place.toast(it))
+    parts.map(it => Place.lodged(it)) + Flavor.all.map(it => Place.toast(it))
   })
 
   var strides: List<Int> = [1]
@@ -65,8 +65,8 @@ fn Model.is_perfect(self, position: Int, places: [Place]) -> Bool {
 }
 
 // A slice's own flavor comes first, then the nearest size, and then the part that's listed first.
-fn rank(trouble: Trouble, flavor: Current, part: Part) -> (Bool, Int, Int) {
-  (part.current != flavor, (part.bulk.amount - trouble.bulk.amount).abs(), Int(part))
+fn rank(trouble: Trouble, flavor: Flavor, part: Part) -> (Bool, Int, Int) {
+  (part.flavor != flavor, (part.size.amount - trouble.size.amount).abs(), Int(part))
 }
 
 // The positions that come to this one by a scrape, or else by a slice.
@@ -77,7 +77,7 @@ fn Model.earlier(self, position: Int, by_scrape: Bool) -> List<Int> {
     for digit, option in @options[index] {
       leads_here = match (option, places[index]) {
         (:lodged(part), :toast(flavor)) =>
-          by_scrape and part.current == flavor and not places.has(option)
+          by_scrape and part.flavor == flavor and not places.has(option)
         (:toast(flavor), :lodged(part)) => not by_scrape
           and on_toast(places) < 3
           and @options[index].all(it => {

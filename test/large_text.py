@@ -85,7 +85,7 @@ def try_quiet_and_crowded_days(tab, address):
     try_every_window(tab, [18, 24])
 
 
-def ask_the_cook(tab):
+def ask_what_next(tab):
     for width, height in [(320, 568), (568, 320), (1366, 625)]:
         tab.resize(width, height, 24)
         tab.click(".today .ask")
@@ -117,6 +117,6 @@ with serve() as host, open_tab() as tab:
     tab.visit(host.address)
     fit_the_usual_text(tab, host.address)
     try_quiet_and_crowded_days(tab, host.address)
-    ask_the_cook(tab)
+    ask_what_next(tab)
     open_every_card_and_booklet(tab, host.address)
     play_monday(tab, host.address)

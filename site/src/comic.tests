@@ -2,7 +2,7 @@ import test_tabs { BrowserTab, css, open_tab, wait }
 import ./helpers { feed, open_after, serve, store_day }
 import ./phones { open_phone }
 import ./rules/cafe { Cafe, Refusal }
-import ./rules/lives { Current, Life }
+import ./rules/lives { Flavor, Life }
 import ./rules/troubles { Trouble }
 
 with test_tabs
@@ -178,7 +178,7 @@ fn longest_ending(life: Life) -> (Text, Cafe) {
   var longest = (Text(""), Cafe())
   for day in cafe.all_days(life) {
     for trouble in Trouble.all.filter(it => not day.troubles_in(life).has(it)) {
-      for flavor in Current.all {
+      for flavor in Flavor.all {
         ready = cafe.with_slice(day, Slice { trouble, flavor })
         var later = copy ready
         part = later.serve(trouble, life) catch Refusal(_) { continue }

@@ -78,7 +78,7 @@ pub fn visit(life: Life) {
   @news = none
 }
 
-pub fn ask_the_cook() { answer(Notice { text: wording.hint(@cafe, @visiting) }) }
+pub fn ask_for_hint() { answer(Notice { text: wording.hint(@cafe, @visiting) }) }
 
 pub fn ask_what_next() { answer(Notice { text: wording.what_next(@cafe) }) }
 

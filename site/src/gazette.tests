@@ -52,7 +52,7 @@ test "a day isn't perfect if any one customer is left out" {
   set_time_limit(120s)
   for (last, _, spoiling) in perfect_and_spoiling {
     places = perfect_and_spoiling.map(((trouble, part, _)) => {
-      (trouble, if trouble == last { Place.toast(spoiling.current) } else { Place.lodged(part) })
+      (trouble, if trouble == last { Place.toast(spoiling.flavor) } else { Place.lodged(part) })
     })
 
     tab = open_at(cafe.monday_with(places, servings: 7))

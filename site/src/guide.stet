@@ -76,7 +76,7 @@ view Specimen(shape: Shape) {
 
   <li>
     <svg viewBox="-58 -56 116 112" aria-hidden="true">
-      <Toast slice={Slice { trouble, flavor: trouble.home.current }}/>
+      <Toast slice={Slice { trouble, flavor: trouble.home.flavor }}/>
     </svg>
     <p>
       <b><Inline><ShapeSign shape={shape}/></Inline>" {capitalized(shape.with_article)} "</b>

@@ -15,7 +15,7 @@ pub view LifeCard(life: Life) {
   <aside class="life-card" aria-label="About {life.title}">
     <header>
       <hgroup><h2>{@profile.name}</h2><p>{@profile.job}</p></hgroup>
-      <button class="small" on.click={day.ask_the_cook()}>"Hint"</button>
+      <button class="small" on.click={day.ask_for_hint()}>"Hint"</button>
     </header>
     <blockquote>{cast.remark(day.cafe, life)}</blockquote>
     <h3>"What gets through " <small>"(100% is usual)"</small></h3>

@@ -42,7 +42,7 @@ view Runoff(part: Part, amount: Int) {
   stop = part.drips_to else return
   (start, end) = (screen.sheet.curve(part).middle(), screen.sheet.position(stop))
 
-  <g class="runoff {part.current.name}">
+  <g class="runoff {part.flavor.name}">
     <Reach
       part={part}
       curve={Curve { start, control: start.toward(end, 0.5), end }}
@@ -92,7 +92,7 @@ view LodgedTrouble(trouble: Trouble) {
     role="button"
     tabindex="0"
     aria-label="Scrape off {trouble.label}"
-    data-tip="Scrape off {trouble.label}, a {trouble.bulk.name} {trouble.shape.name}"
+    data-tip="Scrape off {trouble.label}, a {trouble.size.name} {trouble.shape.name}"
     on.click={day.scrape(trouble)}
     on.keydown.enter.prevent={day.scrape(trouble)}
     on.keydown.space.prevent={day.scrape(trouble)}

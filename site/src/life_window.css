@@ -39,7 +39,7 @@
 .swatch {
   padding: 0 0.45rem 0 0.25rem;
   border-radius: 1rem;
-  background: color-mix(in srgb, var(--current) 60%, white);
+  background: color-mix(in srgb, var(--flavor) 60%, white);
 }
 
 /* The card has this, unless it's out of sight below the map. */

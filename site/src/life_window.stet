@@ -2,7 +2,7 @@
 import ./art/marks { Inline, ShapeSign, Token }
 import ./day
 import ./life_map { LifeMap }
-import ./rules/lives { Current, Shape }
+import ./rules/lives { Flavor, Shape }
 import ./story/cast
 
 pub view LifeWindow() {
@@ -20,9 +20,9 @@ view Legend() {
   <p class="legend">
     <span>
       <b>"Flavors"</b>
-      for current in Current.all {
-        <span class="swatch {current.name}">
-          <Inline><Token current={current}/></Inline>{current.name}
+      for flavor in Flavor.all {
+        <span class="swatch {flavor.name}">
+          <Inline><Token flavor={flavor}/></Inline>{flavor.name}
         </span>
       }
     </span>

@@ -50,7 +50,7 @@ view RackedSlice(slice: Slice) {
       <span>
         <Inline><ShapeSign shape={slice.trouble.shape}/></Inline>{slice.trouble.shape.name}
       </span>
-      <span><Inline><Token current={slice.flavor}/></Inline>{slice.flavor.name}</span>
+      <span><Inline><Token flavor={slice.flavor}/></Inline>{slice.flavor.name}</span>
     </span>
   </button>
 }

@@ -51,7 +51,7 @@ test "Enter on either sign reads its part, and leaves the slice and Undo as they
 fn expect_true_reading(words: Str, part: Part) {
   (name, some(facts)) = words.cut_text(": ") else panic("a reading begins with a name")
   expect name.lower_ascii() == part.label.lower_ascii() and name[0] is 'A'..='Z'
-  expect facts.starts_with("a {part.bulk.name} flow of {part.current.name}, with room for ")
+  expect facts.starts_with("a {part.size.name} flow of {part.flavor.name}, with room for ")
   expect lives.Shape.all.filter(shape => facts.contains(shape.with_article)) == part.shapes
 }
 
@@ -111,7 +111,7 @@ test "on a phone held either way, every sign can be tapped among troubles, and r
         tab.fire_event("Hint", "click")  // This clears the last sign's answer.
         tab.scroll_by(css(".counter"), 0, 2000)
         tab.tap(sign(part, index))
-        expect_notice_in_sight(tab, ": a {part.bulk.name} flow of {part.current.name}")
+        expect_notice_in_sight(tab, ": a {part.size.name} flow of {part.flavor.name}")
         expect tab.stored(:local, "cafe") == json.encode(day)
       }
     }

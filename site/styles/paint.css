@@ -24,12 +24,12 @@
 .wood { fill: var(--wood); }
 .stone { fill: var(--stone); }
 
-.money { --current: #58a868; --tint: #c8ecb4; }
-.news { --current: #5a9bd8; --tint: #eaf5ff; }
-.chores { --current: #eb9b2d; --tint: #ffe7a8; }
-.affection { --current: #e8688a; --tint: #ffd0da; }
+.money { --flavor: #58a868; --tint: #c8ecb4; }
+.news { --flavor: #5a9bd8; --tint: #eaf5ff; }
+.chores { --flavor: #eb9b2d; --tint: #ffe7a8; }
+.affection { --flavor: #e8688a; --tint: #ffd0da; }
 .crumb { fill: #f6d99c; }
-.spread { fill: var(--current); }
+.spread { fill: var(--flavor); }
 .tinted { fill: var(--tint); }
 
 .wanted { --blot: var(--butter); }
@@ -54,8 +54,8 @@
 }
 
 .bank { fill: none; stroke: var(--ink); }
-.bed { fill: none; stroke: color-mix(in srgb, var(--current) 24%, var(--white)); }
-.water { fill: none; stroke: var(--current); }
+.bed { fill: none; stroke: color-mix(in srgb, var(--flavor) 24%, var(--white)); }
+.water { fill: none; stroke: var(--flavor); }
 
 .traveler { transform: translate(var(--middle)); animation: travel linear infinite; }
 

@@ -1,12 +1,12 @@
 // The small signs that the page's pictures share. Each is drawn round the origin.
 import icons { Drawing, Icon }
-import ../rules/lives { Current, Shape, Stop }
+import ../rules/lives { Flavor, Shape, Stop }
 import ./town { Building }
 
 // One unit of whatever is flowing. Each has its own outline, so color is never the only clue.
-pub view Token(current: Current) {
-  <g class="ink fine {current.name}">
-    match current {
+pub view Token(flavor: Flavor) {
+  <g class="ink fine {flavor.name}">
+    match flavor {
       :money => {
         <circle r="8" class="tinted"/>
         <path d="M 2.5 -3 c -6 -3 -7 3 -2.5 3 s 3.5 6 -2.5 3 M 0 -5.5 v 11"/>

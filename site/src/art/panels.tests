@@ -106,7 +106,7 @@ test "if no end changed, the last picture has just the diner in their room" {
 fn every_clipping() -> List<Clipping> {
   clippings.every_snag().map(snag => {
     trouble = Trouble.all.first_where(it => it.shape == snag.shape) else panic("no such trouble")
-    Clipping { trouble, flavor: snag.part.current, part: snag.part }
+    Clipping { trouble, flavor: snag.part.flavor, part: snag.part }
   })
 }
 

@@ -1,6 +1,6 @@
 // A part of a life, drawn as a channel with things moving along it.
 import ../rules/flow { Passage }
-import ../rules/lives { Bulk, Part }
+import ../rules/lives { Part, SizeClass }
 import ./geometry { Curve }
 import ./marks { Token }
 
@@ -8,13 +8,13 @@ const seconds_to_cross = 3.0
 
 fn width_for(amount: Int) -> F64 { 3.0 + F64(min(amount, 960)) / 40.0 }
 
-fn tokens_for(amount: Int) -> Int { min(amount.ceil_div(Bulk.small.amount), 4) }
+fn tokens_for(amount: Int) -> Int { min(amount.ceil_div(SizeClass.small.amount), 4) }
 
 // A trouble sits halfway, so the first half shows what enters and the second what gets past.
 pub view Stream(part: Part, curve: Curve, passage: Passage, has_queue: Bool) {
-  live width = width_for(max(part.bulk.amount, passage.enters()))
+  live width = width_for(max(part.size.amount, passage.enters()))
 
-  <g class="stream {part.current.name}" data-part={part.name}>
+  <g class="stream {part.flavor.name}" data-part={part.name}>
     <path class="bank" d={curve.path()} stroke-width={@width + 5.0}/>
     <path class="bed" d={curve.path()} stroke-width={@width}/>
     <g class="upstream">
@@ -29,7 +29,7 @@ pub view Stream(part: Part, curve: Curve, passage: Passage, has_queue: Bool) {
 
 // Whatever is stuck behind a blockage.
 view Queue(part: Part, curve: Curve) {
-  <path class="water" d={curve.path()} stroke-width={width_for(part.bulk.amount)}/>
+  <path class="water" d={curve.path()} stroke-width={width_for(part.size.amount)}/>
   for index, fraction in [0.36, 0.52, 0.68] key index {
     <g class="queuer" transform="{curve.at(fraction).translation()} rotate({index * 14 - 12})">
       <Cargo part={part}/>
@@ -72,7 +72,7 @@ view Cargo(part: Part) {
   if part is :bridge_street | :back_lane {
     <g transform="scale(0.75)"><Car color="mustard"/></g>
   } else {
-    <Token current={part.current}/>
+    <Token flavor={part.flavor}/>
   }
 }
 

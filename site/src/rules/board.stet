@@ -3,7 +3,7 @@
 // Scraping early gains nothing, so here a trouble is only scraped off just before it's served, or
 // just before another one lands in its place.
 import ./cafe { Cafe, Place, rack_size }
-import ./lives { Current, Part }
+import ./lives { Flavor, Part }
 import ./troubles { Slice, Trouble }
 import ./week { Weekday, is_away }
 
@@ -34,16 +34,16 @@ pub fn Board.is_sound(self) -> Bool {
 }
 
 // What a trouble tastes of, or would if it were scraped off.
-pub fn flavor_at(place: Place) -> Current {
+pub fn flavor_at(place: Place) -> Flavor {
   match place {
-    :lodged(part) => part.current
+    :lodged(part) => part.flavor
     :toast(flavor) => flavor
   }
 }
 
 // Where a trouble is once another has landed on this part.
 pub fn making_way(place: Place, part: Part) -> Place {
-  if place == :lodged(part) { :toast(part.current) } else { place }
+  if place == :lodged(part) { :toast(part.flavor) } else { place }
 }
 
 // The closer matches are all taken, and the rack can hold what has to be scraped off first.
@@ -72,7 +72,7 @@ pub fn Board.after(self, trouble: Trouble, part: Part) -> Board {
 pub type Menu { pub readonly weekday: Weekday, routes: List<List<List<Route>>> }
   claim @routes.size == 6 and every row in @routes { row.size == 4 }
   claim every trouble: Trouble {
-    every flavor: Current {
+    every flavor: Flavor {
       are_routes(@routes[Int(trouble)][Int(flavor)], @weekday, Slice { trouble, flavor })
     }
   }
@@ -83,7 +83,7 @@ pub fn Menu.new(weekday: Weekday) -> Menu {
   Menu {
     weekday,
     routes: Trouble.all.map(trouble => {
-      Current.all.map(flavor => find_routes(weekday, Slice { trouble, flavor }))
+      Flavor.all.map(flavor => find_routes(weekday, Slice { trouble, flavor }))
     }),
   }
 }

@@ -1,7 +1,7 @@
-// Where every trouble is, and the only ways to move one: scraping, serving and taking it home.
+// Where every trouble is, and the only ways to move one: scraping, serving and sending it homeward.
 import json { Json }
 import ./flow { Flow, Snag }
-import ./lives { Current, Life, Part }
+import ./lives { Flavor, Life, Part }
 import ./mood { Mood }
 import ./troubles { Slice, Trouble }
 import ./week { Order, Weekday, is_away }
@@ -11,7 +11,7 @@ pub const rack_size = 3
 // The count of slices stops here, so that no saved day can make it overflow.
 const max_servings = 1_000_000
 
-pub type Place = lodged(Part) | toast(flavor: Current)
+pub type Place = lodged(Part) | toast(flavor: Flavor)
 
 pub type Refusal = already_on_toast | rack_is_full | not_on_toast | no_room | away
 
@@ -236,7 +236,7 @@ pub fn Cafe.scrape(edit self, trouble: Trouble) -> Part {
   }
 
   claim if succeeds {
-    old @place_of(trouble) == :lodged(result) and @place_of(trouble) == :toast(result.current)
+    old @place_of(trouble) == :lodged(result) and @place_of(trouble) == :toast(result.flavor)
   }
 
   claim if succeeds { @trouble_on(result) is none }
@@ -245,7 +245,7 @@ pub fn Cafe.scrape(edit self, trouble: Trouble) -> Part {
 
   :lodged(part) = @place_of(trouble) else fail Refusal.already_on_toast
   if @is_rack_full() { fail Refusal.rack_is_full }
-  @places[Int(trouble)] = :toast(part.current)
+  @places[Int(trouble)] = :toast(part.flavor)
   part
 }
 
@@ -293,9 +293,9 @@ pub fn Cafe.serve(edit self, trouble: Trouble, life: Life) -> Part {
   part
 }
 
-// Has the pigeon take a slice to the part of town where its trouble is on Monday morning. If the
-// other trouble of its shape is there, it's served to the pigeon as usual.
-pub fn Cafe.take_home(edit self, trouble: Trouble) {
+// Has the pigeon take a slice to its trouble's home. If the other trouble of its shape is there,
+// it's served to the pigeon as usual.
+pub fn Cafe.send_homeward(edit self, trouble: Trouble) {
   require @place_of(trouble) is :toast(_)
   claim @is_in(trouble, :town)
   claim (@place_of(trouble) == :lodged(trouble.home)) == (old @trouble_on(trouble.home) is none)

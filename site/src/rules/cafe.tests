@@ -71,9 +71,9 @@ test "someone who's away eats nothing" {
 test "the pigeon takes a slice to its Monday morning's part, whatever its flavor and the day" {
   var cafe = Cafe(weekday: each(Weekday.all))
   trouble = each(Trouble.all)
-  cafe = with_slice(cafe, Slice { trouble, flavor: each(Current.all) })
+  cafe = with_slice(cafe, Slice { trouble, flavor: each(Flavor.all) })
   expect cafe.leftovers() == [trouble]
-  cafe.take_home(trouble)
+  cafe.send_homeward(trouble)
   expect cafe.place_of(trouble) == Cafe().place_of(trouble) and cafe.servings == 1
 }
 
@@ -82,7 +82,7 @@ test "a slice whose home is taken goes to the town's other part for its shape" {
   _ = cafe.scrape(:goose)
   expect move(edit cafe, :jam, :bram) == :rumor
   expect move(edit cafe, :jam, :town) == :post_round
-  cafe.take_home(:goose)
+  cafe.send_homeward(:goose)
   expect cafe.places[..2] == [Place.lodged(:post_round), :lodged(:bridge_street)]
   expect cafe.servings == 3
 }

@@ -13,13 +13,17 @@ pub fn cleared(cafe: Cafe) -> Cafe {
   claim is_cleared(result, cafe)
   claim if not cafe.has_leftovers() { result == cafe }
 
-  claim are_home(result, cafe) or is_shortcut(taken_home(cafe), cafe)
+  claim are_home(result, cafe) or is_shortcut(sent_homeward(cafe), cafe)
   claim is_fair(result, cafe)
 
-  (at_home, eaten) = (taken_home(cafe), fed_to_pigeon(cafe))
-  if at_home == eaten { return at_home }
-  (from_here, from_home) = (cook.shortest_way(cafe), cook.shortest_way(at_home))
-  if cafe.leftovers().size + slices_in(from_home) < slices_in(from_here) { eaten } else { at_home }
+  (homeward, eaten) = (sent_homeward(cafe), fed_to_pigeon(cafe))
+  if homeward == eaten { return homeward }
+  (from_here, from_there) = (cook.shortest_way(cafe), cook.shortest_way(homeward))
+  if cafe.leftovers().size + slices_in(from_there) < slices_in(from_here) {
+    eaten
+  } else {
+    homeward
+  }
 }
 
 // Just the leftovers have moved, all of them to the town, and each has counted as a slice.
@@ -67,7 +71,8 @@ pub spec fn is_shortcut(later: Cafe, cafe: Cafe) -> Bool {
   }
 }
 
-fn taken_home(cafe: Cafe) -> Cafe {
+// The day once each leftover has been sent homeward, though one may only get next door.
+fn sent_homeward(cafe: Cafe) -> Cafe {
   claim is_cleared(result, cafe) and are_home(result, cafe)
 
   var later = copy cafe
@@ -83,7 +88,7 @@ fn taken_home(cafe: Cafe) -> Cafe {
     }
 
     spec before = later
-    later.take_home(trouble)
+    later.send_homeward(trouble)
     prove every waiting in leftovers[at + 1..] {
       later.place_of(trouble) != :lodged(waiting.home)
     } by {
@@ -105,6 +110,7 @@ proof fn spares_other_homes(cafe: Cafe, trouble: Trouble, later: Cafe, waiting: 
   claim later.place_of(trouble) != :lodged(waiting.home)
 }
 
+// The day once each leftover has been served to the pigeon.
 fn fed_to_pigeon(cafe: Cafe) -> Cafe {
   claim is_cleared(result, cafe) and is_fair(result, cafe)
 

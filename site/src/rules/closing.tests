@@ -28,7 +28,7 @@ test "closing up can't be used to beat Saturday's par" {
   var cafe = Cafe(weekday: :saturday)
   _ = move(edit cafe, :jam, :nell)
   _ = cafe.scrape(:goose)
-  expect 2 + slices_to_go(taken_home(cafe)) == 8
+  expect 2 + slices_to_go(sent_homeward(cafe)) == 8
 
   closed = cleared(cafe)
   expect closed.place_of(:goose) == :lodged(:bridge_street) and closed.servings == 2

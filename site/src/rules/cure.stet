@@ -64,19 +64,19 @@ pub fn offers(cafe: Cafe, remedies: [Snag]) -> List<Snag> {
 
 fn can_be_made(cafe: Cafe, remedy: Snag) -> Bool {
   spec is_on_toast = any trouble: Trouble {
-    trouble.shape == remedy.shape and cafe.place_of(trouble) == :toast(remedy.part.current)
+    trouble.shape == remedy.shape and cafe.place_of(trouble) == :toast(remedy.part.flavor)
   }
 
   spec has_source = any part: Part {
     part != remedy.part
-      and part.current == remedy.part.current
+      and part.flavor == remedy.part.flavor
       and part.takes(remedy.shape)
       and (part.life() == :town or not is_away(cafe.weekday, part.life()))
   }
 
   claim result == (is_on_toast or has_source)
 
-  (shape, flavor) = (remedy.shape, remedy.part.current)
+  (shape, flavor) = (remedy.shape, remedy.part.flavor)
   if Trouble.all.any(it => it.shape == shape and cafe.place_of(it) == :toast(flavor)) {
     return true
   }
@@ -84,7 +84,7 @@ fn can_be_made(cafe: Cafe, remedy: Snag) -> Bool {
   proof lives.parts_are_listed()
   Part.all.any(it => {
     it != remedy.part
-      and it.current == flavor
+      and it.flavor == flavor
       and it.takes(shape)
       and not is_away(cafe.weekday, it.life())
   })

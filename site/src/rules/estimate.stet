@@ -5,7 +5,7 @@
 import ./board { Board, Menu, Route, fits, flavor_at, making_way }
 import ./cafe { Place }
 import ./goals { Goal }
-import ./lives { Current, Part }
+import ./lives { Flavor, Part }
 import ./troubles { Trouble }
 
 part estimate_laws
@@ -29,7 +29,7 @@ pub fn Estimate.at(self, board: Board) -> Int {
 // Two troubles of one shape, and the slices that they need from each two places.
 type Pair { first: Trouble, second: Trouble, slices: [[u8; place_count]; place_count] }
 
-const place_count = Part.all.size + Current.all.size
+const place_count = Part.all.size + Flavor.all.size
 
 // This stands for a number that isn't known yet.
 const far: u8 = 99
@@ -64,7 +64,7 @@ fn places_for(trouble: Trouble) -> List<Place> {
   claim every place: Place { result.has(place) == fits(trouble, place) }
 
   Part.all.filter(part => part.takes(trouble.shape)).map(part => Place.lodged(part))
-    + Current.all.map(flavor => Place.toast(flavor))
+    + Flavor.all.map(flavor => Place.toast(flavor))
 }
 
 // Whether no figure is more than one move from it would give.
@@ -96,7 +96,7 @@ fn Pair.at(self, board: Board) -> Int { @from(board.place_of(@first), board.plac
 fn Pair.fewest(self, menu: Menu, goal: Goal, one: Place, other: Place) -> Int {
   claim @is_no_more(menu, goal, one, other, result)
 
-  if goal.is_home(@first, one) and goal.is_home(@second, other) { return 0 }
+  if goal.wants(@first, one) and goal.wants(@second, other) { return 0 }
   var fewest = min(@from(:toast(flavor_at(one)), other), @from(one, :toast(flavor_at(other))))
   for route in menu.routes_from(@first, one) {
     if may_be_taken(route.rivals, other) {

@@ -31,7 +31,7 @@ spec fn Pair.is_no_more(
   other: Place,
   slices: Int,
 ) -> Bool {
-  (if goal.is_home(@first, one) and goal.is_home(@second, other) { slices <= 0 })
+  (if goal.wants(@first, one) and goal.wants(@second, other) { slices <= 0 })
     and slices <= @from(:toast(flavor_at(one)), other)
     and slices <= @from(one, :toast(flavor_at(other)))
     and (every route in menu.routes_from(@first, one) {
@@ -48,7 +48,7 @@ spec fn Pair.is_no_more(
 
 pub proof fn is_zero_at_the_goal(estimate: Estimate, menu: Menu, goal: Goal, board: Board) {
   require estimate.is_settled(menu, goal), board.is_sound()
-  require every trouble: Trouble { goal.is_home(trouble, board.place_of(trouble)) }
+  require every trouble: Trouble { goal.wants(trouble, board.place_of(trouble)) }
   claim estimate.at(board) == 0
 }
 

@@ -34,7 +34,7 @@ pub fn Flow.along(self, part: Part) -> Passage { @passages.get(part) else Passag
 // All that reaches a stop or starts there.
 pub fn Flow.at(self, stop: Stop) -> Int { @gathered.get(stop) else 0 }
 
-fn total_bulk(parts: [Part]) -> Int { parts.sum(part => part.bulk.amount) }
+fn total_size(parts: [Part]) -> Int { parts.sum(part => part.size.amount) }
 
 fn ways_out(stop: Stop) -> List<Part> { Part.all.filter(part => part.from == stop) }
 
@@ -42,7 +42,7 @@ fn ways_out(stop: Stop) -> List<Part> { Part.all.filter(part => part.from == sto
 fn spring(stop: Stop) -> Int {
   claim result == starting_at(stop)
 
-  max(0, total_bulk(ways_out(stop)) - total_bulk(Part.all.filter(part => part.to == stop)))
+  max(0, total_size(ways_out(stop)) - total_size(Part.all.filter(part => part.to == stop)))
 }
 
 fn shape_on(part: Part, snags: [Snag]) -> Shape? {
@@ -80,9 +80,9 @@ pub fn usual(life: Life) -> Flow {
   run(life, [])
 }
 
-// Without trouble, each part carries its bulk. The build works that out.
+// Without trouble, each part carries its size. The build works that out.
 const is_usually_full: Bool =
-  Part.all.all(part => usual(part.life()).along(part) == Passage { arrives: part.bulk.amount })
+  Part.all.all(part => usual(part.life()).along(part) == Passage { arrives: part.size.amount })
 
 claim is_usually_full
 
@@ -134,7 +134,7 @@ fn Flow.share_out(edit self, stop: Stop, snags: [Snag]) {
   prove open.map(part => @along(part).total()) == shares
 }
 
-// Splits an amount between parts, by their bulk. The last takes whatever rounding has left over.
+// Splits an amount between parts, by their size. The last takes whatever rounding has left over.
 fn split(amount: Int, parts: [Part]) -> List<Int> {
   proved require amount >= 0
   claim result.size == parts.size
@@ -147,11 +147,11 @@ fn split(amount: Int, parts: [Part]) -> List<Int> {
     invariant if index == parts.size > 0 { left == 0 }
 
     // The parts that are still to come have at least their fraction of the amount between them.
-    invariant left * bulk_of(parts) >= amount * bulk_of(parts[index..])
+    invariant left * size_of(parts) >= amount * size_of(parts[index..])
 
-    spec rest = bulk_of(parts[index..])
-    share = left * part.bulk.amount / total_bulk(parts[index..])
-    proof share_is_fair(amount, bulk_of(parts), left, rest, part.bulk.amount, share)
+    spec rest = size_of(parts[index..])
+    share = left * part.size.amount / total_size(parts[index..])
+    proof share_is_fair(amount, size_of(parts), left, rest, part.size.amount, share)
     shares.push(share)
     left -= share
   }

@@ -14,9 +14,9 @@ fn at_ends(life: Life, snags: [Snag]) -> List<Int> {
   life.ends().map(stop => flow.at(stop))
 }
 
-test "without trouble, each part carries its bulk" {
+test "without trouble, each part carries its size" {
   for part in Part.all {
-    expect usual(part.life()).along(part) == Passage { arrives: part.bulk.amount }
+    expect usual(part.life()).along(part) == Passage { arrives: part.size.amount }
   }
 }
 
@@ -61,7 +61,7 @@ test "in every spread of troubles, a part flows freely if nothing is on it" {
         passage = flow.along(part)
         expect passage.arrives == passage.enters()
         expect passage.arrives
-          >= flow.at(part.from) * part.bulk.amount / total_bulk(ways_out(part.from))
+          >= flow.at(part.from) * part.size.amount / total_size(ways_out(part.from))
       }
     }
   }
@@ -84,7 +84,7 @@ test "in every spread of troubles, scraping one off lets more through, unless no
 pub fn exactly_at(stop: Stop, snags: [Snag]) -> F64 {
   (ways_in, ways_on) =
     (Part.all.filter(it => it.to == stop), Part.all.filter(it => it.from == stop))
-  var amount = F64(max(0, ways_on.sum(it => it.bulk.amount) - ways_in.sum(it => it.bulk.amount)))
+  var amount = F64(max(0, ways_on.sum(it => it.size.amount) - ways_in.sum(it => it.size.amount)))
   open = stop.life.parts().filter(part => not snags.has(Snag { part, shape: :blockage }))
   for part in open {
     fraction = if snags.has(Snag { part, shape: :leak }) {
@@ -96,8 +96,8 @@ pub fn exactly_at(stop: Stop, snags: [Snag]) -> F64 {
     }
 
     if fraction == 0.0 { continue }
-    whole = open.filter(it => it.from == part.from).sum(it => it.bulk.amount)
-    amount += fraction * exactly_at(part.from, snags) * F64(part.bulk.amount) / F64(whole)
+    whole = open.filter(it => it.from == part.from).sum(it => it.size.amount)
+    amount += fraction * exactly_at(part.from, snags) * F64(part.size.amount) / F64(whole)
   }
 
   amount

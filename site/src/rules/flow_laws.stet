@@ -32,7 +32,7 @@ spec fn starting_at(stop: Stop) -> Int {
 
   claim result >= 0
 
-  max(0, bulk_of(leaving(stop)) - bulk_of(Part.all.filter(part => part.to == stop)))
+  max(0, size_of(leaving(stop)) - size_of(Part.all.filter(part => part.to == stop)))
 }
 
 spec fn Flow.inflow(self, stop: Stop) -> Int {
@@ -54,9 +54,9 @@ spec fn Flow.shares_out(self, stop: Stop, open: [Part]) -> Bool {
     and every part in open { is_fair(@along(part).total(), @at(stop), part, open) }
 }
 
-// A share is at least the part's fraction of the amount, by bulk and rounded down.
+// A share is at least the part's fraction of the amount, by size and rounded down.
 spec fn is_fair(share: Int, amount: Int, part: Part, parts: [Part]) -> Bool {
-  share >= 0 and (share + 1) * bulk_of(parts) > amount * part.bulk.amount
+  share >= 0 and (share + 1) * size_of(parts) > amount * part.size.amount
 }
 
 // The part holds nothing back, and delivers at least its usual fraction of what's at its start.
@@ -67,10 +67,10 @@ pub spec fn Flow.runs_freely(self, part: Part) -> Bool {
     and is_fair(@along(part).arrives, @at(part.from), part, leaving(part.from))
 }
 
-spec fn bulk_of(parts: [Part]) -> Int {
+spec fn size_of(parts: [Part]) -> Int {
   claim result >= parts.size
 
-  parts.sum(part => part.bulk.amount)
+  parts.sum(part => part.size.amount)
 }
 
 spec fn leaving(stop: Stop) -> [Part] { Part.all.filter(part => part.from == stop) }
@@ -83,7 +83,7 @@ spec fn unblocked(stop: Stop, snags: [Snag]) -> [Part] {
   }
 
   claim lives.are_in_order(result)
-  claim bulk_of(result) <= bulk_of(leaving(stop))
+  claim size_of(result) <= size_of(leaving(stop))
 
   proof lives.parts_are_listed()
   proof lives.filter_keeps_order(Part.all, part => part.from == stop)

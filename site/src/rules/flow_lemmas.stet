@@ -75,16 +75,16 @@ proof fn still_shares_out(before: Flow, after: Flow, stop: Stop, open: [Part]) {
 }
 
 // Rounding a share down leaves the rest of the parts at least their fraction of the whole.
-proof fn share_is_fair(amount: Int, whole: Int, left: Int, rest: Int, bulk: Int, share: Int) {
-  require amount >= 0, left >= 0, whole > 0, 0 < bulk <= rest
-  require left * whole >= amount * rest, share == left * bulk / rest
-  claim 0 <= share <= left and (if bulk == rest { share == left })
-  claim (share + 1) * whole > amount * bulk
-  claim (left - share) * whole >= amount * (rest - bulk)
+proof fn share_is_fair(amount: Int, whole: Int, left: Int, rest: Int, size: Int, share: Int) {
+  require amount >= 0, left >= 0, whole > 0, 0 < size <= rest
+  require left * whole >= amount * rest, share == left * size / rest
+  claim 0 <= share <= left and (if size == rest { share == left })
+  claim (share + 1) * whole > amount * size
+  claim (left - share) * whole >= amount * (rest - size)
 
-  prove share * rest <= left * bulk < (share + 1) * rest
-  prove (share + 1) * rest * whole > left * bulk * whole
-  prove left * whole * bulk >= amount * rest * bulk
+  prove share * rest <= left * size < (share + 1) * rest
+  prove (share + 1) * rest * whole > left * size * whole
+  prove left * whole * size >= amount * rest * size
 }
 
 pub proof fn clear_part_runs_freely(flow: Flow, part: Part, snags: [Snag]) {

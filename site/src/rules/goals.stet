@@ -9,7 +9,7 @@ import ./week { Weekday, is_away }
 // It goes by shape, since a flow can't tell two troubles of one shape apart.
 pub data Goal { snags: List<Snag> }
 
-pub fn Goal.is_home(self, trouble: Trouble, place: Place) -> Bool {
+pub fn Goal.wants(self, trouble: Trouble, place: Place) -> Bool {
   place is :lodged(part) and @snags.has(Snag { part, shape: trouble.shape })
 }
 
@@ -66,7 +66,7 @@ pub spec fn are_all(goals: [Goal], weekday: Weekday) -> Bool {
 }
 
 pub spec fn Goal.is_met_by(self, cafe: Cafe) -> Bool {
-  every trouble: Trouble { @is_home(trouble, cafe.place_of(trouble)) }
+  every trouble: Trouble { @wants(trouble, cafe.place_of(trouble)) }
 }
 
 // These are just the troubles that the day has in its first few lives.

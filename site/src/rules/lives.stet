@@ -12,7 +12,7 @@ pub table Life | title: Str | diner: Str {
   nell         | "Nell"     | "Nell"
 }
 
-pub type Current = money | news | chores | affection
+pub type Flavor = money | news | chores | affection
 
 pub table Shape | with_article: Str {
   blockage      | "a blockage"
@@ -20,12 +20,13 @@ pub table Shape | with_article: Str {
   circle        | "an endless circle"
 }
 
-// `amount` is what a part carries on a day without trouble. The numbers divide so well that no
-// share and no leak is ever rounded, which flow.tests checks for every spread of troubles.
-pub table Bulk | amount: Int {
-  small        | 240
-  medium       | 480
-  large        | 720
+// The size of a part or a trouble, since `Size` is Stet's own type. `amount` is what a part carries
+// on a day without trouble. The numbers divide so well that no share and no leak is ever rounded,
+// which flow.tests checks for every spread of troubles.
+pub table SizeClass | amount: Int {
+  small             | 240
+  medium            | 480
+  large             | 720
 }
 
 // A flow ends at a stop that's wanted or dreaded. It starts at, or passes through, the others.
@@ -89,7 +90,7 @@ pub table Stop   | life: Life | label: Str          | role: Role = :on_the_way {
 }
 
 // `shapes` are the troubles that a part can take. A leak runs off to `drips_to`, or else is lost.
-pub table Part | label: Str | from: Stop | to: Stop | current: Current | bulk: Bulk
+pub table Part | label: Str | from: Stop | to: Stop | flavor: Flavor | size: SizeClass
     | shapes: [Shape] = [] | drips_to: Stop? = none {
   post_round    | "the post round"     | :post_office    | :houses         | :news      | :small  | [:blockage]
   bridge_street | "Bridge Street"      | :houses         | :market         | :chores    | :large  | [:blockage]
@@ -139,7 +140,7 @@ pub table Part | label: Str | from: Stop | to: Stop | current: Current | bulk: B
 }
 
 pub Part is Json
-pub Current is Json
+pub Flavor is Json
 
 // A part never leads out of its life or back upstream, and nor does what leaks from it.
 pub proof fn leads_downstream(part: Part) {
@@ -208,7 +209,7 @@ pub fn customers() -> List<Life> { Life.all.filter(life => life != :town) }
 
 test "every life has money, news, chores and affection in it" {
   for life in Life.all {
-    expect Current.all.all(current => life.parts().any(part => part.current == current))
+    expect Flavor.all.all(flavor => life.parts().any(part => part.flavor == flavor))
   }
 }
 

@@ -15,7 +15,7 @@ pub spec fn is_no_longer(slices: Int, weekday: Weekday, start: Board) -> Bool {
 // No landings that the board allows can reach the goal with this many slices.
 spec fn needs_more(menu: Menu, goal: Goal, board: Board, slices: Int) -> Bool {
   if slices < 0 { return true }
-  (any trouble: Trouble { not goal.is_home(trouble, board.place_of(trouble)) })
+  (any trouble: Trouble { not goal.wants(trouble, board.place_of(trouble)) })
     and every trouble: Trouble {
       every route in menu.routes_from(trouble, board.place_of(trouble)) {
         if board.allows(trouble, route) {
@@ -51,7 +51,7 @@ proof fn estimate_is_safe(guess: Estimate, menu: Menu, goal: Goal, board: Board,
   decreases max(slices + 1, 0)
 
   if slices < 0 { return }
-  if every trouble: Trouble { goal.is_home(trouble, board.place_of(trouble)) } {
+  if every trouble: Trouble { goal.wants(trouble, board.place_of(trouble)) } {
     estimate.is_zero_at_the_goal(guess, menu, goal, board)
   }
 

@@ -1,15 +1,16 @@
 // The troubles, and how one chooses where to settle.
 import json { Json }
-import ./lives { Bulk, Current, Part, Shape }
+import ./lives { Flavor, Part, Shape, SizeClass }
 
-// A trouble's shape and bulk are constants, so no move can change them.
-pub table Trouble | label: Str             | shape: Shape | bulk: Bulk | home: Part {
-  jam             | "the traffic jam"      | :blockage    | :large     | :bridge_street
-  goose           | "the stubborn goose"   | :blockage    | :small     | :post_round
-  pipe            | "the burst pipe"       | :leak        | :medium    | :water_main
-  purse           | "the holey purse"      | :leak        | :small     | :taxes
-  meeting         | "the endless meeting"  | :circle      | :medium    | :roof_vote
-  carousel        | "the runaway carousel" | :circle      | :large     | :lovers_walk
+// A trouble's shape and size are constants, so no move can change them. Its home is the part of
+// town where it is on Monday morning.
+pub table Trouble | label: Str             | shape: Shape | size: SizeClass | home: Part {
+  jam             | "the traffic jam"      | :blockage    | :large          | :bridge_street
+  goose           | "the stubborn goose"   | :blockage    | :small          | :post_round
+  pipe            | "the burst pipe"       | :leak        | :medium         | :water_main
+  purse           | "the holey purse"      | :leak        | :small          | :taxes
+  meeting         | "the endless meeting"  | :circle      | :medium         | :roof_vote
+  carousel        | "the runaway carousel" | :circle      | :large          | :lovers_walk
 }
 
 pub Trouble is Json
@@ -26,17 +27,17 @@ pub spec fn are_a_pair(first: Trouble, second: Trouble) -> Bool {
 }
 
 // A trouble on toast. It tastes of whatever it was last scraped from.
-pub data Slice { key trouble: Trouble, flavor: Current }
+pub data Slice { key trouble: Trouble, flavor: Flavor }
 
-// This is more than any difference in bulk, so flavor always counts first.
+// This is more than any difference in size, so flavor always counts first.
 const wrong_flavor = 1000
 
 // How poorly a part matches a slice. The lower it is, the closer they are.
 pub fn Slice.distance_to(self, part: Part) -> Int {
-  (if part.current == @flavor { 0 } else { wrong_flavor }) + @bulk_gap(part)
+  (if part.flavor == @flavor { 0 } else { wrong_flavor }) + @size_gap(part)
 }
 
-fn Slice.bulk_gap(self, part: Part) -> Int { (part.bulk.amount - @trouble.bulk.amount).abs() }
+fn Slice.size_gap(self, part: Part) -> Int { (part.size.amount - @trouble.size.amount).abs() }
 
 // Of two equally close parts, the one that's listed first wins.
 pub fn Slice.closest(self, parts: [Part]) -> Part? {
@@ -67,14 +68,14 @@ pub fn Slice.ties_with(self, part: Part, parts: [Part]) -> List<Part> {
   parts.filter(other => other != part and @distance_to(other) == @distance_to(part))
 }
 
-// What "closest" means: the slice's own flavor if that can be had, and then the nearest in bulk.
+// What "closest" means: the slice's own flavor if that can be had, and then the nearest in size.
 pub spec fn Slice.is_no_further(self, part: Part, other: Part) -> Bool {
-  if (part.current == @flavor) != (other.current == @flavor) { return part.current == @flavor }
-  size = @trouble.bulk.amount
-  (part.bulk.amount - size).abs() <= (other.bulk.amount - size).abs()
+  if (part.flavor == @flavor) != (other.flavor == @flavor) { return part.flavor == @flavor }
+  size = @trouble.size.amount
+  (part.size.amount - size).abs() <= (other.size.amount - size).abs()
 }
 
-test "flavor counts before bulk, and a tie goes to the first" {
+test "flavor counts before size, and a tie goes to the first" {
   expect Slice { trouble: :jam, flavor: :news }.closest([:haul, :forecast]) == :forecast
   expect Slice { trouble: :jam, flavor: :affection }.closest([:forecast, :haul]) == :haul
   expect Slice { trouble: :purse, flavor: :news }.closest([:repairs, :postcards]) == :repairs

@@ -1,12 +1,12 @@
 // The episodes that someone has seen, which outlast the day.
 import json { Json }
 import ../rules/flow { Snag }
-import ../rules/lives { Current, Life, Part }
+import ../rules/lives { Flavor, Life, Part }
 import ../rules/troubles { Slice, Trouble }
 import ./episode { Episode }
 import ../rules/mood
 
-pub data Clipping { trouble: Trouble, flavor: Current, part: Part }
+pub data Clipping { trouble: Trouble, flavor: Flavor, part: Part }
 pub data Clippings { all: List<Clipping> = [] }
 
 pub Clipping is Json

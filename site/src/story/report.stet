@@ -18,7 +18,7 @@ pub data Report {
   columns: List<Column>,
   servings: Int,
   has_unmet_order: Bool = false,
-  // The leftovers that the pigeon cleared away for this edition.
+  // The leftovers that the pigeon cleared away for this edition: those that got home, and the rest.
   taken_home: List<Trouble> = [],
   strays: List<Stray> = [],
 }

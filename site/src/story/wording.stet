@@ -3,7 +3,7 @@ import ../rules/cafe { Cafe, Place, Refusal }
 import ../rules/cook
 import ../rules/cure { Cure }
 import ../rules/flow { Snag }
-import ../rules/lives { Current, Life, Part }
+import ../rules/lives { Flavor, Life, Part }
 import ../rules/moves { Move }
 import ../rules/troubles { Slice, Trouble }
 import ../rules/week { Order }
@@ -29,7 +29,7 @@ test listed {
 
 fn describe(slice: Slice) -> Text {
   trouble = slice.trouble
-  "{capitalized(trouble.label)} is a {trouble.bulk.name} {trouble.shape.name}, and tastes of {slice.flavor.name}."
+  "{capitalized(trouble.label)} is a {trouble.size.name} {trouble.shape.name}, and tastes of {slice.flavor.name}."
 }
 
 // What to do next, for when there's no news to give.
@@ -81,9 +81,9 @@ fn landing(remedy: Snag) -> Text { "{remedy.shape.with_article} on {remedy.part.
 
 // Remedies of one flavor are named together, so that it's only said once.
 fn slices_for(remedies: [Snag]) -> Text {
-  Current.all
+  Flavor.all
     .filter_map(flavor => {
-      names = remedies.filter(snag => snag.part.current == flavor).map(landing)
+      names = remedies.filter(snag => snag.part.flavor == flavor).map(landing)
       if names.is_empty() { return none }
       "{listed(names, "or")}, from a slice that tastes of {flavor.name}"
     })
@@ -91,7 +91,7 @@ fn slices_for(remedies: [Snag]) -> Text {
 }
 
 fn by_size(remedies: [Snag]) -> Text {
-  flavors = Current.all.filter(flavor => remedies.any(snag => snag.part.current == flavor))
+  flavors = Flavor.all.filter(flavor => remedies.any(snag => snag.part.flavor == flavor))
   taste = listed(flavors.map(flavor => Text(flavor.name)), "or")
   "{listed(remedies.map(landing), "or")}. "
     + "No other part can give it the taste of {taste} today, so it has to land there by size"
@@ -118,7 +118,7 @@ pub fn target(order: Order) -> Text { "{order.bound.words} {order.percent}%" }
 
 pub fn order(order: Order) -> Text { "{order.subject} {target(order)}" }
 
-pub fn kind_of(part: Part) -> Text { "a {part.bulk.name} flow of {part.current.name}" }
+pub fn kind_of(part: Part) -> Text { "a {part.size.name} flow of {part.flavor.name}" }
 
 pub fn sign(part: Part) -> Text {
   shapes = part.shapes.map(shape => Text(shape.with_article))
@@ -126,7 +126,7 @@ pub fn sign(part: Part) -> Text {
 }
 
 pub fn scraped(trouble: Trouble, part: Part) -> Text {
-  "You scrape {trouble.label} off {part.label}. It tastes of {part.current.name}. Who’s hungry?"
+  "You scrape {trouble.label} off {part.label}. It tastes of {part.flavor.name}. Who’s hungry?"
 }
 
 pub fn refused(refusal: Refusal, trouble: Trouble, life: Life) -> Text {
@@ -155,11 +155,11 @@ pub fn reason(slice: Slice, part: Part, openings: [Part]) -> Text {
   if openings.size == 1 { return "No other part had room for {shape}." }
   ties = slice.ties_with(part, openings).map(other => Text(other.label))
   tie = if ties.is_empty() { "" } else { " It was a tie with {listed(ties, "and")}." }
-  if part.current != slice.flavor {
+  if part.flavor != slice.flavor {
     return "No part with room for {shape} tasted of {flavor}, and none was nearer in size than this.{tie}"
   }
 
-  if openings.count(it => it.current == slice.flavor) == 1 {
+  if openings.count(it => it.flavor == slice.flavor) == 1 {
     return "It had room for {shape}, and tasted of {flavor} like the slice."
   }
 

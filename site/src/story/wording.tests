@@ -2,13 +2,13 @@ import ../rules/mood
 import ../rules/week { Weekday }
 
 // What a player takes from a hint: the troubles to scrape off, and then the slices to choose from.
-data Reading { scrapes: List<Trouble>, offers: List<(Snag, Current)> }
+data Reading { scrapes: List<Trouble>, offers: List<(Snag, Flavor)> }
 
 fn read_hint(words: Str, life: Life) -> Reading {
   offers = mood.possible_snags(life).filter_map(snag => {
     rest = try words.cut_text("{snag.shape.with_article} on {snag.part.label}").1
     taste = try rest.cut_text("tastes of ").1
-    (snag, try Current.all.first_where(flavor => taste.starts_with(flavor.name)))
+    (snag, try Flavor.all.first_where(flavor => taste.starts_with(flavor.name)))
   })
 
   Reading { scrapes: Trouble.all.filter(trouble => words.contains(trouble.label)), offers }
@@ -39,7 +39,7 @@ fn delight(day: Cafe, slice: Slice, life: Life) -> Snag? {
 
 fn delights_on_offer(cafe: Cafe, life: Life) -> List<Snag> {
   spare_troubles(cafe, life).flat_map(trouble => {
-    Current.all.filter_map(flavor => delight(cafe, Slice { trouble, flavor }, life))
+    Flavor.all.filter_map(flavor => delight(cafe, Slice { trouble, flavor }, life))
   })
 }
 
@@ -88,7 +88,7 @@ test "the cook asks for as little as will do, and leaves out no slice that would
       expect fewest_scrapes(day, troubles, later => not delights_on_offer(later, life).is_empty())
         == scrapes.size
       for snag in delights_on_offer(after_scraping(day, scrapes), life) {
-        expect offers.has((snag, snag.part.current))
+        expect offers.has((snag, snag.part.flavor))
       }
     }
   }
@@ -106,7 +106,7 @@ fn can_come_by(offer: Snag, weekday: Weekday) -> Bool {
           _ = later.scrape(trouble)
           part = later.serve(trouble, life) catch Refusal(_) { continue }
           if part == offer.part { continue }
-          if trouble.shape == offer.shape and part.current == offer.part.current { return true }
+          if trouble.shape == offer.shape and part.flavor == offer.part.flavor { return true }
           if tried.add(Trouble.all.map(it => later.place_of(it))) { days.push(later) }
         }
       }
@@ -120,7 +120,7 @@ fn can_come_by(offer: Snag, weekday: Weekday) -> Bool {
 fn days_to_hint_at(life: Life, weekday: Weekday) -> List<Cafe> {
   days = cafe.all_days(life, weekday: weekday)
   Map.of(days, day => (day.snags(life), copy day)).values() + Trouble.all.flat_map(trouble => {
-    Current.all.map(flavor => cafe.with_slice(days[0], Slice { trouble, flavor }))
+    Flavor.all.map(flavor => cafe.with_slice(days[0], Slice { trouble, flavor }))
   })
 }
 
@@ -137,13 +137,12 @@ test "on every day, a hint asks for just those slices that would do and that a p
 
       expected = remedies.filter(snag => {
         is_within_reach.get(snag) == true
-          or day.slices()
-            .any(it => (it.trouble.shape, it.flavor) == (snag.shape, snag.part.current))
+          or day.slices().any(it => (it.trouble.shape, it.flavor) == (snag.shape, snag.part.flavor))
       })
 
       words = hint(day, life)
       reading = read_hint(words, life)
-      expect reading.offers == expected.map(snag => (snag, snag.part.current))
+      expect reading.offers == expected.map(snag => (snag, snag.part.flavor))
       expect reading.scrapes == Trouble.all.filter(it => scrapes.has(it))
       expect words.contains("by size") == (expected.is_empty() and not remedies.is_empty())
       for snag in remedies {
@@ -169,13 +168,13 @@ test "the cook knows exactly who's delighted, and never says to leave a customer
 }
 
 fn size_gap(slice: Slice, part: Part) -> Int {
-  (part.bulk.amount - slice.trouble.bulk.amount).abs()
+  (part.size.amount - slice.trouble.size.amount).abs()
 }
 
 // Holds each thing that a reason can say against the other parts that had room for the slice.
 fn expect_true_reason(words: Str, slice: Slice, part: Part, others: [Part]) {
-  has_flavor = part.current == slice.flavor
-  rivals = others.filter(other => (other.current == slice.flavor) == has_flavor)
+  has_flavor = part.flavor == slice.flavor
+  rivals = others.filter(other => (other.flavor == slice.flavor) == has_flavor)
   ties = rivals.filter(other => size_gap(slice, other) == size_gap(slice, part))
   expect words.contains("It was a tie") == not ties.is_empty()
   expect part.life().parts().filter(other => words.contains(other.label)) == ties
@@ -185,7 +184,7 @@ fn expect_true_reason(words: Str, slice: Slice, part: Part, others: [Part]) {
   if others.is_empty() { return }
   expect words.contains("tasted of {slice.flavor.name}")
   expect words.starts_with("No part with room")
-    == (not has_flavor and others.all(other => other.current != slice.flavor))
+    == (not has_flavor and others.all(other => other.flavor != slice.flavor))
   expect words.contains("like the slice") == (has_flavor and rivals.is_empty())
   if words.contains("the nearest in size") {
     expect rivals.all(other => size_gap(slice, other) > size_gap(slice, part))
@@ -201,7 +200,7 @@ test "the reason for every possible landing is true, and names each part that ti
     for day in cafe.all_days(life) {
       for trouble in spare_troubles(day, life) {
         openings = day.openings(trouble, life)
-        for flavor in Current.all {
+        for flavor in Flavor.all {
           slice = Slice { trouble, flavor }
           var later = cafe.with_slice(day, slice)
           part = later.serve(trouble, life) catch Refusal(_) { continue }
