@@ -12,7 +12,7 @@ pub view Gazette(report: Report) {
   <dialog.Dialog class="gazette" aria-label="The evening paper" on.close={day.reopen()}>
     <p class="masthead" tabindex="-1" autofocus>"The Evening Crumb"</p>
     <p class="edition">"{report.weekday.title}’s edition"</p>
-    <h2>{report.headline()}</h2>
+    <h2>{report.headline().text}</h2>
     <p class="summary">{report.summary()}</p>
     if report.word_on_order() is some(words) { <p class="order">{words}</p> }
     if report.word_on_leftovers() is some(words) { <p class="leftovers">{words}</p> }

@@ -8,6 +8,8 @@ import ../rules/troubles { Trouble }
 import ../rules/week { Weekday, is_away }
 import ./wording
 
+part report_laws
+
 pub data Column { key life: Life, mood: Mood, troubles: List<Trouble> }
 
 // A leftover that didn't get home, and the part that it's on.
@@ -88,33 +90,6 @@ pub fn Report.is_perfect(self) -> Bool {
   not @has_unmet_order and @columns.all(column => column.mood == :delighted)
 }
 
-// A day is never called perfect while a customer who's in has no trouble, or the town has any.
-pub proof fn perfect_day_is_earned(cafe: Cafe, life: Life) {
-  claim if of_day(cafe) is some(report)
-      and report.is_perfect()
-      and (life != :town or goals.is_fussy(:town)) {
-    (any trouble: Trouble { cafe.is_in(trouble, life) })
-      == (life != :town and not is_away(cafe.weekday, life))
-  }
-
-  goals.town_wants_no_trouble(cafe)
-}
-
-// Closing up always brings out a paper. If there were leftovers, it doesn't call the day perfect.
-pub proof fn closing_prints_a_paper(cafe: Cafe, closed: Cafe) {
-  require closing.is_cleared(closed, cafe)
-  claim if of_day(closed) returns paper { paper is not none }
-  claim if cafe.has_leftovers() and goals.is_fussy(:town) and of_day(closed) is some(report) {
-    not report.is_perfect()
-  }
-
-  perfect_day_is_earned(closed, :town)
-}
-
-spec fn Report.has_customer(self, mood: Mood) -> Bool {
-  any column in @columns { column.life != :town and column.mood == mood }
-}
-
 fn Report.customers_who_are(self, mood: Mood) -> Int {
   @columns.count(column => column.life != :town and column.mood == mood)
 }
@@ -129,106 +104,31 @@ fn Report.is_unchanged(self) -> Bool {
   })
 }
 
-pub fn Report.headline(self) -> Str {
-  claim (result == "Same Troubles as Ever; Everyone Thrilled") == @is_perfect()
+pub table Headline  | text: Str {
+  everyone_thrilled | "Same Troubles as Ever; Everyone Thrilled"
+  nothing_changes   | "Café Opens; Nothing Changes"
+  breakfast_blamed  | "Diners Blame Breakfast"
+  smooth_at_a_cost  | "Town Runs Smoothly, at Some Cost"
+  some_good         | "Toast Does Some Good, Experts Concede"
+  mixed_feelings    | "Mixed Feelings on Toast"
+}
 
-  // A headline that speaks of harm or of good has a customer to show for it.
-  claim if result == "Town Runs Smoothly, at Some Cost" {
-    @has_customer(:torn) or @has_customer(:miserable)
-  }
+pub fn Report.headline(self) -> Headline {
+  claim (result == :everyone_thrilled) == @is_perfect()
 
-  claim if result == "Diners Blame Breakfast" { @has_customer(:miserable) }
-  claim if result == "Toast Does Some Good, Experts Concede" { @has_customer(:delighted) }
+  // A headline that speaks of harm or of good has a customer to show for it. These hold for any
+  // report, where `headline_suits_the_day` only covers those that `of_day` makes.
+  claim if result == :smooth_at_a_cost { @has_customer(:torn) or @has_customer(:miserable) }
+  claim if result == :breakfast_blamed { @has_customer(:miserable) }
+  claim if result == :some_good { @has_customer(:delighted) }
 
   (delighted, miserable) = (@customers_who_are(:delighted), @customers_who_are(:miserable))
-  if @is_perfect() { return "Same Troubles as Ever; Everyone Thrilled" }
-  if @is_unchanged() { return "Café Opens; Nothing Changes" }
-  if miserable > delighted { return "Diners Blame Breakfast" }
+  if @is_perfect() { return :everyone_thrilled }
+  if @is_unchanged() { return :nothing_changes }
+  if miserable > delighted { return :breakfast_blamed }
   is_anyone_hurt = miserable > 0 or @customers_who_are(:torn) > 0
-  if @left_in_town() == 0 and is_anyone_hurt { return "Town Runs Smoothly, at Some Cost" }
-  if delighted > 0 { "Toast Does Some Good, Experts Concede" } else { "Mixed Feelings on Toast" }
-}
-
-spec fn customers_feeling(cafe: Cafe, mood: Mood) -> Int {
-  cafe.weekday.diners().count(life => life != :town and cafe.mood(life) == mood)
-}
-
-// Each headline is printed on exactly the days that it's for.
-pub proof fn headline_suits_the_day(cafe: Cafe, report: Report) {
-  require of_day(cafe) == some(report)
-
-  spec headline = report.headline()
-  spec delighted = customers_feeling(cafe, :delighted)
-  spec miserable = customers_feeling(cafe, :miserable)
-  spec is_perfect = report.is_perfect()
-  spec is_unchanged = every trouble: Trouble {
-    cafe.is_in(trouble, week.start_of(cafe.weekday, trouble).life())
-  }
-
-  spec is_town_clear = every trouble: Trouble { not cafe.is_in(trouble, :town) }
-  spec has_cost = is_town_clear and miserable + customers_feeling(cafe, :torn) > 0
-  claim (headline == "Same Troubles as Ever; Everyone Thrilled") == cafe.has_no_flaw()
-  claim (headline == "Café Opens; Nothing Changes") == (is_unchanged and not is_perfect)
-  claim (headline == "Diners Blame Breakfast") == (miserable > delighted and not is_unchanged)
-  claim (headline == "Town Runs Smoothly, at Some Cost")
-    == (has_cost and miserable <= delighted and not is_unchanged)
-  claim (headline == "Toast Does Some Good, Experts Concede")
-    == (delighted > 0
-      and miserable <= delighted
-      and not has_cost
-      and not is_perfect
-      and not is_unchanged)
-  claim (headline == "Mixed Feelings on Toast")
-    == (delighted == 0 and miserable == 0 and not has_cost and not is_unchanged)
-
-  customers_are_counted(cafe, report, :delighted)
-  customers_are_counted(cafe, report, :miserable)
-  customers_are_counted(cafe, report, :torn)
-  town_is_counted(cafe, report)
-  changes_are_noticed(cafe, report)
-  prove cafe.weekday.diners().has(:town)
-    and (cafe.weekday.diners().has(:augustus) or cafe.weekday.diners().has(:nell))
-  prove if is_perfect { delighted > 0 and miserable == 0 and not has_cost }
-}
-
-proof fn customers_are_counted(cafe: Cafe, report: Report, mood: Mood) {
-  require of_day(cafe) == some(report)
-  claim report.customers_who_are(mood) == customers_feeling(cafe, mood)
-
-  prove report.columns.map(it => it.life != :town and it.mood == mood)
-    == cafe.weekday.diners().map(life => life != :town and cafe.mood(life) == mood)
-}
-
-proof fn changes_are_noticed(cafe: Cafe, report: Report) {
-  require of_day(cafe) == some(report)
-  claim report.is_unchanged() == every trouble: Trouble {
-    cafe.is_in(trouble, week.start_of(cafe.weekday, trouble).life())
-  }
-
-  prove every trouble: Trouble {
-    cafe.place_of(trouble) is :lodged(part) and cafe.weekday.diners().has(part.life())
-  }
-
-  prove every trouble: Trouble {
-    any column in report.columns {
-      cafe.is_in(trouble, column.life) and column.troubles.has(trouble)
-    }
-  }
-
-  prove every column in report.columns {
-    every trouble in column.troubles { cafe.is_in(trouble, column.life) }
-  }
-}
-
-proof fn town_is_counted(cafe: Cafe, report: Report) {
-  require of_day(cafe) == some(report)
-  claim (report.left_in_town() == 0) == (every trouble: Trouble { not cafe.is_in(trouble, :town) })
-
-  troubles = cafe.troubles_in(:town)
-  prove report.columns[0].life == :town
-  prove every index in 1..report.columns.size { report.columns[index].life != :town }
-  prove report.columns.filter(column => column.life == :town) == [report.columns[0]]
-  prove report.left_in_town() == troubles.size
+  if @left_in_town() == 0 and is_anyone_hurt { return :smooth_at_a_cost }
+  if delighted > 0 { :some_good } else { :mixed_feelings }
 }
 
 pub fn Report.summary(self) -> Text {

@@ -6,7 +6,7 @@ fn headline_after(meals: [(Trouble, Life)], weekday: Weekday = :monday) -> Text 
   }
 
   report = of_day(cafe) else panic("every slice was eaten")
-  copy report.headline()
+  copy report.headline().text
 }
 
 test "the headline follows the day" {
