@@ -1,7 +1,7 @@
 // What the evening paper makes of the day.
 import ../rules/cafe { Cafe }
 import ../rules/closing
-import ../rules/goals
+import ../rules/fussy
 import ../rules/lives { Life, Part }
 import ../rules/mood { Mood }
 import ../rules/troubles { Trouble }

@@ -5,19 +5,19 @@ part of report
 pub proof fn perfect_day_is_earned(cafe: Cafe, life: Life) {
   claim if of_day(cafe) is some(report)
       and report.is_perfect()
-      and (life != :town or goals.is_fussy(:town)) {
+      and (life != :town or fussy.is_fussy(:town)) {
     (any trouble: Trouble { cafe.is_in(trouble, life) })
       == (life != :town and not is_away(cafe.weekday, life))
   }
 
-  goals.town_wants_no_trouble(cafe)
+  fussy.town_wants_no_trouble(cafe)
 }
 
 // Closing up always brings out a paper. If there were leftovers, it doesn't call the day perfect.
 pub proof fn closing_prints_a_paper(cafe: Cafe, closed: Cafe) {
   require closing.is_cleared(closed, cafe)
   claim if of_day(closed) returns paper { paper is not none }
-  claim if cafe.has_leftovers() and goals.is_fussy(:town) and of_day(closed) is some(report) {
+  claim if cafe.has_leftovers() and fussy.is_fussy(:town) and of_day(closed) is some(report) {
     not report.is_perfect()
   }
 
