@@ -61,22 +61,13 @@ pub fn compare(life: Life, before: Flow, after: Flow) -> List<Change> {
 }
 
 pub fn judge(changes: [Change]) -> Mood {
-  // Nobody is called delighted who has less of a thing that they want, or more of one they dread.
-  claim if result == :delighted {
-    every change in changes {
-      (if change.stop.role == :wanted { change.after >= change.before })
-        and (if change.stop.role == :dreaded { change.after <= change.before })
-    }
-  }
-
-  claim (result == :as_ever) == (every change in changes { change.after == change.before })
-
   // Each mood is given exactly when it's earned.
   spec is_helped = any it in changes { is_better(it.stop, it.before, it.after) }
   spec is_hurt = any it in changes { is_worse(it.stop, it.before, it.after) }
   claim (result == :delighted) == (is_helped and not is_hurt)
   claim (result == :torn) == (is_helped and is_hurt)
   claim (result == :miserable) == (is_hurt and not is_helped)
+  claim (result == :as_ever) == (every change in changes { change.after == change.before })
 
   mood_for(changes.any(change => change.is_welcome()), changes.any(change => change.is_unwelcome()))
 }
