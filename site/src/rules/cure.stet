@@ -1,10 +1,84 @@
-// Works out the least that it would take to delight a customer, as their life is now.
+// The rule for "Hint": the least that it would take to delight someone, as their life is now.
 import ./cafe { Cafe }
 import ./flow { Snag }
 import ./lives { Life, Part }
 import ./mood
 import ./troubles { Trouble }
-import ./week { is_away }
+import ./week { Order, is_away }
+
+part cure_laws
+
+pub type Hint =
+  | town_needs_nothing
+  | town_wants_no_trouble
+  | delighted(unmet_order: Order?)
+  | just_scrape(scrapes: List<Trouble>)
+  | by_flavor(scrapes: List<Trouble>, remedies: List<Snag>)
+  | by_size(scrapes: List<Trouble>, remedies: List<Snag>)
+
+pub fn hint(cafe: Cafe, life: Life) -> Hint {
+  spec is_delighted = cafe.mood(life) == :delighted
+  claim (result is :town_needs_nothing) == (life == :town and is_delighted)
+  claim (result is :town_wants_no_trouble) == (life == :town and not is_delighted)
+  claim (result is :delighted(_)) == (life != :town and is_delighted)
+  claim if result is :just_scrape(scrapes) { is_enough(cafe, life, scrapes) }
+
+  // It goes by flavor if any remedy can be made so, and then it names just those that can.
+  claim if result is :by_flavor(scrapes, named) {
+    not named.is_empty() and every remedy: Snag {
+      named.has(remedy)
+        == (remedies_after(cafe, life, scrapes).has(remedy) and can_be_made(cafe, remedy))
+    }
+  }
+
+  claim if result is :by_size(scrapes, named) {
+    not named.is_empty()
+      and named == remedies_after(cafe, life, scrapes)
+      and every remedy in named { not can_be_made(cafe, remedy) }
+  }
+
+  // A delighted customer may have to eat more, so only the town is ever to be left alone.
+  if cafe.mood(life) == :delighted {
+    if life == :town { return :town_needs_nothing }
+    order = cafe.unmet_order() else return :delighted(none)
+    return :delighted(if order.end.life == life { order } else { none })
+  }
+
+  if life == :town { return :town_wants_no_trouble }
+  Cure { scrapes, remedies } = find(cafe, life)
+  if remedies.is_empty() { return :just_scrape(scrapes) }
+  offers = remedies.filter(remedy => can_be_made(cafe, remedy))
+  if offers.is_empty() { :by_size(scrapes, remedies) } else { :by_flavor(scrapes, offers) }
+}
+
+// Whether a slice of the remedy's shape, and of its part's own flavor, can be made today.
+fn can_be_made(cafe: Cafe, remedy: Snag) -> Bool {
+  spec is_on_toast = any trouble: Trouble {
+    trouble.shape == remedy.shape and cafe.place_of(trouble) == :toast(remedy.part.flavor)
+  }
+
+  spec has_source = any part: Part {
+    part != remedy.part
+      and part.flavor == remedy.part.flavor
+      and part.takes(remedy.shape)
+      and (part.life() == :town or not is_away(cafe.weekday, part.life()))
+  }
+
+  claim result == (is_on_toast or has_source)
+
+  (shape, flavor) = (remedy.shape, remedy.part.flavor)
+  if Trouble.all.any(it => it.shape == shape and cafe.place_of(it) == :toast(flavor)) {
+    return true
+  }
+
+  proof lives.parts_are_listed()
+  Part.all.any(it => {
+    it != remedy.part
+      and it.flavor == flavor
+      and it.takes(shape)
+      and not is_away(cafe.weekday, it.life())
+  })
+}
 
 // The troubles to scrape off, and then a choice of remedies, unless scraping is enough.
 pub data Cure { scrapes: List<Trouble>, remedies: List<Snag> = [] }
@@ -53,43 +127,6 @@ pub fn find(cafe: Cafe, life: Life) -> Cure {
   give_up(life)
 }
 
-// The remedies for which a slice of the part's own flavor can be made today.
-pub fn offers(cafe: Cafe, remedies: [Snag]) -> List<Snag> {
-  claim every remedy: Snag {
-    result.has(remedy) == (remedies.has(remedy) and can_be_made(cafe, remedy))
-  }
-
-  remedies.filter(remedy => can_be_made(cafe, remedy))
-}
-
-fn can_be_made(cafe: Cafe, remedy: Snag) -> Bool {
-  spec is_on_toast = any trouble: Trouble {
-    trouble.shape == remedy.shape and cafe.place_of(trouble) == :toast(remedy.part.flavor)
-  }
-
-  spec has_source = any part: Part {
-    part != remedy.part
-      and part.flavor == remedy.part.flavor
-      and part.takes(remedy.shape)
-      and (part.life() == :town or not is_away(cafe.weekday, part.life()))
-  }
-
-  claim result == (is_on_toast or has_source)
-
-  (shape, flavor) = (remedy.shape, remedy.part.flavor)
-  if Trouble.all.any(it => it.shape == shape and cafe.place_of(it) == :toast(flavor)) {
-    return true
-  }
-
-  proof lives.parts_are_listed()
-  Part.all.any(it => {
-    it != remedy.part
-      and it.flavor == flavor
-      and it.takes(shape)
-      and not is_away(cafe.weekday, it.life())
-  })
-}
-
 // Only a life that can't be cured could get here, and the build checks that there's none.
 fn give_up(life: Life) -> never {
   proved require not is_curable(life)
@@ -129,38 +166,6 @@ fn snags_left(cafe: Cafe, life: Life, scrapes: [Trouble]) -> List<Snag> {
   }
 
   snags.filter(snag => scrapes.all(it => cafe.place_of(it) != :lodged(snag.part)))
-}
-
-spec fn is_spared(cafe: Cafe, snag: Snag, scrapes: [Trouble]) -> Bool {
-  not (cafe.trouble_on(snag.part) is some(trouble) and scrapes.has(trouble))
-}
-
-spec fn among(troubles: [Trouble], chosen: [Trouble]) -> [Trouble] {
-  troubles.filter(trouble => chosen.has(trouble))
-}
-
-proof fn only_those_present_count(cafe: Cafe, life: Life, scrapes: [Trouble]) {
-  spec present = among(cafe.troubles_in(life), scrapes)
-  claim cafe.snags(life).filter(snag => is_spared(cafe, snag, scrapes))
-    == cafe.snags(life).filter(snag => is_spared(cafe, snag, present))
-
-  prove every trouble: Trouble {
-    present.has(trouble) == (scrapes.has(trouble) and cafe.is_in(trouble, life))
-  }
-
-  filter_same(
-    cafe.snags(life),
-    snag => is_spared(cafe, snag, scrapes),
-    snag => is_spared(cafe, snag, present),
-  )
-}
-
-proof fn scraping_all_spares_none(cafe: Cafe, life: Life) {
-  spec everything = among(cafe.troubles_in(life), cafe.troubles_in(life))
-  claim cafe.snags(life).filter(snag => is_spared(cafe, snag, everything)).is_empty()
-
-  prove every trouble: Trouble { everything.has(trouble) == cafe.is_in(trouble, life) }
-  filter_none(cafe.snags(life), snag => is_spared(cafe, snag, everything))
 }
 
 fn subsets(troubles: [Trouble]) -> List<List<Trouble>> {

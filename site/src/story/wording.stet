@@ -1,7 +1,7 @@
 // The sentences that the page puts together from the state of the day.
 import ../rules/cafe { Cafe, Place, Refusal }
 import ../rules/cook
-import ../rules/cure { Cure }
+import ../rules/cure { Hint }
 import ../rules/flow { Snag }
 import ../rules/lives { Flavor, Life, Part }
 import ../rules/moves { Move }
@@ -50,37 +50,35 @@ pub fn advice(cafe: Cafe, visiting: Life, picked: Slice?) -> Text {
   "Scrape a trouble onto toast, or choose another diner at the counter."
 }
 
-pub fn hint(cafe: Cafe, life: Life) -> Text { "The cook says: {cooks_words(cafe, life)}" }
-
-fn cooks_words(cafe: Cafe, life: Life) -> Text {
-  is_delighted = cafe.mood(life) == :delighted
-  if life == :town {
-    if is_delighted { return "the town needs nothing. Leave well alone." }
-    return "the town wants no trouble at all. Feed it to the customers."
-  }
-
-  // A delighted customer may have to eat more, so they're never to be left alone.
-  if is_delighted {
-    return "{life.title} is delighted already.{reminder(cafe, life)}"
-  }
-
-  Cure { scrapes, remedies } = cure.find(cafe, life)
-  scraping = "scrape off {listed(scrapes.map(trouble => Text(trouble.label)), "and")}"
-  if remedies.is_empty() { return "just {scraping}." }
-  offers = cure.offers(cafe, remedies)
-  serving = "try {if offers.is_empty() { by_size(remedies) } else { slices_for(offers) }}"
-  if scrapes.is_empty() { "{serving}." } else { "{scraping}, and then {serving}." }
+pub fn hint(cafe: Cafe, life: Life) -> Text {
+  "The cook says: {cooks_words(cure.hint(cafe, life), life)}"
 }
 
-fn reminder(cafe: Cafe, life: Life) -> Text {
-  unmet = cafe.unmet_order() else return ""
-  if unmet.end.life == life { " The order isn’t met yet: {order(unmet)}." } else { "" }
+fn cooks_words(hint: Hint, life: Life) -> Text {
+  match hint {
+    :town_needs_nothing => "the town needs nothing. Leave well alone."
+    :town_wants_no_trouble => "the town wants no trouble at all. Feed it to the customers."
+    :delighted(none) => "{life.title} is delighted already."
+    :delighted(some(unmet)) =>
+      "{life.title} is delighted already. The order isn’t met yet: {order(unmet)}."
+    :just_scrape(scrapes) => "just {scraping(scrapes)}."
+    :by_flavor(scrapes, remedies) => "{first(scrapes)}try {by_flavor(remedies)}."
+    :by_size(scrapes, remedies) => "{first(scrapes)}try {by_size(remedies)}."
+  }
+}
+
+fn scraping(scrapes: [Trouble]) -> Text {
+  "scrape off {listed(scrapes.map(trouble => Text(trouble.label)), "and")}"
+}
+
+fn first(scrapes: [Trouble]) -> Text {
+  if scrapes.is_empty() { "" } else { "{scraping(scrapes)}, and then " }
 }
 
 fn landing(remedy: Snag) -> Text { "{remedy.shape.with_article} on {remedy.part.label}" }
 
 // Remedies of one flavor are named together, so that it's only said once.
-fn slices_for(remedies: [Snag]) -> Text {
+fn by_flavor(remedies: [Snag]) -> Text {
   Flavor.all
     .filter_map(flavor => {
       names = remedies.filter(snag => snag.part.flavor == flavor).map(landing)

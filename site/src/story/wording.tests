@@ -130,7 +130,7 @@ test "on every day, a hint asks for just those slices that would do and that a p
   for life in weekday.diners().filter(it => it != :town) {
     var is_within_reach = Map<Snag, Bool>()
     for day in days_to_hint_at(life, weekday) {
-      Cure { scrapes, remedies } = cure.find(day, life)
+      cure.Cure { scrapes, remedies } = cure.find(day, life)
       for snag in remedies {
         if not is_within_reach.has(snag) { is_within_reach[snag] = can_come_by(snag, weekday) }
       }
