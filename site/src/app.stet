@@ -13,7 +13,7 @@ import ./life_card { LifeCard }
 import ./life_window { LifeWindow }
 import ./rules/week
 import ./scrapbook { Scrapbook }
-import ./story/wording
+import ./story/orders
 
 const config = site.Config {
   // The cook's longest search is five times as fast in Wasm, which keeps it well within a second.
@@ -99,7 +99,7 @@ view Today(on.open_week) {
     if week.order_of(day.cafe.weekday) is some(order) {
       is_met = day.cafe.unmet_order() is none
       <p>
-        <span class="order">"Order: {wording.order(order)}"</span> " "
+        <span class="order">"Order: {orders.in_full(order)}"</span> " "
         <b class="verdict" class.met={is_met}>
           if is_met { "Met" } else { "Not met" }
         </b>

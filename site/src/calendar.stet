@@ -3,7 +3,7 @@ import widgets/dialog
 import ./day
 import ./rules/week { Weekday }
 import ./story/diary
-import ./story/wording
+import ./story/orders
 
 pub view Calendar(on.close) {
   <dialog.Dialog class="calendar" aria-label="The week" on.close={on.close()}>
@@ -44,7 +44,7 @@ view DayCard(weekday: Weekday, on.choose) {
       <span class="absences">{diary.absences(weekday)}</span>
       <span class="order">
         if week.order_of(weekday) is some(order) {
-          "Order: {wording.order(order)}"
+          "Order: {orders.in_full(order)}"
         } else {
           "No order"
         }

@@ -4,7 +4,7 @@ import ./art/panels { AftermathPanel, BitePanel, TwistPanel }
 import ./rules/mood { Change }
 import ./rules/troubles { Slice }
 import ./story/episode { Episode }
-import ./story/wording { capitalized }
+import ./story/prose { capitalized }
 
 // A click outside doesn't close it, or a double click on Serve would skip the episode.
 pub view Comic(episode: Episode, slice: Slice, on.close, children: view()) {

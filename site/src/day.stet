@@ -12,7 +12,11 @@ import ./story/clippings { Clipping, Clippings }
 import ./story/diary
 import ./story/episode { Episode }
 import ./story/report { Report }
-import ./story/wording
+import ./story/hints
+import ./story/next_move
+import ./story/notices
+import ./story/places
+import ./story/reasons
 
 live saved = storage.slot("cafe", Cafe(), on.outside_change: follow_other_tab())
 var history = undo.History<Cafe>.new()
@@ -41,7 +45,7 @@ pub data Notice { text: Text, is_refusal: Bool = false }
 
 var news: Notice? = none
 
-pub live notice = @news else Notice { text: wording.advice(@cafe, @visiting, @picked) }
+pub live notice = @news else Notice { text: notices.advice(@cafe, @visiting, @picked) }
 
 pub data Meal { episode: Episode, slice: Slice, reason: Text }
 
@@ -73,16 +77,16 @@ fn refuse(text: Text) { answer(Notice { text, is_refusal: true }) }
 pub fn is_away(life: Life) -> Bool { week.is_away(@cafe.weekday, life) }
 
 pub fn visit(life: Life) {
-  if is_away(life) { return refuse(wording.away(life)) }
+  if is_away(life) { return refuse(notices.away(life)) }
   @last_visited = life
   @news = none
 }
 
-pub fn ask_for_hint() { answer(Notice { text: wording.hint(@cafe, @visiting) }) }
+pub fn ask_for_hint() { answer(Notice { text: hints.for_life(@cafe, @visiting) }) }
 
-pub fn ask_what_next() { answer(Notice { text: wording.what_next(@cafe) }) }
+pub fn ask_what_next() { answer(Notice { text: next_move.what_next(@cafe) }) }
 
-pub fn read_sign(part: Part) { answer(Notice { text: wording.sign(part) }) }
+pub fn read_sign(part: Part) { answer(Notice { text: places.sign(part) }) }
 
 pub fn pick(trouble: Trouble) {
   @last_picked = trouble
@@ -91,12 +95,12 @@ pub fn pick(trouble: Trouble) {
 
 pub fn scrape(trouble: Trouble) {
   (before, part) = @saved.change(it => (copy it, it.scrape(trouble))) catch Refusal(why) {
-    return refuse(wording.refused(why, trouble, @visiting))
+    return refuse(notices.refused(why, trouble, @visiting))
   }
 
   @history.record(before)
   @last_picked = trouble
-  @news = Notice { text: wording.scraped(trouble, part) }
+  @news = Notice { text: notices.scraped(trouble, part) }
   show_knife(part)
   Window.focus("slice-{trouble.name}")
 
@@ -105,18 +109,18 @@ pub fn scrape(trouble: Trouble) {
 }
 
 pub fn serve(life: Life) {
-  if is_away(life) { return refuse(wording.away(life)) }
+  if is_away(life) { return refuse(notices.away(life)) }
   slice = @picked else return refuse("There’s nothing to serve. Scrape a trouble off a map first.")
   visit(life)
   trouble = slice.trouble
   (before, part) = @saved.change(it => (copy it, it.serve(trouble, life))) catch Refusal(why) {
-    return refuse(wording.refused(why, trouble, life))
+    return refuse(notices.refused(why, trouble, life))
   }
 
   @history.record(before)
   note_best()
   episode = Episode { trouble, part, others: before.snags(life) }
-  reason = wording.reason(slice, part, before.openings(trouble, life))
+  reason = reasons.reason(slice, part, before.openings(trouble, life))
   @last_meal = Meal { episode, slice, reason }
 
   clipping = Clipping { trouble, flavor: slice.flavor, part }

@@ -129,7 +129,7 @@ fn expect_page_follows_rules(moves: [Move]) {
     today = session.today
     for index, tab in session.tabs {
       expect tab.texts(css(".ledger small"))
-        == Trouble.all.map(it => wording.whereabouts(today.place_of(it)))
+        == Trouble.all.map(it => places.whereabouts(today.place_of(it)))
       expect helpers.today(tab) == today.weekday.title
       expect tab.texts(css(".seat:has(.diner) .mood"))
         == today.weekday.diners().map(life => Text(today.mood(life).label))

@@ -4,7 +4,7 @@ import ./art/people { Diner }
 import ./art/trouble_art { TroubleArt }
 import ./day
 import ./story/report { Column, Report }
-import ./story/wording { capitalized }
+import ./story/prose { capitalized }
 
 pub view Gazette(report: Report) {
   live tomorrow = if report.is_perfect() { report.weekday.next() } else { none }

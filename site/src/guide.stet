@@ -4,7 +4,7 @@ import ./art/marks { Inline, ShapeSign }
 import ./art/toast { Toast }
 import ./rules/lives { Shape }
 import ./rules/troubles { Slice, Trouble }
-import ./story/wording { capitalized }
+import ./story/prose { capitalized }
 
 table effect_of(shape: Shape) -> Str {
   :blockage => "lets nothing by, so the flow goes another way if it can."

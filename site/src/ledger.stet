@@ -2,7 +2,8 @@
 import ./art/marks { Inline, ShapeSign }
 import ./day
 import ./rules/troubles { Trouble }
-import ./story/wording
+import ./story/places
+import ./story/prose
 
 pub view Ledger() {
   <h3>"All {Trouble.all.size} troubles"</h3>
@@ -11,8 +12,8 @@ pub view Ledger() {
       place = day.cafe.place_of(trouble)
       <li class.here={place is :lodged(part) and part.life() == day.visiting}>
         <Inline><ShapeSign shape={trouble.shape}/></Inline>
-        <span>{wording.capitalized(trouble.name)}</span>
-        <small>{wording.whereabouts(place)}</small>
+        <span>{prose.capitalized(trouble.name)}</span>
+        <small>{places.whereabouts(place)}</small>
       </li>
     }
   </ul>

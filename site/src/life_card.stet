@@ -6,7 +6,7 @@ import ./rules/lives { Life }
 import ./rules/mood { Change }
 import ./rules/week { Order }
 import ./story/cast
-import ./story/wording
+import ./story/orders
 
 pub view LifeCard(life: Life) {
   live profile = cast.profile(life)
@@ -45,6 +45,6 @@ view Gauge(end: Change) {
       <span style.width="{min(@percent, 200) / 2}%"></span>
       if @order is some(order) { <i class="flag" style.left="{order.percent / 2}%"></i> }
     </span>
-    if @order is some(order) { <span class="order">"Order: {wording.target(order)}"</span> }
+    if @order is some(order) { <span class="order">"Order: {orders.target(order)}"</span> }
   </li>
 }

@@ -10,7 +10,7 @@ import ./rules/flow
 import ./rules/lives { Life, Part, Stop }
 import ./rules/troubles { Trouble }
 import ./screen
-import ./story/wording
+import ./story/places
 
 pub view LifeMap(life: Life) {
   live today = day.cafe.flow(life)
@@ -105,7 +105,7 @@ view LodgedTrouble(trouble: Trouble) {
 // A sign for each shape of trouble that a part can take. It lights up for a slice of that shape,
 // and can be pressed to read about the part, since a finger brings up no tooltip.
 view Sockets(part: Part) {
-  live kind = wording.kind_of(part)
+  live kind = places.kind_of(part)
 
   for index, shape in part.shapes key index {
     <g

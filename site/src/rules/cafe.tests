@@ -162,3 +162,9 @@ fn with_place(cafe: Cafe, trouble: Trouble, place: Place) -> Cafe {
 
 // Each shape's two troubles can be on any two parts that take it, or on one, or on none.
 expect all_days(:town).size == 7 * 7 * 7
+
+// The troubles that aren't in this life.
+pub fn spare_troubles(cafe: Cafe, life: Life) -> List<Trouble> {
+  present = cafe.troubles_in(life)
+  Trouble.all.filter(trouble => not present.has(trouble))
+}

@@ -1,7 +1,7 @@
 // What's said of each day of the week.
 import ../rules/lives { Life }
 import ../rules/week { Weekday, is_away }
-import ./wording { listed }
+import ./prose { listed }
 
 pub table story(weekday: Weekday) -> Str {
   :monday    => "The whole town is stuck, and everyone’s hungry."

@@ -6,7 +6,8 @@ import ../rules/lives { Life, Part }
 import ../rules/mood { Mood }
 import ../rules/troubles { Trouble }
 import ../rules/week { Weekday, is_away }
-import ./wording
+import ./orders
+import ./prose
 
 part report_laws
 
@@ -151,14 +152,14 @@ pub fn Report.summary(self) -> Text {
 
 pub fn Report.word_on_order(self) -> Text? {
   order = try week.order_of(@weekday)
-  "{wording.order(order)}: the order {if @has_unmet_order { "wasn’t" } else { "was" }} met."
+  "{orders.in_full(order)}: the order {if @has_unmet_order { "wasn’t" } else { "was" }} met."
 }
 
 pub fn Report.word_on_leftovers(self) -> Text? {
   var sentences = List<Text>()
   if not @taken_home.is_empty() {
     names = @taken_home.map(trouble => Text(trouble.label))
-    sentences.push("The pigeon took home {wording.listed(names, "and")}.")
+    sentences.push("The pigeon took home {prose.listed(names, "and")}.")
   }
 
   sentences.append(@strays.map(it => "The pigeon left {it.trouble.label} on {it.part.label}."))

@@ -1,4 +1,7 @@
+import ../rules/cafe { Place, Refusal, spare_troubles }
+import ../rules/cure { Cure }
 import ../rules/mood
+import ../rules/troubles { Slice }
 import ../rules/week { Weekday }
 
 // What a player takes from a hint: the troubles to scrape off, and then the slices to choose from.
@@ -25,11 +28,6 @@ fn after_scraping(cafe: Cafe, troubles: [Trouble]) -> Cafe {
   later
 }
 
-fn spare_troubles(cafe: Cafe, life: Life) -> List<Trouble> {
-  present = cafe.troubles_in(life)
-  Trouble.all.filter(trouble => not present.has(trouble))
-}
-
 // Serves a slice, and returns where it landed if that delights the diner.
 fn delight(day: Cafe, slice: Slice, life: Life) -> Snag? {
   var later = cafe.with_slice(day, slice)
@@ -46,7 +44,7 @@ fn delights_on_offer(cafe: Cafe, life: Life) -> List<Snag> {
 test "whatever troubles a customer has, doing what the cook says delights them" {
   for life in lives.customers() {
     for day in cafe.all_days(life) {
-      Reading { scrapes, offers } = read_hint(hint(day, life), life)
+      Reading { scrapes, offers } = read_hint(for_life(day, life), life)
       expect scrapes.all(trouble => day.troubles_in(life).has(trouble))
       scraped_day = after_scraping(day, scrapes)
       if offers.is_empty() { expect scraped_day.mood(life) == :delighted }
@@ -78,7 +76,7 @@ fn fewest_scrapes(cafe: Cafe, troubles: [Trouble], is_enough: fn(Cafe) -> Bool) 
 test "the cook asks for as little as will do, and leaves out no slice that would" {
   for life in lives.customers() {
     for day in cafe.all_days(life) {
-      Reading { scrapes, offers } = read_hint(hint(day, life), life)
+      Reading { scrapes, offers } = read_hint(for_life(day, life), life)
       troubles = day.troubles_in(life)
       if fewest_scrapes(day, troubles, later => later.mood(life) == :delighted) is some(count) {
         expect scrapes.size == count and offers.is_empty()
@@ -130,7 +128,7 @@ test "on every day, a hint asks for just those slices that would do and that a p
   for life in weekday.diners().filter(it => it != :town) {
     var is_within_reach = Map<Snag, Bool>()
     for day in days_to_hint_at(life, weekday) {
-      cure.Cure { scrapes, remedies } = cure.find(day, life)
+      Cure { scrapes, remedies } = cure.find(day, life)
       for snag in remedies {
         if not is_within_reach.has(snag) { is_within_reach[snag] = can_come_by(snag, weekday) }
       }
@@ -140,7 +138,7 @@ test "on every day, a hint asks for just those slices that would do and that a p
           or day.slices().any(it => (it.trouble.shape, it.flavor) == (snag.shape, snag.part.flavor))
       })
 
-      words = hint(day, life)
+      words = for_life(day, life)
       reading = read_hint(words, life)
       expect reading.offers == expected.map(snag => (snag, snag.part.flavor))
       expect reading.scrapes == Trouble.all.filter(it => scrapes.has(it))
@@ -156,58 +154,13 @@ test "on every day, a hint asks for just those slices that would do and that a p
 test "the cook knows exactly who's delighted, and never says to leave a customer alone" {
   for life in Life.all {
     for day in cafe.all_days(life) {
-      words = hint(day, life)
+      words = for_life(day, life)
       is_delighted = day.mood(life) == :delighted
       expect (words == "The cook says: {life.title} is delighted already.")
         == (life != :town and is_delighted)
       expect words.contains("needs nothing") == (life == :town and is_delighted)
       expect words.contains("alone") == (life == :town and is_delighted)
       expect words.contains("the town wants no trouble") == (life == :town and not is_delighted)
-    }
-  }
-}
-
-fn size_gap(slice: Slice, part: Part) -> Int {
-  (part.size.amount - slice.trouble.size.amount).abs()
-}
-
-// Holds each thing that a reason can say against the other parts that had room for the slice.
-fn expect_true_reason(words: Str, slice: Slice, part: Part, others: [Part]) {
-  has_flavor = part.flavor == slice.flavor
-  rivals = others.filter(other => (other.flavor == slice.flavor) == has_flavor)
-  ties = rivals.filter(other => size_gap(slice, other) == size_gap(slice, part))
-  expect words.contains("It was a tie") == not ties.is_empty()
-  expect part.life().parts().filter(other => words.contains(other.label)) == ties
-
-  expect words.contains(slice.trouble.shape.with_article)
-  expect words.starts_with("No other part had room") == others.is_empty()
-  if others.is_empty() { return }
-  expect words.contains("tasted of {slice.flavor.name}")
-  expect words.starts_with("No part with room")
-    == (not has_flavor and others.all(other => other.flavor != slice.flavor))
-  expect words.contains("like the slice") == (has_flavor and rivals.is_empty())
-  if words.contains("the nearest in size") {
-    expect rivals.all(other => size_gap(slice, other) > size_gap(slice, part))
-  }
-
-  if words.contains("none was nearer in size") {
-    expect rivals.all(other => size_gap(slice, other) >= size_gap(slice, part))
-  }
-}
-
-test "the reason for every possible landing is true, and names each part that tied" {
-  for life in Life.all {
-    for day in cafe.all_days(life) {
-      for trouble in spare_troubles(day, life) {
-        openings = day.openings(trouble, life)
-        for flavor in Flavor.all {
-          slice = Slice { trouble, flavor }
-          var later = cafe.with_slice(day, slice)
-          part = later.serve(trouble, life) catch Refusal(_) { continue }
-          others = openings.filter(other => other != part)
-          expect_true_reason(reason(slice, part, openings), slice, part, others)
-        }
-      }
     }
   }
 }
