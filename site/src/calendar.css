@@ -7,6 +7,7 @@ ul { display: grid; gap: 0.4rem; margin: 0.5rem 0 0; padding: 0; list-style: non
 li { display: grid; margin: 0; }
 
 button.day-card {
+  --stacked: "weekday" "story" "absences" "order" "record";
   display: grid;
   grid-template: "weekday story story record" "weekday absences order record" / 7rem 12rem 1fr auto;
   align-items: center;
@@ -56,6 +57,6 @@ button.day-card:is(:hover, [aria-current]) { background: var(--butter); }
 @media (width >= 620px) and (height <= 520px) {
   dialog.calendar[open] { width: min(60rem, 100vw - 1.5rem); padding: 0.6rem 0.8rem; }
   ul { grid-template-columns: repeat(auto-fill, minmax(11.5rem, 1fr)); }
-  button.day-card { grid-template: "weekday" "story" "absences" "order" "record"; }
+  button.day-card { grid-template: var(--stacked); }
   .record { text-align: start; }
 }

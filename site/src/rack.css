@@ -48,13 +48,15 @@
 }
 
 .tag {
+  --tag-size: 0.78rem;
+  --narrow-tag-size: 0.66rem;
   display: grid;
   align-self: start;
   margin-top: 0.4rem;
   padding: 0.15rem 0.45rem;
   border: 2px solid transparent;
   border-radius: 8px;
-  font-size: 0.78rem;
+  font-size: var(--tag-size);
   font-weight: 700;
   line-height: 1.3;
 }
@@ -81,7 +83,7 @@
   .slice { display: flex; align-items: center; width: auto; min-width: 0; margin-top: 0.4rem; }
   .slice > svg { flex: none; width: 2.6rem; }
   .slice[aria-pressed="true"] > svg { translate: none; }
-  .tag { align-self: center; margin: 0; padding: 0.1rem 0.2rem; font-size: 0.66rem; }
+  .tag { align-self: center; margin: 0; padding: 0.1rem 0.2rem; font-size: var(--narrow-tag-size); }
   .tag span { gap: 0.1rem; }
 }
 

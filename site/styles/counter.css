@@ -1,9 +1,19 @@
 /* The diners sit behind the counter, which has their names and plates on it. */
+:root {
+  --name-size: 1.05rem;
+  --least-name-size: calc(0.72 * var(--rem));
+  --mood-size: 0.75rem;
+  --least-mood-size: calc(0.6 * var(--rem));
+
+  /* What's scrolled to stays this far above the bottom of the window, clear of the counter. */
+  --clearance: 15rem;
+}
+
 .counter {
   --portrait: clamp(66px, 26vh - 104px, 150px);
   display: grid;
-  grid-template: "seats rack" auto "plates rack" auto / minmax(0, 1fr) 20.5rem;
-  column-gap: 0.9rem;
+  grid-template: "seats rack" auto "plates rack" auto / minmax(0, 1fr) var(--card-width);
+  column-gap: var(--card-gap);
   padding: 0.5rem var(--margin) 0.6rem;
   background:
     linear-gradient(var(--ink) 0 2.5px, #dba162 2.5px) 0 calc(var(--portrait) + 0.5rem) no-repeat;
@@ -45,14 +55,14 @@
 .seat:is(:hover, .hungry) .diner { translate: 0 -3px; }
 [aria-selected="true"] .seat svg { background: var(--wall); border-color: var(--ink); }
 
-.seat-name { margin-top: 0.4rem; font: 700 1.05rem/1.15 var(--font-heading); }
+.seat-name { margin-top: 0.4rem; font: 700 var(--name-size)/1.15 var(--font-heading); }
 
 .seat.away .seat-name, .seat.away .mood { font-style: italic; font-weight: 400; }
 
 .mood {
   padding: 0.05rem 0.5rem;
   border-radius: 1rem;
-  font-size: 0.75rem;
+  font-size: var(--mood-size);
   font-weight: 700;
   white-space: nowrap;
 }
@@ -91,16 +101,25 @@ button.plate.ready:hover { scale: 1.1; }
     box-shadow: 0 -4px 12px #38271f30;
   }
 
-  .seat-name { margin-top: 0.2rem; font-size: clamp(0.72rem, 2.4vw, 1rem); white-space: nowrap; }
-  .seat .mood { padding-inline: 0.15rem; font-size: clamp(0.6rem, 2vw, 0.75rem); }
-  button.plate { height: 2rem; min-height: 0; font-size: 0.72rem; }
+  .seat-name {
+    margin-top: 0.2rem;
+    font-size: clamp(var(--least-name-size), 2.4vw, 1rem);
+    white-space: nowrap;
+  }
+
+  .seat .mood {
+    padding-inline: 0.15rem;
+    font-size: clamp(var(--least-mood-size), 2vw, var(--mood-size));
+  }
+
+  button.plate { height: 2rem; min-height: 0; font-size: var(--least-name-size); }
 }
 
 @media (width < 960px) and ((height > 520px) or (orientation: landscape)) {
   .counter { position: sticky; bottom: 0; z-index: 3; }
 
   /* Whatever is focused or scrolled to has to clear the notice above it and the counter below. */
-  .scene :is(.part, [tabindex], button) { scroll-margin-block: 4.5rem var(--clearance, 15rem); }
+  .scene :is(.part, [tabindex], button) { scroll-margin-block: 4.5rem var(--clearance); }
 }
 
 /* A phone that's on its side has little height to spare, so the rack goes beside the diners. */
@@ -114,7 +133,7 @@ button.plate.ready:hover { scale: 1.1; }
   }
 
   .scene { --clearance: 8rem; }
-  .seat-name { font-size: clamp(0.72rem, 1.8vw, 0.9rem); }
-  .seat .mood { font-size: clamp(0.6rem, 1.5vw, 0.7rem); }
+  .seat-name { font-size: clamp(var(--least-name-size), 1.8vw, 0.9rem); }
+  .seat .mood { font-size: clamp(var(--least-mood-size), 1.5vw, 0.7rem); }
   .plates { margin-top: 0.1rem; }
 }

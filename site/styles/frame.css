@@ -1,4 +1,8 @@
 /* The café as a whole: the awning, the window and the counter below it. */
+
+/* What's measured in --rem doesn't grow with larger text, since large_text.css holds it still. */
+:root { --rem: 1rem; }
+
 .cafe {
   display: grid;
   grid-template-rows: auto minmax(0, 1fr);
@@ -6,7 +10,10 @@
   min-height: 690px;
   background: var(--paper);
   color: var(--ink);
-  --margin: max(1.25rem, (100vw - 1560px) / 2);
+  --card-width: calc(20.5 * var(--rem));
+  --card-gap: calc(0.9 * var(--rem));
+  --margin: max(1.25 * var(--rem), (100vw - 1560px) / 2);
+  --narrow-margin: calc(0.6 * var(--rem));
 }
 
 .cafe > main { display: grid; grid-template: minmax(0, 1fr) auto / minmax(0, 1fr); }
@@ -39,8 +46,8 @@
 
 .scene {
   display: grid;
-  grid-template: minmax(0, 1fr) / minmax(0, 1fr) 20.5rem;
-  gap: 0.9rem;
+  grid-template: minmax(0, 1fr) / minmax(0, 1fr) var(--card-width);
+  gap: 0.9rem var(--card-gap);
   margin: 0;
   padding: 0 var(--margin);
 }
@@ -101,7 +108,7 @@
 
 /* On a small screen the card goes under the map, and the page scrolls behind the counter. */
 @media (width < 960px) {
-  .cafe { height: auto; min-height: 100dvh; --margin: 0.6rem; }
+  .cafe { height: auto; min-height: 100dvh; --margin: var(--narrow-margin); }
 
   .scene {
     grid-template: auto auto / minmax(0, 1fr);
