@@ -1,6 +1,6 @@
 // The counter, where the diners sit. Choosing one brings their life into the window.
 import widgets/tabs
-import ./art/people { Diner, EmptyChair }
+import ./art/people { Diner, EmptyChair, seat_box }
 import ./day
 import ./dragging
 import ./rack { Rack }
@@ -32,7 +32,7 @@ view Seat(life: Life) {
   live is_hungry = dragging.lifted?.over == some(life)
 
   <span class="seat life-{life.name}" class.hungry={@is_hungry} data-seat={life.name}>
-    <svg viewBox="-60 -134 120 134" aria-hidden="true">
+    <svg viewBox={seat_box} aria-hidden="true">
       <Diner life={life} mood={if @is_hungry { none } else { some(@mood) }}/>
     </svg>
     <span class="seat-name">{life.title}</span>
@@ -42,7 +42,7 @@ view Seat(life: Life) {
 
 view EmptySeat(life: Life) {
   <span class="seat away" data-seat={life.name}>
-    <svg viewBox="-60 -134 120 134" aria-hidden="true"><EmptyChair/></svg>
+    <svg viewBox={seat_box} aria-hidden="true"><EmptyChair/></svg>
     <span class="seat-name">{life.title}</span>
     <span class="mood">"Away"</span>
   </span>

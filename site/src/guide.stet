@@ -1,7 +1,7 @@
 // The page's instructions.
 import widgets/dialog
 import ./art/marks { Inline, ShapeSign }
-import ./art/toast { Toast }
+import ./art/toast { Toast, slice_box }
 import ./rules/lives { Shape }
 import ./rules/troubles { Slice, Trouble }
 import ./story/prose { capitalized }
@@ -75,7 +75,7 @@ view Specimen(shape: Shape) {
   trouble = example_of(shape)
 
   <li>
-    <svg viewBox="-58 -56 116 112" aria-hidden="true">
+    <svg viewBox={slice_box} aria-hidden="true">
       <Toast slice={Slice { trouble, flavor: trouble.home.flavor }}/>
     </svg>
     <p>

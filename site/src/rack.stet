@@ -1,6 +1,6 @@
 // The toast rack, where scraped troubles wait for somebody to eat them.
 import ./art/marks { Inline, ShapeSign, Token }
-import ./art/toast { Toast }
+import ./art/toast { Toast, slice_box }
 import ./day
 import ./dragging
 import ./rules/cafe { rack_size }
@@ -16,7 +16,7 @@ pub view Rack() {
     if dragging.lifted is some(drag) {
       <svg
         class="held"
-        viewBox="-58 -56 116 112"
+        viewBox={slice_box}
         aria-hidden="true"
         style.left="{drag.x}px"
         style.top="{drag.y}px"
@@ -45,7 +45,7 @@ view RackedSlice(slice: Slice) {
     on.pointercancel={dragging.cancel()}
     on.keydown.escape={dragging.cancel()}
   >
-    <svg viewBox="-58 -56 116 112" aria-hidden="true"><Toast slice={slice}/></svg>
+    <svg viewBox={slice_box} aria-hidden="true"><Toast slice={slice}/></svg>
     <span class="tag">
       <span>
         <Inline><ShapeSign shape={slice.trouble.shape}/></Inline>{slice.trouble.shape.name}

@@ -1,7 +1,7 @@
 // The scrapbook, which keeps every episode that's been seen and leaves a gap for each other.
 import widgets/dialog
 import ./art/marks { Inline, ShapeSign }
-import ./art/people { Diner }
+import ./art/people { Diner, seat_box }
 import ./comic { Comic }
 import ./day
 import ./rules/flow { Snag }
@@ -20,7 +20,7 @@ pub view Scrapbook(on.close) {
     </header>
     for life in Life.all {
       <section class="life-{life.name}" aria-label={life.title}>
-        <svg viewBox="-60 -134 120 134" aria-hidden="true">
+        <svg viewBox={seat_box} aria-hidden="true">
           <Diner life={life} mood={some(:as_ever)}/>
         </svg>
         <ul>

@@ -3,6 +3,9 @@ import ../rules/lives { Life }
 import ../rules/mood { Mood }
 import ./faces { Face }
 
+// This just fits a seated diner, or an empty chair.
+pub const seat_box = "-60 -134 120 134"
+
 // A diner who has no mood is in the middle of a bite.
 pub view Diner(life: Life, mood: Mood?) {
   <g class="ink diner {life.name}" data-mood={mood?.name}>

@@ -6,9 +6,17 @@ import ./marks { Token }
 
 const seconds_to_cross = 3.0
 
-fn width_for(amount: Int) -> F64 { 3.0 + F64(min(amount, 960)) / 40.0 }
+// A stream gains a token, and some width, for each small part's worth that's in it.
+const amount_per_token = SizeClass.small.amount
+const width_per_token = 6.0
+const max_tokens = 4
 
-fn tokens_for(amount: Int) -> Int { min(amount.ceil_div(SizeClass.small.amount), 4) }
+fn width_for(amount: Int) -> F64 {
+  shown = min(amount, max_tokens * amount_per_token)
+  3.0 + width_per_token * F64(shown) / F64(amount_per_token)
+}
+
+fn tokens_for(amount: Int) -> Int { min(amount.ceil_div(amount_per_token), max_tokens) }
 
 // A trouble sits halfway, so the first half shows what enters and the second what gets past.
 pub view Stream(part: Part, curve: Curve, passage: Passage, has_queue: Bool) {

@@ -2,7 +2,10 @@
 import ../rules/troubles { Slice }
 import ./trouble_art { TroubleArt }
 
-// A slice is about 110 units each way, round the origin. Its spread is the color of its flavor.
+// This just fits a slice, which is drawn round the origin.
+pub const slice_box = "-58 -56 116 112"
+
+// Its spread is the color of its flavor.
 pub view Toast(slice: Slice) {
   <g class="ink {slice.flavor.name}">
     <path
