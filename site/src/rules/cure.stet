@@ -21,7 +21,12 @@ pub fn hint(cafe: Cafe, life: Life) -> Hint {
   claim (result is :town_needs_nothing) == (life == :town and is_delighted)
   claim (result is :town_wants_no_trouble) == (life == :town and not is_delighted)
   claim (result is :delighted(_)) == (life != :town and is_delighted)
-  claim if result is :just_scrape(scrapes) { is_enough(cafe, life, scrapes) }
+
+  // The scrapes are those of the least cure, and a slice is only asked for if they aren't enough.
+  claim if result is :just_scrape(scrapes) { find(cafe, life) == Cure { scrapes } }
+  claim if result is :by_flavor(scrapes, _) | :by_size(scrapes, _) {
+    find(cafe, life) == Cure { scrapes, remedies: remedies_after(cafe, life, scrapes) }
+  }
 
   // It goes by flavor if any remedy can be made so, and then it names just those that can.
   claim if result is :by_flavor(scrapes, named) {
