@@ -6,6 +6,30 @@ import ./helpers { feed, gauges, notice, scrape_all, visit }
 
 with test_tabs
 
+test "the example in README.md goes just as shown" {
+  tab = open_tab("/")
+  tab.click("Scrape off the traffic jam")
+  expect notice(tab)
+    == "You scrape the traffic jam off Bridge Street. It tastes of chores. Who’s hungry?"
+
+  tab.click("Serve Odile")
+  expect tab.texts(css(".comic figcaption b")) == ["chapter twelve"]
+  expect tab.texts(css(".changes li")) == ["The novel: 100% → 0%", "The rent: 100% → 400%"]
+  tab.click("Carry on")
+  expect tab.texts(css("[data-seat=odile] .mood")) == ["Torn"]
+
+  tab.click("Scrape off the traffic jam")
+  expect tab.texts(css("[data-seat=odile] .mood")) == ["As ever"]
+
+  tab.click("Serve Bram")
+  expect tab.texts(css(".comic figcaption b")) == ["the rumor"]
+  tab.click("Carry on")
+  expect tab.texts(css("[data-seat=bram] .mood")) == ["Delighted"]
+
+  tab.click("Close up")
+  expect tab.texts(css(".gazette h2")) == ["Toast Does Some Good, Experts Concede"]
+}
+
 test "scraping puts a trouble on toast, and its part flows again" {
   tab = open_tab("/")
   tab.click("Scrape off the traffic jam")
