@@ -76,7 +76,6 @@ fn can_be_made(cafe: Cafe, remedy: Snag) -> Bool {
     return true
   }
 
-  proof lives.parts_are_listed()
   Part.all.any(it => {
     it != remedy.part
       and it.flavor == flavor

@@ -30,5 +30,4 @@ proof fn scraping_all_spares_none(cafe: Cafe, life: Life) {
   claim cafe.snags(life).filter(snag => is_spared(cafe, snag, everything)).is_empty()
 
   prove every trouble: Trouble { everything.has(trouble) == cafe.is_in(trouble, life) }
-  filter_none(cafe.snags(life), snag => is_spared(cafe, snag, everything))
 }

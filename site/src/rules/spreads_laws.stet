@@ -31,10 +31,6 @@ proof fn one_more_part(earlier: [List<Snag>], found: [List<Snag>], parts: [Part]
     if is_spread(snags, parts[..index + 1]) { found.has(snags) }
   } by {
     spread_ends(snags, parts, index)
-    if snags.last() is some(last) and last.part == part {
-      prove earlier.has(snags[..snags.size - 1])
-      prove snags == snags[..snags.size - 1] + [Snag { part, shape: last.shape }]
-    }
   }
 }
 

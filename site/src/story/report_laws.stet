@@ -61,6 +61,7 @@ pub proof fn headline_suits_the_day(cafe: Cafe, report: Report) {
   claim (headline == :mixed_feelings)
     == (delighted == 0 and miserable == 0 and not has_cost and not is_unchanged)
 
+  // Each thing that the headline goes by is the same in the report as in the café.
   customers_are_counted(cafe, report, :delighted)
   customers_are_counted(cafe, report, :miserable)
   customers_are_counted(cafe, report, :torn)
@@ -83,9 +84,6 @@ pub proof fn leftovers_make_no_headline(
 proof fn customers_are_counted(cafe: Cafe, report: Report, mood: Mood) {
   require of_day(cafe) == some(report)
   claim report.customers_who_are(mood) == customers_feeling(cafe, mood)
-
-  prove report.columns.map(it => it.life != :town and it.mood == mood)
-    == cafe.weekday.diners().map(life => life != :town and cafe.mood(life) == mood)
 }
 
 proof fn changes_are_noticed(cafe: Cafe, report: Report) {
@@ -113,9 +111,7 @@ proof fn town_is_counted(cafe: Cafe, report: Report) {
   require of_day(cafe) == some(report)
   claim (report.left_in_town() == 0) == (every trouble: Trouble { not cafe.is_in(trouble, :town) })
 
-  troubles = cafe.troubles_in(:town)
   prove report.columns[0].life == :town
   prove every index in 1..report.columns.size { report.columns[index].life != :town }
   prove report.columns.filter(column => column.life == :town) == [report.columns[0]]
-  prove report.left_in_town() == troubles.size
 }
